@@ -1,0 +1,50 @@
+// Who is calling, and which tables they may write to. Anyone who's signed in may read the warranty
+// records. A table can only be written through a function here, which asks for the right role.
+
+import json { Json }
+import keys
+import sql { Everyone, Row, Writable }
+import server/auth
+import server/http { Staff }
+import server/tables
+
+// ## Callers
+
+// The library knows a role by its number, and lets the last one use the routes for Staff.
+pub type Role = factory | technician | stores | admin
+pub Role is Json
+pub Role is Row
+
+pub type Admin = Staff<Text>
+
+// The first migration adds this account.
+pub const first_admin_id = 1
+
+data TokenOwner is Row { id: Int, role: Role }
+
+// The first admin's token is a setting. Every other is stored, as its hash.
+pub fn sign_in(request: http.SignInRequest, admin_token: keys.Key) -> auth.SignIn<Text> {
+  proof = auth.verify_key("ADMIN_TOKEN", request.bearer(), admin_token) catch e {
+    return auth.key_unavailable(e)
+  }
+
+  if proof is not none {
+    return auth.by_proof_lookup(proof, _ => :found("{first_admin_id}", Int(Role.admin)))
+  }
+
+  auth.by_hash(request.bearer(), hash => {
+    owner = Accounts.whole().find_by_token<TokenOwner>("token_hash", hash) else return :unknown
+    :found("{owner.id}", Int(owner.role))
+  })
+}
+
+// ## Tables
+
+pub type Accounts {}
+
+Accounts is tables.Shared {
+  name = "account"
+  fixed = ["role"]
+}
+
+pub fn accounts_for(_: Admin) -> Writable<Accounts, Everyone> { Accounts.rows() }

@@ -17,3 +17,19 @@ test "only admins add accounts" {
     expect admin().post("/accounts", `{"name":"Ama","role":"owner"}`).status() == 400
   })
 }
+
+test "a token stops working once it's replaced or revoked" {
+  with_server(() => {
+    first = helpers.add_account(:admin)
+    expect first.get("/accounts").json_at("items.1") == `{"id":2,"name":"admin","role":"admin"}`
+
+    second = helpers.with_token("second", admin().post("/accounts/2/token", "").text_at("token"))
+    expect first.get("/accounts").status() == 401
+    expect second.get("/accounts").status() == 200
+
+    expect admin().delete("/accounts/2/token").status() == 204
+    expect second.get("/accounts").status() == 401
+    expect admin().delete("/accounts/3/token").status() == 404
+    expect admin().delete("/accounts/1/token").text_at("code") == "first_admin"
+  })
+}

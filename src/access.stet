@@ -3,9 +3,10 @@
 
 import json { Json }
 import keys
-import sql { Everyone, Row, Writable }
+import sql { Everyone, Row, Rows, Writable }
 import server/auth
 import server/http { Staff }
+import server/row_ids
 import server/tables
 
 // ## Callers
@@ -48,3 +49,14 @@ Accounts is tables.Shared {
 }
 
 pub fn accounts_for(_: Admin) -> Writable<Accounts, Everyone> { Accounts.rows() }
+
+pub type Contracts {}
+Contracts is tables.Shared { name = "contract" }
+
+pub Contracts is row_ids.Table {
+  Key = Int
+  fn column() -> row_ids.Column { Contracts.whole().ids_in("id") }
+}
+
+pub fn contracts() -> Rows<Contracts> { Contracts.rows().read_only() }
+pub fn contracts_for(_: Admin) -> Writable<Contracts, Everyone> { Contracts.rows() }

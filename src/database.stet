@@ -22,5 +22,16 @@ pub Migrations is db.Schema {
         insert into account (name, role) values ('admin', 'admin')
         """,
     ),
+    db.step(
+      "create_contract",
+      """
+        create table contract (
+          id bigserial primary key,
+          name text not null unique,
+          warranty_months integer not null,
+          threshold_percent numeric(5, 2) not null,
+          labor_cost numeric(9, 2) not null)
+        """,
+    ),
   ]
 }

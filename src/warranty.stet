@@ -9,7 +9,7 @@ pub type Months = Int where 1 <= it <= 600
 pub type BatchSize = Int where 1 <= it <= 100_000_000
 pub type FaultCount = Int where 0 <= it <= 100_000_000
 
-type Hundredths = Decimal(2)
+pub type Hundredths = Decimal(2)
 pub type Percent = Hundredths where 0 <= it <= 100
 
 // ## Coverage

@@ -60,3 +60,14 @@ pub Contracts is row_ids.Table {
 
 pub fn contracts() -> Rows<Contracts> { Contracts.rows().read_only() }
 pub fn contracts_for(_: Admin) -> Writable<Contracts, Everyone> { Contracts.rows() }
+
+pub type Batches {}
+Batches is tables.Shared { name = "batch" }
+
+pub Batches is row_ids.Table {
+  Key = Int
+  fn column() -> row_ids.Column { Batches.whole().ids_in("id") }
+}
+
+pub fn batches() -> Rows<Batches> { Batches.rows().read_only() }
+pub fn batches_for(_: Admin) -> Writable<Batches, Everyone> { Batches.rows() }

@@ -33,5 +33,15 @@ pub Migrations is db.Schema {
           labor_cost numeric(9, 2) not null)
         """,
     ),
+    db.step(
+      "create_batch",
+      """
+        create table batch (
+          id bigserial primary key,
+          code text not null unique,
+          contract_id bigint not null references contract,
+          size integer not null check (size > 0))
+        """,
+    ),
   ]
 }

@@ -28,3 +28,14 @@ pub fn add_account(role: Role) -> TestClient {
   body = json.object().text("name", role.name).text("role", role.name).finish()
   with_token(role.name, admin().post("/accounts", body).text_at("token"))
 }
+
+// Its id is 1. A batch of 10 is past its threshold at the third fault.
+pub fn add_contract() {
+  terms = `{"name":"Main","warranty_months":24,"threshold_percent":20,"labor_cost":6.25}`
+  expect admin().post("/contracts", terms).status() == 201
+}
+
+pub fn add_batch(code: Str, size: Int) -> Reply {
+  body = json.object().put("code", code).put("contract_id", 1).put("size", size)
+  admin().post("/batches", body.finish())
+}

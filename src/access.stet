@@ -71,3 +71,15 @@ pub Batches is row_ids.Table {
 
 pub fn batches() -> Rows<Batches> { Batches.rows().read_only() }
 pub fn batches_for(_: Admin) -> Writable<Batches, Everyone> { Batches.rows() }
+
+pub type Purchases {}
+Purchases is tables.Shared { name = "purchase" }
+
+pub fn purchases() -> Rows<Purchases> { Purchases.rows().read_only() }
+pub fn purchases_for(_: Admin) -> Writable<Purchases, Everyone> { Purchases.rows() }
+
+pub type Meters {}
+Meters is tables.Shared { name = "meter" }
+
+pub fn meters() -> Rows<Meters> { Meters.rows().read_only() }
+pub fn meters_for(_: Admin) -> Writable<Meters, Everyone> { Meters.rows() }

@@ -66,5 +66,10 @@ fn show_batch(_: SignedIn<Text>, edit tx: Tx, code: Code) -> Batch { named(edit 
 // For a batch that was entered by mistake.
 fn remove_batch(admin: Admin, edit tx: Tx, code: Code) {
   batch = named(edit tx, code)
+  if tx.one<Int>("select 1 from {access.meters()} where batch_id = {batch.id} limit 1")
+      is not none {
+    fail error.conflict("The batch has meters.", code: "in_use")
+  }
+
   tx.must_change("delete from {access.batches_for(admin)} where id = {batch.id}")
 }

@@ -43,5 +43,24 @@ pub Migrations is db.Schema {
           size integer not null check (size > 0))
         """,
     ),
+    db.step(
+      "create_purchase_and_meter",
+      """
+        create table purchase (
+          id bigserial primary key,
+          batch_id bigint not null references batch,
+          purchased_on date not null,
+          unit_price numeric(9, 2) not null,
+          covered_through date not null);
+        create index purchase_by_batch on purchase (batch_id);
+        create table meter (
+          serial text primary key,
+          batch_id bigint not null references batch,
+          purchase_id bigint not null references purchase,
+          received_on date not null);
+        create index meter_by_batch on meter (batch_id);
+        create index meter_by_purchase on meter (purchase_id)
+        """,
+    ),
   ]
 }

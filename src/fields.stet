@@ -1,4 +1,7 @@
 // The kinds of value that requests have in common. Each is checked as it's read.
+import error
+import time { Date }
+import server/http
 import server/owned
 
 pub type Name = Text
@@ -14,3 +17,31 @@ fn is_code(text: Str) -> Bool {
 
 // A list's `after` and `limit`, from the query string.
 pub type Paging = owned.Wanted<200>
+
+// How many meters one request may list, and the room that a route needs to read that many.
+pub const max_listed = 10_000
+pub const long_lists = http.Options { max_body: 2_000_000, cpu: 2s }
+
+pub type Serials = List<Code> where 1 <= it.size <= max_listed, "must list 1 to 10,000 meters"
+
+// Names the meter that a refusal is about, since a request may list thousands.
+pub fn about(serial: Str, take refusal: error.Error) -> error.Error {
+  error.with_field(refusal, serial, logged_as: "a meter")
+}
+
+pub fn check_distinct(serials: [Code]) {
+  var seen = Set<Text>()
+  for serial in serials {
+    if not seen.add(serial) {
+      fail about(serial, error.bad_request("is listed twice", code: "listed_twice"))
+    }
+  }
+}
+
+// A date in a request says when something happened, so it's never after today. Ghana keeps UTC.
+pub fn check_day(field: Literal, day: Date, earliest: Date, earliest_is: Literal) {
+  if day < earliest or day > time.date(Clock.now()) {
+    refusal = error.bad_request("can't be before {earliest_is}, or after today", code: "bad_date")
+    fail error.with_field(refusal, field, logged_as: "{field}")
+  }
+}

@@ -8,6 +8,7 @@ import server/test_db
 import ./access { Role }
 import ./database
 import ./main as server
+import ./warranty
 
 const admin_token: Str = "the admin's token for tests"
 
@@ -38,4 +39,9 @@ pub fn add_contract() {
 pub fn add_batch(code: Str, size: Int) -> Reply {
   body = json.object().put("code", code).put("contract_id", 1).put("size", size)
   admin().post("/batches", body.finish())
+}
+
+pub fn buy(batch: Str, on_day: Str, serials: [Str], price: warranty.Money = 40) -> Reply {
+  body = json.object().put("batch", batch).put("purchased_on", on_day).put("unit_price", price)
+  admin().post("/purchases", body.put("serials", serials).finish())
 }

@@ -14,11 +14,15 @@ import ./accounts
 import ./batches
 import ./contracts
 import ./database
+import ./meters
+import ./purchases
 
 fn add_routes(edit router: http.Router<Text>) {
   accounts.add_routes(edit router)
   contracts.add_routes(edit router)
   batches.add_routes(edit router)
+  purchases.add_routes(edit router)
+  meters.add_routes(edit router)
   router.health("/healthz", () => true)
 }
 

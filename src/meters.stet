@@ -1,0 +1,74 @@
+// Meters, by serial number. A meter has no warranty of its own. It points to a purchase, which has.
+import error
+import json { Json }
+import sql { Row, Writable }
+import time { Date }
+import server/db { Tx }
+import server/http { SignedIn }
+import server/row
+import server/verbs { Verbs }
+import ./access { Meters }
+import ./batches { Batch }
+import ./fields { Code }
+
+pub fn add_routes(edit router: http.Router<Text>) {
+  router.query("GET /meters/:serial", show_meter)
+}
+
+pub data Meter is Json, Row {
+  serial: Text,
+  batch: Text,
+  received_on: Date,
+  purchase_id: Int,
+  purchased_on: Date,
+  covered_through: Date,
+}
+
+// Fails with 404 if there's no such meter.
+pub fn with_serial(edit tx: Tx, serial: Str) -> Meter {
+  found = tx.one<Meter>("""
+    select meter.serial, batch.code as batch, meter.received_on,
+      meter.purchase_id, purchase.purchased_on, purchase.covered_through
+    from {access.meters()}
+    join {access.batches()} on batch.id = meter.batch_id
+    join {access.purchases()} on purchase.id = meter.purchase_id
+    where meter.serial = {serial}
+    """)
+  found else fail error.not_found("There's no meter with that serial number.")
+}
+
+fn show_meter(_: SignedIn<Text>, edit tx: Tx, serial: Code) -> Meter {
+  with_serial(edit tx, serial)
+}
+
+data NewMeter is Row { serial: Text, batch_id: Int, purchase_id: Int, received_on: Date }
+
+// Adds new meters to a batch, under the warranty of a purchase. The serials have to be distinct.
+pub fn register(
+  edit tx: Tx,
+  table_rows: Writable<Meters, sql.Everyone>,
+  serials: [Code],
+  batch: Batch,
+  purchase_id: Int,
+  received_on: Date,
+) {
+  taken = tx.one<Text>(
+    "select serial from {access.meters()} where serial = any({serials}) order by serial limit 1"
+  )
+  if taken is some(serial) {
+    fail fields.about(serial, error.conflict("is already registered", code: "serial_taken"))
+  }
+
+  registered =
+    row.required(tx.one<Int>("select count(*) from {access.meters()} where batch_id = {batch.id}"))
+  if serials.size > batch.size - registered {
+    fail error.conflict(
+      "The batch has {batch.size} meters, and {registered} are already registered.",
+      code: "batch_full",
+    )
+  }
+
+  batch_id = batch.id.value
+  new = serials.map(serial => NewMeter { serial, batch_id, purchase_id, received_on })
+  _ = tx.insert_all(table_rows, new)
+}

@@ -1,0 +1,61 @@
+// Purchases from the factory. Each starts the warranty of the meters that it lists.
+import json { Json }
+import sql { Row }
+import time { Date }
+import server/db { Page, Tx }
+import server/http { Created, SignedIn }
+import server/row
+import server/verbs { Verbs }
+import ./access { Admin }
+import ./batches
+import ./fields { Code, Paging, Serials }
+import ./meters
+import ./warranty { Price }
+
+pub fn add_routes(edit router: http.Router<Text>) {
+  router.with(fields.long_lists, group => group.change("POST /purchases", add_purchase))
+  router.read("GET /purchases", list_purchases)
+  router.change("DELETE /purchases/:id", remove_purchase)
+}
+
+data NewPurchase is Json { batch: Code, purchased_on: Date, unit_price: Price, serials: Serials }
+
+data Purchase is Json, Row {
+  id: Int,
+  batch_id: Int,
+  purchased_on: Date,
+  unit_price: Price,
+  covered_through: Date,
+}
+
+fn add_purchase(admin: Admin, edit tx: Tx, new: NewPurchase) -> Created<Purchase> {
+  fields.check_distinct(new.serials)
+  fields.check_day("purchased_on", new.purchased_on, time.date(Moment.epoch()), "1970")
+  batch = batches.named(edit tx, new.batch)
+  covered_through = warranty.last_covered_day(new.purchased_on, batch.warranty_months)
+    else panic("a purchase isn't in the future")
+
+  purchase = row.required(tx.execute_one<Purchase>("""
+    insert into {access.purchases_for(admin)} (batch_id, purchased_on, unit_price, covered_through)
+    values ({batch.id}, {new.purchased_on}, {new.unit_price}, {covered_through}) returning *
+    """))
+  meters.register(
+    edit tx,
+    access.meters_for(admin),
+    new.serials,
+    batch,
+    purchase.id,
+    new.purchased_on,
+  )
+  Created(purchase)
+}
+
+fn list_purchases(_: SignedIn<Text>, paging: Paging) -> Page<Purchase> {
+  db.page<Purchase>(access.purchases(), "id", paging.page())
+}
+
+// For a purchase that was entered by mistake. Its meters go with it.
+fn remove_purchase(admin: Admin, edit tx: Tx, id: Int) {
+  tx.execute("delete from {access.meters_for(admin)} where purchase_id = {id}")
+  tx.must_change("delete from {access.purchases_for(admin)} where id = {id}")
+}

@@ -1,13 +1,15 @@
 // Who is calling, and which tables they may write to. Anyone who's signed in may read the warranty
 // records. A table can only be written through a function here, which asks for the right role.
 
+import error
 import json { Json }
 import keys
 import sql { Everyone, Row, Rows, Writable }
 import server/auth
-import server/http { Staff }
+import server/http { SignedIn, Staff }
 import server/row_ids
 import server/tables
+import server/verbs { NoDatabase }
 
 // ## Callers
 
@@ -17,6 +19,23 @@ pub Role is Json
 pub Role is Row
 
 pub type Admin = Staff<Text>
+
+pub check Technician { pub id: Int }
+
+pub Technician is verbs.Caller<Text> {
+  checks = ["technician"]
+  fn admit(take by: SignedIn<Text>, _given: (), edit _tx: NoDatabase) -> Technician {
+    Technician { id: id_if_role(by, :technician) }
+  }
+}
+
+// The roles aren't ranks. Not even an admin may do another's job.
+fn id_if_role(caller: SignedIn<Text>, role: Role) -> Int {
+  claim if succeeds { caller.role == Int(role) }
+
+  if caller.role != Int(role) { fail error.forbidden("That's for the role {role}.") }
+  caller.id.to_int() else panic("sign_in gives an account's number")
+}
 
 // The first migration adds this account.
 pub const first_admin_id = 1
@@ -83,3 +102,14 @@ Meters is tables.Shared { name = "meter" }
 
 pub fn meters() -> Rows<Meters> { Meters.rows().read_only() }
 pub fn meters_for(_: Admin) -> Writable<Meters, Everyone> { Meters.rows() }
+
+pub type Claims {}
+Claims is tables.Shared { name = "claim" }
+
+pub Claims is row_ids.Table {
+  Key = Int
+  fn column() -> row_ids.Column { Claims.whole().ids_in("id") }
+}
+
+pub fn claims() -> Rows<Claims> { Claims.rows().read_only() }
+pub fn claims_for(_: Technician) -> Writable<Claims, Everyone> { Claims.rows() }

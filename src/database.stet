@@ -62,5 +62,19 @@ pub Migrations is db.Schema {
         create index meter_by_purchase on meter (purchase_id)
         """,
     ),
+    db.step(
+      "create_claim",
+      """
+        create table claim (
+          id bigserial primary key,
+          serial text not null references meter,
+          failed_on date not null,
+          symptom text not null,
+          is_in_warranty boolean not null,
+          logged_by bigint not null references account,
+          logged_at timestamptz not null default now());
+        create unique index one_claim_per_meter on claim (serial)
+        """,
+    ),
   ]
 }

@@ -7,6 +7,9 @@ import server/owned
 pub type Name = Text
   where not it.is_blank() and it.char_count() <= 100, "must have 1 to 100 characters"
 
+pub type Remark = Text
+  where not it.is_blank() and it.char_count() <= 2000, "must have 1 to 2,000 characters"
+
 // A serial number, a batch's code or a box's label. Each has one spelling, so that a meter can't be
 // counted twice as "ab1" and "AB1".
 pub type Code = Text where is_code(it), "must be 1 to 64 capital letters, digits, - or _"

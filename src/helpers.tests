@@ -45,3 +45,30 @@ pub fn buy(batch: Str, on_day: Str, serials: [Str], price: warranty.Money = 40) 
   body = json.object().put("batch", batch).put("purchased_on", on_day).put("unit_price", price)
   admin().post("/purchases", body.put("serials", serials).finish())
 }
+
+pub data Team { technician: TestClient, stores: TestClient, factory: TestClient }
+
+// The meters that `with_team` buys are covered through 2027-01-15.
+pub const in_warranty: Str = "2026-06-01"
+pub const too_late: Str = "2027-02-01"
+
+// Starts with batch A, whose meters A0 to A9 cost 40 each, and batch B, whose 10 are all unused.
+pub fn with_team(scene: fn(Team)) {
+  with_server(() => {
+    add_contract()
+    for code in ["A", "B"] { expect add_batch(code, size: 10).status() == 201 }
+    serials = List.filled_by(10, n => "A{n}")
+    expect buy("A", "2025-01-15", serials.map(serial => serial[..])).status() == 201
+
+    scene(Team {
+      technician: add_account(:technician),
+      stores: add_account(:stores),
+      factory: add_account(:factory),
+    })
+  })
+}
+
+pub fn Team.log(self, serial: Str, failed_on: Str = in_warranty) -> Reply {
+  body = json.object().put("serial", serial).put("failed_on", failed_on)
+  @technician.post("/claims", body.put("symptom", "Blank display").finish())
+}

@@ -12,8 +12,10 @@ import server/http
 import ./access { Role }
 import ./accounts
 import ./batches
+import ./claims
 import ./contracts
 import ./database
+import ./failures
 import ./meters
 import ./purchases
 
@@ -23,6 +25,8 @@ fn add_routes(edit router: http.Router<Text>) {
   batches.add_routes(edit router)
   purchases.add_routes(edit router)
   meters.add_routes(edit router)
+  failures.add_routes(edit router)
+  claims.add_routes(edit router)
   router.health("/healthz", () => true)
 }
 

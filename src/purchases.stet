@@ -1,4 +1,5 @@
 // Purchases from the factory. Each starts the warranty of the meters that it lists.
+import error
 import json { Json }
 import sql { Row }
 import time { Date }
@@ -56,6 +57,14 @@ fn list_purchases(_: SignedIn<Text>, paging: Paging) -> Page<Purchase> {
 
 // For a purchase that was entered by mistake. Its meters go with it.
 fn remove_purchase(admin: Admin, edit tx: Tx, id: Int) {
+  claimed = tx.one<Int>("""
+    select claim.id from {access.claims()} join {access.meters()} on meter.serial = claim.serial
+    where meter.purchase_id = {id} limit 1
+    """)
+  if claimed is some(claim_id) {
+    fail error.conflict("Claim {claim_id} is for one of its meters.", code: "in_use")
+  }
+
   tx.execute("delete from {access.meters_for(admin)} where purchase_id = {id}")
   tx.must_change("delete from {access.purchases_for(admin)} where id = {id}")
 }

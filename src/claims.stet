@@ -1,0 +1,69 @@
+// Reads claims. Each is shown with the status that warranty.stet works out from its facts.
+import error
+import format { Flat }
+import json { Json }
+import sql { Row }
+import time { Date }
+import server/db { Page, Tx }
+import server/http { SignedIn }
+import server/row_ids { Id }
+import server/verbs { Verbs }
+import ./access { Claims }
+import ./fields { Code, Paging }
+import ./warranty { Facts, Status }
+
+pub fn add_routes(edit router: http.Router<Text>) {
+  router.read("GET /claims", list_claims)
+  router.query("GET /claims/:id", show_claim)
+}
+
+pub data Details is Json, Row {
+  id: Id<Claims>,
+  serial: Text,
+  batch: Text,
+  failed_on: Date,
+  covered_through: Date,
+  symptom: Text,
+  logged_by: Int,
+  logged_at: Moment,
+}
+
+pub data Claim is Row { details: Details, facts: Facts }
+
+pub fn all() -> sql.Rows<Claim> {
+  """
+    select claim.*, batch.code as batch, purchase.covered_through,
+      false as is_shipped, null::text as verdict, false as is_batch_faulty,
+      null::text as remedy, false as is_labor_paid
+    from {access.claims()}
+    join {access.meters()} on meter.serial = claim.serial
+    join {access.batches()} on batch.id = meter.batch_id
+    join {access.purchases()} on purchase.id = meter.purchase_id
+    """
+}
+
+// Fails with 404 if there's no such claim.
+pub fn with_id(edit tx: Tx, id: Int) -> Claim { error.found(tx.find<Claim>(all(), id)) }
+
+pub data ClaimView is Json { details: Flat<Details>, status: Status, is_in_warranty: Bool }
+
+pub fn Claim.view(self) -> ClaimView {
+  ClaimView {
+    details: Flat(@details),
+    status: @facts.status(),
+    is_in_warranty: @facts.is_in_warranty,
+  }
+}
+
+fn show_claim(_: SignedIn<Text>, edit tx: Tx, id: Int) -> ClaimView { with_id(edit tx, id).view() }
+
+data Filter is http.Query { serial: Code? = none, batch: Code? = none }
+
+fn list_claims(_: SignedIn<Text>, filter: Filter, paging: Paging) -> Page<ClaimView> {
+  var rows = all()
+  if filter.serial is some(serial) { rows = rows.where("serial = {serial}") }
+  if filter.batch is some(batch) { rows = rows.where("batch = {batch}") }
+
+  page = db.page<Claim>(rows, "id", paging.page())
+  Page { items: page.items.map(item => item.view()), next: page.next }
+}

@@ -1,0 +1,43 @@
+// Technicians log failures. Each opens a claim.
+import error
+import json { Json }
+import time { Date }
+import server/db { Tx }
+import server/http { Created }
+import server/row
+import server/verbs { Verbs }
+import ./access { Technician }
+import ./claims { ClaimView }
+import ./fields { Code, Remark }
+import ./meters
+import ./warranty
+
+pub fn add_routes(edit router: http.Router<Text>) {
+  router.change("POST /claims", log_failure)
+  router.change("DELETE /claims/:id", withdraw)
+}
+
+data Failure is Json { serial: Code, failed_on: Date, symptom: Remark }
+
+// A failure after the warranty is logged too. It may count toward its batch, and be revived.
+fn log_failure(technician: Technician, edit tx: Tx, failure: Failure) -> Created<ClaimView> {
+  meter = meters.with_serial(edit tx, failure.serial)
+  fields.check_day("failed_on", failure.failed_on, meter.received_on, "the meter was received")
+
+  if tx.one<Int>("select id from {access.claims()} where serial = {meter.serial}") is some(other) {
+    fail error.conflict("Claim {other} is for that meter.", code: "already_claimed")
+  }
+
+  is_in_warranty = warranty.is_in_warranty(failure.failed_on, meter.covered_through)
+  id = row.required(tx.execute_one<Int>("""
+    insert into {access.claims_for(technician)} (serial, failed_on, symptom, is_in_warranty, logged_by)
+    values ({meter.serial}, {failure.failed_on}, {failure.symptom}, {is_in_warranty}, {technician.id})
+    returning id
+    """))
+  Created(claims.with_id(edit tx, id).view())
+}
+
+// For a failure that was logged by mistake.
+fn withdraw(technician: Technician, edit tx: Tx, id: Int) {
+  tx.must_change("delete from {access.claims_for(technician)} where id = {id}")
+}

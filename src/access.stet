@@ -29,6 +29,15 @@ pub Technician is verbs.Caller<Text> {
   }
 }
 
+pub check Stores { pub id: Int }
+
+pub Stores is verbs.Caller<Text> {
+  checks = ["stores"]
+  fn admit(take by: SignedIn<Text>, _given: (), edit _tx: NoDatabase) -> Stores {
+    Stores { id: id_if_role(by, :stores) }
+  }
+}
+
 // The roles aren't ranks. Not even an admin may do another's job.
 fn id_if_role(caller: SignedIn<Text>, role: Role) -> Int {
   claim if succeeds { caller.role == Int(role) }
@@ -113,3 +122,15 @@ pub Claims is row_ids.Table {
 
 pub fn claims() -> Rows<Claims> { Claims.rows().read_only() }
 pub fn claims_for(_: Technician) -> Writable<Claims, Everyone> { Claims.rows() }
+pub fn claims_to_pack(_: Stores) -> Writable<Claims, Everyone> { Claims.rows() }
+
+pub type Boxes {}
+Boxes is tables.Shared { name = "box" }
+
+pub Boxes is row_ids.Table {
+  Key = Int
+  fn column() -> row_ids.Column { Boxes.whole().ids_in("id") }
+}
+
+pub fn boxes() -> Rows<Boxes> { Boxes.rows().read_only() }
+pub fn boxes_for(_: Stores) -> Writable<Boxes, Everyone> { Boxes.rows() }

@@ -26,6 +26,8 @@ pub data Details is Json, Row {
   symptom: Text,
   logged_by: Int,
   logged_at: Moment,
+  box: Text?,
+  shipped_on: Date?,
 }
 
 pub data Claim is Row { details: Details, facts: Facts }
@@ -33,12 +35,14 @@ pub data Claim is Row { details: Details, facts: Facts }
 pub fn all() -> sql.Rows<Claim> {
   """
     select claim.*, batch.code as batch, purchase.covered_through,
-      false as is_shipped, null::text as verdict, false as is_batch_faulty,
+      box.label as box, box.shipped_on, box.id is not null as is_shipped,
+      null::text as verdict, false as is_batch_faulty,
       null::text as remedy, false as is_labor_paid
     from {access.claims()}
     join {access.meters()} on meter.serial = claim.serial
     join {access.batches()} on batch.id = meter.batch_id
     join {access.purchases()} on purchase.id = meter.purchase_id
+    left join {access.boxes()} on box.id = claim.box_id
     """
 }
 
@@ -57,12 +61,13 @@ pub fn Claim.view(self) -> ClaimView {
 
 fn show_claim(_: SignedIn<Text>, edit tx: Tx, id: Int) -> ClaimView { with_id(edit tx, id).view() }
 
-data Filter is http.Query { serial: Code? = none, batch: Code? = none }
+data Filter is http.Query { serial: Code? = none, batch: Code? = none, box: Code? = none }
 
 fn list_claims(_: SignedIn<Text>, filter: Filter, paging: Paging) -> Page<ClaimView> {
   var rows = all()
   if filter.serial is some(serial) { rows = rows.where("serial = {serial}") }
   if filter.batch is some(batch) { rows = rows.where("batch = {batch}") }
+  if filter.box is some(box) { rows = rows.where("box = {box}") }
 
   page = db.page<Claim>(rows, "id", paging.page())
   Page { items: page.items.map(item => item.view()), next: page.next }

@@ -76,5 +76,17 @@ pub Migrations is db.Schema {
         create unique index one_claim_per_meter on claim (serial)
         """,
     ),
+    db.step(
+      "create_box",
+      """
+        create table box (
+          id bigserial primary key,
+          label text not null unique,
+          shipped_on date not null,
+          shipped_by bigint not null references account);
+        alter table claim add box_id bigint references box;
+        create index claim_by_box on claim (box_id, id)
+        """,
+    ),
   ]
 }

@@ -39,5 +39,9 @@ fn log_failure(technician: Technician, edit tx: Tx, failure: Failure) -> Created
 
 // For a failure that was logged by mistake.
 fn withdraw(technician: Technician, edit tx: Tx, id: Int) {
+  if claims.with_id(edit tx, id).facts.is_shipped {
+    fail error.conflict("That meter has gone to the factory.", code: "already_shipped")
+  }
+
   tx.must_change("delete from {access.claims_for(technician)} where id = {id}")
 }

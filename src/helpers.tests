@@ -72,3 +72,16 @@ pub fn Team.log(self, serial: Str, failed_on: Str = in_warranty) -> Reply {
   body = json.object().put("serial", serial).put("failed_on", failed_on)
   @technician.post("/claims", body.put("symptom", "Blank display").finish())
 }
+
+pub fn Team.ship(self, label: Str, serials: [Str], on_day: Str = "2027-02-15") -> Reply {
+  body = json.object().put("label", label).put("shipped_on", on_day).put("serials", serials)
+  @stores.post("/boxes", body.finish())
+}
+
+// A field of the meter's latest claim, as JSON.
+pub fn Team.latest(self, serial: Str, field: Str) -> Text {
+  found = @stores.get("/claims?serial={serial}")
+  found.json_at("items.{found.int_at("items.size") - 1}.{field}")
+}
+
+pub fn Team.status(self, serial: Str) -> Text { @latest(serial, "status").trim_chars("\"") }

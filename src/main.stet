@@ -12,6 +12,7 @@ import server/http
 import ./access { Role }
 import ./accounts
 import ./batches
+import ./boxes
 import ./claims
 import ./contracts
 import ./database
@@ -27,6 +28,7 @@ fn add_routes(edit router: http.Router<Text>) {
   meters.add_routes(edit router)
   failures.add_routes(edit router)
   claims.add_routes(edit router)
+  boxes.add_routes(edit router)
   router.health("/healthz", () => true)
 }
 

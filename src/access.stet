@@ -38,6 +38,15 @@ pub Stores is verbs.Caller<Text> {
   }
 }
 
+pub check Factory { pub id: Int }
+
+pub Factory is verbs.Caller<Text> {
+  checks = ["factory"]
+  fn admit(take by: SignedIn<Text>, _given: (), edit _tx: NoDatabase) -> Factory {
+    Factory { id: id_if_role(by, :factory) }
+  }
+}
+
 // The roles aren't ranks. Not even an admin may do another's job.
 fn id_if_role(caller: SignedIn<Text>, role: Role) -> Int {
   claim if succeeds { caller.role == Int(role) }
@@ -122,6 +131,7 @@ pub Claims is row_ids.Table {
 
 pub fn claims() -> Rows<Claims> { Claims.rows().read_only() }
 pub fn claims_for(_: Technician) -> Writable<Claims, Everyone> { Claims.rows() }
+pub fn claims_to_judge(_: Factory) -> Writable<Claims, Everyone> { Claims.rows() }
 pub fn claims_to_pack(_: Stores) -> Writable<Claims, Everyone> { Claims.rows() }
 
 pub type Boxes {}

@@ -23,12 +23,15 @@ pub data ShippedBox is Json, Row {
   shipped_on: Date,
   shipped_by: Int,
   meters: Int,
+  unanswered: Int,
 }
 
 fn with_counts() -> sql.Rows<ShippedBox> {
   """
-    select box.*, (select count(*) from {access.claims()} where box_id = box.id) as meters
-    from {access.boxes()}
+    select box.*, packed.meters, packed.unanswered
+    from {access.boxes()} cross join lateral (
+      select count(*) as meters, count(*) filter (where verdict is null) as unanswered
+      from {access.claims()} where box_id = box.id) as packed
     """
 }
 
@@ -74,6 +77,10 @@ fn show_box(_: SignedIn<Text>, edit tx: Tx, label: Code) -> ShippedBox { labeled
 // For a box that was entered by mistake, or came back unopened. Its claims wait for another.
 fn unpack(stores: Stores, edit tx: Tx, label: Code) {
   box = labeled(edit tx, label)
+  if box.unanswered < box.meters {
+    fail error.conflict("The factory has begun to answer for that box.", code: "in_use")
+  }
+
   tx.execute("update {access.claims_to_pack(stores)} set box_id = null where box_id = {box.id}")
   tx.must_change("delete from {access.boxes_for(stores)} where id = {box.id}")
 }

@@ -28,6 +28,9 @@ pub data Details is Json, Row {
   logged_at: Moment,
   box: Text?,
   shipped_on: Date?,
+  verdict_note: Text?,
+  judged_by: Int?,
+  judged_at: Moment?,
 }
 
 pub data Claim is Row { details: Details, facts: Facts }
@@ -36,7 +39,7 @@ pub fn all() -> sql.Rows<Claim> {
   """
     select claim.*, batch.code as batch, purchase.covered_through,
       box.label as box, box.shipped_on, box.id is not null as is_shipped,
-      null::text as verdict, false as is_batch_faulty,
+      false as is_batch_faulty,
       null::text as remedy, false as is_labor_paid
     from {access.claims()}
     join {access.meters()} on meter.serial = claim.serial
@@ -48,6 +51,10 @@ pub fn all() -> sql.Rows<Claim> {
 
 // Fails with 404 if there's no such claim.
 pub fn with_id(edit tx: Tx, id: Int) -> Claim { error.found(tx.find<Claim>(all(), id)) }
+
+pub fn of_meter(edit tx: Tx, serial: Str) -> List<Claim> {
+  tx.all<Claim>("select * from {all()} as found where serial = {serial} order by id")
+}
 
 pub data ClaimView is Json { details: Flat<Details>, status: Status, is_in_warranty: Bool }
 

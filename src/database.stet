@@ -1,5 +1,6 @@
 // The tables, and the rules that the database keeps whichever route or program writes to them.
 import server/db
+import server/db_rules
 import server/idempotency_sql
 
 pub type Migrations {}
@@ -87,6 +88,27 @@ pub Migrations is db.Schema {
         alter table claim add box_id bigint references box;
         create index claim_by_box on claim (box_id, id)
         """,
+    ),
+    // However often a meter is rejected, at most one of its claims is open or confirmed.
+    db.step(
+      "add_verdict",
+      """
+        alter table claim
+          add verdict text check (verdict in ('confirmed', 'rejected')),
+          add verdict_note text,
+          add judged_by bigint references account,
+          add judged_at timestamptz,
+          add constraint judged_after_shipping check (verdict is null or box_id is not null);
+        drop index one_claim_per_meter;
+        create unique index one_claim_per_meter on claim (serial)
+          where verdict is distinct from 'rejected';
+        create index claim_by_serial on claim (serial)
+        """,
+    ),
+    db_rules.on_update(
+      "confirmation_is_final",
+      "claim",
+      "old.verdict is distinct from 'confirmed' or new.verdict = 'confirmed'",
     ),
   ]
 }

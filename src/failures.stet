@@ -7,7 +7,7 @@ import server/http { Created }
 import server/row
 import server/verbs { Verbs }
 import ./access { Technician }
-import ./claims { ClaimView }
+import ./claims { Claim, ClaimView }
 import ./fields { Code, Remark }
 import ./meters
 import ./warranty
@@ -24,9 +24,7 @@ fn log_failure(technician: Technician, edit tx: Tx, failure: Failure) -> Created
   meter = meters.with_serial(edit tx, failure.serial)
   fields.check_day("failed_on", failure.failed_on, meter.received_on, "the meter was received")
 
-  if tx.one<Int>("select id from {access.claims()} where serial = {meter.serial}") is some(other) {
-    fail error.conflict("Claim {other} is for that meter.", code: "already_claimed")
-  }
+  for earlier in claims.of_meter(edit tx, meter.serial) { check_follows(earlier, failure) }
 
   is_in_warranty = warranty.is_in_warranty(failure.failed_on, meter.covered_through)
   id = row.required(tx.execute_one<Int>("""
@@ -35,6 +33,17 @@ fn log_failure(technician: Technician, edit tx: Tx, failure: Failure) -> Created
     returning id
     """))
   Created(claims.with_id(edit tx, id).view())
+}
+
+// A meter whose fault was rejected may go back into service, and fail again.
+fn check_follows(earlier: Claim, failure: Failure) {
+  if earlier.facts.verdict != :rejected {
+    id = earlier.details.id.value
+    fail error.conflict("Claim {id} is for that meter.", code: "already_claimed")
+  }
+
+  shipped_on = earlier.details.shipped_on else panic("only a shipped meter has a verdict")
+  fields.check_day("failed_on", failure.failed_on, shipped_on, "the meter was last shipped")
 }
 
 // For a failure that was logged by mistake.

@@ -85,3 +85,9 @@ pub fn Team.latest(self, serial: Str, field: Str) -> Text {
 }
 
 pub fn Team.status(self, serial: Str) -> Text { @latest(serial, "status").trim_chars("\"") }
+
+pub fn Team.judge(self, label: Str, serials: [Str], verdict: warranty.Verdict) -> Reply {
+  answers =
+    serials.map(serial => json.object().put("serial", serial).put("verdict", verdict).finish())
+  @factory.post("/boxes/{label}/verdicts", `{"verdicts":[` + answers.join(",") + "]}")
+}

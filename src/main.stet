@@ -19,6 +19,7 @@ import ./database
 import ./failures
 import ./meters
 import ./purchases
+import ./verdicts
 
 fn add_routes(edit router: http.Router<Text>) {
   accounts.add_routes(edit router)
@@ -29,6 +30,7 @@ fn add_routes(edit router: http.Router<Text>) {
   failures.add_routes(edit router)
   claims.add_routes(edit router)
   boxes.add_routes(edit router)
+  verdicts.add_routes(edit router)
   router.health("/healthz", () => true)
 }
 

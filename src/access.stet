@@ -107,6 +107,7 @@ pub Batches is row_ids.Table {
 }
 
 pub fn batches() -> Rows<Batches> { Batches.rows().read_only() }
+pub fn batches_to_review(_: Factory) -> Writable<Batches, Everyone> { Batches.rows() }
 pub fn batches_for(_: Admin) -> Writable<Batches, Everyone> { Batches.rows() }
 
 pub type Purchases {}

@@ -1,19 +1,21 @@
-// Production batches. A batch's size is what its failure rate is measured against.
+// Production batches, and the watch on their failure rates.
 import error
 import json { Json }
-import sql { Row }
+import sql { Everyone, Row, Writable }
 import server/db { Page, Tx }
 import server/http { Created, SignedIn }
+import server/row
 import server/row_ids { Id }
 import server/verbs { Verbs }
 import ./access { Admin, Batches }
 import ./fields { Code, Paging }
-import ./warranty { BatchSize, Percent, Months }
+import ./warranty { BatchSize, FaultCount, Percent, Months }
 
 pub fn add_routes(edit router: http.Router<Text>) {
   router.change("POST /batches", add_batch)
   router.read("GET /batches", list_batches)
   router.query("GET /batches/:code", show_batch)
+  router.change("PUT /batches/:code/size", resize)
   router.change("DELETE /batches/:code", remove_batch)
 }
 
@@ -24,11 +26,16 @@ pub data Batch is Json, Row {
   size: BatchSize,
   warranty_months: Months,
   threshold_percent: Percent,
+  confirmed_faults: FaultCount,
+  failure_percent: Percent,
+  faulty_since: Moment?,
 }
 
+// The rate is rounded up, so that it shows as above the threshold just when it is.
 fn with_terms() -> sql.Rows<Batch> {
   """
-    select batch.*, contract.warranty_months, contract.threshold_percent
+    select batch.*, contract.warranty_months, contract.threshold_percent,
+      ceil(confirmed_faults * 10000.0 / size) / 100 as failure_percent
     from {access.batches()} join {access.contracts()} on contract.id = batch.contract_id
     """
 }
@@ -63,11 +70,48 @@ fn list_batches(_: SignedIn<Text>, paging: Paging) -> Page<Batch> {
 
 fn show_batch(_: SignedIn<Text>, edit tx: Tx, code: Code) -> Batch { named(edit tx, code) }
 
+data NewSize is Json { size: BatchSize }
+
+// For a size that was wrong, or a batch that the factory has sent more of.
+fn resize(admin: Admin, edit tx: Tx, code: Code, new: NewSize) -> Batch {
+  batch = named(edit tx, code)
+  registered = count_meters(edit tx, batch)
+  if new.size < registered {
+    fail error.conflict("{registered} of its meters are registered.", code: "too_small")
+  }
+
+  batches = access.batches_for(admin)
+  tx.must_change("update {batches} set size = {new.size} where id = {batch.id}")
+  review(edit tx, batches, code)
+  named(edit tx, code)
+}
+
+pub fn count_meters(edit tx: Tx, batch: Batch) -> Int {
+  row.required(tx.one<Int>("select count(*) from {access.meters()} where batch_id = {batch.id}"))
+}
+
+// Counts the batch's faults afresh, and marks it faulty if it's past the threshold. Call this in
+// any transaction that changes its rate. The mark is for good, since claims get paid on it.
+pub fn review(edit tx: Tx, batches: Writable<Batches, Everyone>, code: Str) {
+  batch = named(edit tx, code)
+  faults = row.required(tx.one<FaultCount>("""
+    select count(distinct claim.serial)
+    from {access.claims()} join {access.meters()} on meter.serial = claim.serial
+    where meter.batch_id = {batch.id} and claim.verdict = 'confirmed'
+    """))
+  tx.must_change("update {batches} set confirmed_faults = {faults} where id = {batch.id}")
+
+  is_past = warranty.is_past_threshold(faults, batch.size, batch.threshold_percent)
+  if is_past and batch.faulty_since is none {
+    tx.must_change("update {batches} set faulty_since = now() where id = {batch.id}")
+    tx.log_after_commit("batch {batch.id.value} is faulty, with {faults} faults in {batch.size}")
+  }
+}
+
 // For a batch that was entered by mistake.
 fn remove_batch(admin: Admin, edit tx: Tx, code: Code) {
   batch = named(edit tx, code)
-  if tx.one<Int>("select 1 from {access.meters()} where batch_id = {batch.id} limit 1")
-      is not none {
+  if count_meters(edit tx, batch) > 0 {
     fail error.conflict("The batch has meters.", code: "in_use")
   }
 

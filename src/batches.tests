@@ -1,6 +1,7 @@
 import keys
+import tasks
 import server/scenarios
-import ./helpers { admin, with_server }
+import ./helpers { admin, too_late, with_server, with_team }
 
 with scenarios, Keys, keys.KeyChecks = helpers.test_keys()
 
@@ -20,5 +21,67 @@ test "a batch has one code and its contract's terms, and can be removed" {
 
     expect admin().delete("/batches/A").status() == 204
     expect admin().get("/batches/A").status() == 404
+  })
+}
+
+test "passing the threshold revives the batch's expired claims, and no others" {
+  with_team(team => {
+    _ = helpers.buy("B", "2025-01-15", ["B1"])
+    _ = team.send_back("B1", too_late)
+    _ = team.send_back("A0", too_late, :rejected)
+    _ = team.send_back("A1", too_late)
+    _ = team.send_back("A2")
+    expect admin().get("/batches/A").json_at("failure_percent") == "20.00"
+    expect not helpers.is_faulty("A") and team.status("A1") == "expired"
+
+    _ = team.send_back("A3", too_late)
+    expect helpers.is_faulty("A") and not helpers.is_faulty("B")
+    expect team.status("A1") == "owed" and team.latest("A1", "is_revived") == "true"
+    expect team.status("A2") == "owed" and team.latest("A2", "is_revived") == "false"
+    expect team.status("A3") == "owed"
+    expect team.status("A0") == "rejected" and team.status("B1") == "expired"
+  })
+}
+
+test "only confirmed faults count, and each serial number once" {
+  with_team(team => {
+    _ = team.log("A0")
+    _ = team.log("A1")
+    _ = team.ship("X", ["A1"])
+    _ = team.send_back("A2", verdict: :rejected)
+    for _ in 0..2 { _ = team.send_back("A3", verdict: :rejected) }
+    id = team.send_back("A3")
+    for _ in 0..3 {
+      expect team.judge("BOX{id}", ["A3"], :confirmed).status() == 200
+    }
+
+    expect admin().get("/batches/A").int_at("confirmed_faults") == 1
+    expect not helpers.is_faulty("A")
+  })
+}
+
+test "verdicts that arrive at once pass the threshold together" {
+  with_team(team => {
+    for n in 0..3 {
+      _ = team.log("A{n}")
+      _ = team.ship("X{n}", ["A{n}"])
+    }
+
+    expect tasks.map_index(3, n => team.judge("X{n}", ["A{n}"], :confirmed).status()) == [200; 3]
+    expect admin().get("/batches/A").int_at("confirmed_faults") == 3 and helpers.is_faulty("A")
+  })
+}
+
+fn set_size(size: Int) -> scenarios.Reply { admin().put("/batches/A/size", "\{\"size\":{size}}") }
+
+test "a corrected size can make a batch faulty, but can't undo that" {
+  with_team(team => {
+    expect set_size(9).text_at("code") == "too_small"
+    expect set_size(15).status() == 200
+    for n in 0..3 { _ = team.send_back("A{n}", too_late) }
+    expect team.status("A0") == "expired"
+
+    expect set_size(14).json_at("failure_percent") == "21.43" and team.status("A0") == "owed"
+    expect set_size(1000).json_at("failure_percent") == "0.30" and team.status("A0") == "owed"
   })
 }

@@ -39,7 +39,7 @@ pub fn all() -> sql.Rows<Claim> {
   """
     select claim.*, batch.code as batch, purchase.covered_through,
       box.label as box, box.shipped_on, box.id is not null as is_shipped,
-      false as is_batch_faulty,
+      batch.faulty_since is not null as is_batch_faulty,
       null::text as remedy, false as is_labor_paid
     from {access.claims()}
     join {access.meters()} on meter.serial = claim.serial
@@ -56,13 +56,19 @@ pub fn of_meter(edit tx: Tx, serial: Str) -> List<Claim> {
   tx.all<Claim>("select * from {all()} as found where serial = {serial} order by id")
 }
 
-pub data ClaimView is Json { details: Flat<Details>, status: Status, is_in_warranty: Bool }
+pub data ClaimView is Json {
+  details: Flat<Details>,
+  status: Status,
+  is_in_warranty: Bool,
+  is_revived: Bool,
+}
 
 pub fn Claim.view(self) -> ClaimView {
   ClaimView {
     details: Flat(@details),
     status: @facts.status(),
     is_in_warranty: @facts.is_in_warranty,
+    is_revived: @facts.is_revived(),
   }
 }
 

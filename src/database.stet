@@ -110,5 +110,18 @@ pub Migrations is db.Schema {
       "claim",
       "old.verdict is distinct from 'confirmed' or new.verdict = 'confirmed'",
     ),
+    db.step(
+      "add_failure_rate",
+      """
+        alter table batch
+          add confirmed_faults integer not null default 0,
+          add faulty_since timestamptz
+        """,
+    ),
+    db_rules.on_update(
+      "faulty_is_final",
+      "batch",
+      "old.faulty_since is null or new.faulty_since = old.faulty_since",
+    ),
   ]
 }

@@ -91,3 +91,18 @@ pub fn Team.judge(self, label: Str, serials: [Str], verdict: warranty.Verdict) -
     serials.map(serial => json.object().put("serial", serial).put("verdict", verdict).finish())
   @factory.post("/boxes/{label}/verdicts", `{"verdicts":[` + answers.join(",") + "]}")
 }
+
+// Takes a failure all the way to a verdict, in a box of its own. Returns the claim's id.
+pub fn Team.send_back(
+  self,
+  serial: Str,
+  failed_on: Str = in_warranty,
+  verdict: warranty.Verdict = :confirmed,
+) -> Int {
+  id = @log(serial, failed_on).int_at("id")
+  expect @ship("BOX{id}", [serial], on_day: failed_on).status() == 201
+  expect @judge("BOX{id}", [serial], verdict).status() == 200
+  id
+}
+
+pub fn is_faulty(batch: Str) -> Bool { admin().get("/batches/{batch}").contains("faulty_since") }

@@ -5,7 +5,6 @@ import sql { Row, Writable }
 import time { Date }
 import server/db { Tx }
 import server/http { SignedIn }
-import server/row
 import server/verbs { Verbs }
 import ./access { Meters }
 import ./batches { Batch }
@@ -59,8 +58,7 @@ pub fn register(
     fail fields.about(serial, error.conflict("is already registered", code: "serial_taken"))
   }
 
-  registered =
-    row.required(tx.one<Int>("select count(*) from {access.meters()} where batch_id = {batch.id}"))
+  registered = batches.count_meters(edit tx, batch)
   if serials.size > batch.size - registered {
     fail error.conflict(
       "The batch has {batch.size} meters, and {registered} are already registered.",

@@ -6,6 +6,7 @@ import server/db { Tx }
 import server/http
 import server/verbs { Verbs }
 import ./access { Factory }
+import ./batches
 import ./boxes { ShippedBox }
 import ./fields { Code, Remark }
 import ./warranty { Verdict }
@@ -21,18 +22,21 @@ type AnswerList = List<Answer>
 
 data Answers is Json { verdicts: AnswerList }
 
-data Packed is Row { id: Int, serial: Text, verdict: Verdict?, has_other_claim: Bool }
+data Packed is Row { id: Int, serial: Text, batch: Text, verdict: Verdict?, has_other_claim: Bool }
 
 fn judge(factory: Factory, edit tx: Tx, label: Code, answers: Answers) -> ShippedBox {
   serials = answers.verdicts.map(answer => copy answer.serial)
   fields.check_distinct(serials)
   box = boxes.labeled(edit tx, label)
   found = tx.all<Packed>("""
-    select id, serial, verdict, exists (
+    select claim.id, claim.serial, batch.code as batch, claim.verdict, exists (
       select 1 from {access.claims()} other
       where other.serial = claim.serial and other.id <> claim.id
         and other.verdict is distinct from 'rejected') as has_other_claim
-    from {access.claims()} where box_id = {box.id} and serial = any({serials})
+    from {access.claims()}
+    join {access.meters()} on meter.serial = claim.serial
+    join {access.batches()} on batch.id = meter.batch_id
+    where claim.box_id = {box.id} and claim.serial = any({serials})
     """)
   in_box = Map.of(found, packed => (copy packed.serial, packed))
 
@@ -40,6 +44,11 @@ fn judge(factory: Factory, edit tx: Tx, label: Code, answers: Answers) -> Shippe
     packed = in_box.get(answer.serial)
       else fail fields.about(answer.serial, error.conflict("isn't in that box", code: "not_in_box"))
     record(factory, edit tx, packed, answer)
+  }
+
+  // They're sorted so that two requests lock their batches in the same order.
+  for code in Set.of(found.map(packed => copy packed.batch)).keys().sorted() {
+    batches.review(edit tx, access.batches_to_review(factory), code)
   }
 
   boxes.labeled(edit tx, label)

@@ -120,6 +120,7 @@ pub type Meters {}
 Meters is tables.Shared { name = "meter" }
 
 pub fn meters() -> Rows<Meters> { Meters.rows().read_only() }
+pub fn meters_to_replace(_: Stores) -> Writable<Meters, Everyone> { Meters.rows() }
 pub fn meters_for(_: Admin) -> Writable<Meters, Everyone> { Meters.rows() }
 
 pub type Claims {}
@@ -145,3 +146,9 @@ pub Boxes is row_ids.Table {
 
 pub fn boxes() -> Rows<Boxes> { Boxes.rows().read_only() }
 pub fn boxes_for(_: Stores) -> Writable<Boxes, Everyone> { Boxes.rows() }
+
+pub type Settlements {}
+Settlements is tables.Shared { name = "settlement" }
+
+pub fn settlements() -> Rows<Settlements> { Settlements.rows().read_only() }
+pub fn settlements_for(_: Stores) -> Writable<Settlements, Everyone> { Settlements.rows() }

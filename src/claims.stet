@@ -10,7 +10,7 @@ import server/row_ids { Id }
 import server/verbs { Verbs }
 import ./access { Claims }
 import ./fields { Code, Paging }
-import ./warranty { Facts, Status }
+import ./warranty { Facts, Price, Status }
 
 pub fn add_routes(edit router: http.Router<Text>) {
   router.read("GET /claims", list_claims)
@@ -23,6 +23,7 @@ pub data Details is Json, Row {
   batch: Text,
   failed_on: Date,
   covered_through: Date,
+  unit_price: Price,  // at the original purchase, which is what a credit is worth
   symptom: Text,
   logged_by: Int,
   logged_at: Moment,
@@ -31,21 +32,28 @@ pub data Details is Json, Row {
   verdict_note: Text?,
   judged_by: Int?,
   judged_at: Moment?,
+  replacement_serial: Text?,
+  credit_reference: Text?,
+  settled_on: Date?,
+  settled_by: Int?,
 }
 
 pub data Claim is Row { details: Details, facts: Facts }
 
 pub fn all() -> sql.Rows<Claim> {
   """
-    select claim.*, batch.code as batch, purchase.covered_through,
+    select claim.*, batch.code as batch, purchase.covered_through, purchase.unit_price,
       box.label as box, box.shipped_on, box.id is not null as is_shipped,
       batch.faulty_since is not null as is_batch_faulty,
-      null::text as remedy, false as is_labor_paid
+      settlement.remedy, settlement.replacement_serial, settlement.credit_reference,
+      settlement.received_on as settled_on, settlement.recorded_by as settled_by,
+      false as is_labor_paid
     from {access.claims()}
     join {access.meters()} on meter.serial = claim.serial
     join {access.batches()} on batch.id = meter.batch_id
     join {access.purchases()} on purchase.id = meter.purchase_id
     left join {access.boxes()} on box.id = claim.box_id
+    left join {access.settlements()} on settlement.claim_id = claim.id
     """
 }
 

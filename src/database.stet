@@ -123,5 +123,46 @@ pub Migrations is db.Schema {
       "batch",
       "old.faulty_since is null or new.faulty_since = old.faulty_since",
     ),
+    // A meter has one confirmed claim at most, and this gives a claim one remedy at most.
+    db.step(
+      "create_settlement",
+      """
+        create table settlement (
+          claim_id bigint primary key references claim,
+          remedy text not null check (remedy in ('replacement', 'credit')),
+          replacement_serial text unique references meter,
+          credit_reference text,
+          received_on date not null,
+          recorded_by bigint not null references account,
+          constraint one_remedy check (
+            (remedy = 'replacement') = (replacement_serial is not null)
+            and (remedy = 'credit') = (credit_reference is not null)))
+        """,
+    ),
+    db_rules.on_insert(
+      "settled_only_if_covered",
+      "settlement",
+      """
+        exists (
+          select 1 from claim
+          join meter on meter.serial = claim.serial
+          join batch on batch.id = meter.batch_id
+          where claim.id = new.claim_id and claim.verdict = 'confirmed'
+            and (claim.is_in_warranty or batch.faulty_since is not null))
+        """,
+    ),
+    db_rules.on_insert(
+      "replacement_inherits_warranty",
+      "settlement",
+      """
+        new.replacement_serial is null or exists (
+          select 1 from claim
+          join meter failed on failed.serial = claim.serial
+          join meter fresh on fresh.purchase_id = failed.purchase_id
+          where claim.id = new.claim_id and fresh.serial = new.replacement_serial)
+        """,
+    ),
+    db_rules.on_update("settlement_is_final", "settlement", "false"),
+    db_rules.on_delete("settlement_is_kept", "settlement", "false"),
   ]
 }

@@ -106,3 +106,18 @@ pub fn Team.send_back(
 }
 
 pub fn is_faulty(batch: Str) -> Bool { admin().get("/batches/{batch}").contains("faulty_since") }
+
+pub fn Team.replace(
+  self,
+  id: Int,
+  serial: Str,
+  batch: Str = "B",
+  on_day: Str = "2027-02-20",
+) -> Reply {
+  body = json.object().put("serial", serial).put("batch", batch).put("received_on", on_day)
+  @stores.post("/claims/{id}/replacement", body.finish())
+}
+
+const credit_note: Str = `{"reference":"CN-7","received_on":"2027-02-20"}`
+
+pub fn Team.credit(self, id: Int) -> Reply { @stores.post("/claims/{id}/credit", credit_note) }

@@ -19,6 +19,7 @@ import ./database
 import ./failures
 import ./meters
 import ./purchases
+import ./settlements
 import ./verdicts
 
 fn add_routes(edit router: http.Router<Text>) {
@@ -31,6 +32,7 @@ fn add_routes(edit router: http.Router<Text>) {
   claims.add_routes(edit router)
   boxes.add_routes(edit router)
   verdicts.add_routes(edit router)
+  settlements.add_routes(edit router)
   router.health("/healthz", () => true)
 }
 

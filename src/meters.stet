@@ -21,13 +21,26 @@ pub data Meter is Json, Row {
   purchase_id: Int,
   purchased_on: Date,
   covered_through: Date,
+  replaces: Text?,
+  replaced_by: Text?,
+}
+
+data Swap is Row { failed: Text, replacement: Text? }
+
+fn swaps() -> sql.Rows<Swap> {
+  """
+    select claim.serial as failed, settlement.replacement_serial as replacement
+    from {access.settlements()} join {access.claims()} on claim.id = settlement.claim_id
+    """
 }
 
 // Fails with 404 if there's no such meter.
 pub fn with_serial(edit tx: Tx, serial: Str) -> Meter {
   found = tx.one<Meter>("""
     select meter.serial, batch.code as batch, meter.received_on,
-      meter.purchase_id, purchase.purchased_on, purchase.covered_through
+      meter.purchase_id, purchase.purchased_on, purchase.covered_through,
+      (select failed from {swaps()} as swap where replacement = meter.serial) as replaces,
+      (select replacement from {swaps()} as swap where failed = meter.serial) as replaced_by
     from {access.meters()}
     join {access.batches()} on batch.id = meter.batch_id
     join {access.purchases()} on purchase.id = meter.purchase_id

@@ -1,0 +1,89 @@
+// Stores record what arrives from the factory for a confirmed fault.
+import error
+import json { Json }
+import time { Date }
+import server/db { Tx }
+import server/http { Created }
+import server/verbs { Verbs }
+import ./access { Stores }
+import ./batches
+import ./claims { Claim, ClaimView }
+import ./fields { Code, Name }
+import ./meters
+import ./warranty { Facts, Price, Remedy }
+
+pub fn add_routes(edit router: http.Router<Text>) {
+  router.change("POST /claims/:id/replacement", record_replacement)
+  router.change("POST /claims/:id/credit", record_credit)
+}
+
+data Replacement is Json { serial: Code, batch: Code, received_on: Date }
+
+// The new meter points to the same purchase as the failed one, and so has the same warranty. Its
+// own faults count toward the batch that it was made in.
+fn record_replacement(
+  stores: Stores,
+  edit tx: Tx,
+  id: Int,
+  new: Replacement,
+) -> Created<ClaimView> {
+  found = claims.with_id(edit tx, id)
+  check_remedy_owed(found.facts)
+  check_received_on(found, new.received_on)
+
+  failed = meters.with_serial(edit tx, found.details.serial)
+  batch = batches.named(edit tx, new.batch)
+  table_rows = access.meters_to_replace(stores)
+  meters.register(edit tx, table_rows, [new.serial], batch, failed.purchase_id, new.received_on)
+  settle(stores, edit tx, found, new.received_on, :replacement, replacement_serial: new.serial)
+}
+
+// `reference` is the number of the factory's credit note, which may cover many claims.
+data CreditNote is Json { reference: Name, received_on: Date }
+
+fn record_credit(stores: Stores, edit tx: Tx, id: Int, note: CreditNote) -> Created<ClaimView> {
+  found = claims.with_id(edit tx, id)
+  check_remedy_owed(found.facts)
+  check_received_on(found, note.received_on)
+  settle(stores, edit tx, found, note.received_on, :credit, credit_reference: note.reference)
+}
+
+fn check_remedy_owed(facts: Facts) {
+  claim succeeds == (facts.status() == :owed)
+
+  match facts.status() {
+    :owed => {}
+    :replaced | :credited =>
+      fail error.conflict("That meter has been {facts.status()}.", code: "already_settled")
+    :expired => fail error.conflict("That meter failed after its warranty.", code: "expired")
+    :logged | :at_factory | :rejected =>
+      fail error.conflict("The factory hasn't confirmed that fault.", code: "not_confirmed")
+  }
+}
+
+fn check_received_on(found: Claim, day: Date) {
+  shipped_on = found.details.shipped_on else panic("only a shipped meter has a verdict")
+  fields.check_day("received_on", day, shipped_on, "the failed meter was shipped")
+}
+
+// Both remedies go in one table, which has room for one row for each claim.
+fn settle(
+  stores: Stores,
+  edit tx: Tx,
+  found: Claim,
+  received_on: Date,
+  remedy: Remedy,
+  replacement_serial: Str? = none,
+  credit_reference: Str? = none,
+) -> Created<ClaimView> {
+  proved require found.facts.verdict == :confirmed and found.facts.remedy is none
+  proved require found.facts.is_in_warranty or found.facts.is_batch_faulty
+
+  id = found.details.id.value
+  tx.execute("""
+    insert into {access.settlements_for(stores)}
+      (claim_id, remedy, replacement_serial, credit_reference, received_on, recorded_by)
+    values ({id}, {remedy}, {replacement_serial}, {credit_reference}, {received_on}, {stores.id})
+    """)
+  Created(claims.with_id(edit tx, id).view())
+}

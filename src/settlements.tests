@@ -1,0 +1,83 @@
+import keys
+import tasks
+import server/scenarios
+import ./helpers { admin, too_late, with_team }
+
+with scenarios, Keys, keys.KeyChecks = helpers.test_keys()
+
+test "a failed meter earns one replacement or one credit, never both" {
+  with_team(team => {
+    (first, second) = (team.send_back("A1"), team.send_back("A2"))
+    expect team.replace(first, "B1").text_at("status") == "replaced"
+    expect team.credit(second).text_at("status") == "credited"
+
+    for id in [first, second] {
+      expect team.replace(id, "B2").text_at("code") == "already_settled"
+      expect team.credit(id).text_at("code") == "already_settled"
+    }
+
+    expect admin().get("/meters/B2").status() == 404
+    expect team.log("A1", too_late).text_at("code") == "already_claimed"
+    expect team.log("A2", too_late).text_at("code") == "already_claimed"
+  })
+}
+
+test "when replacements and credits are recorded at once, one is kept" {
+  with_team(team => {
+    id = team.send_back("A1")
+    statuses = tasks.map_index(4, n => {
+      if n < 2 { team.replace(id, "B{n}").status() } else { team.credit(id).status() }
+    })
+
+    expect statuses.sorted() == [201, 409, 409, 409]
+    for n in 0..2 {
+      expect (admin().get("/meters/B{n}").status() == 200) == (statuses[n] == 201)
+    }
+  })
+}
+
+test "nothing is settled for a fault that's unconfirmed or expired" {
+  with_team(team => {
+    id = team.log("A1").int_at("id")
+    expect team.credit(id).text_at("code") == "not_confirmed"
+    _ = team.ship("X", ["A1"])
+    expect team.replace(id, "B1").text_at("code") == "not_confirmed"
+    _ = team.judge("X", ["A1"], :rejected)
+    expect team.credit(id).text_at("code") == "not_confirmed"
+
+    late = team.send_back("A2", too_late)
+    expect team.credit(late).text_at("code") == "expired"
+    expect team.replace(late, "B1").text_at("code") == "expired"
+
+    for serial in ["A3", "A4"] { _ = team.send_back(serial) }
+    expect team.replace(late, "B1").status() == 201
+  })
+}
+
+test "a replacement is a new meter, in a batch that has room for it" {
+  with_team(team => {
+    id = team.send_back("A1")
+    expect team.replace(id, "A1").text_at("code") == "serial_taken"
+    expect team.replace(id, "A10", batch: "A").text_at("code") == "batch_full"
+    expect team.replace(id, "C1", batch: "C").status() == 404
+    expect team.replace(id, "B1", on_day: "2026-05-31").text_at("code") == "bad_date"
+    expect team.status("A1") == "owed"
+  })
+}
+
+test "a line of replacements keeps the first purchase's warranty and price" {
+  with_team(team => {
+    _ = helpers.buy("B", "2026-06-01", ["B0"], price: 55)
+    _ = team.replace(team.send_back("A1"), "B1", on_day: "2026-08-01")
+    expect team.log("B1", "2026-07-31").text_at("code") == "bad_date"
+    _ = team.replace(team.send_back("B1", "2027-01-15"), "B2", on_day: "2027-01-16")
+    _ = team.send_back("B2", "2027-01-16")
+
+    middle = admin().get("/meters/B1")
+    expect middle.text_at("replaces") == "A1" and middle.text_at("replaced_by") == "B2"
+    expect admin().get("/meters/B2").text_at("covered_through") == "2027-01-15"
+    expect team.status("B2") == "expired" and team.latest("B2", "unit_price") == "40.00"
+    expect admin().get("/batches/A").int_at("confirmed_faults") == 1
+    expect admin().get("/batches/B").int_at("confirmed_faults") == 2
+  })
+}

@@ -152,3 +152,9 @@ Settlements is tables.Shared { name = "settlement" }
 
 pub fn settlements() -> Rows<Settlements> { Settlements.rows().read_only() }
 pub fn settlements_for(_: Stores) -> Writable<Settlements, Everyone> { Settlements.rows() }
+
+pub type LaborPayments {}
+LaborPayments is tables.Shared { name = "labor_payment" }
+
+pub fn labor_payments() -> Rows<LaborPayments> { LaborPayments.rows().read_only() }
+pub fn labor_payments_for(_: Stores) -> Writable<LaborPayments, Everyone> { LaborPayments.rows() }

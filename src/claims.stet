@@ -24,6 +24,7 @@ pub data Details is Json, Row {
   failed_on: Date,
   covered_through: Date,
   unit_price: Price,  // at the original purchase, which is what a credit is worth
+  labor_cost: Price,  // in its batch's contract, and only owed if the batch is faulty
   symptom: Text,
   logged_by: Int,
   logged_at: Moment,
@@ -36,6 +37,8 @@ pub data Details is Json, Row {
   credit_reference: Text?,
   settled_on: Date?,
   settled_by: Int?,
+  labor_reference: Text?,
+  labor_paid_on: Date?,
 }
 
 pub data Claim is Row { details: Details, facts: Facts }
@@ -47,13 +50,17 @@ pub fn all() -> sql.Rows<Claim> {
       batch.faulty_since is not null as is_batch_faulty,
       settlement.remedy, settlement.replacement_serial, settlement.credit_reference,
       settlement.received_on as settled_on, settlement.recorded_by as settled_by,
-      false as is_labor_paid
+      contract.labor_cost, labor_payment.reference as labor_reference,
+      labor_payment.received_on as labor_paid_on,
+      labor_payment.claim_id is not null or contract.labor_cost = 0 as is_labor_paid
     from {access.claims()}
     join {access.meters()} on meter.serial = claim.serial
     join {access.batches()} on batch.id = meter.batch_id
+    join {access.contracts()} on contract.id = batch.contract_id
     join {access.purchases()} on purchase.id = meter.purchase_id
     left join {access.boxes()} on box.id = claim.box_id
     left join {access.settlements()} on settlement.claim_id = claim.id
+    left join {access.labor_payments()} on labor_payment.claim_id = claim.id
     """
 }
 

@@ -164,5 +164,27 @@ pub Migrations is db.Schema {
     ),
     db_rules.on_update("settlement_is_final", "settlement", "false"),
     db_rules.on_delete("settlement_is_kept", "settlement", "false"),
+    db.step(
+      "create_labor_payment",
+      """
+        create table labor_payment (
+          claim_id bigint primary key references claim,
+          reference text not null,
+          received_on date not null,
+          recorded_by bigint not null references account)
+        """,
+    ),
+    db_rules.on_insert(
+      "labor_only_if_batch_faulty",
+      "labor_payment",
+      """
+        exists (
+          select 1 from claim
+          join meter on meter.serial = claim.serial
+          join batch on batch.id = meter.batch_id
+          where claim.id = new.claim_id and claim.verdict = 'confirmed'
+            and batch.faulty_since is not null)
+        """,
+    ),
   ]
 }

@@ -121,3 +121,4 @@ pub fn Team.replace(
 const credit_note: Str = `{"reference":"CN-7","received_on":"2027-02-20"}`
 
 pub fn Team.credit(self, id: Int) -> Reply { @stores.post("/claims/{id}/credit", credit_note) }
+pub fn Team.pay_labor(self, id: Int) -> Reply { @stores.post("/claims/{id}/labor", credit_note) }

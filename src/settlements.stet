@@ -15,6 +15,7 @@ import ./warranty { Facts, Price, Remedy }
 pub fn add_routes(edit router: http.Router<Text>) {
   router.change("POST /claims/:id/replacement", record_replacement)
   router.change("POST /claims/:id/credit", record_credit)
+  router.change("POST /claims/:id/labor", record_labor)
 }
 
 data Replacement is Json { serial: Code, batch: Code, received_on: Date }
@@ -46,6 +47,25 @@ fn record_credit(stores: Stores, edit tx: Tx, id: Int, note: CreditNote) -> Crea
   check_remedy_owed(found.facts)
   check_received_on(found, note.received_on)
   settle(stores, edit tx, found, note.received_on, :credit, credit_reference: note.reference)
+}
+
+// Labor is apart from the remedy, since a batch may prove faulty long after a claim is settled.
+fn record_labor(stores: Stores, edit tx: Tx, id: Int, note: CreditNote) -> Created<ClaimView> {
+  found = claims.with_id(edit tx, id)
+  if found.details.labor_paid_on is not none {
+    fail error.conflict("That claim's labor has been paid.", code: "already_paid")
+  }
+
+  if not found.facts.is_labor_owed() {
+    fail error.conflict("That claim has earned no labor.", code: "no_labor")
+  }
+
+  check_received_on(found, note.received_on)
+  tx.execute("""
+    insert into {access.labor_payments_for(stores)} (claim_id, reference, received_on, recorded_by)
+    values ({id}, {note.reference}, {note.received_on}, {stores.id})
+    """)
+  Created(claims.with_id(edit tx, id).view())
 }
 
 fn check_remedy_owed(facts: Facts) {

@@ -81,3 +81,21 @@ test "a line of replacements keeps the first purchase's warranty and price" {
     expect admin().get("/batches/B").int_at("confirmed_faults") == 2
   })
 }
+
+test "past the threshold, each confirmed fault earns labor once, even if it's already settled" {
+  with_team(team => {
+    (settled, late) = (team.send_back("A1"), team.send_back("A2", too_late))
+    rejected = team.send_back("A3", verdict: :rejected)
+    _ = team.credit(settled)
+    expect team.pay_labor(settled).text_at("code") == "no_labor"
+
+    _ = team.send_back("A4")
+    expect team.pay_labor(rejected).text_at("code") == "no_labor"
+    expect team.pay_labor(settled).text_at("labor_reference") == "CN-7"
+    expect team.pay_labor(settled).text_at("code") == "already_paid"
+    expect team.replace(settled, "B1").text_at("code") == "already_settled"
+
+    expect tasks.map_index(2, _ => team.pay_labor(late).status()).sorted() == [201, 409]
+    expect team.status("A2") == "owed" and team.credit(late).status() == 201
+  })
+}

@@ -62,8 +62,8 @@ pub data Facts is Row {
   verdict: Verdict?,
   is_in_warranty: Bool,
   is_batch_faulty: Bool,
-  remedy: Remedy?,  // what has arrived from the factory
-  is_labor_paid: Bool,
+  remedy: Remedy?,      // what has arrived from the factory
+  is_labor_paid: Bool,  // also true if the contract has no labor to pay
 }
 
 pub type Status = logged | at_factory | rejected | expired | owed | replaced | credited

@@ -18,6 +18,7 @@ import ./contracts
 import ./database
 import ./failures
 import ./meters
+import ./owed
 import ./purchases
 import ./settlements
 import ./verdicts
@@ -33,6 +34,7 @@ fn add_routes(edit router: http.Router<Text>) {
   boxes.add_routes(edit router)
   verdicts.add_routes(edit router)
   settlements.add_routes(edit router)
+  owed.add_routes(edit router)
   router.health("/healthz", () => true)
 }
 

@@ -1,0 +1,68 @@
+// Adds up what the factory owes.
+import json { Json }
+import sql { Row }
+import ./warranty { Facts, Money, Price }
+
+pub type ClaimCount = Int where 1 <= it <= 1_000_000_000
+
+// Some claims that are alike in all that decides their worth.
+pub data Lot is Row { facts: Facts, unit_price: Price, labor_cost: Price, claims: ClaimCount }
+
+pub data Debt is Json {
+  verdicts: Int = 0,        // meters at the factory that have had no answer
+  meters: Int = 0,          // meters that it has yet to replace or credit
+  meters_value: Money = 0,  // what those come to as credits
+  labor: Money = 0,
+  total: Money = 0,
+}
+
+spec fn verdicts_in(lot: Lot) -> Int {
+  if lot.facts.is_shipped and lot.facts.verdict is none and lot.facts.remedy is none {
+    lot.claims
+  } else {
+    0
+  }
+}
+
+spec fn meters_in(lot: Lot) -> Int {
+  is_covered = lot.facts.is_in_warranty or lot.facts.is_batch_faulty
+  if lot.facts.verdict == :confirmed and is_covered and lot.facts.remedy is none {
+    lot.claims
+  } else {
+    0
+  }
+}
+
+spec fn labor_cents_in(lot: Lot) -> Int {
+  if lot.facts.verdict == :confirmed and lot.facts.is_batch_faulty and not lot.facts.is_labor_paid {
+    lot.claims * lot.labor_cost.units
+  } else {
+    0
+  }
+}
+
+pub fn add_up(lots: [Lot]) -> Debt {
+  claim result.verdicts == lots.sum(lot => verdicts_in(lot))
+  claim result.meters == lots.sum(lot => meters_in(lot))
+  claim result.meters_value.units == lots.sum(lot => meters_in(lot) * lot.unit_price.units)
+  claim result.labor.units == lots.sum(lot => labor_cents_in(lot))
+  claim result.total == result.meters_value + result.labor
+
+  // The factory is never billed on our word alone.
+  claim if lots.all(lot => lot.facts.verdict != :confirmed) { result.total == 0 }
+
+  var debt = Debt {}
+  for lot in lots {
+    status = lot.facts.status()
+    if status == :at_factory { debt.verdicts += lot.claims }
+    if status == :owed {
+      debt.meters += lot.claims
+      debt.meters_value += lot.unit_price * lot.claims
+    }
+
+    if lot.facts.is_labor_owed() { debt.labor += lot.labor_cost * lot.claims }
+  }
+
+  debt.total = debt.meters_value + debt.labor
+  debt
+}

@@ -9,6 +9,7 @@ import server/http { SignedIn }
 import server/row_ids { Id }
 import server/verbs { Verbs }
 import ./access { Claims }
+import ./debt { Debt, Lot }
 import ./fields { Code, Paging }
 import ./warranty { Facts, Price, Status }
 
@@ -76,26 +77,69 @@ pub data ClaimView is Json {
   status: Status,
   is_in_warranty: Bool,
   is_revived: Bool,
+  owed: Debt,
 }
 
 pub fn Claim.view(self) -> ClaimView {
+  lot = Lot {
+    facts: @facts,
+    unit_price: @details.unit_price,
+    labor_cost: @details.labor_cost,
+    claims: 1,
+  }
+
   ClaimView {
     details: Flat(@details),
     status: @facts.status(),
     is_in_warranty: @facts.is_in_warranty,
     is_revived: @facts.is_revived(),
+    owed: debt.add_up([lot]),
   }
 }
 
 fn show_claim(_: SignedIn<Text>, edit tx: Tx, id: Int) -> ClaimView { with_id(edit tx, id).view() }
 
-data Filter is http.Query { serial: Code? = none, batch: Code? = none, box: Code? = none }
+data Filter is http.Query {
+  serial: Code? = none,
+  batch: Code? = none,
+  box: Code? = none,
+  status: Status? = none,
+  outstanding: Bool? = none,
+}
+
+// These conditions say in SQL what warranty.stet and debt.stet decide, so that a list can be paged.
+// claims.tests compares the two on every kind of claim.
+fn has_status(status: Status) -> sql.Where<Claim> {
+  match status {
+    :logged => "not is_shipped"
+    :at_factory => "is_shipped and verdict is null"
+    :rejected => "verdict = 'rejected'"
+    :expired => "verdict = 'confirmed' and not is_in_warranty and not is_batch_faulty"
+    :owed => "verdict = 'confirmed' and (is_in_warranty or is_batch_faulty) and remedy is null"
+    :replaced => "remedy = 'replacement'"
+    :credited => "remedy = 'credit'"
+  }
+}
+
+// Whether the factory owes a verdict, a remedy or labor.
+fn is_outstanding(wanted: Bool) -> sql.Where<Claim> {
+  """
+    {wanted} = case
+      when verdict is null then is_shipped
+      when verdict = 'rejected' then false
+      when is_batch_faulty then remedy is null or not is_labor_paid
+      else is_in_warranty and remedy is null
+    end
+    """
+}
 
 fn list_claims(_: SignedIn<Text>, filter: Filter, paging: Paging) -> Page<ClaimView> {
   var rows = all()
   if filter.serial is some(serial) { rows = rows.where("serial = {serial}") }
   if filter.batch is some(batch) { rows = rows.where("batch = {batch}") }
   if filter.box is some(box) { rows = rows.where("box = {box}") }
+  if filter.status is some(status) { rows = rows.where(has_status(status)) }
+  if filter.outstanding is some(wanted) { rows = rows.where(is_outstanding(wanted)) }
 
   page = db.page<Claim>(rows, "id", paging.page())
   Page { items: page.items.map(item => item.view()), next: page.next }

@@ -1,0 +1,66 @@
+// The routes refuse all of these writes first. Here they're sent straight to the database, as a
+// later route with a mistake in it might.
+import keys
+import sql
+import server/scenarios
+import server/test_db
+import ./helpers { too_late, with_team }
+
+with scenarios, Keys, keys.KeyChecks = helpers.test_keys()
+
+fn expect_refused(by_rule: Str, statement: Sql) {
+  with db.Pool = db.new_pool(), db.Db = test_db.of_scene() {
+    _ = db.execute(db.unchecked(statement)) catch e {
+      expect "{e.detail()}".contains(by_rule)
+      return
+    }
+  }
+
+  expect false
+}
+
+test "the database keeps the rules by itself" {
+  with_team(team => {
+    _ = helpers.buy("B", "2025-01-15", ["B0", "B1"])
+    expect team.replace(team.send_back("A1"), "B2").int_at("id") == 1
+    expect team.send_back("A2") == 2 and team.send_back("A3") == 3
+    expect team.send_back("A4", verdict: :rejected) == 4
+    expect team.send_back("B0", too_late) == 5
+    expect team.log("A5").int_at("id") == 6
+
+    expect_refused(
+      "settlement_pkey",
+      "insert into settlement values (1, 'credit', null, 'CN', now(), 1)",
+    )
+    expect_refused(
+      "one_remedy",
+      "insert into settlement values (2, 'credit', 'A9', 'CN', now(), 1)",
+    )
+    expect_refused(
+      "settled_only_if_covered",
+      "insert into settlement values (4, 'credit', null, 'CN', now(), 1)",
+    )
+    expect_refused(
+      "settled_only_if_covered",
+      "insert into settlement values (5, 'credit', null, 'CN', now(), 1)",
+    )
+    expect_refused(
+      "replacement_inherits_warranty",
+      "insert into settlement values (2, 'replacement', 'B1', null, now(), 1)",
+    )
+    expect_refused("settlement_is_final", "update settlement set claim_id = 2")
+    expect_refused("settlement_is_kept", "delete from settlement")
+    expect_refused(
+      "labor_only_if_batch_faulty",
+      "insert into labor_payment values (4, 'CN', now(), 1)",
+    )
+    expect_refused(
+      "labor_only_if_batch_faulty",
+      "insert into labor_payment values (5, 'CN', now(), 1)",
+    )
+    expect_refused("one_claim_per_meter", "update claim set serial = 'A1' where id = 6")
+    expect_refused("judged_after_shipping", "update claim set verdict = 'confirmed' where id = 6")
+    expect_refused("confirmation_is_final", "update claim set verdict = 'rejected' where id = 2")
+    expect_refused("faulty_is_final", "update batch set faulty_since = null")
+  })
+}

@@ -1,0 +1,129 @@
+#!/usr/bin/env python3
+"""Takes the largest purchase, box and list of verdicts through two copies of the built server."""
+import http.client
+import json
+import os
+import subprocess
+import threading
+import time
+from concurrent.futures import ThreadPoolExecutor
+from decimal import Decimal
+
+METERS = 10_000
+RACES = 200
+ADMIN = "a token for this script alone"
+PORTS = [int(os.environ["PORT"]), int(os.environ["PORT"]) + 1]
+local = threading.local()
+
+
+def send(token, method, path, body=None, copy=0):
+    connections = local.__dict__.setdefault("connections", {})
+    if copy not in connections:
+        connections[copy] = http.client.HTTPConnection("127.0.0.1", PORTS[copy], timeout=60)
+    headers = {"authorization": f"Bearer {token}", "content-type": "application/json"}
+    connections[copy].request(method, path, json.dumps(body).encode() if body else None, headers)
+    reply = connections[copy].getresponse()
+    return reply.status, json.loads(reply.read() or "null", parse_float=Decimal)
+
+
+def must(token, method, path, body=None, copy=0):
+    status, reply = send(token, method, path, body, copy)
+    assert status in (200, 201, 204), (method, path, status, reply)
+    return reply
+
+
+def timed(token, method, path, body=None):
+    local.connections = {}  # An idle one may have been closed.
+    start = time.monotonic()
+    reply = must(token, method, path, body)
+    print(f"{time.monotonic() - start:6.2f} s  {method} {path}", flush=True)
+    return reply
+
+
+def at_once(job, items):
+    start = time.monotonic()
+    with ThreadPoolExecutor(8) as pool:
+        results = list(pool.map(job, items))
+    print(f"{time.monotonic() - start:6.2f} s  {job.__name__} x {len(results)}", flush=True)
+    return results
+
+
+def wait_until_up(port):
+    for _ in range(600):
+        try:
+            connection = http.client.HTTPConnection("127.0.0.1", port, timeout=5)
+            connection.request("GET", "/healthz")
+            if connection.getresponse().status == 200:
+                return
+        except OSError:
+            pass
+        time.sleep(0.1)
+    raise SystemExit("the server didn't start")
+
+
+def scene():
+    technician, stores, factory = (
+        must(ADMIN, "POST", "/accounts", {"name": role, "role": role})["token"]
+        for role in ("technician", "stores", "factory")
+    )
+    terms = {"name": "Main", "warranty_months": 12, "threshold_percent": 50, "labor_cost": 1_000_000}
+    contract = must(ADMIN, "POST", "/contracts", terms)["id"]
+    for code in "AB":
+        must(ADMIN, "POST", "/batches", {"code": code, "contract_id": contract, "size": METERS})
+
+    serials = [f"{n:064}" for n in range(METERS)]
+    purchase = {"batch": "A", "purchased_on": "2020-01-01", "unit_price": 1_000_000, "serials": serials}
+    assert send(ADMIN, "POST", "/purchases", {**purchase, "serials": serials + ["X"]})[0] == 400
+    mistake = timed(ADMIN, "POST", "/purchases", purchase)["id"]
+    timed(ADMIN, "DELETE", f"/purchases/{mistake}")
+    timed(ADMIN, "POST", "/purchases", purchase)
+
+    def log_late_failure(n):
+        failure = {"serial": serials[n], "failed_on": "2022-01-01", "symptom": "Relay stuck"}
+        return must(technician, "POST", "/claims", failure, copy=n % 2)["id"]
+
+    ids = at_once(log_late_failure, range(METERS))
+    box = {"label": "X", "shipped_on": "2022-02-01", "serials": serials}
+    timed(stores, "POST", "/boxes", box)
+    timed(stores, "DELETE", "/boxes/X")
+    timed(stores, "POST", "/boxes", box)
+    assert timed(stores, "GET", "/owed")["verdicts"] == METERS
+
+    verdicts = [{"serial": each, "verdict": "confirmed", "note": "n" * 60} for each in serials]
+    assert timed(factory, "POST", "/boxes/X/verdicts", {"verdicts": verdicts})["unanswered"] == 0
+    assert timed(stores, "GET", "/owed")["total"] == METERS * 2_000_000
+    assert len(timed(stores, "GET", "/claims?outstanding=true&batch=A")["items"]) == 200
+
+    # One copy is asked for a replacement, while the other is asked for a credit.
+    def settle(n):
+        claim, copy = ids[n // 2], n % 2
+        remedy, body = [
+            ("replacement", {"serial": f"R{claim}", "batch": "B"}),
+            ("credit", {"reference": "CN-1"}),
+        ][copy]
+        body["received_on"] = "2022-06-01"
+        return send(stores, "POST", f"/claims/{claim}/{remedy}", body, copy)[0]
+
+    statuses = at_once(settle, range(2 * RACES))
+    for n in range(RACES):
+        assert sorted(statuses[2 * n : 2 * n + 2]) == [201, 409], statuses[2 * n : 2 * n + 2]
+    assert timed(stores, "GET", "/owed")["meters"] == METERS - RACES
+
+
+servers = [
+    subprocess.Popen(
+        [os.environ["PROGRAM"]],
+        env={**os.environ, "PORT": str(port), "ADMIN_TOKEN": ADMIN},
+        stdout=subprocess.DEVNULL,
+    )
+    for port in PORTS
+]
+try:
+    for port in PORTS:
+        wait_until_up(port)
+    scene()
+finally:
+    for server in servers:
+        server.terminate()
+    for server in servers:
+        server.wait()

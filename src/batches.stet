@@ -95,9 +95,8 @@ pub fn count_meters(edit tx: Tx, batch: Batch) -> Int {
 pub fn review(edit tx: Tx, batches: Writable<Batches, Everyone>, code: Str) {
   batch = named(edit tx, code)
   faults = row.required(tx.one<FaultCount>("""
-    select count(distinct claim.serial)
-    from {access.claims()} join {access.meters()} on meter.serial = claim.serial
-    where meter.batch_id = {batch.id} and claim.verdict = 'confirmed'
+    select count(distinct serial) from {access.claims()}
+    where batch_id = {batch.id} and verdict = 'confirmed'
     """))
   tx.must_change("update {batches} set confirmed_faults = {faults} where id = {batch.id}")
 

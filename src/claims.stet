@@ -56,7 +56,7 @@ pub fn all() -> sql.Rows<Claim> {
       labor_payment.claim_id is not null or contract.labor_cost = 0 as is_labor_paid
     from {access.claims()}
     join {access.meters()} on meter.serial = claim.serial
-    join {access.batches()} on batch.id = meter.batch_id
+    join {access.batches()} on batch.id = claim.batch_id
     join {access.contracts()} on contract.id = batch.contract_id
     join {access.purchases()} on purchase.id = meter.purchase_id
     left join {access.boxes()} on box.id = claim.box_id
@@ -67,10 +67,6 @@ pub fn all() -> sql.Rows<Claim> {
 
 // Fails with 404 if there's no such claim.
 pub fn with_id(edit tx: Tx, id: Int) -> Claim { error.found(tx.find<Claim>(all(), id)) }
-
-pub fn of_meter(edit tx: Tx, serial: Str) -> List<Claim> {
-  tx.all<Claim>("select * from {all()} as found where serial = {serial} order by id")
-}
 
 pub data ClaimView is Json {
   details: Flat<Details>,

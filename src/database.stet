@@ -58,8 +58,8 @@ pub Migrations is db.Schema {
           serial text primary key,
           batch_id bigint not null references batch,
           purchase_id bigint not null references purchase,
-          received_on date not null);
-        create index meter_by_batch on meter (batch_id);
+          received_on date not null,
+          unique (batch_id, serial));
         create index meter_by_purchase on meter (purchase_id)
         """,
     ),
@@ -68,12 +68,14 @@ pub Migrations is db.Schema {
       """
         create table claim (
           id bigserial primary key,
-          serial text not null references meter,
+          serial text not null,
+          batch_id bigint not null,
           failed_on date not null,
           symptom text not null,
           is_in_warranty boolean not null,
           logged_by bigint not null references account,
-          logged_at timestamptz not null default now());
+          logged_at timestamptz not null default now(),
+          foreign key (batch_id, serial) references meter (batch_id, serial));
         create unique index one_claim_per_meter on claim (serial)
         """,
     ),
@@ -115,7 +117,8 @@ pub Migrations is db.Schema {
       """
         alter table batch
           add confirmed_faults integer not null default 0,
-          add faulty_since timestamptz
+          add faulty_since timestamptz;
+        create index claim_by_batch on claim (batch_id, verdict, serial)
         """,
     ),
     db_rules.on_update(
@@ -144,9 +147,7 @@ pub Migrations is db.Schema {
       "settlement",
       """
         exists (
-          select 1 from claim
-          join meter on meter.serial = claim.serial
-          join batch on batch.id = meter.batch_id
+          select 1 from claim join batch on batch.id = claim.batch_id
           where claim.id = new.claim_id and claim.verdict = 'confirmed'
             and (claim.is_in_warranty or batch.faulty_since is not null))
         """,
@@ -179,9 +180,7 @@ pub Migrations is db.Schema {
       "labor_payment",
       """
         exists (
-          select 1 from claim
-          join meter on meter.serial = claim.serial
-          join batch on batch.id = meter.batch_id
+          select 1 from claim join batch on batch.id = claim.batch_id
           where claim.id = new.claim_id and claim.verdict = 'confirmed'
             and batch.faulty_since is not null)
         """,

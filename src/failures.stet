@@ -24,12 +24,16 @@ fn log_failure(technician: Technician, edit tx: Tx, failure: Failure) -> Created
   meter = meters.with_serial(edit tx, failure.serial)
   fields.check_day("failed_on", failure.failed_on, meter.received_on, "the meter was received")
 
-  for earlier in claims.of_meter(edit tx, meter.serial) { check_follows(earlier, failure) }
+  for id in tx.all<Int>("select id from {access.claims()} where serial = {meter.serial}") {
+    check_follows(claims.with_id(edit tx, id), failure)
+  }
 
   is_in_warranty = warranty.is_in_warranty(failure.failed_on, meter.covered_through)
   id = row.required(tx.execute_one<Int>("""
-    insert into {access.claims_for(technician)} (serial, failed_on, symptom, is_in_warranty, logged_by)
-    values ({meter.serial}, {failure.failed_on}, {failure.symptom}, {is_in_warranty}, {technician.id})
+    insert into {access.claims_for(technician)}
+      (serial, batch_id, failed_on, symptom, is_in_warranty, logged_by)
+    values ({meter.serial}, {meter.batch_id}, {failure.failed_on}, {failure.symptom},
+      {is_in_warranty}, {technician.id})
     returning id
     """))
   Created(claims.with_id(edit tx, id).view())

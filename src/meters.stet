@@ -16,6 +16,7 @@ pub fn add_routes(edit router: http.Router<Text>) {
 
 pub data Meter is Json, Row {
   serial: Text,
+  batch_id: Int,
   batch: Text,
   received_on: Date,
   purchase_id: Int,
@@ -37,7 +38,7 @@ fn swaps() -> sql.Rows<Swap> {
 // Fails with 404 if there's no such meter.
 pub fn with_serial(edit tx: Tx, serial: Str) -> Meter {
   found = tx.one<Meter>("""
-    select meter.serial, batch.code as batch, meter.received_on,
+    select meter.serial, meter.batch_id, batch.code as batch, meter.received_on,
       meter.purchase_id, purchase.purchased_on, purchase.covered_through,
       (select failed from {swaps()} as swap where replacement = meter.serial) as replaces,
       (select replacement from {swaps()} as swap where failed = meter.serial) as replaced_by

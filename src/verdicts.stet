@@ -33,9 +33,7 @@ fn judge(factory: Factory, edit tx: Tx, label: Code, answers: Answers) -> Shippe
       select 1 from {access.claims()} other
       where other.serial = claim.serial and other.id <> claim.id
         and other.verdict is distinct from 'rejected') as has_other_claim
-    from {access.claims()}
-    join {access.meters()} on meter.serial = claim.serial
-    join {access.batches()} on batch.id = meter.batch_id
+    from {access.claims()} join {access.batches()} on batch.id = claim.batch_id
     where claim.box_id = {box.id} and claim.serial = any({serials})
     """)
   in_box = Map.of(found, packed => (copy packed.serial, packed))

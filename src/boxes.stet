@@ -46,9 +46,10 @@ data Waiting is Row { id: Int, serial: Text, failed_on: Date }
 
 fn ship(stores: Stores, edit tx: Tx, new: NewBox) -> Created<ShippedBox> {
   fields.check_distinct(new.serials)
-  waiting = tx.all<Waiting>(
-    "select id, serial, failed_on from {access.claims()} where serial = any({new.serials}) and box_id is null"
-  )
+  waiting = tx.all<Waiting>("""
+    select id, serial, failed_on from {access.claims()}
+    where serial = any({new.serials}) and box_id is null
+    """)
   ready = Set.of(waiting.map(each => copy each.serial))
   if new.serials.first_where(serial => not ready.has(serial)) is some(serial) {
     fail fields.about(serial, error.conflict("has no claim waiting for a box", code: "not_waiting"))

@@ -66,7 +66,8 @@ fn record(factory: Factory, edit tx: Tx, packed: Packed, answer: Answer) {
 
   tx.must_change("""
     update {access.claims_to_judge(factory)}
-    set verdict = {answer.verdict}, verdict_note = {answer.note}, judged_by = {factory.id}, judged_at = now()
+    set verdict = {answer.verdict}, verdict_note = {answer.note},
+      judged_by = {factory.id}, judged_at = now()
     where id = {packed.id}
     """)
 }

@@ -10,6 +10,7 @@ from concurrent.futures import ThreadPoolExecutor
 from decimal import Decimal
 
 METERS = 10_000
+PRICE = 1_000_000
 RACES = 200
 ADMIN = "a token for this script alone"
 PORTS = [int(os.environ["PORT"]), int(os.environ["PORT"]) + 1]
@@ -66,13 +67,13 @@ def scene():
         must(ADMIN, "POST", "/accounts", {"name": role, "role": role})["token"]
         for role in ("technician", "stores", "factory")
     )
-    terms = {"name": "Main", "warranty_months": 12, "threshold_percent": 50, "labor_cost": 1_000_000}
+    terms = {"name": "Main", "warranty_months": 12, "threshold_percent": 50, "labor_cost": PRICE}
     contract = must(ADMIN, "POST", "/contracts", terms)["id"]
     for code in "AB":
         must(ADMIN, "POST", "/batches", {"code": code, "contract_id": contract, "size": METERS})
 
     serials = [f"{n:064}" for n in range(METERS)]
-    purchase = {"batch": "A", "purchased_on": "2020-01-01", "unit_price": 1_000_000, "serials": serials}
+    purchase = {"batch": "A", "purchased_on": "2020-01-01", "unit_price": PRICE, "serials": serials}
     assert send(ADMIN, "POST", "/purchases", {**purchase, "serials": serials + ["X"]})[0] == 400
     mistake = timed(ADMIN, "POST", "/purchases", purchase)["id"]
     timed(ADMIN, "DELETE", f"/purchases/{mistake}")
@@ -91,7 +92,7 @@ def scene():
 
     verdicts = [{"serial": each, "verdict": "confirmed", "note": "n" * 60} for each in serials]
     assert timed(factory, "POST", "/boxes/X/verdicts", {"verdicts": verdicts})["unanswered"] == 0
-    assert timed(stores, "GET", "/owed")["total"] == METERS * 2_000_000
+    assert timed(stores, "GET", "/owed")["total"] == METERS * 2 * PRICE
     assert len(timed(stores, "GET", "/claims?outstanding=true&batch=A")["items"]) == 200
 
     # One copy is asked for a replacement, while the other is asked for a credit.

@@ -185,5 +185,14 @@ pub Migrations is db.Schema {
             and batch.faulty_since is not null)
         """,
     ),
+    // The rules above are checked as a row is added, so what they read mustn't change afterward.
+    db_rules.on_update("meter_is_fixed", "meter", "false"),
+    db_rules.on_update("purchase_is_fixed", "purchase", "false"),
+    db_rules.on_delete("shipped_claim_is_kept", "claim", "old.box_id is null"),
+    db_rules.on_update(
+      "failure_is_fixed",
+      "claim",
+      "new.serial = old.serial and new.is_in_warranty = old.is_in_warranty",
+    ),
   ]
 }

@@ -62,5 +62,9 @@ test "the database keeps the rules by itself" {
     expect_refused("judged_after_shipping", "update claim set verdict = 'confirmed' where id = 6")
     expect_refused("confirmation_is_final", "update claim set verdict = 'rejected' where id = 2")
     expect_refused("faulty_is_final", "update batch set faulty_since = null")
+    expect_refused("meter_is_fixed", "update meter set purchase_id = 2 where serial = 'B2'")
+    expect_refused("purchase_is_fixed", "update purchase set covered_through = '2030-01-01'")
+    expect_refused("shipped_claim_is_kept", "delete from claim where id = 2")
+    expect_refused("failure_is_fixed", "update claim set is_in_warranty = true where id = 5")
   })
 }

@@ -16,3 +16,20 @@
 5. Once a batch is past the threshold, every confirmed fault in it earns labor, once, and none of its claims stays expired.
 6. What the factory owes stays on the list until stores record that it has arrived.
 7. Only technicians log failures, only the factory gives verdicts, and only stores record what was sent and received.
+
+## Other rules
+- A warranty runs through the same day of the month as the purchase, or the month's last day if it's shorter. Coverage goes by the day of the failure. Days are in UTC, which is Ghana's time.
+- A batch's rate is its confirmed faults over the `size` that an admin gave it, which counts replacements made in that batch too. A rate exactly at the threshold isn't past it. The rate that's shown is rounded up.
+- A batch can't have more meters registered than its size. An admin may correct the size, which can make the batch faulty but never undoes that.
+- A replacement is a serial number that we haven't seen. If it fails, it counts toward the batch it was made in, and that batch's contract sets its threshold and labor.
+- A credit is the whole price at the original purchase, even for a replacement that failed. Credits and labor can't be recorded in part.
+- A failure after the warranty is logged and shipped like any other. It shows as `expired` once the factory confirms it.
+- A faulty batch doesn't revive a rejected claim.
+- A meter can be logged again only if all of its claims were rejected, and for a failure on or after the day it was last shipped.
+- The factory may change a rejection to a confirmation, unless the meter has another claim that's open or confirmed. A verdict that's sent again changes nothing, not even its note.
+- A contract, a confirmation, a replacement, a credit and a labor payment are final.
+- A mistake can be deleted while nothing depends on it: a claim that isn't in a box, a box with no verdicts, a purchase with no claims, and a batch with no meters.
+- No date is after today. A purchase is from 1970 on, a failure isn't before the meter was received, a box isn't shipped before its failures, and nothing arrives for a claim before its box was shipped.
+- Serial numbers, batch codes and box labels have 1 to 64 capital letters, digits, `-` or `_`. Any other spelling is refused.
+- An account has one role for good, and an admin can't do another role's job. Every account, even the factory's, can read everything but the accounts.
+- A request lists up to 10,000 meters in 2 MB. A price or a labor cost is from 0 to 1,000,000, with two decimal places. A warranty is 1 to 600 months, and a batch has up to 100 million meters.

@@ -194,5 +194,11 @@ pub Migrations is db.Schema {
       "claim",
       "new.serial = old.serial and new.is_in_warranty = old.is_in_warranty",
     ),
+    // Claims have been decided by a contract's terms, so those can't change or be swapped.
+    db_rules.on_update("contract_is_final", "contract", "false"),
+    db_rules.on_delete("contract_is_kept", "contract", "false"),
+    db_rules.on_update("batch_keeps_its_contract", "batch", "new.contract_id = old.contract_id"),
+    db_rules.on_update("labor_payment_is_final", "labor_payment", "false"),
+    db_rules.on_delete("labor_payment_is_kept", "labor_payment", "false"),
   ]
 }

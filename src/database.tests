@@ -68,3 +68,23 @@ test "the database keeps the rules by itself" {
     expect_refused("failure_is_fixed", "update claim set is_in_warranty = true where id = 5")
   })
 }
+
+test "a contract is final, and a batch stays under its own" {
+  with_team(_ => {
+    helpers.add_second_contract()
+    expect_refused("contract_is_final", "update contract set labor_cost = 1 where id = 1")
+    expect_refused("contract_is_kept", "delete from contract where id = 2")
+    expect_refused("batch_keeps_its_contract", "update batch set contract_id = 2 where code = 'A'")
+  })
+}
+
+test "a labor payment is final" {
+  with_team(team => {
+    for n in 0..3 { _ = team.send_back("A{n}") }
+    expect team.pay_labor(1).status() == 201
+
+    expect_refused("labor_payment_pkey", "insert into labor_payment values (1, 'CN', now(), 1)")
+    expect_refused("labor_payment_is_final", "update labor_payment set claim_id = 2")
+    expect_refused("labor_payment_is_kept", "delete from labor_payment")
+  })
+}

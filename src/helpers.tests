@@ -36,8 +36,15 @@ pub fn add_contract() {
   expect admin().post("/contracts", terms).status() == 201
 }
 
-pub fn add_batch(code: Str, size: Int) -> Reply {
-  body = json.object().put("code", code).put("contract_id", 1).put("size", size)
+// Its id is 2, and each of its terms differs. A batch of 10 is past its threshold at the second
+// fault.
+pub fn add_second_contract() {
+  terms = `{"name":"Second","warranty_months":36,"threshold_percent":10,"labor_cost":9.10}`
+  expect admin().post("/contracts", terms).status() == 201
+}
+
+pub fn add_batch(code: Str, size: Int, contract_id: Int = 1) -> Reply {
+  body = json.object().put("code", code).put("contract_id", contract_id).put("size", size)
   admin().post("/batches", body.finish())
 }
 

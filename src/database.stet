@@ -200,5 +200,27 @@ pub Migrations is db.Schema {
     db_rules.on_update("batch_keeps_its_contract", "batch", "new.contract_id = old.contract_id"),
     db_rules.on_update("labor_payment_is_final", "labor_payment", "false"),
     db_rules.on_delete("labor_payment_is_kept", "labor_payment", "false"),
+    // These two work out again what warranty.stet decided, from the dates that are stored.
+    db_rules.on_insert(
+      "warranty_follows_contract",
+      "purchase",
+      """
+        new.covered_through = (
+          select (new.purchased_on + make_interval(months => contract.warranty_months))::date
+          from batch join contract on contract.id = batch.contract_id
+          where batch.id = new.batch_id)
+        """,
+    ),
+    db_rules.on_insert(
+      "coverage_follows_dates",
+      "claim",
+      """
+        new.is_in_warranty = (
+          select new.failed_on <= purchase.covered_through
+          from meter join purchase on purchase.id = meter.purchase_id
+          where meter.serial = new.serial)
+        """,
+    ),
+    db_rules.on_update("failure_date_is_fixed", "claim", "new.failed_on = old.failed_on"),
   ]
 }

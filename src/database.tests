@@ -88,3 +88,27 @@ test "a labor payment is final" {
     expect_refused("labor_payment_is_kept", "delete from labor_payment")
   })
 }
+
+test "a warranty's last day follows from the contract, and a claim's coverage from that day" {
+  with_team(team => {
+    expect_refused(
+      "warranty_follows_contract",
+      "insert into purchase values (9, 1, '2025-01-15', 40, '2027-01-14')",
+    )
+    expect_refused(
+      "warranty_follows_contract",
+      "insert into purchase values (9, 1, '2025-01-15', 40, '2027-01-16')",
+    )
+    expect_refused(
+      "coverage_follows_dates",
+      "insert into claim values (9, 'A1', 1, '2027-01-15', 'Blank display', false, 2)",
+    )
+    expect_refused(
+      "coverage_follows_dates",
+      "insert into claim values (9, 'A1', 1, '2027-01-16', 'Blank display', true, 2)",
+    )
+
+    _ = team.log("A1")
+    expect_refused("failure_date_is_fixed", "update claim set failed_on = '2027-02-01'")
+  })
+}

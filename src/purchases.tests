@@ -50,3 +50,23 @@ test "a mistaken purchase is removed with its meters, and only then its batch" {
     expect admin().delete("/batches/A").status() == 204
   })
 }
+
+// The database works out each last day too, and would refuse one that it disagreed with.
+test "a warranty that would end on a day that its month lacks ends on that month's last" {
+  with_server(() => {
+    terms = `{"name":"Short","warranty_months":1,"threshold_percent":20,"labor_cost":0}`
+    _ = admin().post("/contracts", terms)
+    _ = helpers.add_batch("A", size: 10)
+
+    for n, (purchased_on, last_day) in [
+      ("2024-01-31", "2024-02-29"),
+      ("2025-01-29", "2025-02-28"),
+      ("2025-02-28", "2025-03-28"),
+      ("2025-03-31", "2025-04-30"),
+      ("2025-12-31", "2026-01-31"),
+      ("1970-01-01", "1970-02-01"),
+    ] {
+      expect buy("A", purchased_on, ["A{n}"]).text_at("covered_through") == last_day
+    }
+  })
+}

@@ -29,8 +29,13 @@ pub fn last_covered_day(purchased_on: Date, months: Months) -> Date? {
   purchased_on.plus_months(months)
 }
 
+// A date as the number 20270115, which rises with the calendar.
+spec fn day_order(date: Date) -> Int { date.year * 10_000 + date.month * 100 + date.day }
+
 // Coverage goes by the day of the failure, so a slow box or a slow factory can't cost a claim.
 pub fn is_in_warranty(failed_on: Date, covered_through: Date) -> Bool {
+  claim result == (day_order(failed_on) <= day_order(covered_through))
+
   failed_on <= covered_through
 }
 

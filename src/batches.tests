@@ -85,3 +85,38 @@ test "a corrected size can make a batch faulty, but can't undo that" {
     expect set_size(1000).json_at("failure_percent") == "0.30" and team.status("A0") == "owed"
   })
 }
+
+test "one list of verdicts reviews each batch that's in it" {
+  with_team(team => {
+    _ = helpers.buy("B", "2025-01-15", ["B0", "B1", "B2"])
+    _ = helpers.add_batch("C", size: 10)
+    _ = helpers.buy("C", "2025-01-15", ["C0"])
+    serials = ["B0", "C0", "A0", "B1", "A1", "A2", "B2"]
+    for serial in serials { _ = team.log(serial, too_late) }
+    _ = team.ship("X", serials)
+    expect team.judge("X", serials, :confirmed).status() == 200
+
+    for (batch, faults, status) in [("A", 3, "owed"), ("B", 3, "owed"), ("C", 1, "expired")] {
+      expect admin().get("/batches/{batch}").int_at("confirmed_faults") == faults
+      expect team.status("{batch}0") == status
+    }
+  })
+}
+
+test "a verdict and a smaller size that arrive at once pass the threshold together" {
+  with_team(team => {
+    _ = set_size(15)
+    for serial in ["A1", "A2"] { _ = team.send_back(serial, too_late) }
+    _ = team.log("A3")
+    _ = team.ship("X", ["A3"])
+
+    // Neither is enough alone.
+    statuses = simulate(only: [], () => {
+      tasks.map_index(2, n => {
+        if n == 0 { team.judge("X", ["A3"], :confirmed).status() } else { set_size(14).status() }
+      })
+    })
+
+    expect statuses == [200, 200] and team.status("A1") == "owed"
+  })
+}

@@ -222,5 +222,32 @@ pub Migrations is db.Schema {
         """,
     ),
     db_rules.on_update("failure_date_is_fixed", "claim", "new.failed_on = old.failed_on"),
+    // A transaction that changes a batch's rate can't commit without `batches.review`.
+    db_rules.always(
+      "faults_are_counted",
+      "batch",
+      """
+        confirmed_faults = (
+          select count(*) from claim where batch_id = batch.id and verdict = 'confirmed')
+        """,
+    ),
+    db_rules.always(
+      "faulty_if_past_threshold",
+      "batch",
+      """
+        faulty_since is not null or confirmed_faults * 100.0
+          <= size * (select threshold_percent from contract where id = batch.contract_id)
+        """,
+    ),
+    // The mark outlasts a corrected size, so the other direction is only checked as it's made.
+    db_rules.on_insert("batch_starts_sound", "batch", "new.faulty_since is null"),
+    db_rules.on_update(
+      "faulty_only_past_threshold",
+      "batch",
+      """
+        old.faulty_since is not null or new.faulty_since is null or new.confirmed_faults * 100.0
+          > new.size * (select threshold_percent from contract where id = new.contract_id)
+        """,
+    ),
   ]
 }

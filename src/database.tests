@@ -112,3 +112,28 @@ test "a warranty's last day follows from the contract, and a claim's coverage fr
     expect_refused("failure_date_is_fixed", "update claim set failed_on = '2027-02-01'")
   })
 }
+
+test "a batch's count and its faulty mark follow from its confirmed claims" {
+  with_team(team => {
+    for serial in ["A1", "A2"] { _ = team.send_back(serial) }
+    expect team.send_back("A3", verdict: :rejected) == 3
+
+    // Batch A is exactly at its threshold.
+    expect_refused("faults_are_counted", "update batch set confirmed_faults = 1 where code = 'A'")
+    expect_refused("faults_are_counted", "update batch set confirmed_faults = 1 where code = 'B'")
+    expect_refused("faults_are_counted", "update claim set verdict = 'confirmed' where id = 3")
+    expect_refused(
+      "faulty_if_past_threshold",
+      """
+        with judged as (update claim set verdict = 'confirmed' where id = 3)
+        update batch set confirmed_faults = 3 where code = 'A'
+        """,
+    )
+    expect_refused("faulty_if_past_threshold", "update batch set size = 9 where code = 'A'")
+    expect_refused(
+      "faulty_only_past_threshold",
+      "update batch set faulty_since = now() where code = 'A'",
+    )
+    expect_refused("batch_starts_sound", "insert into batch values (9, 'C', 1, 10, 0, now())")
+  })
+}

@@ -40,3 +40,44 @@ test "when a meter is packed twice at once, it goes in one box" {
     expect tasks.map_index(2, n => team.ship("X{n}", ["A1"]).status()).sorted() == [201, 409]
   })
 }
+
+test "unpacking a box leaves the verdicts that are owed for earlier and later ones" {
+  with_team(team => {
+    for n in 0..3 {
+      _ = team.log("A{n}")
+      _ = team.ship("X{n}", ["A{n}"])
+    }
+
+    expect team.stores.delete("/boxes/X1").status() == 204
+    expect List.filled_by(3, n => team.status("A{n}")) == ["at_factory", "logged", "at_factory"]
+    expect admin().get("/owed").int_at("verdicts") == 2
+  })
+}
+
+test "when a box is unpacked as its verdict arrives, just one of those happens" {
+  with_team(team => {
+    _ = team.log("A1")
+    _ = team.ship("X", ["A1"])
+    statuses = simulate(only: [], () => {
+      tasks.map_index(2, n => {
+        if n == 0 { team.judge("X", ["A1"], :confirmed) } else { team.stores.delete("/boxes/X") }
+      })
+    }).map(reply => reply.status())
+
+    expect statuses == if team.status("A1") == "owed" { [200, 409] } else { [404, 204] }
+  })
+}
+
+test "when a claim is withdrawn as it's packed, just one of those happens" {
+  with_team(team => {
+    _ = team.log("A1")
+    statuses = simulate(only: [], () => {
+      tasks.map_index(2, n => {
+        if n == 0 { team.ship("X", ["A1"]) } else { team.technician.delete("/claims/1") }
+      })
+    }).map(reply => reply.status())
+
+    is_shipped = admin().get("/owed").int_at("verdicts") == 1
+    expect statuses == if is_shipped { [201, 409] } else { [409, 204] }
+  })
+}

@@ -249,5 +249,20 @@ pub Migrations is db.Schema {
           > new.size * (select threshold_percent from contract where id = new.contract_id)
         """,
     ),
+    // A verdict that the factory owes only leaves the list when it's given, or with its whole box.
+    db_rules.on_update(
+      "claim_stays_in_its_box",
+      "claim",
+      """
+        old.box_id is null or new.box_id = old.box_id
+          or (old.verdict is null and not exists (select 1 from box where id = old.box_id))
+        """,
+    ),
+    db_rules.on_update("box_is_fixed", "box", "false"),
+    db_rules.on_update(
+      "verdict_is_kept",
+      "claim",
+      "old.verdict is null or new.verdict is not null",
+    ),
   ]
 }

@@ -137,3 +137,20 @@ test "a batch's count and its faulty mark follow from its confirmed claims" {
     expect_refused("batch_starts_sound", "insert into batch values (9, 'C', 1, 10, 0, now())")
   })
 }
+
+test "a claim only leaves its box when that's unpacked, and never once it has a verdict" {
+  with_team(team => {
+    expect team.send_back("A1", verdict: :rejected) == 1
+    for serial in ["A2", "A3"] { _ = team.log(serial) }
+    _ = team.ship("X", ["A2", "A3"])
+
+    expect_refused("claim_stays_in_its_box", "update claim set box_id = null where id = 2")
+    expect_refused("claim_stays_in_its_box", "update claim set box_id = 1 where id = 2")
+    expect_refused(
+      "claim_stays_in_its_box",
+      "with moved as (update claim set box_id = 2 where id = 1) delete from box where id = 1",
+    )
+    expect_refused("box_is_fixed", "update box set shipped_on = '2020-01-01'")
+    expect_refused("verdict_is_kept", "update claim set verdict = null where id = 1")
+  })
+}

@@ -43,6 +43,12 @@ pub fn check_distinct(serials: [Code]) {
 
 // A date in a request says when something happened, so it's never after today. Ghana keeps UTC.
 pub fn check_day(field: Literal, day: Date, earliest: Date, earliest_is: Literal) {
+  claim if day < earliest {
+    fails
+  } else {
+    any Clock.now() returned now { succeeds == (day <= time.date(now)) }
+  }
+
   if day < earliest or day > time.date(Clock.now()) {
     refusal = error.bad_request("can't be before {earliest_is}, or after today", code: "bad_date")
     fail error.with_field(refusal, field, logged_as: "{field}")

@@ -125,7 +125,14 @@ pub fn Team.replace(
   @stores.post("/claims/{id}/replacement", body.finish())
 }
 
-const credit_note: Str = `{"reference":"CN-7","received_on":"2027-02-20"}`
+fn credit_note(on_day: Str) -> Text {
+  json.object().put("reference", "CN-7").put("received_on", on_day).finish()
+}
 
-pub fn Team.credit(self, id: Int) -> Reply { @stores.post("/claims/{id}/credit", credit_note) }
-pub fn Team.pay_labor(self, id: Int) -> Reply { @stores.post("/claims/{id}/labor", credit_note) }
+pub fn Team.credit(self, id: Int, on_day: Str = "2027-02-20") -> Reply {
+  @stores.post("/claims/{id}/credit", credit_note(on_day))
+}
+
+pub fn Team.pay_labor(self, id: Int, on_day: Str = "2027-02-20") -> Reply {
+  @stores.post("/claims/{id}/labor", credit_note(on_day))
+}

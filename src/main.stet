@@ -17,11 +17,29 @@ import ./claims
 import ./contracts
 import ./database
 import ./failures
+import ./fields
 import ./meters
 import ./owed
 import ./purchases
 import ./settlements
 import ./verdicts
+
+// Whichever route records a remedy or a labor payment, it goes through one of these two functions.
+claim never uses access.settlements_for except [settlements.settle]
+claim never uses access.labor_payments_for except [settlements.pay_labor]
+
+// The day that it arrived has been checked against the claim's box and today's date.
+claim before settlements.settle(_, _, found, received_on, _, _, _) inside db.change {
+  any fields.check_day(_, day, earliest, _) returned _ {
+    day == received_on and found.details.shipped_on == earliest
+  }
+}
+
+claim before settlements.pay_labor(_, _, found, note) inside db.change {
+  any fields.check_day(_, day, earliest, _) returned _ {
+    day == note.received_on and found.details.shipped_on == earliest
+  }
+}
 
 fn add_routes(edit router: http.Router<Text>) {
   accounts.add_routes(edit router)

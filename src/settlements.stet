@@ -61,6 +61,14 @@ fn record_labor(stores: Stores, edit tx: Tx, id: Int, note: CreditNote) -> Creat
   }
 
   check_received_on(found, note.received_on)
+  pay_labor(stores, edit tx, found, note)
+}
+
+fn pay_labor(stores: Stores, edit tx: Tx, found: Claim, note: CreditNote) -> Created<ClaimView> {
+  proved require found.facts.verdict == :confirmed and found.facts.is_batch_faulty
+  proved require not found.facts.is_labor_paid
+
+  id = found.details.id.value
   tx.execute("""
     insert into {access.labor_payments_for(stores)} (claim_id, reference, received_on, recorded_by)
     values ({id}, {note.reference}, {note.received_on}, {stores.id})

@@ -99,3 +99,30 @@ test "past the threshold, each confirmed fault earns labor once, even if it's al
     expect team.status("A2") == "owed" and team.credit(late).status() == 201
   })
 }
+
+test "nothing arrives before its box was shipped or after today, but either day will do" {
+  with_team(team => {
+    for n in 0..4 { _ = team.log("A{n}") }
+    _ = team.ship("X", ["A0", "A1", "A2", "A3"], on_day: "2027-02-15")
+    _ = team.judge("X", ["A0", "A1", "A2", "A3"], :confirmed)
+
+    owed = admin().get("/owed").body
+    for day in ["2027-02-14", "2027-03-02", "0000-01-01", "9999-12-31"] {
+      for reply in [
+        team.replace(1, "B1", on_day: day),
+        team.credit(1, day),
+        team.pay_labor(1, day),
+      ] {
+        expect reply.text_at("code") == "bad_date" and reply.text_at("field") == "received_on"
+      }
+    }
+
+    expect admin().get("/owed").body == owed
+
+    for (id, day) in [(1, "2027-02-15"), (2, "2027-03-01")] {
+      expect team.replace(id, "B{id}", on_day: day).text_at("settled_on") == day
+      expect team.credit(id + 2, day).text_at("settled_on") == day
+      expect team.pay_labor(id, day).text_at("labor_paid_on") == day
+    }
+  })
+}

@@ -25,6 +25,8 @@ pub check Technician { pub id: Int }
 pub Technician is verbs.Caller<Text> {
   checks = ["technician"]
   fn admit(take by: SignedIn<Text>, _given: (), edit _tx: NoDatabase) -> Technician {
+    claim succeeds == (by.role == Int(Role.technician))
+
     Technician { id: id_if_role(by, :technician) }
   }
 }
@@ -34,6 +36,8 @@ pub check Stores { pub id: Int }
 pub Stores is verbs.Caller<Text> {
   checks = ["stores"]
   fn admit(take by: SignedIn<Text>, _given: (), edit _tx: NoDatabase) -> Stores {
+    claim succeeds == (by.role == Int(Role.stores))
+
     Stores { id: id_if_role(by, :stores) }
   }
 }
@@ -43,6 +47,8 @@ pub check Factory { pub id: Int }
 pub Factory is verbs.Caller<Text> {
   checks = ["factory"]
   fn admit(take by: SignedIn<Text>, _given: (), edit _tx: NoDatabase) -> Factory {
+    claim succeeds == (by.role == Int(Role.factory))
+
     Factory { id: id_if_role(by, :factory) }
   }
 }

@@ -77,6 +77,14 @@ pub data ClaimView is Json {
 }
 
 pub fn Claim.view(self) -> ClaimView {
+  // A claim shows its whole price as owed, or its whole labor, or else none of it.
+  claim result.status == @facts.status()
+  claim result.owed.verdicts == if result.status == :at_factory { 1 } else { 0 }
+  claim result.owed.meters == if result.status == :owed { 1 } else { 0 }
+  claim result.owed.meters_value.units == result.owed.meters * @details.unit_price.units
+  claim result.owed.labor.units
+    == if @facts.is_labor_owed() { @details.labor_cost.units } else { 0 }
+
   lot = Lot {
     facts: @facts,
     unit_price: @details.unit_price,

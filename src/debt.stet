@@ -1,7 +1,7 @@
 // Adds up what the factory owes.
 import json { Json }
 import sql { Row }
-import ./warranty { Facts, Money, Price }
+import ./warranty { Facts, Money, Price, Verdict }
 
 pub type ClaimCount = Int where 1 <= it <= 1_000_000_000
 
@@ -65,4 +65,19 @@ pub fn add_up(lots: [Lot]) -> Debt {
 
   debt.total = debt.meters_value + debt.labor
   debt
+}
+
+// A claim only gains a verdict, a faulty batch, a remedy or a labor payment (database.stet). Of
+// those, only what stores record as having arrived can lower what it's worth.
+pub proof fn only_an_arrival_lowers_the_debt(
+  before: Lot,
+  verdict: Verdict?,
+  is_batch_faulty: Bool,
+  after: Lot,
+) {
+  require if before.facts.verdict == :confirmed { verdict == :confirmed }
+  require if before.facts.is_batch_faulty { is_batch_faulty }
+  require after == Lot { ..before, facts: Facts { ..before.facts, verdict, is_batch_faulty } }
+  claim add_up([after]).meters_value >= add_up([before]).meters_value
+  claim add_up([after]).labor >= add_up([before]).labor
 }

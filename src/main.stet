@@ -28,6 +28,15 @@ import ./verdicts
 claim never uses access.settlements_for except [settlements.settle]
 claim never uses access.labor_payments_for except [settlements.pay_labor]
 
+// The facts that they go by were read in the same transaction, so they still hold at the commit.
+claim before settlements.settle(_, _, found, _, _, _, _) inside db.change {
+  any claims.with_id(_, _) returned stored { stored == found }
+}
+
+claim before settlements.pay_labor(_, _, found, _) inside db.change {
+  any claims.with_id(_, _) returned stored { stored == found }
+}
+
 // The day that it arrived has been checked against the claim's box and today's date.
 claim before settlements.settle(_, _, found, received_on, _, _, _) inside db.change {
   any fields.check_day(_, day, earliest, _) returned _ {

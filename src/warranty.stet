@@ -87,6 +87,9 @@ pub fn Facts.status(self) -> Status {
   claim (result == :replaced) == (@remedy == :replacement)
   claim (result == :credited) == (@remedy == :credit)
 
+  // A meter that has gone to the factory is waited for until there's an answer.
+  claim (result == :at_factory) == (@is_shipped and @verdict is none and @remedy is none)
+
   match (@remedy, @verdict) {
     (some(:replacement), _) => :replaced
     (some(:credit), _) => :credited
@@ -98,11 +101,18 @@ pub fn Facts.status(self) -> Status {
 
 // True if the claim is only covered because its batch proved faulty.
 pub fn Facts.is_revived(self) -> Bool {
+  claim if @remedy is none {
+    result == (@status() == :owed and Facts { ..self, is_batch_faulty: false }.status() == :expired)
+  }
+
   @verdict == :confirmed and not @is_in_warranty and @is_batch_faulty
 }
 
 pub fn Facts.is_labor_owed(self) -> Bool {
   claim if not @is_batch_faulty or @verdict != :confirmed or @is_labor_paid { not result }
+
+  // A replacement or a credit doesn't settle the labor, and nor does a late failure lose it.
+  claim if @is_batch_faulty and @verdict == :confirmed { result or @is_labor_paid }
 
   @verdict == :confirmed and @is_batch_faulty and not @is_labor_paid
 }

@@ -55,6 +55,14 @@ pub fn buy(batch: Str, on_day: Str, serials: [Str], price: warranty.Money = 40) 
 
 pub data Team { technician: TestClient, stores: TestClient, factory: TestClient }
 
+pub fn add_team() -> Team {
+  Team {
+    technician: add_account(:technician),
+    stores: add_account(:stores),
+    factory: add_account(:factory),
+  }
+}
+
 // The meters that `with_team` buys are covered through 2027-01-15.
 pub const in_warranty: Str = "2026-06-01"
 pub const too_late: Str = "2027-02-01"
@@ -67,11 +75,7 @@ pub fn with_team(scene: fn(Team)) {
     serials = List.filled_by(10, n => "A{n}")
     expect buy("A", "2025-01-15", serials.map(serial => serial[..])).status() == 201
 
-    scene(Team {
-      technician: add_account(:technician),
-      stores: add_account(:stores),
-      factory: add_account(:factory),
-    })
+    scene(add_team())
   })
 }
 

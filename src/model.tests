@@ -1,0 +1,495 @@
+// Compares the server with a plain model. That's written from the words of SPEC.md and NOTES.md,
+// and calls none of the server's rules. It keeps each claim's status as a word, and changes it as
+// things happen.
+import json { Json }
+import keys
+import random
+import time { Date }
+import server/scenarios { Reply }
+import ./helpers { Team, admin }
+import ./warranty { Money }
+
+with scenarios, Keys, keys.KeyChecks = helpers.test_keys()
+
+// Each batch has a contract of its own, and no two have a term in common.
+table Batch | years: Int | threshold_percent: Int | labor: Money {
+  a         | 2          | 40                     | 6.25
+  b         | 3          | 25                     | 9.10
+  c         | 1          | 20                     | 0
+}
+
+fn Batch.code(self) -> Text { @name.upper_ascii() }
+
+const first_size = 10
+const prices: List<Money> = [40, 55.5, 0.99]
+const today = Date { year: 2027, month: 3, day: 1 }
+
+data Meter {
+  batch: Batch,
+  received_on: Date,
+  purchase_id: Int,
+  covered_through: Date,
+  price: Money,
+}
+
+data Claim {
+  id: Int,
+  serial: Text,
+  meter: Meter,
+  failed_on: Date,
+  status: Text = "logged",
+  box: Text? = none,
+  is_confirmed: Bool = false,
+  is_revived: Bool = false,
+  is_labor_owed: Bool = false,
+  has_labor: Bool = false,
+}
+
+data Model {
+  team: Team,
+  rng: random.Rng,
+  sizes: List<Int> = List.filled(Batch.all.size, first_size),
+  faulty: List<Batch> = [],
+  meters: Map<Text, Meter> = Map(),
+  claims: List<Claim> = [],
+  boxes: Map<Text, Date> = Map(),  // the day that each was shipped
+  names_made: Int = 0,
+  reached: Set<Text> = Set(),
+}
+
+// ## What the model knows
+
+fn Model.registered(self, batch: Batch) -> Int { @meters.count((_, meter) => meter.batch == batch) }
+
+fn Model.faults(self, batch: Batch) -> Int {
+  confirmed = @claims.filter(each => each.is_confirmed and each.meter.batch == batch)
+  Set.of(confirmed.map(each => copy each.serial)).size
+}
+
+fn Model.has_live_claim(self, serial: Str) -> Bool {
+  @claims.any(each => each.serial == serial and each.status != "rejected")
+}
+
+fn Model.shipped_on(self, entry: Claim) -> Date? { copy @boxes.get(try entry.box) }
+
+fn Model.apply_thresholds(edit self) {
+  for batch in Batch.all {
+    if @faults(batch) * 100 > @sizes[Int(batch)] * batch.threshold_percent {
+      _ = @faulty.push_unique(batch)
+    }
+  }
+
+  for edit entry in @claims {
+    if not entry.is_confirmed or not @faulty.has(entry.meter.batch) { continue }
+    entry.is_labor_owed = entry.meter.batch.labor > 0 and not entry.has_labor
+    if entry.status == "expired" {
+      entry.status = "owed"
+      entry.is_revived = true
+    }
+  }
+}
+
+// The request has to be refused for one of the reasons that are true, or done if none is.
+fn Model.was_done(edit self, action: Action, reply: Reply, reasons: [(Bool, Str)]) -> Bool {
+  codes: List<Text> = reasons.filter(reason => reason.0).map(reason => "{reason.1}")
+  if codes.is_empty() {
+    expect reply.status() is 200 | 201 | 204
+    @reached.add("{action}")
+    return true
+  }
+
+  code: Text = if reply.status() == 404 { "missing" } else { reply.text_at("code") }
+  expect codes.has(code)
+  if code != "missing" {
+    expect reply.status() == if code == "bad_date" { 400 } else { 409 }
+  }
+
+  if codes.size == 1 { @reached.add("{action} {code}") }
+  false
+}
+
+// ## Choices
+
+fn days_after(day: Date, days: Int) -> Date { day.plus_days(days) else panic("a recent day") }
+fn is_bad_date(day: Date, earliest: Date) -> Bool { day < earliest or day > today }
+
+// Mostly a day soon after `earliest`, and sometimes one at either limit or just beyond it.
+fn Model.pick_day(edit self, earliest: Date) -> Date {
+  match @rng.below(16) {
+    0 => days_after(earliest, -1)
+    1 => days_after(today, 1)
+    2 => today
+    3..=6 => earliest
+    else => days_after(earliest, @rng.below(30))
+  }
+}
+
+fn Model.pick_batch(edit self) -> Batch { Batch.all[@rng.below(Batch.all.size)] }
+
+// Mostly the position of a claim that `fits`, and sometimes that of any.
+fn Model.pick_claim(edit self, fits: fn(Claim) -> Bool) -> Int? {
+  is_any = @rng.below(3) == 0
+  positions = List.filled_by(@claims.size, at => at).filter(at => is_any or fits(@claims[at]))
+  @rng.choice(positions)
+}
+
+// Mostly a new name, and sometimes one that's `taken`.
+fn Model.pick_name(edit self, taken: [Text]) -> Text {
+  if @rng.below(12) == 0 and @rng.choice(taken) is some(name) { return name }
+  @names_made += 1
+  "N{@names_made}"
+}
+
+// ## Actions
+
+// Each is chosen in proportion to its weight.
+table Action      | weight: F64 {
+  buy             | 2.0
+  remove_purchase | 1.0
+  resize          | 1.0
+  log             | 8.0
+  withdraw        | 1.0
+  ship            | 3.0
+  unpack          | 1.0
+  judge           | 5.0
+  replace         | 3.0
+  credit          | 2.0
+  pay_labor       | 2.0
+}
+
+fn Model.act(edit self, action: Action) {
+  match action {
+    :buy => @buy()
+    :remove_purchase => @remove_purchase()
+    :resize => @resize()
+    :log => @log()
+    :withdraw => @withdraw()
+    :ship => @ship()
+    :unpack => @unpack()
+    :judge => @judge()
+    :replace | :credit => @settle(action)
+    :pay_labor => @pay_labor()
+  }
+
+  @apply_thresholds()
+}
+
+fn Model.buy(edit self) {
+  batch = @pick_batch()
+  day = Date { year: 2023, month: 1 + @rng.below(12), day: 15 }
+  price = prices[@rng.below(prices.size)]
+  var serials = List<Text>()
+  for _ in 0..=@rng.below(3) { _ = serials.push_unique(@pick_name(@meters.keys())) }
+
+  reply = helpers.buy(batch.code(), "{day}", serials.map(serial => serial[..]), price)
+  reasons = [
+    (serials.any(serial => @meters.has(serial)), "serial_taken"),
+    (@registered(batch) + serials.size > @sizes[Int(batch)], "batch_full"),
+  ]
+  if not @was_done(:buy, reply, reasons) { return }
+
+  covered_through = Date { ..day, year: day.year + batch.years }
+  meter = Meter { batch, received_on: day, purchase_id: reply.int_at("id"), covered_through, price }
+  for serial in serials { @meters[serial] = meter }
+}
+
+fn Model.remove_purchase(edit self) {
+  id = (@rng.choice(@meters.values()) else return).purchase_id
+  reasons = [(@claims.any(each => each.meter.purchase_id == id), "in_use")]
+  if @was_done(:remove_purchase, admin().delete("/purchases/{id}"), reasons) {
+    @meters.retain((_, meter) => meter.purchase_id != id)
+  }
+}
+
+fn Model.resize(edit self) {
+  batch = @pick_batch()
+  size = max(1, @registered(batch) + [-1, 0, 3, 10][@rng.below(4)])
+  reply = admin().put("/batches/{batch.code()}/size", json.object().put("size", size).finish())
+  if @was_done(:resize, reply, [(size < @registered(batch), "too_small")]) {
+    @sizes[Int(batch)] = size
+  }
+}
+
+fn Model.log(edit self) {
+  serial = @rng.choice(@meters.keys()) else return
+  meter = copy @meters.get(serial) else panic("a known meter")
+  trips = @claims.filter(each => each.serial == serial).filter_map(each => @shipped_on(each))
+  earliest = trips.max() else meter.received_on
+  failed_on = if @rng.below(2) == 0 {
+    @pick_day(earliest)
+  } else {
+    days_after(meter.covered_through, @rng.below(2))
+  }
+
+  reply = @team.log(serial, "{failed_on}")
+  reasons = [
+    (@has_live_claim(serial), "already_claimed"),
+    (is_bad_date(failed_on, earliest), "bad_date"),
+  ]
+  if @was_done(:log, reply, reasons) {
+    @claims.push(Claim { id: reply.int_at("id"), serial, meter, failed_on })
+  }
+}
+
+fn Model.withdraw(edit self) {
+  at = @pick_claim(each => each.status == "logged") else return
+  reply = @team.technician.delete("/claims/{@claims[at].id}")
+  if @was_done(:withdraw, reply, [(@claims[at].status != "logged", "already_shipped")]) {
+    _ = @claims.remove(at)
+  }
+}
+
+fn Model.ship(edit self) {
+  waiting = @claims.filter(each => each.status == "logged")
+  var serials = @rng.sample(waiting.map(each => copy each.serial), min(waiting.size, 4))
+  if @rng.below(8) == 0 and @rng.choice(@meters.keys()) is some(serial) {
+    _ = serials.push_unique(serial)
+  }
+
+  packed = waiting.filter(each => serials.has(each.serial))
+  earliest = packed.map(each => each.failed_on).max() else return
+  (label, day) = (@pick_name(@boxes.keys()), @pick_day(earliest))
+  reply = @team.ship(label, serials.map(serial => serial[..]), "{day}")
+  reasons = [
+    (packed.size < serials.size, "not_waiting"),
+    (is_bad_date(day, earliest), "bad_date"),
+    (@boxes.has(label), "label_taken"),
+  ]
+  if not @was_done(:ship, reply, reasons) { return }
+
+  @boxes[label] = day
+  for edit entry in @claims {
+    if packed.any(each => each.id == entry.id) {
+      entry.status = "at_factory"
+      entry.box = label
+    }
+  }
+}
+
+fn Model.unpack(edit self) {
+  at = @pick_claim(each => each.status == "at_factory") else return
+  label = copy @claims[at].box else return
+  reasons = [(@claims.any(each => each.box == label and each.status != "at_factory"), "in_use")]
+  if not @was_done(:unpack, @team.stores.delete("/boxes/{label}"), reasons) { return }
+
+  _ = @boxes.swap_remove(label)
+  for edit entry in @claims {
+    if entry.box == label {
+      entry.status = "logged"
+      entry.box = none
+    }
+  }
+}
+
+data Answer is Json { serial: Text, verdict: Text }
+
+// Sends a verdict for one claim, and for some of the others in its box.
+fn Model.judge(edit self) {
+  at = @pick_claim(each => each.status is "at_factory" | "rejected") else return
+  label = copy @claims[at].box else "NOWHERE"
+  var answers = List<Answer>(), after = copy @claims
+  var reasons: List<(Bool, Str)> = [(not @boxes.has(label), "missing")]
+  for n, entry in @claims {
+    if n != at and (entry.box != label or @rng.below(2) == 0) { continue }
+    is_confirmed = @rng.below(4) != 0
+    answers.push(Answer {
+      serial: entry.serial,
+      verdict: if is_confirmed { "confirmed" } else { "rejected" },
+    })
+
+    if not is_confirmed {
+      reasons.push((entry.is_confirmed, "verdict_final"))
+      after[n].status = "rejected"
+    } else if not entry.is_confirmed {
+      reasons.push(
+        (entry.status == "rejected" and @has_live_claim(entry.serial), "already_claimed")
+      )
+      after[n].is_confirmed = true
+      after[n].status = if entry.failed_on > entry.meter.covered_through {
+        "expired"
+      } else {
+        "owed"
+      }
+    }
+  }
+
+  body = json.object().put("verdicts", answers).finish()
+  if @was_done(:judge, @team.factory.post("/boxes/{label}/verdicts", body), reasons) {
+    @claims = after
+  }
+}
+
+fn Model.settle(edit self, action: Action) {
+  at = @pick_claim(each => each.status is "owed" | "expired") else return
+  entry = copy @claims[at]
+  earliest = @shipped_on(entry) else entry.failed_on
+  (day, serial, batch) = (@pick_day(earliest), @pick_name(@meters.keys()), @pick_batch())
+  is_credit = action == :credit
+  reply = if is_credit {
+    @team.credit(entry.id, "{day}")
+  } else {
+    @team.replace(entry.id, serial, batch.code(), "{day}")
+  }
+
+  reasons = [
+    (not entry.is_confirmed, "not_confirmed"),
+    (entry.status == "expired", "expired"),
+    (entry.status is "replaced" | "credited", "already_settled"),
+    (is_bad_date(day, earliest), "bad_date"),
+    (not is_credit and @meters.has(serial), "serial_taken"),
+    (not is_credit and @registered(batch) == @sizes[Int(batch)], "batch_full"),
+  ]
+  if not @was_done(action, reply, reasons) { return }
+
+  @claims[at].status = if is_credit { "credited" } else { "replaced" }
+  if not is_credit {
+    @meters[serial] = Meter { ..entry.meter, batch, received_on: day }
+  }
+}
+
+fn Model.pay_labor(edit self) {
+  at = @pick_claim(each => each.is_labor_owed) else return
+  entry = copy @claims[at]
+  earliest = @shipped_on(entry) else entry.failed_on
+  day = @pick_day(earliest)
+  reasons = [
+    (entry.has_labor, "already_paid"),
+    (not entry.has_labor and not entry.is_labor_owed, "no_labor"),
+    (is_bad_date(day, earliest), "bad_date"),
+  ]
+  if @was_done(:pay_labor, @team.pay_labor(entry.id, "{day}"), reasons) {
+    @claims[at].has_labor = true
+  }
+}
+
+// ## What the server should show
+
+data Owed is Json { verdicts: Int, meters: Int, meters_value: Money, labor: Money, total: Money }
+
+const nothing = Owed { verdicts: 0, meters: 0, meters_value: 0, labor: 0, total: 0 }
+
+fn owed_for(claims: [Claim]) -> Owed {
+  unsettled = claims.filter(each => each.status == "owed")
+  meters_value = unsettled.sum(each => each.meter.price)
+  labor = claims.filter(each => each.is_labor_owed).sum(each => each.meter.batch.labor)
+  verdicts = claims.count(each => each.status == "at_factory")
+  Owed { verdicts, meters: unsettled.size, meters_value, labor, total: meters_value + labor }
+}
+
+data ShownClaim is Json {
+  id: Int,
+  serial: Text,
+  batch: Text,
+  covered_through: Date,
+  box: Text?,
+  status: Text,
+  is_revived: Bool,
+  owed: Owed,
+}
+
+fn Claim.shown(self) -> ShownClaim {
+  ShownClaim {
+    id: @id,
+    serial: @serial,
+    batch: @meter.batch.code(),
+    covered_through: @meter.covered_through,
+    box: @box,
+    status: @status,
+    is_revived: @is_revived,
+    owed: owed_for([self]),
+  }
+}
+
+fn listed_claims(query: Str) -> List<ShownClaim> {
+  json.decode<List<ShownClaim>>(admin().get("/claims?{query}").json_at("items"))
+}
+
+fn Model.expect_server_agrees(self) {
+  shown = @claims.map(each => each.shown())
+  expect listed_claims("") == shown
+  expect listed_claims("outstanding=true") == shown.filter(each => each.owed != nothing)
+
+  (statement, batches) = (admin().get("/owed"), admin().get("/batches"))
+  expect json.decode<Owed>(statement.body) == owed_for(@claims)
+
+  var lines = 0
+  for n, batch in Batch.all {
+    expect batches.int_at("items.{n}.confirmed_faults") == @faults(batch)
+    expect batches.json_at("items.{n}").contains("faulty_since") == @faulty.has(batch)
+
+    owed = owed_for(@claims.filter(each => each.meter.batch == batch))
+    if owed == nothing { continue }
+    expect statement.text_at("batches.{lines}.batch") == batch.code()
+    expect statement.json_at("batches.{lines}.is_faulty") == "{@faulty.has(batch)}"
+    expect json.decode<Owed>(statement.json_at("batches.{lines}")) == owed
+    lines += 1
+  }
+
+  expect statement.int_at("batches.size") == lines
+}
+
+// ## The test
+
+fn add_batches() {
+  for batch in Batch.all {
+    terms = json.object()
+      .put("name", batch.name)
+      .put("warranty_months", batch.years * 12)
+      .put("threshold_percent", batch.threshold_percent)
+      .put("labor_cost", batch.labor)
+    contract_id = admin().post("/contracts", terms.finish()).int_at("id")
+    expect helpers.add_batch(batch.code(), first_size, contract_id).status() == 201
+  }
+}
+
+// Between them, the runs have to do each action, and meet each refusal where no other applies.
+const to_reach: List<Str> = [
+  "buy serial_taken",
+  "buy batch_full",
+  "remove_purchase in_use",
+  "resize too_small",
+  "log already_claimed",
+  "log bad_date",
+  "withdraw already_shipped",
+  "ship not_waiting",
+  "ship bad_date",
+  "ship label_taken",
+  "unpack in_use",
+  "judge missing",
+  "judge verdict_final",
+  "judge already_claimed",
+  "replace not_confirmed",
+  "replace expired",
+  "replace already_settled",
+  "replace bad_date",
+  "replace serial_taken",
+  "replace batch_full",
+  "credit not_confirmed",
+  "credit expired",
+  "credit already_settled",
+  "credit bad_date",
+  "pay_labor already_paid",
+  "pay_labor no_labor",
+  "pay_labor bad_date",
+]
+
+test "the server agrees with a plain model" {
+  set_time_limit(5m)
+  var reached = Set<Text>()
+  for seed in 0..6 {
+    helpers.with_server(() => {
+      add_batches()
+      var model = Model { team: helpers.add_team(), rng: random.new(seed) }
+      weights = Action.all.map(action => action.weight)
+      for n in 1..=400 {
+        model.act(Action.all[model.rng.weighted(weights) else panic("each has a weight")])
+        if n % 5 == 0 { model.expect_server_agrees() }
+      }
+
+      reached.add_all(model.reached)
+    })
+  }
+
+  expect Action.all.filter(action => not reached.has("{action}")) == []
+  expect to_reach.filter(outcome => not reached.has(outcome)) == []
+}

@@ -126,3 +126,38 @@ test "nothing arrives before its box was shipped or after today, but either day 
     }
   })
 }
+
+test "a replacement's own contract sets its threshold and labor, but not its warranty or price" {
+  with_team(team => {
+    helpers.add_second_contract()
+    _ = helpers.add_batch("C", size: 10, contract_id: 2)
+    for n in 1..=2 {
+      _ = team.replace(team.send_back("A{n}"), "C{n}", batch: "C", on_day: "2026-08-01")
+    }
+
+    id = team.send_back("C1", too_late)
+    expect team.status("C1") == "expired"
+
+    // Two faults in 10 are past the second contract's threshold, and only at the first's.
+    _ = team.send_back("C2", too_late)
+    expect helpers.is_faulty("C") and not helpers.is_faulty("A")
+    expect admin().get("/claims/{id}").json_at("owed")
+      == `{"verdicts":0,"meters":1,"meters_value":40.00,"labor":9.10,"total":49.10}`
+    expect admin().get("/owed").json_at("labor") == "18.20"
+  })
+}
+
+test "when a batch's last place is asked for twice at once, one meter gets it" {
+  with_team(team => {
+    _ = helpers.add_batch("C", size: 1)
+    id = team.send_back("A1")
+    statuses = simulate(only: [], () => {
+      tasks.map_index(2, n => {
+        if n == 0 { team.replace(id, "C1", batch: "C") } else { helpers.buy("C", too_late, ["C2"]) }
+      })
+    }).map(reply => reply.status())
+
+    expect statuses.sorted() == [201, 409]
+    expect (team.status("A1") == "replaced") == (statuses[0] == 201)
+  })
+}

@@ -1,6 +1,10 @@
+import json
 import keys
+import server/access_test { Customer }
+import server/request_search
 import server/scenarios { anonymous }
-import ./helpers { with_server }
+import server/test_db
+import ./helpers { admin, with_server }
 
 with scenarios, Keys, keys.KeyChecks = helpers.test_keys()
 
@@ -55,4 +59,85 @@ test "every role reads the warranty records" {
       for path in any_role { expect client.get(path).status() == 200 }
     }
   })
+}
+
+// ## Every route, including those that are added later
+
+const stores_routes: List<Str> = [
+  "/boxes", "/boxes/:label", "/claims/:id/replacement", "/claims/:id/credit", "/claims/:id/labor",
+]
+
+// Leaves a record of each kind and a claim at each stage, so that every route has work to do.
+fn set_up_company(name: Str) -> Customer {
+  team = helpers.add_team()
+  prefix = name.upper_ascii()
+  terms = json.object()
+    .put("name", name)
+    .put("warranty_months", 24)
+    .put("threshold_percent", 20)
+    .put("labor_cost", 5)
+  contract_id = admin().post("/contracts", terms.finish()).int_at("id")
+  (batch, box, mistake) = ("{prefix}-A", "{prefix}-X", "{prefix}-MISTAKE")
+  _ = helpers.add_batch(batch, size: 12, contract_id)
+  _ = admin().put("/batches/{batch}/size", `{"size":14}`)
+
+  names = List.filled_by(9, n => "{prefix}{n}")
+  serials = names.map(serial => serial[..])
+  _ = helpers.buy(batch, "2025-01-15", serials[..8])
+  _ = helpers.buy(batch, "2025-01-15", serials[8..])
+  ids = serials[..8].map(serial => team.log(serial).int_at("id"))
+  _ = team.ship(box, serials[..5])
+  _ = team.judge(box, serials[..3], :confirmed)
+  _ = team.judge(box, [serials[3]], :rejected)
+  _ = team.replace(ids[0], "{prefix}-NEW", batch)
+  _ = team.credit(ids[1])
+  _ = team.pay_labor(ids[1])
+
+  _ = helpers.add_batch(mistake, size: 1, contract_id)
+  _ = admin().delete("/batches/{mistake}")
+  _ = team.ship(mistake, [serials[6]])
+  _ = team.stores.delete("/boxes/{mistake}")
+  _ = team.technician.delete("/claims/{ids[6]}")
+
+  (boss, technician, stores, factory) =
+    (helpers.add_account(:admin), team.technician, team.stores, team.factory)
+  Customer {
+    people: [boss, technician, stores, factory],
+    // A new route that writes has to refuse these roles, until it's listed here.
+    refused: [
+      (technician, "POST PUT PATCH DELETE /* except /claims /claims/:id"),
+      (factory, "POST PUT PATCH DELETE /* except /boxes/:label/verdicts"),
+      (stores, "POST PUT PATCH DELETE /* except {stores_routes.join(" ")}"),
+    ],
+    never_changes: [
+      ([boss, stores, factory], "select id, serial, failed_on, symptom, logged_by from claim"),
+      (
+        [boss, technician, stores],
+        "select id, verdict, verdict_note from claim where verdict is not null",
+      ),
+      ([boss, technician, factory], "select id, box_id from claim where box_id is not null"),
+      ([boss, technician, factory], "select * from box"),
+      ([boss, technician, factory], "select * from settlement"),
+      ([boss, technician, factory], "select * from labor_payment"),
+      ([technician, stores, factory], "select account::text from account"),
+      ([technician, stores, factory], "select * from contract"),
+      ([technician, stores, factory], "select id, code, contract_id, size from batch"),
+      ([technician, stores, factory], "select * from purchase"),
+    ],
+    never_sees: [
+      ([boss, technician, stores, factory], "select encode(token_hash, 'base64') from account"),
+    ],
+  }
+}
+
+test "no route lets a role change what's another's to record" {
+  set_time_limit(5m)
+  access_test.run(with_server, set_up_company, [:shared("/*")], read_rows: test_db.rows)
+}
+
+// A search takes about a minute, so this makes one. To make all 128, give the test the parameter
+// `seed: request_search.Seed`.
+test "no generated request breaks a rule of the database, or gets a 500" {
+  set_time_limit(10m)
+  request_search.run(with_server, seed: 0, set_up_company)
 }

@@ -1,5 +1,6 @@
 import keys
 import server/scenarios { anonymous }
+import server/two_worlds
 import ./helpers { admin, with_server }
 
 with scenarios, Keys, keys.KeyChecks = helpers.test_keys()
@@ -31,5 +32,18 @@ test "a token stops working once it's replaced or revoked" {
     expect second.get("/accounts").status() == 401
     expect admin().delete("/accounts/3/token").status() == 404
     expect admin().delete("/accounts/1/token").text_at("code") == "first_admin"
+  })
+}
+
+test "only admins can tell whose an account is, or what role it has" {
+  set_time_limit(5m)
+  two_worlds.run(with_server, worlds => {
+    team = helpers.add_team()
+    _ = worlds.secretly_either(
+      owner: admin(),
+      outsiders: [team.technician, team.stores, team.factory, anonymous()],
+      () => admin().post("/accounts", `{"name":"Ama","role":"stores"}`),
+      () => admin().post("/accounts", `{"name":"Kofi","role":"admin"}`),
+    )
   })
 }

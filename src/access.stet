@@ -130,7 +130,11 @@ pub fn meters_to_replace(_: Stores) -> Writable<Meters, Everyone> { Meters.rows(
 pub fn meters_for(_: Admin) -> Writable<Meters, Everyone> { Meters.rows() }
 
 pub type Claims {}
-Claims is tables.Shared { name = "claim" }
+
+Claims is tables.Shared {
+  name = "claim"
+  fixed = ["symptom", "logged_by", "logged_at"]
+}
 
 pub Claims is row_ids.Table {
   Key = Int
@@ -138,9 +142,20 @@ pub Claims is row_ids.Table {
 }
 
 pub fn claims() -> Rows<Claims> { Claims.rows().read_only() }
-pub fn claims_for(_: Technician) -> Writable<Claims, Everyone> { Claims.rows() }
-pub fn claims_to_judge(_: Factory) -> Writable<Claims, Everyone> { Claims.rows() }
-pub fn claims_to_pack(_: Stores) -> Writable<Claims, Everyone> { Claims.rows() }
+
+// Three roles write to this table, so each is held to its own stage of a claim. A technician can't
+// pack one, stores can't judge one, and the factory can't send one back.
+pub fn claims_for(_: Technician) -> Writable<Claims, Everyone> {
+  Claims.rows().restrict_to("box_id is null")
+}
+
+pub fn claims_to_pack(_: Stores) -> Writable<Claims, Everyone> {
+  Claims.rows().restrict_to("verdict is null")
+}
+
+pub fn claims_to_judge(_: Factory) -> Writable<Claims, Everyone> {
+  Claims.rows().restrict_to("box_id is not null")
+}
 
 pub type Boxes {}
 Boxes is tables.Shared { name = "box" }

@@ -1,6 +1,7 @@
 import json
 import keys
 import server/access_test { Customer }
+import server/db
 import server/request_search
 import server/scenarios { anonymous }
 import server/test_db
@@ -58,6 +59,26 @@ test "every role reads the warranty records" {
     for client in [team.technician, team.stores, team.factory, helpers.admin()] {
       for path in any_role { expect client.get(path).status() == 200 }
     }
+  })
+}
+
+fn expect_forbidden(write: sql.Statement) {
+  with db.Pool = db.new_pool(), db.Db = test_db.of_scene() {
+    expect db.execute(write) fails error.Error { status: 403, .. }
+  }
+}
+
+// No route sends these, but a later one with a mistake in it might.
+test "a role's rows don't let it do another's part of a claim" {
+  helpers.with_team(team => {
+    for serial in ["A1", "A2"] { _ = team.log(serial) }
+    _ = team.ship("X", ["A1"])
+
+    expect_forbidden("update {claims_for(Technician { id: 2 })} set box_id = 1 where id = 2")
+    expect_forbidden(
+      "update {claims_to_pack(Stores { id: 3 })} set verdict = 'rejected' where id = 1"
+    )
+    expect_forbidden("update {claims_to_judge(Factory { id: 4 })} set box_id = null where id = 1")
   })
 }
 

@@ -70,15 +70,28 @@ The factory still owes M1's replacement or credit, and labor for both:
 
 ## What's proved, and what's tested
 
-Proved, for every input (src/warranty.stet, src/debt.stet, src/settlements.stet):
-- A warranty's last day is the contract's number of months after the purchase.
+**Proved, for every input** (`stet prove --list-claims` lists the claims):
+- A warranty's last day is the contract's number of months after the purchase, and a failure is in warranty just when it's on or before that day.
 - A count of faults is past the threshold just when it's more than the contract's share of the batch.
-- Given a claim's facts, a replacement or credit is owed just when the fault is confirmed, the meter failed in warranty or its batch is faulty, and it has had neither. The function that saves a remedy is only ever called for such a claim.
-- When its batch proves faulty, an expired claim becomes owed, no other claim's status changes, and each confirmed fault has labor owed or paid.
-- The totals are the exact sums of what's owed for the claims that they're given.
+- Given a claim's facts, a replacement or credit is owed just when the fault is confirmed, the meter failed in warranty or its batch is faulty, and it has had neither. Labor is owed just when the fault is confirmed, its batch is faulty and the labor is unpaid.
+- When its batch proves faulty, an expired claim becomes owed, and no other claim's status changes. Neither that nor a verdict lowers the money that's owed for a claim.
+- A claim shows its whole price and its whole labor as owed just when each is. The totals are the exact sums of what's owed for the claims that they're given.
+- On every route, the functions that save a remedy or a labor payment are only called for a claim that was read in the same transaction and is owed one, and with a date from its box's shipping through today.
+- The checks for a technician, stores and the factory each let in just that role.
 
-Gathering those facts and counts is SQL, and is only tested.
+The proofs stop at SQL. They don't cover what a statement reads or writes, so they take a claim's facts, its prices and a batch's count as given. Nor do they say which role a route asks for, or whose a token is.
 
-Checked by the database as it saves: a meter has one open or confirmed claim at most, a claim has one remedy and one labor payment at most, and only if it has earned them, a replacement has the same purchase as the meter it replaces, and nothing undoes a confirmation, a remedy or a batch's being faulty.
+**Checked by the database at each commit,** whichever route or program writes (src/database.stet):
+- A meter has one open or confirmed claim at most. A claim has one remedy and one labor payment at most, and only if it has earned them.
+- A purchase's last covered day follows from its batch's contract, and a claim's `is_in_warranty` from that day and its `failed_on`. A replacement has the same purchase as the meter it replaces.
+- A batch's count is the number of its confirmed claims. A batch that's past its threshold is marked faulty, and none is marked unless it's past it then.
+- A shipped claim isn't deleted, and only leaves its box if it has no verdict and the box is deleted.
+- Nothing changes or deletes a contract, a remedy or a labor payment, or undoes a confirmation or a batch's being faulty. Nothing changes a purchase, a meter, a box, a batch's contract or a failure's date.
 
-Only tested: comparing a failure's date with the warranty, counting each confirmed serial once, marking a batch faulty, the filters and the roles. The tests compare the server with a plain model, race its callers, crash it mid-request, and take 10,000 meters through two copies of the built program.
+Each write to a claim is also checked as it runs, so that a technician can't pack one and stores can't judge one (src/access.stet).
+
+**Only tested:**
+- The SQL that gathers a claim's facts and prices, the filters, a batch's limit on its meters, and the dates that a purchase, a failure and a box may have. The server is compared with a plain model that has three contracts, mixed boxes, corrected sizes and undone mistakes.
+- Which role may use each route. A generated test also tries each route that it can find a working request for, and notes any other.
+- That only an admin can learn a new account's name or role. Records show the number of the account that made them, which gives away that one's role.
+- Callers who race, crashes in the middle of a request, generated requests, and 10,000 meters through two copies of the built program.

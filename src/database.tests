@@ -4,7 +4,8 @@ import keys
 import sql
 import server/scenarios
 import server/test_db
-import ./helpers { too_late, with_team }
+import ./helpers { admin, too_late, with_team }
+import ./main as server
 
 with scenarios, Keys, keys.KeyChecks = helpers.test_keys()
 
@@ -86,6 +87,10 @@ test "a labor payment is final" {
     expect_refused("labor_payment_pkey", "insert into labor_payment values (1, 'CN', now(), 1)")
     expect_refused("labor_payment_is_final", "update labor_payment set claim_id = 2")
     expect_refused("labor_payment_is_kept", "delete from labor_payment")
+
+    // This refusal comes from the same rule, but doesn't name it.
+    expect_refused("it failed", "truncate labor_payment")
+    expect team.pay_labor(1).text_at("code") == "already_paid"
   })
 }
 
@@ -152,5 +157,23 @@ test "a claim only leaves its box when that's unpacked, and never once it has a 
     )
     expect_refused("box_is_fixed", "update box set shipped_on = '2020-01-01'")
     expect_refused("verdict_is_kept", "update claim set verdict = null where id = 1")
+  })
+}
+
+// How many steps the first release had.
+const first_release = 23
+
+test "the later rules accept the first release's rows, even a faulty batch that has since grown" {
+  rows: Sql = """
+    insert into contract values (1, 'Main', 24, 20, 6.25);
+    insert into batch values (1, 'A', 1, 1000, 1, now()), (2, 'B', 1, 10, 0, null);
+    insert into purchase values (1, 1, '2025-01-15', 40, '2027-01-15');
+    insert into meter values ('A1', 1, 1, '2025-01-15');
+    insert into box values (1, 'X', '2027-02-15', 1);
+    insert into claim values (1, 'A1', 1, '2027-02-01', 'Blank', false, 1, now(), 1, 'confirmed')
+    """
+  test_db.run(server.main, Migrations.steps[..first_release], inserts: [rows], () => {
+    expect admin().get("/owed").json_at("total") == "46.25"
+    expect_refused("faults_are_counted", "update batch set confirmed_faults = 0")
   })
 }

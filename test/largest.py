@@ -7,6 +7,7 @@ import subprocess
 import threading
 import time
 from concurrent.futures import ThreadPoolExecutor
+from contextlib import contextmanager
 from decimal import Decimal
 
 METERS = 10_000
@@ -49,6 +50,25 @@ def at_once(job, items):
     return results
 
 
+@contextmanager
+def meanwhile(*jobs):
+    """Repeats each job, on a thread of its own, until the block ends. None of them may fail."""
+    is_over = threading.Event()
+
+    def repeat(job):
+        while not is_over.is_set():
+            job()
+
+    with ThreadPoolExecutor(len(jobs)) as pool:
+        running = [pool.submit(repeat, job) for job in jobs]
+        try:
+            yield
+        finally:
+            is_over.set()
+    for each in running:
+        each.result()
+
+
 def wait_until_up(port):
     for _ in range(600):
         try:
@@ -69,7 +89,7 @@ def scene():
     )
     terms = {"name": "Main", "warranty_months": 12, "threshold_percent": 50, "labor_cost": PRICE}
     contract = must(ADMIN, "POST", "/contracts", terms)["id"]
-    for code in "AB":
+    for code in "ABC":
         must(ADMIN, "POST", "/batches", {"code": code, "contract_id": contract, "size": METERS})
 
     serials = [f"{n:064}" for n in range(METERS)]
@@ -90,8 +110,18 @@ def scene():
     timed(stores, "POST", "/boxes", box)
     assert timed(stores, "GET", "/owed")["verdicts"] == METERS
 
+    must(ADMIN, "POST", "/purchases", {**purchase, "batch": "C", "serials": ["C1"]})
+
+    def log_a_failure_each_second():
+        failure = {"serial": "C1", "failed_on": "2022-01-01", "symptom": "Relay stuck"}
+        claim = must(technician, "POST", "/claims", failure)["id"]
+        must(technician, "DELETE", f"/claims/{claim}")
+        time.sleep(1)
+
     verdicts = [{"serial": each, "verdict": "confirmed", "note": "n" * 60} for each in serials]
-    assert timed(factory, "POST", "/boxes/X/verdicts", {"verdicts": verdicts})["unanswered"] == 0
+    with meanwhile(log_a_failure_each_second):
+        answered = timed(factory, "POST", "/boxes/X/verdicts", {"verdicts": verdicts})
+    assert answered["unanswered"] == 0
     assert timed(stores, "GET", "/owed")["total"] == METERS * 2 * PRICE
     assert len(timed(stores, "GET", "/claims?outstanding=true&batch=A")["items"]) == 200
 

@@ -38,3 +38,41 @@ test "whatever fails, a meter that two clerks settle at once gets one remedy" {
     if replies[1].end is :status(201) { expect status == "credited" }
   })
 }
+
+fn requests_for(write: fn() -> scenarios.Reply) -> Int {
+  before = scenarios.checkpoint().requests
+  expect write().status() is 200 | 201 | 204
+  scenarios.checkpoint().requests - before
+}
+
+// How many round trips to the database each write takes that can cover many meters. Each of the
+// box's meters is from a batch of its own, which its verdict makes faulty.
+fn requests_for_lists_of(team: helpers.Team, size: Int) -> List<Int> {
+  names = List.filled_by(size, n => "S{size}-{n}")
+  (box, serials) = ("X{size}", names.map(name => name[..]))
+  var counts: List<Int> = [requests_for(() => helpers.buy("B", "2025-01-15", serials))]
+  bought = admin().get("/meters/{serials[0]}").int_at("purchase_id")
+  counts.push(requests_for(() => admin().delete("/purchases/{bought}")))
+
+  for serial in serials {
+    _ = helpers.add_batch(serial, size: 1)
+    _ = helpers.buy(serial, "2025-01-15", [serial])
+    _ = team.log(serial)
+  }
+
+  counts.push(requests_for(() => team.ship(box, serials)))
+  counts.push(requests_for(() => team.stores.delete("/boxes/{box}")))
+  _ = team.ship(box, serials)
+  counts.push(requests_for(() => team.judge(box, serials, :rejected)))
+  counts.push(requests_for(() => team.judge(box, serials, :confirmed)))
+  counts
+}
+
+// A transaction that takes long is run again whenever a shorter one gets in first, and may never
+// finish. test/largest.py tries the longest lists on a busy server.
+test "a write waits for the database no more often for a long list than for a short one" {
+  with_team(team => {
+    _ = requests_for_lists_of(team, 1)  // A statement's first use takes an extra request.
+    expect requests_for_lists_of(team, 9) == requests_for_lists_of(team, 2)
+  })
+}

@@ -1,6 +1,7 @@
 #!/usr/bin/env python3
-"""Takes the largest purchase, box and list of verdicts through two copies of the built server."""
+"""Takes the largest purchase, box and list of verdicts through two busy copies of the server."""
 import http.client
+import itertools
 import json
 import os
 import subprocess
@@ -92,11 +93,41 @@ def scene():
     for code in "ABC":
         must(ADMIN, "POST", "/batches", {"code": code, "contract_id": contract, "size": METERS})
 
+    names = (f"C{n}" for n in itertools.count())
+
+    def log_a_failure_each_second():
+        failure = {"serial": "SPARE", "failed_on": "2022-01-01", "symptom": "Relay stuck"}
+        claim = must(technician, "POST", "/claims", failure)["id"]
+        must(technician, "DELETE", f"/claims/{claim}")
+        time.sleep(1)
+
+    # Each role writes, through the second copy. It leaves nothing owed.
+    def see_a_meter_through():
+        name, day = next(names), "2020-06-01"
+
+        def post(token, path, body):
+            return must(token, "POST", path, body, copy=1)
+
+        post(ADMIN, "/purchases", {**purchase, "batch": "C", "serials": [name]})
+        failure = {"serial": name, "failed_on": day, "symptom": "Blank display"}
+        claim = post(technician, "/claims", failure)["id"]
+        post(stores, "/boxes", {"label": name, "shipped_on": day, "serials": [name]})
+        verdict = {"serial": name, "verdict": "confirmed"}
+        post(factory, f"/boxes/{name}/verdicts", {"verdicts": [verdict]})
+        post(stores, f"/claims/{claim}/credit", {"reference": name, "received_on": day})
+        time.sleep(0.2)
+
+    # A long write has to be saved at the first try while others work, and mustn't cost them theirs.
+    def while_busy(token, method, path, body=None):
+        with meanwhile(log_a_failure_each_second, see_a_meter_through):
+            return timed(token, method, path, body)
+
     serials = [f"{n:064}" for n in range(METERS)]
     purchase = {"batch": "A", "purchased_on": "2020-01-01", "unit_price": PRICE, "serials": serials}
+    must(ADMIN, "POST", "/purchases", {**purchase, "batch": "C", "serials": ["SPARE"]})
     assert send(ADMIN, "POST", "/purchases", {**purchase, "serials": serials + ["X"]})[0] == 400
-    mistake = timed(ADMIN, "POST", "/purchases", purchase)["id"]
-    timed(ADMIN, "DELETE", f"/purchases/{mistake}")
+    mistake = while_busy(ADMIN, "POST", "/purchases", purchase)["id"]
+    while_busy(ADMIN, "DELETE", f"/purchases/{mistake}")
     timed(ADMIN, "POST", "/purchases", purchase)
 
     def log_late_failure(n):
@@ -105,22 +136,13 @@ def scene():
 
     ids = at_once(log_late_failure, range(METERS))
     box = {"label": "X", "shipped_on": "2022-02-01", "serials": serials}
-    timed(stores, "POST", "/boxes", box)
-    timed(stores, "DELETE", "/boxes/X")
+    while_busy(stores, "POST", "/boxes", box)
+    while_busy(stores, "DELETE", "/boxes/X")
     timed(stores, "POST", "/boxes", box)
     assert timed(stores, "GET", "/owed")["verdicts"] == METERS
 
-    must(ADMIN, "POST", "/purchases", {**purchase, "batch": "C", "serials": ["C1"]})
-
-    def log_a_failure_each_second():
-        failure = {"serial": "C1", "failed_on": "2022-01-01", "symptom": "Relay stuck"}
-        claim = must(technician, "POST", "/claims", failure)["id"]
-        must(technician, "DELETE", f"/claims/{claim}")
-        time.sleep(1)
-
     verdicts = [{"serial": each, "verdict": "confirmed", "note": "n" * 60} for each in serials]
-    with meanwhile(log_a_failure_each_second):
-        answered = timed(factory, "POST", "/boxes/X/verdicts", {"verdicts": verdicts})
+    answered = while_busy(factory, "POST", "/boxes/X/verdicts", {"verdicts": verdicts})
     assert answered["unanswered"] == 0
     assert timed(stores, "GET", "/owed")["total"] == METERS * 2 * PRICE
     assert len(timed(stores, "GET", "/claims?outstanding=true&batch=A")["items"]) == 200

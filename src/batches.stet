@@ -82,7 +82,7 @@ fn resize(admin: Admin, edit tx: Tx, code: Code, new: NewSize) -> Batch {
 
   batches = access.batches_for(admin)
   tx.must_change("update {batches} set size = {new.size} where id = {batch.id}")
-  review(edit tx, batches, code)
+  review(edit tx, batches, [batch.id.value])
   named(edit tx, code)
 }
 
@@ -90,21 +90,29 @@ pub fn count_meters(edit tx: Tx, batch: Batch) -> Int {
   row.required(tx.one<Int>("select count(*) from {access.meters()} where batch_id = {batch.id}"))
 }
 
-// Counts the batch's faults afresh, and marks it faulty if it's past the threshold. Call this in
-// any transaction that changes its rate. The mark is for good, since claims get paid on it.
-pub fn review(edit tx: Tx, batches: Writable<Batches, Everyone>, code: Str) {
-  batch = named(edit tx, code)
-  faults = row.required(tx.one<FaultCount>("""
-    select count(distinct serial) from {access.claims()}
-    where batch_id = {batch.id} and verdict = 'confirmed'
-    """))
-  tx.must_change("update {batches} set confirmed_faults = {faults} where id = {batch.id}")
+// Counts each batch's faults afresh, and marks it faulty if it's past the threshold. Call this in
+// any transaction that changes a rate. The mark is for good, since claims get paid on it.
+pub fn review(edit tx: Tx, batches: Writable<Batches, Everyone>, ids: [Int]) {
+  tx.execute("""
+    update {batches} set confirmed_faults = (
+      select count(distinct claim.serial) from {access.claims()}
+      where claim.batch_id = batch.id and claim.verdict = 'confirmed')
+    where id = any({ids})
+    """)
 
-  is_past = warranty.is_past_threshold(faults, batch.size, batch.threshold_percent)
-  if is_past and batch.faulty_since is none {
-    tx.must_change("update {batches} set faulty_since = now() where id = {batch.id}")
-    tx.log_after_commit("batch {batch.id.value} is faulty, with {faults} faults in {batch.size}")
+  unmarked = tx.all<Batch>(
+    "select * from {with_terms()} as found where id = any({ids}) and faulty_since is null"
+  )
+  var faulty = List<Int>()
+  for batch in unmarked {
+    (id, faults) = (batch.id.value, batch.confirmed_faults)
+    if warranty.is_past_threshold(faults, batch.size, batch.threshold_percent) {
+      faulty.push(id)
+      tx.log_after_commit("batch {id} is faulty, with {faults} faults in {batch.size}")
+    }
   }
+
+  tx.execute("update {batches} set faulty_since = now() where id = any({faulty})")
 }
 
 // For a batch that was entered by mistake.

@@ -83,6 +83,10 @@ fn main() {
   // Transactions behave as if they ran one at a time, across all copies of the server. So what a
   // handler has checked is still true when it commits.
   var opened = db.open_from_settings(db.all_serializable())
+
+  // A long write would lose to short ones on every try, so they wait while it runs alone. That only
+  // happens if it takes less than this, and the longest takes a few seconds.
+  opened.max_write_pause = 10s
   opened.migrate<database.Migrations>()
 
   // Up to four cores serve requests. They share what's created above, and the database's

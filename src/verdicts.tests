@@ -56,3 +56,32 @@ test "a rejected meter can fail again, but only one of its claims can be confirm
     expect team.log("A1", "2027-03-01").text_at("code") == "already_claimed"
   })
 }
+
+test "each meter in a list gets its own verdict and note, and one that's sent again keeps its note" {
+  with_team(team => {
+    serials = ["A1", "A2", "A3", "A4"]
+    for serial in serials { _ = team.log(serial) }
+    _ = team.ship("X", serials)
+
+    first = [
+      `{"serial":"A3","verdict":"confirmed","note":"\"Ɔ\" \\ {a,b}"}`,
+      `{"serial":"A1","verdict":"rejected","note":"null"}`,
+      `{"serial":"A2","verdict":"rejected","note":"Tampered"}`,
+    ]
+    second = [
+      `{"serial":"A4","verdict":"rejected"}`,
+      `{"serial":"A1","verdict":"rejected","note":"Sent again"}`,
+      `{"serial":"A2","verdict":"confirmed","note":"Not tampered"}`,
+    ]
+    for answers in [first, second] {
+      body = `{"verdicts":[` + answers.join(",") + "]}"
+      expect team.factory.post("/boxes/X/verdicts", body).status() == 200
+    }
+
+    expect serials.map(serial => team.status(serial)) == ["rejected", "owed", "owed", "rejected"]
+    expect team.latest("A1", "verdict_note") == `"null"`
+    expect team.latest("A2", "verdict_note") == `"Not tampered"`
+    expect team.latest("A3", "verdict_note") == `"\"Ɔ\" \\ {a,b}"`
+    expect not team.factory.get("/claims/4").contains("verdict_note")
+  })
+}

@@ -130,11 +130,28 @@ def scene():
     while_busy(ADMIN, "DELETE", f"/purchases/{mistake}")
     timed(ADMIN, "POST", "/purchases", purchase)
 
+    # The quicker of two tries, in case the machine stalls.
+    def seconds_to_remove_a_purchase():
+        must(ADMIN, "PUT", "/batches/A/size", {"size": 2 * METERS})
+        spares = {**purchase, "serials": [f"S{n}" for n in range(METERS)]}
+        tries = []
+        for _ in range(2):
+            path = f"/purchases/{must(ADMIN, 'POST', '/purchases', spares)['id']}"
+            start = time.monotonic()
+            timed(ADMIN, "DELETE", path)
+            tries.append(time.monotonic() - start)
+        must(ADMIN, "PUT", "/batches/A/size", {"size": METERS})
+        return min(tries)
+
+    with_no_claims = seconds_to_remove_a_purchase()
+
     def log_late_failure(n):
         failure = {"serial": serials[n], "failed_on": "2022-01-01", "symptom": "Relay stuck"}
         return must(technician, "POST", "/claims", failure, copy=n % 2)["id"]
 
     ids = at_once(log_late_failure, range(METERS))
+    assert seconds_to_remove_a_purchase() < 8 * with_no_claims, "other meters' claims slow it down"
+
     box = {"label": "X", "shipped_on": "2022-02-01", "serials": serials}
     while_busy(stores, "POST", "/boxes", box)
     while_busy(stores, "DELETE", "/boxes/X")

@@ -177,3 +177,19 @@ test "the later rules accept the first release's rows, even a faulty batch that 
     expect_refused("faults_are_counted", "update batch set confirmed_faults = 0")
   })
 }
+
+// Postgres looks for a deleted row's children once for each row. With no index that begins with the
+// key's columns, it may read a whole batch each time. Accounts and contracts are never deleted.
+test "each foreign key to a row that can be deleted has an index" {
+  helpers.with_server(() => {
+    unindexed = test_db.rows("""
+      select conname from pg_constraint
+      where contype = 'f' and confrelid not in ('account'::regclass, 'contract'::regclass)
+        and not exists (
+          select 1 from pg_index
+          where indrelid = conrelid and indpred is null and indisvalid
+            and (indkey::int2[])[0:cardinality(conkey) - 1] @> conkey)
+      """)
+    expect unindexed == []
+  })
+}

@@ -264,5 +264,10 @@ pub Migrations is db.Schema {
       "claim",
       "old.verdict is null or new.verdict is not null",
     ),
+    // For the foreign key, which is checked once for each meter of a purchase that's removed.
+    db.step(
+      "index_claim_by_meter",
+      "create index concurrently if not exists claim_by_meter on claim (batch_id, serial)",
+    ),
   ]
 }

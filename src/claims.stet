@@ -84,6 +84,8 @@ pub fn Claim.view(self) -> ClaimView {
   claim result.owed.meters_value.units == result.owed.meters * @details.unit_price.units
   claim result.owed.labor.units
     == if @facts.is_labor_owed() { @details.labor_cost.units } else { 0 }
+  claim result.owed.total == result.owed.meters_value + result.owed.labor
+  claim result.is_in_warranty == @facts.is_in_warranty and result.is_revived == @facts.is_revived()
 
   lot = Lot {
     facts: @facts,

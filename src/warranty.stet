@@ -87,6 +87,9 @@ pub fn Facts.status(self) -> Status {
   claim (result == :replaced) == (@remedy == :replacement)
   claim (result == :credited) == (@remedy == :credit)
 
+  // Only a meter that's still here shows as waiting for a box.
+  claim (result == :logged) == (not @is_shipped and @verdict is none and @remedy is none)
+
   // A meter that has gone to the factory is waited for until there's an answer.
   claim (result == :at_factory) == (@is_shipped and @verdict is none and @remedy is none)
 
@@ -104,6 +107,11 @@ pub fn Facts.is_revived(self) -> Bool {
   claim if @remedy is none {
     result == (@status() == :owed and Facts { ..self, is_batch_faulty: false }.status() == :expired)
   }
+
+  // A remedy neither gives it the mark nor takes that away.
+  claim result
+    == (@is_batch_faulty
+      and Facts { ..self, is_batch_faulty: false, remedy: none }.status() == :expired)
 
   @verdict == :confirmed and not @is_in_warranty and @is_batch_faulty
 }

@@ -52,6 +52,29 @@ test "each job belongs to one role, and a stranger can do nothing" {
   })
 }
 
+fn is_route_of(pattern: Str, path: Str) -> Bool {
+  (wanted, given) = (pattern.split('/').list(), path.split('/').list())
+  if wanted.size != given.size { return false }
+  for n, part in wanted {
+    if not part.starts_with(":") and part != given[n] { return false }
+  }
+
+  true
+}
+
+// The generated test below only notes a route that it can't make work, so a new one could slip by.
+test "the lists of who may use a route leave none out" {
+  with_server(() => {
+    listed = one_role_only.map(((_, method, path)) => (method, path))
+      + any_role.map(path => ("GET"[..], path))
+    unlisted = scenarios.served_routes().filter(route => {
+      not listed.any(((method, path)) => method == route.0 and is_route_of(route.1, path))
+    })
+
+    expect unlisted == [("GET", "/healthz")]
+  })
+}
+
 test "every role reads the warranty records" {
   helpers.with_team(team => {
     _ = team.log("A1")

@@ -7,6 +7,10 @@
 4. **Is "the original purchase" the company's or a customer's?** We take the company's purchase from the factory.
 5. **Is labor owed for claims that were settled before the batch proved faulty?** We say yes. It's a flat amount for each confirmed fault, and is paid apart from the replacement or credit.
 6. **Is there one factory and one currency?** We assume so. Every factory account sees, and may judge, every box.
+7. **Should a mistyped batch size be undoable?** It isn't. If an admin enters 10 for 10,000, one fault can make the batch faulty, and the factory is still billed for labor and late failures after the size is put right. We could lift the mark while nothing has been paid on it.
+8. **Should a mistyped remedy or purchase be correctable?** It isn't. A replacement that's recorded under the wrong serial number leaves the real meter unknown, so its failure can't be logged. A wrong price or purchase date stays once one of its meters has a verdict. We could let an admin correct these, and keep the old value on record.
+9. **May the factory overturn a rejection after it has confirmed a later failure of that meter?** It may not. So if the first failure was in warranty and the second wasn't, the meter earns nothing unless its batch proves faulty. We could go by the earlier failure once the factory accepts it.
+10. **Are admins trusted to act for the other roles?** In effect they are. An admin can issue a new token for any account, even the factory's, and what's done with it is recorded as that account's. Tokens that an admin issued also outlast their own. We could require a second admin's approval.
 
 ## Rules that must always hold
 1. A failed meter earns one replacement or one credit, never both and never twice.
@@ -32,4 +36,6 @@
 - No date is after today. A purchase is from 1970 on, a failure isn't before the meter was received, a box isn't shipped before its failures, and nothing arrives for a claim before its box was shipped.
 - Serial numbers, batch codes and box labels have 1 to 64 capital letters, digits, `-` or `_`. Any other spelling is refused.
 - An account has one role for good, and an admin can't do another role's job. Every account, even the factory's, can read everything but the accounts.
+- A write of up to 10,000 meters is saved while other people work. Their writes may wait for it, for 10 seconds at most. If several that long come at once, some may get a 503, which saves nothing and can be sent again.
+- A write that's already under way may still be saved after its token is revoked.
 - A request lists up to 10,000 meters in 2 MB. A price or a labor cost is from 0 to 1,000,000, with two decimal places. A warranty is 1 to 600 months, and a batch has up to 100 million meters.

@@ -65,7 +65,7 @@ The factory still owes M1's replacement or credit, and labor for both:
 - A claim's `status` goes from `logged` to `at_factory`, and then to `rejected`, `expired` or `owed`. One that's owed ends as `replaced` or `credited`. `is_revived` marks one that's covered only because its batch is faulty.
 - `/owed` counts the `verdicts` that are awaited and the `meters` to be replaced or credited, and adds their value to the `labor` for a `total`. `GET /claims?outstanding=true` lists the claims behind it. `/claims` also filters by `status`, `batch`, `box` and `serial`.
 - A list has up to 200 `items`. Pass its `next` as `?after=` for more.
-- A write is saved whole or not at all. Send an `Idempotency-Key` header, and a retry within a day gets the first reply, unless that held a token.
+- A write is saved whole or not at all. Send an `Idempotency-Key` header, and a retry within a day gets the first reply. If that held a token, or showed a claim, box or batch that has since been deleted, the retry gets a 409 with the code `already_done`.
 - A refusal has an `error`, and a 409 has a `code` too. Its `field` names the input or the serial number at fault, if there's one.
 
 ## What's proved, and what's tested
@@ -75,11 +75,11 @@ The factory still owes M1's replacement or credit, and labor for both:
 - A count of faults is past the threshold just when it's more than the contract's share of the batch.
 - Given a claim's facts, a replacement or credit is owed just when the fault is confirmed, the meter failed in warranty or its batch is faulty, and it has had neither. Labor is owed just when the fault is confirmed, its batch is faulty and the labor is unpaid.
 - When its batch proves faulty, an expired claim becomes owed, and no other claim's status changes. Neither that nor a verdict lowers the money that's owed for a claim.
-- A claim shows its whole price and its whole labor as owed just when each is. The totals are the exact sums of what's owed for the claims that they're given.
+- A claim shows its whole price and its whole labor as owed just when each is, and their sum as its total. It's marked as revived just when it would have expired but for its faulty batch. The totals are the exact sums of what's owed for the claims that they're given.
 - On every route, the functions that save a remedy or a labor payment are only called for a claim that was read in the same transaction and is owed one, and with a date from its box's shipping through today.
 - The checks for a technician, stores and the factory each let in just that role.
 
-The proofs stop at SQL. They don't cover what a statement reads or writes, so they take a claim's facts, its prices and a batch's count as given. Nor do they say which role a route asks for, or whose a token is.
+The proofs stop at SQL. They don't cover what a statement reads or writes, so they take a claim's facts, its prices and a batch's count as given. They don't say that a route passes the right dates and terms to the first two rules, which the database checks. Nor do they say which role a route asks for, or whose a token is.
 
 **Checked by the database at each commit,** whichever route or program writes (src/database.stet):
 - A meter has one open or confirmed claim at most. A claim has one remedy and one labor payment at most, and only if it has earned them.
@@ -92,6 +92,6 @@ Each write to a claim is also checked as it runs, so that a technician can't pac
 
 **Only tested:**
 - The SQL that gathers a claim's facts and prices, the filters, a batch's limit on its meters, and the dates that a purchase, a failure and a box may have. The server is compared with a plain model that has three contracts, mixed boxes, corrected sizes and undone mistakes.
-- Which role may use each route. A generated test also tries each route that it can find a working request for, and notes any other.
+- Which role may use each route, with none left out. A generated test also checks what each role can change, on the routes that it can find a working request for.
 - That only an admin can learn a new account's name or role. Records show the number of the account that made them, which gives away that one's role.
-- Callers who race, crashes in the middle of a request, generated requests, and 10,000 meters through two copies of the built program.
+- Callers who race, crashes in the middle of a request, generated requests, and 10,000 meters through two copies of the built program while every role is writing.

@@ -36,6 +36,6 @@
 - No date is after today. A purchase is from 1970 on, a failure isn't before the meter was received, a box isn't shipped before its failures, and nothing arrives for a claim before its box was shipped.
 - Serial numbers, batch codes and box labels have 1 to 64 capital letters, digits, `-` or `_`. Any other spelling is refused.
 - An account has one role for good, and an admin can't do another role's job. Every account, even the factory's, can read everything but the accounts.
-- A write of up to 10,000 meters is saved while other people work. Their writes may wait for it, for 10 seconds at most. If several that long come at once, some may get a 503, which saves nothing and can be sent again.
+- A write of up to 10,000 meters is saved while other people work. Their writes may wait a few seconds for it. If several that long come at once, some may get a 503, which saves nothing and can be sent again.
 - A write that's already under way may still be saved after its token is revoked.
 - A request lists up to 10,000 meters in 2 MB. A price or a labor cost is from 0 to 1,000,000, with two decimal places. A warranty is 1 to 600 months, and a batch has up to 100 million meters.

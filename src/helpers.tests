@@ -25,6 +25,12 @@ pub fn with_token(name: Str, token: Str) -> TestClient {
 
 pub fn admin() -> TestClient { with_token("admin", admin_token) }
 
+// The code of a reply that has to be a 409.
+pub fn conflict(reply: Reply) -> Text {
+  expect reply.status() == 409
+  reply.text_at("code")
+}
+
 pub fn add_account(role: Role) -> TestClient {
   body = json.object().text("name", role.name).text("role", role.name).finish()
   with_token(role.name, admin().post("/accounts", body).text_at("token"))
@@ -46,6 +52,10 @@ pub fn add_second_contract() {
 pub fn add_batch(code: Str, size: Int, contract_id: Int = 1) -> Reply {
   body = json.object().put("code", code).put("contract_id", contract_id).put("size", size)
   admin().post("/batches", body.finish())
+}
+
+pub fn set_size(batch: Str, size: Int) -> Reply {
+  admin().put("/batches/{batch}/size", json.object().put("size", size).finish())
 }
 
 pub fn buy(batch: Str, on_day: Str, serials: [Str], price: warranty.Money = 40) -> Reply {

@@ -1,0 +1,65 @@
+// The owner's own cases for putting mistakes right. They run in order, on one server.
+import keys
+import time { Date }
+import server/scenarios
+import ./helpers { Team, admin, conflict, is_faulty, set_size }
+import ./warranty { Verdict }
+
+with scenarios, Keys, keys.KeyChecks = helpers.test_keys()
+
+fn add_meters(batch: Str, size: Int, serials: [Str]) {
+  expect helpers.add_batch(batch, size).status() == 201
+  expect helpers.buy(batch, "2023-01-15", serials).status() == 201
+}
+
+// Ships a failure a month after it happens, and gives its verdict. Returns the claim's id.
+fn send_in(team: Team, box: Str, serial: Str, failed_on: Str, verdict: Verdict) -> Int {
+  id = team.log(serial, failed_on).int_at("id")
+  shipped_on = Date.parse(failed_on)?.plus_months(1) else panic("that's a date")
+  expect team.ship(box, [serial], "{shipped_on}").status() == 201
+  expect team.judge(box, [serial], verdict).status() == 200
+  id
+}
+
+fn total() -> Text { admin().get("/owed").json_at("total") }
+
+fn correct_a_size(team: Team) {
+  add_meters("A", size: 10, ["A1"])
+  id = send_in(team, "XA", "A1", "2025-03-01", :confirmed)
+  expect total() == "46.25"
+
+  expect set_size("A", 10_000).status() == 200
+  expect not is_faulty("A") and total() == "0.00"
+  expect team.status("A1") == "expired" and team.latest("A1", "is_revived") == "false"
+  expect conflict(team.credit(id)) == "expired"
+  expect conflict(team.pay_labor(id)) == "no_labor"
+
+  expect set_size("A", 19).contains("faulty_since") and total() == "46.25"
+  expect set_size("A", 20).status() == 200 and not is_faulty("A") and total() == "0.00"
+
+  expect set_size("A", 19).status() == 200 and team.pay_labor(id).status() == 201
+  expect set_size("A", 10_000).int_at("size") == 10_000
+  expect is_faulty("A") and total() == "40.00"
+}
+
+fn correct_a_size_after_a_credit(team: Team) {
+  add_meters("C", size: 10, ["C1"])
+  expect team.credit(send_in(team, "XC", "C1", "2024-06-01", :confirmed)).status() == 201
+  expect admin().get("/owed").text_at("batches.1.batch") == "C"
+  expect admin().get("/owed").json_at("batches.1.total") == "6.25"
+
+  expect set_size("C", 100).status() == 200 and not is_faulty("C")
+  expect admin().get("/owed").int_at("batches.size") == 1 and total() == "40.00"
+  expect team.status("C1") == "credited"
+}
+
+test "mistakes are put right, and the factory is asked for just what it owes" {
+  helpers.with_server(() => {
+    terms = `{"name":"Main","warranty_months":24,"threshold_percent":5,"labor_cost":6.25}`
+    expect admin().post("/contracts", terms).status() == 201
+    team = helpers.add_team()
+
+    correct_a_size(team)
+    correct_a_size_after_a_credit(team)
+  })
+}

@@ -72,11 +72,13 @@ fn Model.has_live_claim(self, serial: Str) -> Bool {
 
 fn Model.shipped_on(self, entry: Claim) -> Date? { copy @boxes.get(try entry.box) }
 
+fn Model.is_past_threshold(self, batch: Batch) -> Bool {
+  @faults(batch) * 100 > @sizes[Int(batch)] * batch.threshold_percent
+}
+
 fn Model.apply_thresholds(edit self) {
   for batch in Batch.all {
-    if @faults(batch) * 100 > @sizes[Int(batch)] * batch.threshold_percent {
-      _ = @faulty.push_unique(batch)
-    }
+    if @is_past_threshold(batch) { _ = @faulty.push_unique(batch) }
   }
 
   for edit entry in @claims {
@@ -146,7 +148,7 @@ fn Model.pick_name(edit self, taken: [Text]) -> Text {
 table Action      | weight: F64 {
   buy             | 2.0
   remove_purchase | 1.0
-  resize          | 1.0
+  resize          | 2.0
   log             | 8.0
   withdraw        | 1.0
   ship            | 3.0
@@ -201,12 +203,34 @@ fn Model.remove_purchase(edit self) {
   }
 }
 
+// Mostly for a batch that's faulty, if there's one.
 fn Model.resize(edit self) {
-  batch = @pick_batch()
-  size = max(1, @registered(batch) + [-1, 0, 3, 10][@rng.below(4)])
-  reply = admin().put("/batches/{batch.code()}/size", json.object().put("size", size).finish())
-  if @was_done(:resize, reply, [(size < @registered(batch), "too_small")]) {
-    @sizes[Int(batch)] = size
+  batch = if @rng.below(3) != 0 and @rng.choice(@faulty) is some(one) { one } else { @pick_batch() }
+  size = max(1, @registered(batch) + [-1, 0, 3, 10, 40][@rng.below(5)])
+  reply = helpers.set_size(batch.code(), size)
+  if not @was_done(:resize, reply, [(size < @registered(batch), "too_small")]) { return }
+
+  @sizes[Int(batch)] = size
+  if @faulty.has(batch) and not @is_past_threshold(batch) { @reconsider(batch) }
+}
+
+// A batch is no longer faulty, unless something was received because it was.
+fn Model.reconsider(edit self, batch: Batch) {
+  its_claims = @claims.filter(each => each.meter.batch == batch)
+  settled = its_claims.filter(each => each.status is "replaced" | "credited")
+  has_labor = its_claims.any(each => each.has_labor)
+  has_revived_remedy = settled.any(each => each.is_revived)
+  if has_labor and not has_revived_remedy { @reached.add("kept faulty by labor") }
+  if has_revived_remedy and not has_labor { @reached.add("kept faulty by a remedy") }
+  if has_labor or has_revived_remedy { return }
+
+  @reached.add(if settled.is_empty() { "made sound" } else { "made sound despite a remedy" })
+  @faulty.retain(each => each != batch)
+  for edit entry in @claims {
+    if entry.meter.batch != batch { continue }
+    if entry.is_revived { entry.status = "expired" }
+    entry.is_revived = false
+    entry.is_labor_owed = false
   }
 }
 
@@ -442,12 +466,17 @@ fn add_batches() {
   }
 }
 
-// Between them, the runs have to do each action, and meet each refusal where no other applies.
+// Between them, the runs have to do each action, meet each refusal where no other applies, and put
+// each kind of mistake right.
 const to_reach: List<Str> = [
   "buy serial_taken",
   "buy batch_full",
   "remove_purchase in_use",
   "resize too_small",
+  "made sound",
+  "made sound despite a remedy",
+  "kept faulty by labor",
+  "kept faulty by a remedy",
   "log already_claimed",
   "log bad_date",
   "withdraw already_shipped",

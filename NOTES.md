@@ -7,7 +7,6 @@
 4. **Is "the original purchase" the company's or a customer's?** We take the company's purchase from the factory.
 5. **Is labor owed for claims that were settled before the batch proved faulty?** We say yes. It's a flat amount for each confirmed fault, and is paid apart from the replacement or credit.
 6. **Is there one factory and one currency?** We assume so. Every factory account sees, and may judge, every box.
-7. **Should a mistyped batch size be undoable?** It isn't. If an admin enters 10 for 10,000, one fault can make the batch faulty, and the factory is still billed for labor and late failures after the size is put right. We could lift the mark while nothing has been paid on it.
 8. **Should a mistyped remedy or purchase be correctable?** It isn't. A replacement that's recorded under the wrong serial number leaves the real meter unknown, so its failure can't be logged. A wrong price or purchase date stays once one of its meters has a verdict. We could let an admin correct these, and keep the old value on record.
 9. **May the factory overturn a rejection after it has confirmed a later failure of that meter?** It may not. So if the first failure was in warranty and the second wasn't, the meter earns nothing unless its batch proves faulty. We could go by the earlier failure once the factory accepts it.
 10. **Are admins trusted to act for the other roles?** In effect they are. An admin can issue a new token for any account, even the factory's, and what's done with it is recorded as that account's. Tokens that an admin issued also outlast their own. We could require a second admin's approval.
@@ -16,15 +15,18 @@
 1. A failed meter earns one replacement or one credit, never both and never twice.
 2. A replacement's warranty ends on the same day as that of the meter it replaces, however many replacements back the purchase was.
 3. Only faults that the factory has confirmed count toward a batch's threshold, and each serial number counts once.
-4. The factory owes nothing for a fault that it hasn't confirmed, and nothing for a meter that failed out of warranty unless its batch is past the threshold.
-5. Once a batch is past the threshold, every confirmed fault in it earns labor, once, and none of its claims stays expired.
-6. What the factory owes stays on the list until stores record that it has arrived.
+4. The factory owes nothing for a fault that it hasn't confirmed, and nothing for a meter that failed out of warranty unless its batch is faulty.
+5. A batch that's past its threshold is faulty. While it's faulty, every confirmed fault in it earns labor, once, and none of its claims is expired.
+6. What the factory owes stays on the list until stores record that it has arrived, or a corrected size shows that its batch isn't faulty.
 7. Only technicians log failures, only the factory gives verdicts, and only stores record what was sent and received.
+8. A batch never stops being faulty once something was received because it was, even if the receipt and the new size come at the same moment.
 
 ## Other rules
 - A warranty runs through the same day of the month as the purchase, or the month's last day if it's shorter. Coverage goes by the day of the failure. Days are in UTC, which is Ghana's time.
 - A batch's rate is its confirmed faults over the `size` that an admin gave it, which counts replacements made in that batch too. A rate exactly at the threshold isn't past it. The rate that's shown is rounded up.
-- A batch can't have more meters registered than its size. An admin may correct the size, which can make the batch faulty but never undoes that.
+- A batch can't have more meters registered than its size. An admin may correct the size.
+- Each size that's accepted, even the same one, judges the batch afresh, and nothing else can end its being faulty. If it isn't past its threshold, `faulty_since` goes, its revived claims are `expired` again and its labor isn't owed. It can become faulty again, with a new `faulty_since`.
+- Once stores have recorded labor for any of a batch's claims, or a replacement or credit for a revived one, the factory has accepted that it's faulty. It then stays so at any size.
 - A replacement is a serial number that we haven't seen. If it fails, it counts toward the batch it was made in, and that batch's contract sets its threshold and labor.
 - A credit is the whole price at the original purchase, even for a replacement that failed. Credits and labor can't be recorded in part.
 - A failure after the warranty is logged and shipped like any other. It shows as `expired` once the factory confirms it.

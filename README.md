@@ -75,6 +75,7 @@ The factory still owes M1's replacement or credit, and labor for both:
 - A count of faults is past the threshold just when it's more than the contract's share of the batch.
 - Given a claim's facts, a replacement or credit is owed just when the fault is confirmed, the meter failed in warranty or its batch is faulty, and it has had neither. Labor is owed just when the fault is confirmed, its batch is faulty and the labor is unpaid.
 - When its batch proves faulty, an expired claim becomes owed, and no other claim's status changes. Neither that nor a verdict lowers the money that's owed for a claim.
+- When its batch stops being faulty, a revived claim that has had no remedy expires again, no other claim's status changes, and no labor is owed.
 - A claim shows its whole price and its whole labor as owed just when each is, and their sum as its total. It's marked as revived just when it would have expired but for its faulty batch. The totals are the exact sums of what's owed for the claims that they're given.
 - On every route, the functions that save a remedy or a labor payment are only called for a claim that was read in the same transaction and is owed one, and with a date from its box's shipping through today.
 - The checks for a technician, stores and the factory each let in just that role.
@@ -84,14 +85,14 @@ The proofs stop at SQL. They don't cover what a statement reads or writes, so th
 **Checked by the database at each commit,** whichever route or program writes (src/database.stet):
 - A meter has one open or confirmed claim at most. A claim has one remedy and one labor payment at most, and only if it has earned them.
 - A purchase's last covered day follows from its batch's contract, and a claim's `is_in_warranty` from that day and its `failed_on`. A replacement has the same purchase as the meter it replaces.
-- A batch's count is the number of its confirmed claims. A batch that's past its threshold is marked faulty, and none is marked unless it's past it then.
+- A batch's count is the number of its confirmed claims. A batch that's past its threshold is marked faulty, and none is marked unless it's past it then. The mark keeps its date, and can't be removed once the batch has had labor, or a remedy for a revived claim.
 - A shipped claim isn't deleted, and only leaves its box if it has no verdict and the box is deleted.
-- Nothing changes or deletes a contract, a remedy or a labor payment, or undoes a confirmation or a batch's being faulty. Nothing changes a purchase, a meter, a box, a batch's contract or a failure's date.
+- Nothing changes or deletes a contract, a remedy or a labor payment, or undoes a confirmation. Nothing changes a purchase, a meter, a box, a batch's contract or a failure's date.
 
 Each write to a claim is also checked as it runs, so that a technician can't pack one and stores can't judge one (src/access.stet).
 
 **Only tested:**
-- The SQL that gathers a claim's facts and prices, the filters, a batch's limit on its meters, and the dates that a purchase, a failure and a box may have. The server is compared with a plain model that has three contracts, mixed boxes, corrected sizes and undone mistakes.
+- The SQL that gathers a claim's facts and prices, the filters, a batch's limit on its meters, that a corrected size removes its faulty mark, and the dates that a purchase, a failure and a box may have. The server is compared with a plain model that has three contracts, mixed boxes, corrected sizes and undone mistakes.
 - Which role may use each route, with none left out. A generated test also checks what each role can change, on the routes that it can find a working request for.
 - That only an admin can learn a new account's name or role. Records show the number of the account that made them, which gives away that one's role.
 - Callers who race, crashes in the middle of a request, generated requests, and 10,000 meters through two copies of the built program while every role is writing.

@@ -72,7 +72,8 @@ fn show_batch(_: SignedIn<Text>, edit tx: Tx, code: Code) -> Batch { named(edit 
 
 data NewSize is Json { size: BatchSize }
 
-// For a size that was wrong, or a batch that the factory has sent more of.
+// For a size that was wrong, or a batch that the factory has sent more of. The batch is judged
+// afresh, so this is the one way for it to stop being faulty.
 fn resize(admin: Admin, edit tx: Tx, code: Code, new: NewSize) -> Batch {
   batch = named(edit tx, code)
   registered = count_meters(edit tx, batch)
@@ -82,8 +83,28 @@ fn resize(admin: Admin, edit tx: Tx, code: Code, new: NewSize) -> Batch {
 
   batches = access.batches_for(admin)
   tx.must_change("update {batches} set size = {new.size} where id = {batch.id}")
+  is_past = warranty.is_past_threshold(batch.confirmed_faults, new.size, batch.threshold_percent)
+  if batch.faulty_since is not none and not is_past and not is_accepted_as_faulty(edit tx, batch) {
+    tx.must_change("update {batches} set faulty_since = null where id = {batch.id}")
+    tx.log_after_commit("batch {batch.id.value} is no longer faulty, at a size of {new.size}")
+  }
+
   review(edit tx, batches, [batch.id.value])
   named(edit tx, code)
+}
+
+// Whether the factory has sent something that only a faulty batch earns: labor, or a remedy for a
+// meter that failed out of warranty.
+fn is_accepted_as_faulty(edit tx: Tx, batch: Batch) -> Bool {
+  received = tx.one<Int>("""
+    select claim.id from {access.claims()}
+    left join {access.labor_payments()} on labor_payment.claim_id = claim.id
+    left join {access.settlements()} on settlement.claim_id = claim.id
+    where claim.batch_id = {batch.id} and (labor_payment.claim_id is not null
+      or (settlement.claim_id is not null and not claim.is_in_warranty))
+    limit 1
+    """)
+  received is not none
 }
 
 pub fn count_meters(edit tx: Tx, batch: Batch) -> Int {
@@ -91,7 +112,7 @@ pub fn count_meters(edit tx: Tx, batch: Batch) -> Int {
 }
 
 // Counts each batch's faults afresh, and marks it faulty if it's past the threshold. Call this in
-// any transaction that changes a rate. The mark is for good, since claims get paid on it.
+// any transaction that changes a rate. It never takes the mark away.
 pub fn review(edit tx: Tx, batches: Writable<Batches, Everyone>, ids: [Int]) {
   tx.execute("""
     update {batches} set confirmed_faults = (

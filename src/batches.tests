@@ -1,7 +1,7 @@
 import keys
 import tasks
 import server/scenarios
-import ./helpers { admin, too_late, with_server, with_team }
+import ./helpers { admin, in_warranty, too_late, with_server, with_team }
 
 with scenarios, Keys, keys.KeyChecks = helpers.test_keys()
 
@@ -72,17 +72,78 @@ test "verdicts that arrive at once pass the threshold together" {
   })
 }
 
-fn set_size(size: Int) -> scenarios.Reply { admin().put("/batches/A/size", "\{\"size\":{size}}") }
+fn set_size(size: Int) -> scenarios.Reply { helpers.set_size("A", size) }
 
-test "a corrected size can make a batch faulty, but can't undo that" {
+test "a corrected size can make a batch faulty, or sound, and a verdict can make it faulty again" {
   with_team(team => {
     expect set_size(9).text_at("code") == "too_small"
     expect set_size(15).status() == 200
     for n in 0..3 { _ = team.send_back("A{n}", too_late) }
     expect team.status("A0") == "expired"
 
-    expect set_size(14).json_at("failure_percent") == "21.43" and team.status("A0") == "owed"
-    expect set_size(1000).json_at("failure_percent") == "0.30" and team.status("A0") == "owed"
+    faulty = set_size(14)
+    expect faulty.json_at("failure_percent") == "21.43" and team.status("A0") == "owed"
+    expect set_size(13).text_at("faulty_since") == faulty.text_at("faulty_since")
+
+    expect set_size(1000).json_at("failure_percent") == "0.30" and team.status("A0") == "expired"
+    expect not set_size(15).contains("faulty_since")
+
+    _ = team.send_back("A3", too_late)
+    expect team.status("A0") == "owed"
+    expect admin().get("/batches/A").text_at("faulty_since") != faulty.text_at("faulty_since")
+  })
+}
+
+type Receipt = replacement | credit | labor
+
+fn receive(team: helpers.Team, id: Int, receipt: Receipt) -> scenarios.Reply {
+  match receipt {
+    :replacement => team.replace(id, "NEW", batch: "B")
+    :credit => team.credit(id)
+    :labor => team.pay_labor(id)
+  }
+}
+
+test "a batch stays faulty just when something was received because it was" {
+  (receipt, is_late) = (each(Receipt.all), each(false, true))
+  with_team(team => {
+    ids = List.filled_by(
+      3,
+      n => team.send_back("A{n}", if is_late { too_late } else { in_warranty }),
+    )
+    expect receive(team, ids[0], receipt).status() == 201
+
+    expect set_size(1000).int_at("size") == 1000
+    expect helpers.is_faulty("A") == (receipt == :labor or is_late)
+  })
+}
+
+test "a batch isn't kept faulty by another's receipts, or by having no labor to pay" {
+  with_team(team => {
+    for n in 0..3 { _ = team.send_back("A{n}", too_late) }
+    terms = `{"name":"Bare","warranty_months":24,"threshold_percent":10,"labor_cost":0}`
+    _ = helpers.add_batch("C", size: 5, admin().post("/contracts", terms).int_at("id"))
+    expect team.replace(1, "C1", batch: "C").status() == 201 and team.pay_labor(1).status() == 201
+    _ = team.send_back("C1", "2027-02-20")
+    expect helpers.is_faulty("C")
+
+    expect helpers.set_size("C", 10).status() == 200
+    expect not helpers.is_faulty("C") and team.status("C1") == "expired"
+  })
+}
+
+test "when a receipt and a larger size arrive at once, the batch is faulty just if it's saved" {
+  set_time_limit(5m)
+  receipt = each(Receipt.all)
+  with_team(team => {
+    for n in 0..3 { _ = team.send_back("A{n}", too_late) }
+    statuses = simulate(only: [], () => {
+      tasks.map_index(2, n => if n == 0 { receive(team, 1, receipt) } else { set_size(1000) })
+    }).map(reply => reply.status())
+
+    expect statuses == [if helpers.is_faulty("A") { 201 } else { 409 }, 200]
+    shown = admin().get("/claims/1")
+    expect (shown.contains("settled_on") or shown.contains("labor_paid_on")) == (statuses[0] == 201)
   })
 }
 

@@ -20,7 +20,8 @@ fn add_claim(team: Team, serial: Str, failed_on: Str, stage: Stage, pays_labor: 
 
 fn add_every_kind_of_claim(team: Team) {
   for n in 0..3 { _ = team.send_back("A{n}") }
-  _ = admin().put("/batches/A/size", `{"size":100}`)
+  _ = team.pay_labor(1)  // This keeps A faulty as it grows.
+  _ = helpers.set_size("A", 100)
   _ = helpers.add_batch("SOUND", size: 1000)
 
   for (batch, pays_labor) in [("SOUND", false), ("A", false), ("A", true)] {

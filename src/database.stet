@@ -239,7 +239,7 @@ pub Migrations is db.Schema {
           <= size * (select threshold_percent from contract where id = batch.contract_id)
         """,
     ),
-    // The mark outlasts a corrected size, so the other direction is only checked as it's made.
+    // The mark may outlast a corrected size, so the other direction is only checked as it's made.
     db_rules.on_insert("batch_starts_sound", "batch", "new.faulty_since is null"),
     db_rules.on_update(
       "faulty_only_past_threshold",
@@ -269,5 +269,21 @@ pub Migrations is db.Schema {
       "index_claim_by_meter",
       "create index concurrently if not exists claim_by_meter on claim (batch_id, serial)",
     ),
+    // A batch can lose its mark, until something has been received because of it.
+    db_rules.on_update(
+      "faulty_is_final_once_accepted",
+      "batch",
+      """
+        old.faulty_since is null or new.faulty_since = old.faulty_since or (
+          new.faulty_since is null
+          and not exists (
+            select 1 from claim join labor_payment on labor_payment.claim_id = claim.id
+            where claim.batch_id = old.id)
+          and not exists (
+            select 1 from claim join settlement on settlement.claim_id = claim.id
+            where claim.batch_id = old.id and not claim.is_in_warranty))
+        """,
+    ),
+    db_rules.drop("faulty_is_final"),
   ]
 }

@@ -62,7 +62,7 @@ test "the database keeps the rules by itself" {
     expect_refused("one_claim_per_meter", "update claim set serial = 'A1' where id = 6")
     expect_refused("judged_after_shipping", "update claim set verdict = 'confirmed' where id = 6")
     expect_refused("confirmation_is_final", "update claim set verdict = 'rejected' where id = 2")
-    expect_refused("faulty_is_final", "update batch set faulty_since = null")
+    expect_refused("faulty_if_past_threshold", "update batch set faulty_since = null")
     expect_refused("meter_is_fixed", "update meter set purchase_id = 2 where serial = 'B2'")
     expect_refused("purchase_is_fixed", "update purchase set covered_through = '2030-01-01'")
     expect_refused("shipped_claim_is_kept", "delete from claim where id = 2")
@@ -143,6 +143,18 @@ test "a batch's count and its faulty mark follow from its confirmed claims" {
   })
 }
 
+test "a batch's mark keeps its date, and stays once something was received because of it" {
+  is_labor = each(false, true)
+  with_team(team => {
+    for n in 0..3 { _ = team.send_back("A{n}", too_late) }
+    rule = "faulty_is_final_once_accepted"
+    expect_refused(rule, "update batch set faulty_since = '2020-01-01' where code = 'A'")
+
+    expect (if is_labor { team.pay_labor(1) } else { team.credit(1) }).status() == 201
+    expect_refused(rule, "update batch set size = 1000, faulty_since = null where code = 'A'")
+  })
+}
+
 test "a claim only leaves its box when that's unpacked, and never once it has a verdict" {
   with_team(team => {
     expect team.send_back("A1", verdict: :rejected) == 1
@@ -175,6 +187,10 @@ test "the later rules accept the first release's rows, even a faulty batch that 
   test_db.run(server.main, Migrations.steps[..first_release], inserts: [rows], () => {
     expect admin().get("/owed").json_at("total") == "46.25"
     expect_refused("faults_are_counted", "update batch set confirmed_faults = 0")
+
+    // Sending the size that it already has puts it right.
+    expect helpers.set_size("A", 1000).status() == 200
+    expect admin().get("/owed").json_at("total") == "0.00"
   })
 }
 

@@ -67,9 +67,9 @@ pub fn add_up(lots: [Lot]) -> Debt {
   debt
 }
 
-// A claim only gains a verdict, a faulty batch, a remedy or a labor payment (database.stet). Of
-// those, only what stores record as having arrived can lower what it's worth.
-pub proof fn only_an_arrival_lowers_the_debt(
+// A verdict, or a batch's proving faulty, never lowers what a claim is worth. That takes something
+// that stores record as having arrived, or a corrected size that makes the batch sound.
+pub proof fn a_verdict_never_lowers_the_debt(
   before: Lot,
   verdict: Verdict?,
   is_batch_faulty: Bool,

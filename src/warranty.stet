@@ -132,3 +132,13 @@ pub proof fn a_faulty_batch_revives_its_claims(before: Facts, after: Facts) {
   claim after.status() == if before.status() == :expired { :owed } else { before.status() }
   claim if before.verdict == :confirmed { after.is_labor_owed() or after.is_labor_paid }
 }
+
+// When a batch stops being faulty, the factory is let off its revived claims and its labor. It's
+// let off no meter that failed in warranty, and no settled claim is opened again.
+pub proof fn a_sound_batch_keeps_its_other_claims(before: Facts, after: Facts) {
+  require after == Facts { ..before, is_batch_faulty: false }
+  claim after.status()
+    == if before.is_revived() and before.remedy is none { :expired } else { before.status() }
+  claim if before.is_in_warranty { after.status() == before.status() }
+  claim not after.is_revived() and not after.is_labor_owed()
+}

@@ -53,6 +53,44 @@ fn correct_a_size_after_a_credit(team: Team) {
   expect team.status("C1") == "credited"
 }
 
+fn faults(batch: Str) -> Int { admin().get("/batches/{batch}").int_at("confirmed_faults") }
+fn claim_with(id: Int) -> scenarios.Reply { admin().get("/claims/{id}") }
+
+fn overturn_a_rejection(team: Team) {
+  add_meters("B", size: 20, ["B1", "B2"])
+  first = send_in(team, "X1", "B1", "2024-06-01", :rejected)
+  second = send_in(team, "X2", "B1", "2025-03-01", :confirmed)
+  expect claim_with(second).text_at("status") == "expired"
+
+  expect team.judge("X1", ["B1"], :confirmed).status() == 200
+  expect claim_with(first).text_at("status") == "owed"
+  expect claim_with(second).text_at("status") == "superseded"
+  expect faults("B") == 1 and not is_faulty("B")
+  expect admin().get("/owed").text_at("batches.1.batch") == "B"
+  expect admin().get("/owed").json_at("batches.1.total") == "40.00"
+
+  before = admin().get("/claims").body
+  expect team.judge("X2", ["B1"], :confirmed).status() == 200
+  expect admin().get("/claims").body == before and faults("B") == 1
+
+  _ = send_in(team, "X3", "B2", "2024-08-01", :confirmed)
+  expect is_faulty("B") and faults("B") == 2
+  expect admin().get("/owed").json_at("batches.1")
+    == `{"batch":"B","is_faulty":true,"verdicts":0,"meters":2,"meters_value":80.00,"labor":12.50,"total":92.50}`
+  expect claim_with(second).text_at("status") == "superseded"
+  expect claim_with(second).json_at("is_revived") == "false"
+  expect admin().get("/claims?box=X2&outstanding=true").int_at("items.size") == 0
+  expect conflict(team.credit(second)) == "superseded"
+}
+
+fn keep_a_rejection(team: Team) {
+  add_meters("D", size: 100, ["D1"])
+  _ = send_in(team, "X4", "D1", "2024-03-01", :rejected)
+  _ = send_in(team, "X5", "D1", "2024-06-01", :confirmed)
+  expect team.status("D1") == "owed"
+  expect conflict(team.judge("X4", ["D1"], :confirmed)) == "already_claimed"
+}
+
 test "mistakes are put right, and the factory is asked for just what it owes" {
   helpers.with_server(() => {
     terms = `{"name":"Main","warranty_months":24,"threshold_percent":5,"labor_cost":6.25}`
@@ -61,5 +99,7 @@ test "mistakes are put right, and the factory is asked for just what it owes" {
 
     correct_a_size(team)
     correct_a_size_after_a_credit(team)
+    overturn_a_rejection(team)
+    keep_a_rejection(team)
   })
 }

@@ -83,6 +83,11 @@ fn Model.apply_thresholds(edit self) {
 
   for edit entry in @claims {
     if not entry.is_confirmed or not @faulty.has(entry.meter.batch) { continue }
+    if entry.status == "superseded" {
+      @reached.add("superseded in a faulty batch")
+      continue
+    }
+
     entry.is_labor_owed = entry.meter.batch.labor > 0 and not entry.has_labor
     if entry.status == "expired" {
       entry.status = "owed"
@@ -234,12 +239,17 @@ fn Model.reconsider(edit self, batch: Batch) {
   }
 }
 
+// Often for a meter that was rejected, so that some have several claims.
 fn Model.log(edit self) {
-  serial = @rng.choice(@meters.keys()) else return
+  rejected = @claims.filter(each => not @has_live_claim(each.serial)).map(each => copy each.serial)
+  is_again = @rng.below(3) == 0 and not rejected.is_empty()
+  serial = @rng.choice(if is_again { rejected } else { @meters.keys() }) else return
   meter = copy @meters.get(serial) else panic("a known meter")
   trips = @claims.filter(each => each.serial == serial).filter_map(each => @shipped_on(each))
   earliest = trips.max() else meter.received_on
-  failed_on = if @rng.below(2) == 0 {
+  failed_on = if is_again and @rng.below(3) != 0 {
+    @pick_day(max(earliest, meter.covered_through))
+  } else if @rng.below(2) == 0 {
     @pick_day(earliest)
   } else {
     days_after(meter.covered_through, @rng.below(2))
@@ -311,7 +321,7 @@ data Answer is Json { serial: Text, verdict: Text }
 fn Model.judge(edit self) {
   at = @pick_claim(each => each.status is "at_factory" | "rejected") else return
   label = copy @claims[at].box else "NOWHERE"
-  var answers = List<Answer>(), after = copy @claims
+  var answers = List<Answer>(), after = copy @claims, outcomes = List<Text>()
   var reasons: List<(Bool, Str)> = [(not @boxes.has(label), "missing")]
   for n, entry in @claims {
     if n != at and (entry.box != label or @rng.below(2) == 0) { continue }
@@ -324,27 +334,32 @@ fn Model.judge(edit self) {
     if not is_confirmed {
       reasons.push((entry.is_confirmed, "verdict_final"))
       after[n].status = "rejected"
+    } else if entry.status == "superseded" {
+      outcomes.push("confirmed a superseded claim")
     } else if not entry.is_confirmed {
-      reasons.push(
-        (entry.status == "rejected" and @has_live_claim(entry.serial), "already_claimed")
-      )
-      after[n].is_confirmed = true
-      after[n].status = if entry.failed_on > entry.meter.covered_through {
-        "expired"
-      } else {
-        "owed"
+      is_late = entry.failed_on > entry.meter.covered_through
+      expired = @claims.find_where(each => each.serial == entry.serial and each.status == "expired")
+      if not is_late and expired is some(later) {
+        after[later].status = "superseded"
+        outcomes.push("superseded")
+      } else if entry.status == "rejected" {
+        reasons.push((@has_live_claim(entry.serial), "already_claimed"))
       }
+
+      after[n].is_confirmed = true
+      after[n].status = if is_late { "expired" } else { "owed" }
     }
   }
 
   body = json.object().put("verdicts", answers).finish()
   if @was_done(:judge, @team.factory.post("/boxes/{label}/verdicts", body), reasons) {
     @claims = after
+    @reached.extend(outcomes)
   }
 }
 
 fn Model.settle(edit self, action: Action) {
-  at = @pick_claim(each => each.status is "owed" | "expired") else return
+  at = @pick_claim(each => each.status is "owed" | "expired" | "superseded") else return
   entry = copy @claims[at]
   earliest = @shipped_on(entry) else entry.failed_on
   (day, serial, batch) = (@pick_day(earliest), @pick_name(@meters.keys()), @pick_batch())
@@ -358,6 +373,7 @@ fn Model.settle(edit self, action: Action) {
   reasons = [
     (not entry.is_confirmed, "not_confirmed"),
     (entry.status == "expired", "expired"),
+    (entry.status == "superseded", "superseded"),
     (entry.status is "replaced" | "credited", "already_settled"),
     (is_bad_date(day, earliest), "bad_date"),
     (not is_credit and @meters.has(serial), "serial_taken"),
@@ -487,14 +503,19 @@ const to_reach: List<Str> = [
   "judge missing",
   "judge verdict_final",
   "judge already_claimed",
+  "superseded",
+  "superseded in a faulty batch",
+  "confirmed a superseded claim",
   "replace not_confirmed",
   "replace expired",
+  "replace superseded",
   "replace already_settled",
   "replace bad_date",
   "replace serial_taken",
   "replace batch_full",
   "credit not_confirmed",
   "credit expired",
+  "credit superseded",
   "credit already_settled",
   "credit bad_date",
   "pay_labor already_paid",

@@ -1,7 +1,7 @@
 import keys
 import tasks
 import server/scenarios
-import ./helpers { too_late, with_team }
+import ./helpers { admin, conflict, in_warranty, too_late, with_team }
 
 with scenarios, Keys, keys.KeyChecks = helpers.test_keys()
 
@@ -83,5 +83,42 @@ test "each meter in a list gets its own verdict and note, and one that's sent ag
     expect team.latest("A2", "verdict_note") == `"Not tampered"`
     expect team.latest("A3", "verdict_note") == `"\"Ɔ\" \\ {a,b}"`
     expect not team.factory.get("/claims/4").contains("verdict_note")
+  })
+}
+
+// What has become of a meter's later failure by the time the factory confirms its first.
+type Later = logged | at_factory | rejected | owed | expired | revived | credited
+
+fn fail_again(team: helpers.Team, later: Later) {
+  id = team.log("A1", if later == :owed { in_warranty } else { too_late }).int_at("id")
+  if later == :logged { return }
+  _ = team.ship("Y", ["A1"])
+  if later == :at_factory { return }
+  _ = team.judge("Y", ["A1"], if later == :rejected { :rejected } else { :confirmed })
+  if later is :revived | :credited {
+    for serial in ["A2", "A3"] { _ = team.send_back(serial) }
+  }
+
+  if later == :credited { _ = team.credit(id) }
+  expect team.status("A1") == if later == :revived { "owed" } else { later.name }
+}
+
+test "a rejection is overturned just when the meter has no other claim, or gains by dropping it" {
+  (is_late, later) = (each(false, true), each(Later.all))
+  if is_late and later == :owed { return }  // A failure after a late one is late too.
+  with_team(team => {
+    _ = team.send_back("A1", if is_late { too_late } else { in_warranty }, :rejected)
+    fail_again(team, later)
+
+    before = admin().get("/claims").body
+    reply = team.judge("BOX1", ["A1"], :confirmed)
+    if later == :rejected or (later == :expired and not is_late) {
+      expect reply.status() == 200
+      expect team.status("A1") == if later == :expired { "superseded" } else { "rejected" }
+      expect admin().get("/owed").json_at("total") == if is_late { "0.00" } else { "40.00" }
+      expect admin().get("/batches/A").int_at("confirmed_faults") == 1
+    } else {
+      expect conflict(reply) == "already_claimed" and admin().get("/claims").body == before
+    }
   })
 }

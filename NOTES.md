@@ -8,15 +8,14 @@
 5. **Is labor owed for claims that were settled before the batch proved faulty?** We say yes. It's a flat amount for each confirmed fault, and is paid apart from the replacement or credit.
 6. **Is there one factory and one currency?** We assume so. Every factory account sees, and may judge, every box.
 8. **Should a mistyped remedy or purchase be correctable?** It isn't. A replacement that's recorded under the wrong serial number leaves the real meter unknown, so its failure can't be logged. A wrong price or purchase date stays once one of its meters has a verdict. We could let an admin correct these, and keep the old value on record.
-9. **May the factory overturn a rejection after it has confirmed a later failure of that meter?** It may not. So if the first failure was in warranty and the second wasn't, the meter earns nothing unless its batch proves faulty. We could go by the earlier failure once the factory accepts it.
 10. **Are admins trusted to act for the other roles?** In effect they are. An admin can issue a new token for any account, even the factory's, and what's done with it is recorded as that account's. Tokens that an admin issued also outlast their own. We could require a second admin's approval.
 
 ## Rules that must always hold
-1. A failed meter earns one replacement or one credit, never both and never twice.
+1. A failed meter earns one replacement or one credit, earns labor once at most, and counts once toward its batch, however many of its failures the factory confirms.
 2. A replacement's warranty ends on the same day as that of the meter it replaces, however many replacements back the purchase was.
 3. Only faults that the factory has confirmed count toward a batch's threshold, and each serial number counts once.
 4. The factory owes nothing for a fault that it hasn't confirmed, and nothing for a meter that failed out of warranty unless its batch is faulty.
-5. A batch that's past its threshold is faulty. While it's faulty, every confirmed fault in it earns labor, once, and none of its claims is expired.
+5. A batch that's past its threshold is faulty. While it's faulty, each of its meters with a confirmed fault earns labor, and none of its claims is expired.
 6. What the factory owes stays on the list until stores record that it has arrived, or a corrected size shows that its batch isn't faulty.
 7. Only technicians log failures, only the factory gives verdicts, and only stores record what was sent and received.
 8. A batch never stops being faulty once something was received because it was, even if the receipt and the new size come at the same moment.
@@ -30,10 +29,13 @@
 - A replacement is a serial number that we haven't seen. If it fails, it counts toward the batch it was made in, and that batch's contract sets its threshold and labor.
 - A credit is the whole price at the original purchase, even for a replacement that failed. Credits and labor can't be recorded in part.
 - A failure after the warranty is logged and shipped like any other. It shows as `expired` once the factory confirms it.
-- A faulty batch doesn't revive a rejected claim.
+- A faulty batch doesn't revive a rejected or a superseded claim.
 - A meter can be logged again only if all of its claims were rejected, and for a failure on or after the day it was last shipped.
-- The factory may change a rejection to a confirmation, unless the meter has another claim that's open or confirmed. A verdict that's sent again changes nothing, not even its note.
-- A contract, a confirmation, a replacement, a credit and a labor payment are final.
+- The factory may change a rejection to a confirmation, unless the meter has another claim that's open or confirmed. The one exception is a failure in warranty whose meter's confirmed claim is `expired`. The earlier claim then becomes `owed`, and the later one `superseded`.
+- A list of verdicts goes by the claims as they were before it, so it can supersede a claim and make its batch faulty. A revived claim isn't `expired`, so it can't be superseded. If a corrected size expires it again, the factory has to send the earlier confirmation again.
+- A superseded claim stays so for good. It owes nothing, earns no labor and adds no fault to its batch. It still counts as confirmed if the factory sends a verdict for it.
+- A verdict that's sent again changes nothing, not even its note.
+- A contract, a replacement, a credit and a labor payment are final. So is a confirmation, except that it can be superseded.
 - A mistake can be deleted while nothing depends on it: a claim that isn't in a box, a box with no verdicts, a purchase with no claims, and a batch with no meters.
 - No date is after today. A purchase is from 1970 on, a failure isn't before the meter was received, a box isn't shipped before its failures, and nothing arrives for a claim before its box was shipped.
 - Serial numbers, batch codes and box labels have 1 to 64 capital letters, digits, `-` or `_`. Any other spelling is refused.

@@ -62,7 +62,7 @@ The factory still owes M1's replacement or credit, and labor for both:
 | any | `GET /contracts`, `/batches`, `/batches/:code`, `/purchases`, `/meters/:serial`, `/boxes`, `/boxes/:label`, `/claims`, `/claims/:id`, `/owed` | |
 | no token | `GET /healthz` | |
 
-- A claim's `status` goes from `logged` to `at_factory`, and then to `rejected`, `expired` or `owed`. One that's owed ends as `replaced` or `credited`. `is_revived` marks one that's covered only because its batch is faulty.
+- A claim's `status` goes from `logged` to `at_factory`, and then to `rejected`, `expired` or `owed`. One that's owed ends as `replaced` or `credited`. An expired one is `superseded` if the factory confirms the meter's earlier failure, which was in warranty. `is_revived` marks one that's covered only because its batch is faulty.
 - `/owed` counts the `verdicts` that are awaited and the `meters` to be replaced or credited, and adds their value to the `labor` for a `total`. `GET /claims?outstanding=true` lists the claims behind it. `/claims` also filters by `status`, `batch`, `box` and `serial`.
 - A list has up to 200 `items`. Pass its `next` as `?after=` for more.
 - A write is saved whole or not at all. Send an `Idempotency-Key` header, and a retry within a day gets the first reply. If that held a token, or showed a claim, box or batch that has since been deleted, the retry gets a 409 with the code `already_done`.
@@ -76,6 +76,7 @@ The factory still owes M1's replacement or credit, and labor for both:
 - Given a claim's facts, a replacement or credit is owed just when the fault is confirmed, the meter failed in warranty or its batch is faulty, and it has had neither. Labor is owed just when the fault is confirmed, its batch is faulty and the labor is unpaid.
 - When its batch proves faulty, an expired claim becomes owed, and no other claim's status changes. Neither that nor a verdict lowers the money that's owed for a claim.
 - When its batch stops being faulty, a revived claim that has had no remedy expires again, no other claim's status changes, and no labor is owed.
+- Given their facts, a rejected failure can supersede another claim just when it was in warranty and the other has expired. A superseded claim isn't revived, and is owed no remedy or labor.
 - A claim shows its whole price and its whole labor as owed just when each is, and their sum as its total. It's marked as revived just when it would have expired but for its faulty batch. The totals are the exact sums of what's owed for the claims that they're given.
 - On every route, the functions that save a remedy or a labor payment are only called for a claim that was read in the same transaction and is owed one, and with a date from its box's shipping through today.
 - The checks for a technician, stores and the factory each let in just that role.
@@ -83,11 +84,12 @@ The factory still owes M1's replacement or credit, and labor for both:
 The proofs stop at SQL. They don't cover what a statement reads or writes, so they take a claim's facts, its prices and a batch's count as given. They don't say that a route passes the right dates and terms to the first two rules, which the database checks. Nor do they say which role a route asks for, or whose a token is.
 
 **Checked by the database at each commit,** whichever route or program writes (src/database.stet):
-- A meter has one open or confirmed claim at most. A claim has one remedy and one labor payment at most, and only if it has earned them.
+- A meter has one open or confirmed claim at most, apart from one that's superseded. A claim has one remedy and one labor payment at most, and only if it has earned them.
 - A purchase's last covered day follows from its batch's contract, and a claim's `is_in_warranty` from that day and its `failed_on`. A replacement has the same purchase as the meter it replaces.
-- A batch's count is the number of its confirmed claims. A batch that's past its threshold is marked faulty, and none is marked unless it's past it then. The mark keeps its date, and can't be removed once the batch has had labor, or a remedy for a revived claim.
+- A batch's count is the number of its confirmed claims that aren't superseded. A batch that's past its threshold is marked faulty, and none is marked unless it's past it then. The mark keeps its date, and can't be removed once the batch has had labor, or a remedy for a revived claim.
+- A claim is only superseded if it was a confirmed late failure with no remedy or labor, and its meter has a confirmed failure in warranty. That's never undone.
 - A shipped claim isn't deleted, and only leaves its box if it has no verdict and the box is deleted.
-- Nothing changes or deletes a contract, a remedy or a labor payment, or undoes a confirmation. Nothing changes a purchase, a meter, a box, a batch's contract or a failure's date.
+- Nothing changes or deletes a contract, a remedy or a labor payment, or undoes a confirmation in any other way. Nothing changes a purchase, a meter, a box, a batch's contract or a failure's date.
 
 Each write to a claim is also checked as it runs, so that a technician can't pack one and stores can't judge one (src/access.stet).
 

@@ -121,6 +121,7 @@ fn has_status(status: Status) -> sql.Where<Claim> {
     :at_factory => "is_shipped and verdict is null"
     :rejected => "verdict = 'rejected'"
     :expired => "verdict = 'confirmed' and not is_in_warranty and not is_batch_faulty"
+    :superseded => "verdict = 'superseded'"
     :owed => "verdict = 'confirmed' and (is_in_warranty or is_batch_faulty) and remedy is null"
     :replaced => "remedy = 'replacement'"
     :credited => "remedy = 'credit'"
@@ -132,7 +133,7 @@ fn is_outstanding(wanted: Bool) -> sql.Where<Claim> {
   """
     {wanted} = case
       when verdict is null then is_shipped
-      when verdict = 'rejected' then false
+      when verdict <> 'confirmed' then false
       when is_batch_faulty then remedy is null or not is_labor_paid
       else is_in_warranty and remedy is null
     end

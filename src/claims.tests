@@ -18,11 +18,20 @@ fn add_claim(team: Team, serial: Str, failed_on: Str, stage: Stage, pays_labor: 
   if pays_labor { _ = team.pay_labor(id) }
 }
 
+fn add_superseded_claim(team: Team, serial: Str) {
+  first = team.send_back(serial, verdict: :rejected)
+  _ = team.send_back(serial, too_late)
+  _ = team.judge("BOX{first}", [serial], :confirmed)
+}
+
 fn add_every_kind_of_claim(team: Team) {
-  for n in 0..3 { _ = team.send_back("A{n}") }
+  add_superseded_claim(team, "A0")
+  for n in 1..3 { _ = team.send_back("A{n}") }
   _ = team.pay_labor(1)  // This keeps A faulty as it grows.
   _ = helpers.set_size("A", 100)
   _ = helpers.add_batch("SOUND", size: 1000)
+  _ = helpers.buy("SOUND", "2025-01-15", ["S0"])
+  add_superseded_claim(team, "S0")
 
   for (batch, pays_labor) in [("SOUND", false), ("A", false), ("A", true)] {
     for failed_on in [in_warranty, too_late] {
@@ -52,7 +61,7 @@ test "each filter lists just the claims that are shown that way" {
   with_team(team => {
     add_every_kind_of_claim(team)
     everything = listed("")
-    expect everything.size == 39
+    expect everything.size == 42
 
     for status in Status.all {
       expected = everything.filter(item => item.status == status)

@@ -285,5 +285,42 @@ pub Migrations is db.Schema {
         """,
     ),
     db_rules.drop("faulty_is_final"),
+    // A superseded claim isn't 'confirmed', so the rules above give it no remedy, labor or count.
+    db.step(
+      "add_superseded",
+      """
+        alter table claim
+          drop constraint claim_verdict_check,
+          add constraint claim_verdict_check
+            check (verdict in ('confirmed', 'rejected', 'superseded'));
+        drop index one_claim_per_meter;
+        create unique index one_claim_per_meter on claim (serial)
+          where verdict is null or verdict = 'confirmed'
+        """,
+    ),
+    db_rules.on_update(
+      "confirmation_is_kept",
+      "claim",
+      """
+        old.verdict is null or old.verdict = 'rejected'
+          or new.verdict in (old.verdict, 'superseded')
+        """,
+    ),
+    // Its batch isn't asked about, since the same list of verdicts may go on to make that faulty.
+    db_rules.on_update(
+      "superseded_only_by_covered_failure",
+      "claim",
+      """
+        new.verdict is distinct from 'superseded' or old.verdict = 'superseded' or (
+          old.verdict = 'confirmed' and not old.is_in_warranty
+          and not exists (select 1 from settlement where claim_id = old.id)
+          and not exists (select 1 from labor_payment where claim_id = old.id)
+          and exists (
+            select 1 from claim earlier
+            where earlier.serial = old.serial and earlier.verdict = 'confirmed'
+              and earlier.is_in_warranty))
+        """,
+    ),
+    db_rules.drop("confirmation_is_final"),
   ]
 }

@@ -61,7 +61,13 @@ test "the database keeps the rules by itself" {
     )
     expect_refused("one_claim_per_meter", "update claim set serial = 'A1' where id = 6")
     expect_refused("judged_after_shipping", "update claim set verdict = 'confirmed' where id = 6")
-    expect_refused("confirmation_is_final", "update claim set verdict = 'rejected' where id = 2")
+    expect_refused(
+      "confirmation_is_kept",
+      """
+        with undone as (update claim set verdict = 'rejected' where id = 5)
+        update batch set confirmed_faults = 0 where code = 'B'
+        """,
+    )
     expect_refused("faulty_if_past_threshold", "update batch set faulty_since = null")
     expect_refused("meter_is_fixed", "update meter set purchase_id = 2 where serial = 'B2'")
     expect_refused("purchase_is_fixed", "update purchase set covered_through = '2030-01-01'")
@@ -152,6 +158,44 @@ test "a batch's mark keeps its date, and stays once something was received becau
 
     expect (if is_labor { team.pay_labor(1) } else { team.credit(1) }).status() == 201
     expect_refused(rule, "update batch set size = 1000, faulty_since = null where code = 'A'")
+  })
+}
+
+test "a claim is only superseded if it's had nothing, by a failure in warranty, and for good" {
+  with_team(team => {
+    // Meters A0 to A2 have claims 1 to 3, which are rejected, and then claims 4 to 6.
+    for n in 0..3 { _ = team.send_back("A{n}", verdict: :rejected) }
+    for n in 0..2 { _ = team.send_back("A{n}", too_late) }
+    expect team.judge("BOX1", ["A0"], :confirmed).status() == 200
+    expect team.send_back("A2", too_late) == 6 and helpers.is_faulty("A")
+
+    expect_refused("confirmation_is_kept", "update claim set verdict = 'rejected' where id = 4")
+    expect_refused("one_claim_per_meter", "update claim set verdict = 'confirmed' where id = 4")
+    expect_refused(
+      "settled_only_if_covered",
+      "insert into settlement values (4, 'credit', null, 'CN', now(), 1)",
+    )
+    expect_refused(
+      "labor_only_if_batch_faulty",
+      "insert into labor_payment values (4, 'CN', now(), 1)",
+    )
+
+    rule = "superseded_only_by_covered_failure"
+    expect_refused(rule, "update claim set verdict = 'superseded' where id = 2")
+    expect_refused(rule, """
+      with dropped as (update claim set verdict = 'superseded' where id = 5)
+      update batch set confirmed_faults = 2 where code = 'A'
+      """)
+
+    expect team.credit(5).status() == 201 and team.pay_labor(6).status() == 201
+    expect_refused(rule, """
+      with dropped as (update claim set verdict = 'superseded' where id = 5 returning serial)
+      update claim set verdict = 'confirmed' where id = 2 and serial in (select * from dropped)
+      """)
+    expect_refused(rule, """
+      with dropped as (update claim set verdict = 'superseded' where id = 6 returning serial)
+      update claim set verdict = 'confirmed' where id = 3 and serial in (select * from dropped)
+      """)
   })
 }
 

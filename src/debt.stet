@@ -75,7 +75,10 @@ pub proof fn a_verdict_never_lowers_the_debt(
   is_batch_faulty: Bool,
   after: Lot,
 ) {
-  require if before.facts.verdict == :confirmed { verdict == :confirmed }
+  require if before.facts.verdict == :confirmed {
+    verdict == :confirmed or (verdict == :superseded and warranty.can_supersede(true, before.facts))
+  }
+
   require if before.facts.is_batch_faulty { is_batch_faulty }
   require after == Lot { ..before, facts: Facts { ..before.facts, verdict, is_batch_faulty } }
   claim add_up([after]).meters_value >= add_up([before]).meters_value

@@ -109,7 +109,7 @@ pub fn Team.status(self, serial: Str) -> Text { @latest(serial, "status").trim_c
 
 pub fn Team.judge(self, label: Str, serials: [Str], verdict: warranty.Verdict) -> Reply {
   answers =
-    serials.map(serial => json.object().put("serial", serial).put("verdict", verdict).finish())
+    serials.map(serial => json.object().put("serial", serial).put("verdict", verdict.name).finish())
   @factory.post("/boxes/{label}/verdicts", `{"verdicts":[` + answers.join(",") + "]}")
 }
 

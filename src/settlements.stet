@@ -84,6 +84,8 @@ fn check_remedy_owed(facts: Facts) {
     :replaced | :credited =>
       fail error.conflict("That meter has been {facts.status()}.", code: "already_settled")
     :expired => fail error.conflict("That meter failed after its warranty.", code: "expired")
+    :superseded =>
+      fail error.conflict("An earlier claim for that meter took its place.", code: "superseded")
     :logged | :at_factory | :rejected =>
       fail error.conflict("The factory hasn't confirmed that fault.", code: "not_confirmed")
   }

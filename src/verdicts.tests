@@ -122,3 +122,58 @@ test "a rejection is overturned just when the meter has no other claim, or gains
     }
   })
 }
+
+test "a superseded claim stays so, and its meter earns one remedy and one labor payment" {
+  with_team(team => {
+    for _ in 0..2 { _ = team.send_back("A1", verdict: :rejected) }
+    expect team.send_back("A1", too_late) == 3
+    expect team.judge("BOX2", ["A1"], :confirmed).status() == 200
+    expect conflict(team.judge("BOX1", ["A1"], :confirmed)) == "already_claimed"
+    expect team.judge("BOX1", ["A1"], :superseded).status() == 400
+    for serial in ["A2", "A3"] { _ = team.send_back(serial) }
+
+    expect conflict(team.judge("BOX3", ["A1"], :rejected)) == "verdict_final"
+    expect conflict(team.replace(3, "B1")) == "superseded"
+    expect conflict(team.pay_labor(3)) == "no_labor"
+    expect conflict(team.log("A1", "2027-03-01")) == "already_claimed"
+    expect team.credit(2).status() == 201 and team.pay_labor(2).status() == 201
+    expect team.status("A1") == "superseded" and team.latest("A1", "owed.total") == "0.00"
+  })
+}
+
+test "a list that supersedes a claim may also make its batch faulty, in either order" {
+  serials = if each(false, true) { ["A1", "A2", "A3"] } else { ["A3", "A2", "A1"] }
+  with_team(team => {
+    for serial in serials { _ = team.log(serial) }
+    _ = team.ship("X", serials, on_day: in_warranty)
+    _ = team.judge("X", ["A1"], :rejected)
+    _ = team.send_back("A1", too_late)
+
+    expect team.judge("X", serials, :confirmed).status() == 200
+    expect helpers.is_faulty("A") and team.status("A1") == "superseded"
+    expect admin().get("/owed").json_at("total") == "138.75"
+  })
+}
+
+test "a meter earns once when a rejection is overturned as its later claim is revived and credited" {
+  set_time_limit(5m)
+  with_team(team => {
+    _ = helpers.set_size("A", 15)
+    first = team.send_back("A1", verdict: :rejected)
+    later = team.send_back("A1", too_late)
+    for serial in ["A2", "A3"] { _ = team.send_back(serial) }
+
+    statuses = simulate(only: [], () => {
+      tasks.map_index(2, n => {
+        if n == 0 { return team.judge("BOX{first}", ["A1"], :confirmed).status() }
+        expect helpers.set_size("A", 10).status() == 200
+        team.credit(later).status()
+      })
+    })
+
+    is_superseded = team.status("A1") == "superseded"
+    expect statuses == if is_superseded { [200, 409] } else { [409, 201] }
+    expect team.credit(first).status() == if is_superseded { 201 } else { 409 }
+    expect admin().get("/owed").json_at("total") == "98.75"
+  })
+}

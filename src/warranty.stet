@@ -52,8 +52,9 @@ pub fn is_past_threshold(faults: FaultCount, size: BatchSize, threshold: Percent
 
 // ## A claim
 
-pub type Verdict = confirmed | rejected
-pub Verdict is Json
+// A confirmation is superseded when the factory accepts an earlier failure of the same meter. So a
+// meter has one claim at most that's `confirmed`, and only that one earns anything or counts.
+pub type Verdict = confirmed | rejected | superseded
 pub Verdict is Row
 
 pub type Remedy = replacement | credit
@@ -71,7 +72,7 @@ pub data Facts is Row {
   is_labor_paid: Bool,  // also true if the contract has no labor to pay
 }
 
-pub type Status = logged | at_factory | rejected | expired | owed | replaced | credited
+pub type Status = logged | at_factory | rejected | expired | superseded | owed | replaced | credited
 pub Status is Json
 
 pub fn Facts.status(self) -> Status {
@@ -84,6 +85,7 @@ pub fn Facts.status(self) -> Status {
 
   // A claim is only closed by something that the factory said or sent.
   claim if result == :rejected { @verdict == :rejected }
+  claim (result == :superseded) == (@verdict == :superseded and @remedy is none)
   claim (result == :replaced) == (@remedy == :replacement)
   claim (result == :credited) == (@remedy == :credit)
 
@@ -98,6 +100,7 @@ pub fn Facts.status(self) -> Status {
     (some(:credit), _) => :credited
     (none, some(:confirmed)) => if @is_in_warranty or @is_batch_faulty { :owed } else { :expired }
     (none, some(:rejected)) => :rejected
+    (none, some(:superseded)) => :superseded
     (none, none) => if @is_shipped { :at_factory } else { :logged }
   }
 }
@@ -123,6 +126,21 @@ pub fn Facts.is_labor_owed(self) -> Bool {
   claim if @is_batch_faulty and @verdict == :confirmed { result or @is_labor_paid }
 
   @verdict == :confirmed and @is_batch_faulty and not @is_labor_paid
+}
+
+// Whether a failure that was rejected can be confirmed in place of its meter's other claim.
+pub fn can_supersede(is_in_warranty: Bool, other: Facts) -> Bool {
+  // A failure in warranty is never shut out by a claim that has expired.
+  claim if is_in_warranty and other.status() == :expired { result }
+
+  // The meter gains by it, and the claim that's dropped has had no remedy and could earn nothing.
+  claim if result {
+    is_in_warranty and other.verdict == :confirmed and other.remedy is none
+  }
+
+  claim if result { not other.is_in_warranty and not other.is_batch_faulty }
+
+  is_in_warranty and other.status() == :expired
 }
 
 // A batch's proving faulty leaves every confirmed fault owed or settled, with its labor owed or

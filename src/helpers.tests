@@ -139,6 +139,11 @@ pub fn Team.replace(
   @stores.post("/claims/{id}/replacement", body.finish())
 }
 
+pub fn Team.correct(self, id: Int, serial: Str, batch: Str = "B") -> Reply {
+  body = json.object().put("serial", serial).put("batch", batch)
+  @stores.put("/claims/{id}/replacement", body.finish())
+}
+
 fn credit_note(on_day: Str) -> Text {
   json.object().put("reference", "CN-7").put("received_on", on_day).finish()
 }

@@ -91,6 +91,34 @@ fn keep_a_rejection(team: Team) {
   expect conflict(team.judge("X4", ["D1"], :confirmed)) == "already_claimed"
 }
 
+fn id_of(team: Team, serial: Str) -> Int { team.latest(serial, "id").to_int() else panic("an id") }
+
+fn correct_a_replacement(team: Team) {
+  id = id_of(team, "B2")
+  expect team.replace(id, "R1O", "D", on_day: "2025-09-01").status() == 201 and total() == "132.50"
+
+  corrected = team.correct(id, "R10", "A")
+  expect corrected.status() == 200 and corrected.int_at("corrections.size") == 1
+  expect corrected.text_at("corrections.0.serial") == "R1O"
+  expect corrected.text_at("corrections.0.batch") == "D"
+  expect admin().get("/meters/R1O").status() == 404 and total() == "132.50"
+
+  meter = admin().get("/meters/R10")
+  expect meter.text_at("batch") == "A" and meter.text_at("received_on") == "2025-09-01"
+  expect meter.text_at("replaces") == "B2" and meter.text_at("covered_through") == "2025-01-15"
+
+  expect conflict(team.correct(id, "B1", "A")) == "serial_taken"
+  for client in [team.technician, admin()] {
+    expect client.put("/claims/{id}/replacement", `{"serial":"R11","batch":"A"}`).status() == 403
+  }
+
+  expect team.log("R10", "2025-10-01").status() == 201
+  expect conflict(team.correct(id, "R11", "A")) == "in_use"
+  again = team.correct(id, "R10", "A")
+  expect again.status() == 200 and again.int_at("corrections.size") == 1
+  expect conflict(team.correct(id_of(team, "C1"), "R11", "A")) == "not_replaced"
+}
+
 test "mistakes are put right, and the factory is asked for just what it owes" {
   helpers.with_server(() => {
     terms = `{"name":"Main","warranty_months":24,"threshold_percent":5,"labor_cost":6.25}`
@@ -101,5 +129,6 @@ test "mistakes are put right, and the factory is asked for just what it owes" {
     correct_a_size_after_a_credit(team)
     overturn_a_rejection(team)
     keep_a_rejection(team)
+    correct_a_replacement(team)
   })
 }

@@ -32,6 +32,8 @@ data Meter {
   price: Money,
 }
 
+data Correction is Json { serial: Text, batch: Text }
+
 data Claim {
   id: Int,
   serial: Text,
@@ -43,6 +45,8 @@ data Claim {
   is_revived: Bool = false,
   is_labor_owed: Bool = false,
   has_labor: Bool = false,
+  replacement: Text? = none,
+  corrections: List<Correction> = [],
 }
 
 data Model {
@@ -160,6 +164,7 @@ table Action      | weight: F64 {
   unpack          | 1.0
   judge           | 5.0
   replace         | 3.0
+  correct         | 2.0
   credit          | 2.0
   pay_labor       | 2.0
 }
@@ -175,6 +180,7 @@ fn Model.act(edit self, action: Action) {
     :unpack => @unpack()
     :judge => @judge()
     :replace | :credit => @settle(action)
+    :correct => @correct()
     :pay_labor => @pay_labor()
   }
 
@@ -384,7 +390,47 @@ fn Model.settle(edit self, action: Action) {
   @claims[at].status = if is_credit { "credited" } else { "replaced" }
   if not is_credit {
     @meters[serial] = Meter { ..entry.meter, batch, received_on: day }
+    @claims[at].replacement = serial
   }
+}
+
+// Sends a new serial number, a new batch, both or neither. Some of the serials were once wrong.
+fn Model.correct(edit self) {
+  at = @pick_claim(each => each.status == "replaced") else return
+  entry = copy @claims[at]
+  wrong = copy entry.replacement else {
+    _ = @was_done(:correct, @team.correct(entry.id, "NEW", "A"), [(true, "not_replaced")])
+    return
+  }
+
+  meter = copy @meters.get(wrong) else panic("a replacement is a known meter")
+  freed = @claims.flat_map(each => each.corrections.map(correction => copy correction.serial))
+  serial: Text = match @rng.below(6) {
+    0 | 1 => wrong
+    2 => @rng.choice(@meters.keys()) else wrong
+    3 => @rng.choice(freed) else wrong
+    else => @pick_name([])
+  }
+
+  batch = @pick_batch()
+  is_same = serial == wrong and batch == meter.batch
+  is_full = @registered(batch) == @sizes[Int(batch)]
+  reasons = [
+    (not is_same and @claims.any(each => each.serial == wrong), "in_use"),
+    (serial != wrong and @meters.has(serial), "serial_taken"),
+    (batch != meter.batch and is_full, "batch_full"),
+  ]
+  if not @was_done(:correct, @team.correct(entry.id, serial, batch.code()), reasons) { return }
+  if is_same { return }
+
+  if serial == wrong { @reached.add("corrected just a batch") }
+  if is_full { @reached.add("corrected within a full batch") }
+  if serial != wrong and freed.has(serial) { @reached.add("used a freed serial") }
+  _ = @meters.swap_remove(wrong)
+  @meters[serial] = Meter { ..meter, batch }
+  @claims[at].replacement = serial
+  @claims[at].corrections.push(Correction { serial: wrong, batch: meter.batch.code() })
+  for each in [wrong, serial] { @expect_meter_agrees(each) }
 }
 
 fn Model.pay_labor(edit self) {
@@ -424,6 +470,8 @@ data ShownClaim is Json {
   box: Text?,
   status: Text,
   is_revived: Bool,
+  replacement_serial: Text?,
+  corrections: List<Correction> = [],
   owed: Owed,
 }
 
@@ -436,12 +484,23 @@ fn Claim.shown(self) -> ShownClaim {
     box: @box,
     status: @status,
     is_revived: @is_revived,
+    replacement_serial: @replacement,
+    corrections: @corrections,
     owed: owed_for([self]),
   }
 }
 
 fn listed_claims(query: Str) -> List<ShownClaim> {
   json.decode<List<ShownClaim>>(admin().get("/claims?{query}").json_at("items"))
+}
+
+fn Model.expect_meter_agrees(self, serial: Str) {
+  shown = admin().get("/meters/{serial}")
+  expect shown.status() == if @meters.has(serial) { 200 } else { 404 }
+  meter = @meters.get(serial) else return
+  expect shown.text_at("batch") == meter.batch.code()
+  expect shown.text_at("received_on") == "{meter.received_on}"
+  expect shown.text_at("covered_through") == "{meter.covered_through}"
 }
 
 fn Model.expect_server_agrees(self) {
@@ -513,6 +572,13 @@ const to_reach: List<Str> = [
   "replace bad_date",
   "replace serial_taken",
   "replace batch_full",
+  "correct not_replaced",
+  "correct in_use",
+  "correct serial_taken",
+  "correct batch_full",
+  "corrected just a batch",
+  "corrected within a full batch",
+  "used a freed serial",
   "credit not_confirmed",
   "credit expired",
   "credit superseded",

@@ -7,12 +7,11 @@
 4. **Is "the original purchase" the company's or a customer's?** We take the company's purchase from the factory.
 5. **Is labor owed for claims that were settled before the batch proved faulty?** We say yes. It's a flat amount for each confirmed fault, and is paid apart from the replacement or credit.
 6. **Is there one factory and one currency?** We assume so. Every factory account sees, and may judge, every box.
-8. **Should a mistyped remedy or purchase be correctable?** It isn't. A replacement that's recorded under the wrong serial number leaves the real meter unknown, so its failure can't be logged. A wrong price or purchase date stays once one of its meters has a verdict. We could let an admin correct these, and keep the old value on record.
 10. **Are admins trusted to act for the other roles?** In effect they are. An admin can issue a new token for any account, even the factory's, and what's done with it is recorded as that account's. Tokens that an admin issued also outlast their own. We could require a second admin's approval.
 
 ## Rules that must always hold
 1. A failed meter earns one replacement or one credit, earns labor once at most, and counts once toward its batch, however many of its failures the factory confirms.
-2. A replacement's warranty ends on the same day as that of the meter it replaces, however many replacements back the purchase was.
+2. A replacement's warranty ends on the same day as that of the meter it replaces, however many replacements back the purchase was, and even if it has been corrected.
 3. Only faults that the factory has confirmed count toward a batch's threshold, and each serial number counts once.
 4. The factory owes nothing for a fault that it hasn't confirmed, and nothing for a meter that failed out of warranty unless its batch is faulty.
 5. A batch that's past its threshold is faulty. While it's faulty, each of its meters with a confirmed fault earns labor, and none of its claims is expired.
@@ -35,7 +34,9 @@
 - A list of verdicts goes by the claims as they were before it, so it can supersede a claim and make its batch faulty. A revived claim isn't `expired`, so it can't be superseded. If a corrected size expires it again, the factory has to send the earlier confirmation again.
 - A superseded claim stays so for good. It owes nothing, earns no labor and adds no fault to its batch. It still counts as confirmed if the factory sends a verdict for it.
 - A verdict that's sent again changes nothing, not even its note.
-- A contract, a replacement, a credit and a labor payment are final. So is a confirmation, except that it can be superseded.
+- A contract, a credit and a labor payment are final. So is a confirmation, except that it can be superseded, and a replacement, except for its serial number and batch. A purchase's price and date can't be corrected.
+- Stores can correct a replacement's serial number and batch until it has a claim, even a rejected one. They send both, whichever is wrong. The claim keeps its day and its recorder, and the wrong serial number becomes unknown, is free to use and gives up its place in its batch.
+- A correction is refused for the first of these that applies: the claim isn't `replaced`, the recorded replacement has a claim, the batch is unknown, the serial number is another meter's, or the meter would move to a full batch. Sending the values that it already has is accepted, and changes nothing.
 - A mistake can be deleted while nothing depends on it: a claim that isn't in a box, a box with no verdicts, a purchase with no claims, and a batch with no meters.
 - No date is after today. A purchase is from 1970 on, a failure isn't before the meter was received, a box isn't shipped before its failures, and nothing arrives for a claim before its box was shipped.
 - Serial numbers, batch codes and box labels have 1 to 64 capital letters, digits, `-` or `_`. Any other spelling is refused.

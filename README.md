@@ -58,11 +58,13 @@ The factory still owes M1's replacement or credit, and labor for both:
 | stores | `DELETE /boxes/:label` | |
 | factory | `POST /boxes/:label/verdicts` | `verdicts`, each with `serial`, `verdict` (`confirmed` or `rejected`) and an optional `note` |
 | stores | `POST /claims/:id/replacement` | `serial`, `batch`, `received_on` |
+| stores | `PUT /claims/:id/replacement`, which corrects it | `serial`, `batch` |
 | stores | `POST /claims/:id/credit`, `POST /claims/:id/labor` | `reference`, `received_on` |
 | any | `GET /contracts`, `/batches`, `/batches/:code`, `/purchases`, `/meters/:serial`, `/boxes`, `/boxes/:label`, `/claims`, `/claims/:id`, `/owed` | |
 | no token | `GET /healthz` | |
 
 - A claim's `status` goes from `logged` to `at_factory`, and then to `rejected`, `expired` or `owed`. One that's owed ends as `replaced` or `credited`. An expired one is `superseded` if the factory confirms the meter's earlier failure, which was in warranty. `is_revived` marks one that's covered only because its batch is faulty.
+- A claim's `corrections` lists what its replacement was recorded as before, oldest first. Each has the old `serial` and `batch`, `corrected_by` and `corrected_at`. The list is empty if there have been none.
 - `/owed` counts the `verdicts` that are awaited and the `meters` to be replaced or credited, and adds their value to the `labor` for a `total`. `GET /claims?outstanding=true` lists the claims behind it. `/claims` also filters by `status`, `batch`, `box` and `serial`.
 - A list has up to 200 `items`. Pass its `next` as `?after=` for more.
 - A write is saved whole or not at all. Send an `Idempotency-Key` header, and a retry within a day gets the first reply. If that held a token, or showed a claim, box or batch that has since been deleted, the retry gets a 409 with the code `already_done`.
@@ -89,12 +91,13 @@ The proofs stop at SQL. They don't cover what a statement reads or writes, so th
 - A batch's count is the number of its confirmed claims that aren't superseded. A batch that's past its threshold is marked faulty, and none is marked unless it's past it then. The mark keeps its date, and can't be removed once the batch has had labor, or a remedy for a revived claim.
 - A claim is only superseded if it was a confirmed late failure with no remedy or labor, and its meter has a confirmed failure in warranty. That's never undone.
 - A shipped claim isn't deleted, and only leaves its box if it has no verdict and the box is deleted.
-- Nothing changes or deletes a contract, a remedy or a labor payment, or undoes a confirmation in any other way. Nothing changes a purchase, a meter, a box, a batch's contract or a failure's date.
+- The only meter that can change is a replacement with no claims, in its serial number and batch, and with the old ones on record.
+- Apart from those, nothing changes or deletes a contract, a remedy, a correction or a labor payment, or undoes a confirmation. Nothing changes a purchase, a box, a batch's contract or a failure's date.
 
 Each write to a claim is also checked as it runs, so that a technician can't pack one and stores can't judge one (src/access.stet).
 
 **Only tested:**
-- The SQL that gathers a claim's facts and prices, the filters, a batch's limit on its meters, that a corrected size removes its faulty mark, and the dates that a purchase, a failure and a box may have. The server is compared with a plain model that has three contracts, mixed boxes, corrected sizes and undone mistakes.
+- The SQL that gathers a claim's facts and prices, the filters, a batch's limit on its meters, that a corrected size removes its faulty mark, and the dates that a purchase, a failure and a box may have. The server is compared with a plain model that has three contracts, mixed boxes, corrected sizes and replacements, superseded claims and undone mistakes.
 - Which role may use each route, with none left out. A generated test also checks what each role can change, on the routes that it can find a working request for.
 - That only an admin can learn a new account's name or role. Records show the number of the account that made them, which gives away that one's role.
 - Callers who race, crashes in the middle of a request, generated requests, and 10,000 meters through two copies of the built program while every role is writing.

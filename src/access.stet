@@ -174,6 +174,12 @@ Settlements is tables.Shared { name = "settlement" }
 pub fn settlements() -> Rows<Settlements> { Settlements.rows().read_only() }
 pub fn settlements_for(_: Stores) -> Writable<Settlements, Everyone> { Settlements.rows() }
 
+pub type Corrections {}
+Corrections is tables.Shared { name = "correction" }
+
+pub fn corrections() -> Rows<Corrections> { Corrections.rows().read_only() }
+pub fn corrections_for(_: Stores) -> Writable<Corrections, Everyone> { Corrections.rows() }
+
 pub type LaborPayments {}
 LaborPayments is tables.Shared { name = "labor_payment" }
 

@@ -25,6 +25,7 @@ const one_role_only: List<(Role, Str, Str)> = [
   (:stores, "POST", "/boxes"),
   (:stores, "DELETE", "/boxes/X"),
   (:stores, "POST", "/claims/1/replacement"),
+  (:stores, "PUT", "/claims/1/replacement"),
   (:stores, "POST", "/claims/1/credit"),
   (:stores, "POST", "/claims/1/labor"),
   (:factory, "POST", "/boxes/X/verdicts"),
@@ -133,7 +134,8 @@ fn set_up_company(name: Str) -> Customer {
   _ = team.ship(box, serials[..5])
   _ = team.judge(box, serials[..3], :confirmed)
   _ = team.judge(box, [serials[3]], :rejected)
-  _ = team.replace(ids[0], "{prefix}-NEW", batch)
+  _ = team.replace(ids[0], "{prefix}-MEW", batch)
+  _ = team.correct(ids[0], "{prefix}-NEW", batch)
   _ = team.credit(ids[1])
   _ = team.pay_labor(ids[1])
 
@@ -162,6 +164,7 @@ fn set_up_company(name: Str) -> Customer {
       ([boss, technician, factory], "select id, box_id from claim where box_id is not null"),
       ([boss, technician, factory], "select * from box"),
       ([boss, technician, factory], "select * from settlement"),
+      ([boss, technician, factory], "select * from correction"),
       ([boss, technician, factory], "select * from labor_payment"),
       ([technician, stores, factory], "select account::text from account"),
       ([technician, stores, factory], "select * from contract"),

@@ -18,6 +18,9 @@ pub fn add_routes(edit router: http.Router<Text>) {
   router.query("GET /claims/:id", show_claim)
 }
 
+// What a claim's replacement was recorded as, until stores corrected it.
+pub data Correction is Json { serial: Text, batch: Text, corrected_by: Int, corrected_at: Moment }
+
 pub data Details is Json, Row {
   id: Id<Claims>,
   serial: Text,
@@ -35,12 +38,16 @@ pub data Details is Json, Row {
   judged_by: Int?,
   judged_at: Moment?,
   replacement_serial: Text?,
+  corrections: json.AsText<List<Correction>>,  // oldest first
   credit_reference: Text?,
   settled_on: Date?,
   settled_by: Int?,
   labor_reference: Text?,
   labor_paid_on: Date?,
 }
+
+// A correction is never deleted, and nor is its claim.
+pub Details is row_ids.Searchable { skip corrections }
 
 pub data Claim is Row { details: Details, facts: Facts }
 
@@ -51,6 +58,8 @@ pub fn all() -> sql.Rows<Claim> {
       batch.faulty_since is not null as is_batch_faulty,
       settlement.remedy, settlement.replacement_serial, settlement.credit_reference,
       settlement.received_on as settled_on, settlement.recorded_by as settled_by,
+      (select coalesce(json_agg(correction order by correction.id), '[]')
+        from {access.corrections()} where correction.claim_id = claim.id) as corrections,
       contract.labor_cost, labor_payment.reference as labor_reference,
       labor_payment.received_on as labor_paid_on,
       labor_payment.claim_id is not null or contract.labor_cost = 0 as is_labor_paid

@@ -322,5 +322,62 @@ pub Migrations is db.Schema {
         """,
     ),
     db_rules.drop("confirmation_is_final"),
+    // It has the old batch's code and not its key, since that batch may be removed once it's empty.
+    db.step(
+      "create_correction",
+      """
+        create table correction (
+          id bigserial primary key,
+          claim_id bigint not null references settlement,
+          serial text not null,
+          batch text not null,
+          corrected_by bigint not null references account,
+          corrected_at timestamptz not null default now());
+        create index correction_by_claim on correction (claim_id, id)
+        """,
+    ),
+    db_rules.on_update("correction_is_final", "correction", "false"),
+    db_rules.on_delete("correction_is_kept", "correction", "false"),
+    // A replacement is corrected in its meter's row, so it keeps its purchase and its warranty. A
+    // claim's foreign key stops that once the meter has one.
+    db.step(
+      "settlement_follows_meter",
+      """
+        alter table settlement
+          drop constraint settlement_replacement_serial_fkey,
+          add foreign key (replacement_serial) references meter on update cascade
+        """,
+    ),
+    db_rules.on_update(
+      "meter_is_only_corrected",
+      "meter",
+      """
+        new.purchase_id = old.purchase_id and new.received_on = old.received_on and exists (
+          select 1 from settlement
+          join correction on correction.claim_id = settlement.claim_id
+          join batch on batch.code = correction.batch
+          where settlement.replacement_serial = new.serial
+            and correction.serial = old.serial and batch.id = old.batch_id)
+        """,
+    ),
+    db_rules.on_update(
+      "settlement_only_follows_meter",
+      "settlement",
+      """
+        new.claim_id = old.claim_id and new.received_on = old.received_on
+          and new.recorded_by = old.recorded_by
+          and exists (
+            select 1 from correction
+            where claim_id = old.claim_id and serial = old.replacement_serial)
+          and not exists (select 1 from meter where serial = old.replacement_serial)
+          and exists (
+            select 1 from claim
+            join meter failed on failed.serial = claim.serial
+            join meter fresh on fresh.purchase_id = failed.purchase_id
+            where claim.id = new.claim_id and fresh.serial = new.replacement_serial)
+        """,
+    ),
+    db_rules.drop("meter_is_fixed"),
+    db_rules.drop("settlement_is_final"),
   ]
 }

@@ -49,7 +49,7 @@ test "the database keeps the rules by itself" {
       "replacement_inherits_warranty",
       "insert into settlement values (2, 'replacement', 'B1', null, now(), 1)",
     )
-    expect_refused("settlement_is_final", "update settlement set claim_id = 2")
+    expect_refused("settlement_only_follows_meter", "update settlement set claim_id = 2")
     expect_refused("settlement_is_kept", "delete from settlement")
     expect_refused(
       "labor_only_if_batch_faulty",
@@ -69,7 +69,10 @@ test "the database keeps the rules by itself" {
         """,
     )
     expect_refused("faulty_if_past_threshold", "update batch set faulty_since = null")
-    expect_refused("meter_is_fixed", "update meter set purchase_id = 2 where serial = 'B2'")
+    expect_refused(
+      "meter_is_only_corrected",
+      "update meter set purchase_id = 2 where serial = 'B2'",
+    )
     expect_refused("purchase_is_fixed", "update purchase set covered_through = '2030-01-01'")
     expect_refused("shipped_claim_is_kept", "delete from claim where id = 2")
     expect_refused("failure_is_fixed", "update claim set is_in_warranty = true where id = 5")
@@ -195,6 +198,38 @@ test "a claim is only superseded if it's had nothing, by a failure in warranty, 
     expect_refused(rule, """
       with dropped as (update claim set verdict = 'superseded' where id = 6 returning serial)
       update claim set verdict = 'confirmed' where id = 3 and serial in (select * from dropped)
+      """)
+  })
+}
+
+test "only a replacement with no claims is corrected, on record, and it keeps its warranty" {
+  with_team(team => {
+    _ = helpers.buy("B", "2026-01-15", ["B0"])
+    for n in 1..=2 { _ = team.replace(team.send_back("A{n}"), "B{n}") }
+    _ = team.log("B2", "2027-02-20")
+    expect team.credit(team.send_back("A3")).status() == 201
+
+    rule = "meter_is_only_corrected"
+    expect_refused(rule, "update meter set serial = 'A10' where serial = 'A9'")
+    expect_refused(rule, "update meter set batch_id = 1 where serial = 'B1'")
+    expect_refused(
+      "claim_batch_id_serial_fkey",
+      "update meter set serial = 'B9' where serial = 'B2'",
+    )
+
+    // With a correction on record, the rest still can't change.
+    for serial in ["B3", "B1"] { expect team.correct(1, serial).status() == 200 }
+    expect_refused(rule, "update meter set purchase_id = 2 where serial = 'B1'")
+    expect_refused(rule, "update meter set received_on = '2020-01-01' where serial = 'B1'")
+    expect_refused("correction_is_final", "update correction set serial = 'B4'")
+    expect_refused("correction_is_kept", "delete from correction")
+
+    follows = "settlement_only_follows_meter"
+    expect_refused(follows, "update settlement set replacement_serial = 'A9' where claim_id = 1")
+    expect_refused(follows, "update settlement set credit_reference = 'CN' where claim_id = 4")
+    expect_refused(follows, """
+      with removed as (delete from meter where serial = 'B1')
+      update settlement set replacement_serial = 'B0' where claim_id = 1
       """)
   })
 }

@@ -6,7 +6,7 @@ import time { Date }
 import server/db { Tx }
 import server/http { SignedIn }
 import server/verbs { Verbs }
-import ./access { Meters }
+import ./access { Meters, Stores }
 import ./batches { Batch }
 import ./fields { Code }
 
@@ -65,22 +65,41 @@ pub fn register(
   purchase_id: Int,
   received_on: Date,
 ) {
+  check_unknown(edit tx, serials)
+  check_room(edit tx, batch, serials.size)
+
+  batch_id = batch.id.value
+  new = serials.map(serial => NewMeter { serial, batch_id, purchase_id, received_on })
+  _ = tx.insert_all(table_rows, new)
+}
+
+// Gives a meter another serial number or batch, or both. It keeps its purchase, and so its
+// warranty. The database carries the serial number over to the settlement that names it.
+pub fn correct(stores: Stores, edit tx: Tx, meter: Meter, serial: Code, batch: Batch) {
+  if serial != meter.serial { check_unknown(edit tx, [serial]) }
+  if batch.id.value != meter.batch_id { check_room(edit tx, batch, 1) }
+
+  tx.must_change("""
+    update {access.meters_to_replace(stores)} set serial = {serial}, batch_id = {batch.id}
+    where serial = {meter.serial}
+    """)
+}
+
+fn check_unknown(edit tx: Tx, serials: [Code]) {
   taken = tx.one<Text>(
     "select serial from {access.meters()} where serial = any({serials}) order by serial limit 1"
   )
   if taken is some(serial) {
     fail fields.about(serial, error.conflict("is already registered", code: "serial_taken"))
   }
+}
 
+fn check_room(edit tx: Tx, batch: Batch, wanted: Int) {
   registered = batches.count_meters(edit tx, batch)
-  if serials.size > batch.size - registered {
+  if wanted > batch.size - registered {
     fail error.conflict(
       "The batch has {batch.size} meters, and {registered} are already registered.",
       code: "batch_full",
     )
   }
-
-  batch_id = batch.id.value
-  new = serials.map(serial => NewMeter { serial, batch_id, purchase_id, received_on })
-  _ = tx.insert_all(table_rows, new)
 }

@@ -14,6 +14,7 @@ import ./warranty { Facts, Price, Remedy }
 
 pub fn add_routes(edit router: http.Router<Text>) {
   router.change("POST /claims/:id/replacement", record_replacement)
+  router.change("PUT /claims/:id/replacement", correct_replacement)
   router.change("POST /claims/:id/credit", record_credit)
   router.change("POST /claims/:id/labor", record_labor)
 }
@@ -37,6 +38,30 @@ fn record_replacement(
   table_rows = access.meters_to_replace(stores)
   meters.register(edit tx, table_rows, [new.serial], batch, failed.purchase_id, new.received_on)
   settle(stores, edit tx, found, new.received_on, :replacement, replacement_serial: new.serial)
+}
+
+data RightValues is Json { serial: Code, batch: Code }
+
+// For a replacement whose serial number or batch was mistyped.
+fn correct_replacement(stores: Stores, edit tx: Tx, id: Int, right: RightValues) -> ClaimView {
+  found = claims.with_id(edit tx, id)
+  serial = found.details.replacement_serial
+    else fail error.conflict("That meter hasn't been replaced.", code: "not_replaced")
+  recorded = meters.with_serial(edit tx, serial)
+  if right.serial == recorded.serial and right.batch == recorded.batch { return found.view() }
+
+  claimed = tx.one<Int>("select id from {access.claims()} where serial = {serial} limit 1")
+  if claimed is some(claim_id) {
+    fail error.conflict("Claim {claim_id} is for that replacement.", code: "in_use")
+  }
+
+  batch = batches.named(edit tx, right.batch)
+  meters.correct(stores, edit tx, recorded, right.serial, batch)
+  tx.execute("""
+    insert into {access.corrections_for(stores)} (claim_id, serial, batch, corrected_by)
+    values ({id}, {recorded.serial}, {recorded.batch}, {stores.id})
+    """)
+  claims.with_id(edit tx, id).view()
 }
 
 // `reference` is the number of the factory's credit note, which may cover many claims.

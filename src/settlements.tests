@@ -1,7 +1,7 @@
 import keys
 import tasks
 import server/scenarios
-import ./helpers { admin, too_late, with_team }
+import ./helpers { admin, conflict, too_late, with_team }
 
 with scenarios, Keys, keys.KeyChecks = helpers.test_keys()
 
@@ -159,5 +159,103 @@ test "when a batch's last place is asked for twice at once, one meter gets it" {
 
     expect statuses.sorted() == [201, 409]
     expect (team.status("A1") == "replaced") == (statuses[0] == 201)
+  })
+}
+
+// ## Corrections
+
+test "a correction keeps the day, the recorder and the warranty, and lists what it replaced" {
+  with_team(team => {
+    helpers.add_second_contract()
+    _ = helpers.add_batch("C", size: 1, contract_id: 2)
+    id = team.send_back("A1")
+    first = team.replace(id, "B1")
+    expect first.json_at("corrections") == "[]"
+
+    _ = team.correct(id, "B2")
+    scenarios.move_clock(24h)
+    other_clerk = helpers.Team { ..team, stores: helpers.add_account(:stores) }
+    last = other_clerk.correct(id, "B2", "C")
+    expect last.body == admin().get("/claims/{id}").body
+    expect last.text_at("replacement_serial") == "B2" and last.int_at("corrections.size") == 2
+    for field in ["status", "settled_on", "settled_by", "owed"] {
+      expect last.json_at(field) == first.json_at(field)
+    }
+
+    for n, (serial, clerk, day) in [("B1", 3, "2027-03-01"), ("B2", 5, "2027-03-02")] {
+      expect last.text_at("corrections.{n}.serial") == serial
+      expect last.text_at("corrections.{n}.batch") == "B"
+      expect last.int_at("corrections.{n}.corrected_by") == clerk
+      expect last.text_at("corrections.{n}.corrected_at").starts_with(day)
+    }
+
+    expect admin().get("/meters/A1").text_at("replaced_by") == "B2"
+    expect admin().get("/meters/B2").text_at("covered_through") == "2027-01-15"
+  })
+}
+
+test "a correction frees the wrong serial number, and its place in its batch" {
+  with_team(team => {
+    _ = helpers.add_batch("C", size: 1)
+    id = team.send_back("A1")
+    _ = team.replace(id, "C1", batch: "C")
+    expect team.correct(id, "C2", "C").status() == 200 and team.correct(id, "B1").status() == 200
+
+    bought = helpers.buy("C", "2025-01-15", ["C1"]).int_at("id")
+    expect admin().delete("/purchases/{bought}").status() == 204
+    expect admin().delete("/batches/C").status() == 204
+    expect team.latest("A1", "corrections.1.batch") == `"C"`
+  })
+}
+
+test "a correction is refused as a new replacement is, or while the recorded one has a claim" {
+  with_team(team => {
+    id = team.send_back("A1")
+    expect conflict(team.correct(id, "B1")) == "not_replaced"
+    replaced = team.replace(id, "B1").body
+
+    expect team.correct(99, "B2").status() == 404 and team.correct(id, "B2", "C").status() == 404
+    expect team.correct(id, "b2").status() == 400
+    expect conflict(team.correct(id, "A1")) == "serial_taken"
+    expect conflict(team.correct(id, "B1", "A")) == "batch_full"
+    expect team.correct(id, "B1").body == replaced
+
+    withdrawn = team.log("B1", "2027-02-20").int_at("id")
+    expect conflict(team.correct(id, "B2")) == "in_use"
+    _ = team.technician.delete("/claims/{withdrawn}")
+    expect team.correct(id, "B2").status() == 200
+
+    _ = team.send_back("B2", "2027-02-20", :rejected)
+    expect conflict(team.correct(id, "B3")) == "in_use"
+  })
+}
+
+test "when a replacement is corrected as its failure is logged, only one of them is saved" {
+  set_time_limit(5m)
+  with_team(team => {
+    id = team.send_back("A1")
+    _ = team.replace(id, "B1")
+    statuses = simulate(only: [], () => {
+      tasks.map_index(2, n => if n == 0 {
+        team.correct(id, "B2")
+      } else {
+        team.log("B1", "2027-02-20")
+      })
+    }).map(reply => reply.status())
+
+    expect statuses
+      == if admin().get("/meters/B2").status() == 200 { [200, 404] } else { [409, 201] }
+  })
+}
+
+test "when two replacements are corrected to one serial number at once, one gets it" {
+  set_time_limit(5m)
+  with_team(team => {
+    for n in 1..=2 { _ = team.replace(team.send_back("A{n}"), "B{n}") }
+    statuses = simulate(only: [], () => tasks.map_index(2, n => team.correct(n + 1, "B3").status()))
+
+    expect statuses.sorted() == [200, 409]
+    expect admin().get("/meters/B3").text_at("replaces")
+      == if statuses[0] == 200 { "A1" } else { "A2" }
   })
 }

@@ -1,13 +1,7 @@
 # Notes
 
 ## Open questions for the owner
-1. **What makes a claim "expired"?** We take it to mean that the meter failed after its warranty ended. There's no deadline for logging a failure or for sending the meter back, and a faulty batch revives a claim however late the failure was.
-2. **What is a replacement's "remaining warranty"?** We give it the same last day as the meter that it replaces, since coverage runs from the original purchase. The months at the factory aren't added back, so a replacement may arrive with no warranty left.
-3. **Do confirmed faults from after the warranty count toward the threshold?** We count them.
-4. **Is "the original purchase" the company's or a customer's?** We take the company's purchase from the factory.
-5. **Is labor owed for claims that were settled before the batch proved faulty?** We say yes. It's a flat amount for each confirmed fault, and is paid apart from the replacement or credit.
-6. **Is there one factory and one currency?** We assume so. Every factory account sees, and may judge, every box.
-10. **Are admins trusted to act for the other roles?** In effect they are. An admin can issue a new token for any account, even the factory's, and what's done with it is recorded as that account's. Tokens that an admin issued also outlast their own. We could require a second admin's approval.
+None.
 
 ## Rules that must always hold
 1. A failed meter earns one replacement or one credit, earns labor once at most, and counts once toward its batch, however many of its failures the factory confirms.
@@ -20,12 +14,17 @@
 8. A batch never stops being faulty once something was received because it was, even if the receipt and the new size come at the same moment.
 
 ## Other rules
+- There's one factory and one currency. Every factory account sees, and may judge, every box.
+- The original purchase is the company's, from the factory.
+- A claim expires if the meter failed after its warranty ended. There's no deadline for logging a failure or for sending the meter back, and a faulty batch revives a claim however late the failure was.
+- The months at the factory aren't added back to a warranty, so a replacement may arrive with none left.
 - A warranty runs through the same day of the month as the purchase, or the month's last day if it's shorter. Coverage goes by the day of the failure. Days are in UTC, which is Ghana's time.
-- A batch's rate is its confirmed faults over the `size` that an admin gave it, which counts replacements made in that batch too. A rate exactly at the threshold isn't past it. The rate that's shown is rounded up.
+- A batch's rate is its confirmed faults over the `size` that an admin gave it, which counts replacements made in that batch too. Confirmed faults from after the warranty count. A rate exactly at the threshold isn't past it. The rate that's shown is rounded up.
 - A batch can't have more meters registered than its size. An admin may correct the size.
 - Each size that's accepted, even the same one, judges the batch afresh, and nothing else can end its being faulty. If it isn't past its threshold, `faulty_since` goes, its revived claims are `expired` again and its labor isn't owed. It can become faulty again, with a new `faulty_since`.
 - Once stores have recorded labor for any of a batch's claims, or a replacement or credit for a revived one, the factory has accepted that it's faulty. It then stays so at any size.
 - A replacement is a serial number that we haven't seen. If it fails, it counts toward the batch it was made in, and that batch's contract sets its threshold and labor.
+- Labor is a flat amount for each confirmed fault, and is paid apart from the replacement or credit. It's owed even for a claim that was settled before its batch proved faulty.
 - A credit is the whole price at the original purchase, even for a replacement that failed. Credits and labor can't be recorded in part.
 - A failure after the warranty is logged and shipped like any other. It shows as `expired` once the factory confirms it.
 - A faulty batch doesn't revive a rejected or a superseded claim.
@@ -41,6 +40,7 @@
 - No date is after today. A purchase is from 1970 on, a failure isn't before the meter was received, a box isn't shipped before its failures, and nothing arrives for a claim before its box was shipped.
 - Serial numbers, batch codes and box labels have 1 to 64 capital letters, digits, `-` or `_`. Any other spelling is refused.
 - An account has one role for good, and an admin can't do another role's job. Every account, even the factory's, can read everything but the accounts.
+- Admins are trusted. One can issue a new token for any account, even the factory's, and what's done with it is recorded as that account's. Tokens that an admin issued outlast their own.
 - A write of up to 10,000 meters is saved while other people work. Their writes may wait a few seconds for it. If several that long come at once, some may get a 503, which saves nothing and can be sent again.
 - A write that's already under way may still be saved after its token is revoked.
 - A request lists up to 10,000 meters in 2 MB. A price or a labor cost is from 0 to 1,000,000, with two decimal places. A warranty is 1 to 600 months, and a batch has up to 100 million meters.

@@ -2,7 +2,7 @@
 
 An HTTP service on Postgres that follows failed meters through the factory's verdicts to a replacement or a credit. It checks coverage from the original purchase, and watches each production batch's failure rate. Once a batch is past its contract's threshold, its expired claims are revived and each confirmed fault earns labor. `GET /owed` shows what the factory still owes.
 
-NOTES.md has the open questions, and the rules that we chose where SPEC.md is silent.
+NOTES.md has the rules that must always hold, and those that SPEC.md doesn't give.
 
 ## Running it
 

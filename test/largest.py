@@ -14,6 +14,7 @@ from decimal import Decimal
 METERS = 10_000
 PRICE = 1_000_000
 RACES = 200
+SUPERSEDED = int(os.environ.get("SUPERSEDED", 200))  # slow/superseded.sh makes this a full box.
 ADMIN = "a token for this script alone"
 PORTS = [int(os.environ["PORT"]), int(os.environ["PORT"]) + 1]
 local = threading.local()
@@ -178,6 +179,68 @@ def scene():
     for n in range(RACES):
         assert sorted(statuses[2 * n : 2 * n + 2]) == [201, 409], statuses[2 * n : 2 * n + 2]
     assert timed(stores, "GET", "/owed")["meters"] == METERS - RACES
+
+    # Every meter of a batch is rejected in warranty, fails again too late, and is then accepted.
+    def supersede_a_box():
+        many = [f"D{n:063}" for n in range(SUPERSEDED)]
+        batch = {"code": "D", "contract_id": contract, "size": 2 * SUPERSEDED}
+        must(ADMIN, "POST", "/batches", batch)
+        must(ADMIN, "POST", "/purchases", {**purchase, "batch": "D", "serials": many})
+
+        def answers(verdict):
+            return {"verdicts": [{"serial": each, "verdict": verdict} for each in many]}
+
+        trips = [("Y", "2020-06-01", "rejected"), ("Z", "2022-01-01", "confirmed")]
+        for label, day, verdict in trips:
+
+            def log_failure(n):
+                failure = {"serial": many[n], "failed_on": day, "symptom": "Relay stuck"}
+                must(technician, "POST", "/claims", failure, copy=n % 2)
+
+            at_once(log_failure, range(SUPERSEDED))
+            timed(stores, "POST", "/boxes", {"label": label, "shipped_on": day, "serials": many})
+            timed(factory, "POST", f"/boxes/{label}/verdicts", answers(verdict))
+
+        before = timed(stores, "GET", "/owed")["total"]
+        while_busy(factory, "POST", "/boxes/Y/verdicts", answers("confirmed"))
+        assert timed(stores, "GET", "/owed")["total"] == before + SUPERSEDED * PRICE
+        assert len(timed(stores, "GET", "/claims?status=superseded")["items"]) == 200
+
+        # It's exactly at its threshold, so one less makes it faulty.
+        for size, owed in [(2 * SUPERSEDED - 1, 2), (100_000_000, 1)]:
+            while_busy(ADMIN, "PUT", "/batches/D/size", {"size": size})
+            assert timed(stores, "GET", "/owed")["total"] == before + owed * SUPERSEDED * PRICE
+
+    supersede_a_box()
+
+    # One copy records a credit or labor, while the other is given a size that would end the claim.
+    def race_a_receipt_and_a_size(n):
+        name, day = f"E{n}", "2022-01-01"
+        must(ADMIN, "POST", "/batches", {"code": name, "contract_id": contract, "size": 1})
+        must(ADMIN, "POST", "/purchases", {**purchase, "batch": name, "serials": [name]})
+        failure = {"serial": name, "failed_on": day, "symptom": "Relay stuck"}
+        claim = must(technician, "POST", "/claims", failure)["id"]
+        must(stores, "POST", "/boxes", {"label": name, "shipped_on": day, "serials": [name]})
+        verdict = {"serial": name, "verdict": "confirmed"}
+        must(factory, "POST", f"/boxes/{name}/verdicts", {"verdicts": [verdict]})
+
+        path = f"/claims/{claim}/{['credit', 'labor'][n % 2]}"
+        note = {"reference": name, "received_on": day}
+        with ThreadPoolExecutor(2) as pool:
+            receipt = pool.submit(send, stores, "POST", path, note, 1)
+            pool.submit(must, ADMIN, "PUT", f"/batches/{name}/size", {"size": 100}).result()
+        is_faulty = "faulty_since" in must(ADMIN, "GET", f"/batches/{name}")
+        assert receipt.result()[0] == (201 if is_faulty else 409), (receipt.result(), is_faulty)
+        return is_faulty
+
+    kept = [race_a_receipt_and_a_size(n) for n in range(RACES // 4)]
+    print(f"{sum(kept)} of {len(kept)} receipts came before the size", flush=True)
+
+    # Batch A is the largest that a replacement can move to.
+    must(ADMIN, "PUT", "/batches/A/size", {"size": METERS + 1})
+    claim = must(stores, "GET", "/claims?status=replaced&limit=1")["items"][0]["id"]
+    right = {"serial": "R" * 64, "batch": "A"}
+    assert len(while_busy(stores, "PUT", f"/claims/{claim}/replacement", right)["corrections"]) == 1
 
 
 servers = [

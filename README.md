@@ -86,10 +86,10 @@ The factory still owes M1's replacement or credit, and labor for both:
 The proofs stop at SQL. They don't cover what a statement reads or writes, so they take a claim's facts, its prices and a batch's count as given. They don't say that a route passes the right dates and terms to the first two rules, which the database checks. Nor do they say which role a route asks for, or whose a token is.
 
 **Checked by the database at each commit,** whichever route or program writes (src/database.stet):
-- A meter has one open or confirmed claim at most, apart from one that's superseded. A claim has one remedy and one labor payment at most, and only if it has earned them.
+- A meter has one open or confirmed claim at most, apart from one that's superseded. It has one remedy and one labor payment at most, and only for a claim that has earned them.
 - A purchase's last covered day follows from its batch's contract, and a claim's `is_in_warranty` from that day and its `failed_on`. A replacement has the same purchase as the meter it replaces.
 - A batch's count is the number of its confirmed claims that aren't superseded. A batch that's past its threshold is marked faulty, and none is marked unless it's past it then. The mark keeps its date, and can't be removed once the batch has had labor, or a remedy for a revived claim.
-- A claim is only superseded if it was a confirmed late failure with no remedy or labor, and its meter has a confirmed failure in warranty. That's never undone.
+- Only a confirmed failure from after the warranty is superseded, and that's never undone.
 - A shipped claim isn't deleted, and only leaves its box if it has no verdict and the box is deleted.
 - The only meter that can change is a replacement with no claims, in its serial number and batch, and with the old ones on record.
 - Apart from those, nothing changes or deletes a contract, a remedy, a correction or a labor payment, or undoes a confirmation. Nothing changes a purchase, a box, a batch's contract or a failure's date.
@@ -97,7 +97,7 @@ The proofs stop at SQL. They don't cover what a statement reads or writes, so th
 Each write to a claim is also checked as it runs, so that a technician can't pack one and stores can't judge one (src/access.stet).
 
 **Only tested:**
-- The SQL that gathers a claim's facts and prices, the filters, a batch's limit on its meters, that a corrected size removes its faulty mark, and the dates that a purchase, a failure and a box may have. The server is compared with a plain model that has three contracts, mixed boxes, corrected sizes and replacements, superseded claims and undone mistakes.
+- The SQL that gathers a claim's facts and prices, the filters, a batch's limit on its meters, that a corrected size removes its faulty mark, finding the claim that a confirmation supersedes, and the dates that a purchase, a failure and a box may have. The server is compared with a plain model that has three contracts, mixed boxes, corrected sizes and replacements, superseded claims and undone mistakes.
 - Which role may use each route, with none left out. A generated test also checks what each role can change, on the routes that it can find a working request for.
 - That only an admin can learn a new account's name or role. Records show the number of the account that made them, which gives away that one's role.
-- Callers who race, crashes in the middle of a request, generated requests, and 10,000 meters through two copies of the built program while every role is writing.
+- Callers who race, crashes in the middle of a request, generated requests, and 10,000 meters through two copies of the built program while every role is writing. slow/superseded.sh, which the gate doesn't run, also supersedes 10,000 claims at once.

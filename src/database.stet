@@ -306,19 +306,36 @@ pub Migrations is db.Schema {
           or new.verdict in (old.verdict, 'superseded')
         """,
     ),
-    // Its batch isn't asked about, since the same list of verdicts may go on to make that faulty.
     db_rules.on_update(
-      "superseded_only_by_covered_failure",
+      "superseded_only_if_late",
       "claim",
       """
-        new.verdict is distinct from 'superseded' or old.verdict = 'superseded' or (
-          old.verdict = 'confirmed' and not old.is_in_warranty
-          and not exists (select 1 from settlement where claim_id = old.id)
-          and not exists (select 1 from labor_payment where claim_id = old.id)
-          and exists (
-            select 1 from claim earlier
-            where earlier.serial = old.serial and earlier.verdict = 'confirmed'
-              and earlier.is_in_warranty))
+        new.verdict is distinct from 'superseded'
+          or (old.verdict in ('confirmed', 'superseded') and not old.is_in_warranty)
+        """,
+    ),
+    // A meter can now have had two confirmed claims, so these go by its serial number. They aren't
+    // rules about a claim's update, where a subquery would slow down every full box.
+    db_rules.on_insert(
+      "one_remedy_per_meter",
+      "settlement",
+      """
+        not exists (
+          select 1 from claim
+          join claim other on other.serial = claim.serial and other.id <> claim.id
+          join settlement on settlement.claim_id = other.id
+          where claim.id = new.claim_id)
+        """,
+    ),
+    db_rules.on_insert(
+      "one_labor_payment_per_meter",
+      "labor_payment",
+      """
+        not exists (
+          select 1 from claim
+          join claim other on other.serial = claim.serial and other.id <> claim.id
+          join labor_payment on labor_payment.claim_id = other.id
+          where claim.id = new.claim_id)
         """,
     ),
     db_rules.drop("confirmation_is_final"),

@@ -164,7 +164,7 @@ test "a batch's mark keeps its date, and stays once something was received becau
   })
 }
 
-test "a claim is only superseded if it's had nothing, by a failure in warranty, and for good" {
+test "only a confirmed late failure is superseded, for good, and its meter earns once" {
   with_team(team => {
     // Meters A0 to A2 have claims 1 to 3, which are rejected, and then claims 4 to 6.
     for n in 0..3 { _ = team.send_back("A{n}", verdict: :rejected) }
@@ -183,22 +183,36 @@ test "a claim is only superseded if it's had nothing, by a failure in warranty, 
       "insert into labor_payment values (4, 'CN', now(), 1)",
     )
 
-    rule = "superseded_only_by_covered_failure"
-    expect_refused(rule, "update claim set verdict = 'superseded' where id = 2")
-    expect_refused(rule, """
-      with dropped as (update claim set verdict = 'superseded' where id = 5)
-      update batch set confirmed_faults = 2 where code = 'A'
-      """)
+    expect_refused(
+      "superseded_only_if_late",
+      "update claim set verdict = 'superseded' where id = 2",
+    )
+    expect_refused(
+      "superseded_only_if_late",
+      """
+        with dropped as (update claim set verdict = 'superseded' where id = 1)
+        update batch set confirmed_faults = 2 where code = 'A'
+        """,
+    )
 
-    expect team.credit(5).status() == 201 and team.pay_labor(6).status() == 201
-    expect_refused(rule, """
-      with dropped as (update claim set verdict = 'superseded' where id = 5 returning serial)
-      update claim set verdict = 'confirmed' where id = 2 and serial in (select * from dropped)
-      """)
-    expect_refused(rule, """
-      with dropped as (update claim set verdict = 'superseded' where id = 6 returning serial)
-      update claim set verdict = 'confirmed' where id = 3 and serial in (select * from dropped)
-      """)
+    // No route supersedes a claim that has been paid. If one did, the meter still wouldn't earn
+    // twice.
+    expect team.credit(5).status() == 201 and team.pay_labor(5).status() == 201
+    with db.Pool = db.new_pool(), db.Db = test_db.of_scene() {
+      _ = db.execute(db.unchecked("""
+        with dropped as (update claim set verdict = 'superseded' where id = 5 returning serial)
+        update claim set verdict = 'confirmed' where id = 2 and serial in (select * from dropped)
+        """))
+    }
+
+    expect_refused(
+      "one_remedy_per_meter",
+      "insert into settlement values (2, 'credit', null, 'CN', now(), 1)",
+    )
+    expect_refused(
+      "one_labor_payment_per_meter",
+      "insert into labor_payment values (2, 'CN', now(), 1)",
+    )
   })
 }
 

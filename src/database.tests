@@ -287,6 +287,28 @@ test "the later rules accept the first release's rows, even a faulty batch that 
   })
 }
 
+test "a rejection and a replacement that the first release saved can be put right" {
+  rows: Sql = """
+    insert into contract values (1, 'Main', 24, 20, 6.25);
+    insert into batch values (1, 'A', 1, 10, 2, null);
+    insert into purchase values (1, 1, '2025-01-15', 40, '2027-01-15');
+    insert into meter values
+      ('A1', 1, 1, '2025-01-15'), ('A2', 1, 1, '2025-01-15'), ('R1O', 1, 1, '2026-08-01');
+    insert into box values (1, 'X', '2026-07-01', 1), (2, 'Y', '2027-02-15', 1);
+    insert into claim values
+      (1, 'A1', 1, '2026-06-01', 'Blank', true, 1, now(), 1, 'rejected'),
+      (2, 'A1', 1, '2027-02-01', 'Blank', false, 1, now(), 2, 'confirmed'),
+      (3, 'A2', 1, '2026-06-01', 'Blank', true, 1, now(), 1, 'confirmed');
+    insert into settlement values (3, 'replacement', 'R1O', null, '2026-08-01', 1)
+    """
+  test_db.run(server.main, Migrations.steps[..first_release], inserts: [rows], () => {
+    team = helpers.add_team()
+    expect team.judge("X", ["A1"], :confirmed).status() == 200 and team.status("A1") == "superseded"
+    expect team.correct(3, "R10", "A").text_at("replacement_serial") == "R10"
+    expect admin().get("/owed").json_at("total") == "40.00"
+  })
+}
+
 // Postgres looks for a deleted row's children once for each row. With no index that begins with the
 // key's columns, it may read a whole batch each time. Accounts and contracts are never deleted.
 test "each foreign key to a row that can be deleted has an index" {

@@ -23,7 +23,7 @@ None.
 - A batch can't have more meters registered than its size. An admin may correct the size.
 - Each size that's accepted, even the same one, judges the batch afresh, and nothing else can end its being faulty. If it isn't past its threshold, `faulty_since` goes, its revived claims are `expired` again and its labor isn't owed. It can become faulty again, with a new `faulty_since`.
 - Once stores have recorded labor for any of a batch's claims, or a replacement or credit for a revived one, the factory has accepted that it's faulty. It then stays so at any size.
-- A replacement is a serial number that we haven't seen. If it fails, it counts toward the batch it was made in, and that batch's contract sets its threshold and labor.
+- A replacement is a serial number that no meter has. If it fails, it counts toward the batch it was made in, and that batch's contract sets its threshold and labor.
 - Labor is a flat amount for each confirmed fault, and is paid apart from the replacement or credit. It's owed even for a claim that was settled before its batch proved faulty.
 - A credit is the whole price at the original purchase, even for a replacement that failed. Credits and labor can't be recorded in part.
 - A failure after the warranty is logged and shipped like any other. It shows as `expired` once the factory confirms it.

@@ -12,7 +12,7 @@ It needs Postgres 14 or later. This builds it, and serves http://127.0.0.1:8080 
     stet build
     kit/bin/with-database tmp/main
 
-In production, build it with `stet release`, and set `DATABASE_URL` and `ADMIN_TOKEN` (16 bytes or more). `HOST` and `PORT` say where it listens, and `HOSTS` lists the names that it answers to. It creates its own tables, and several copies may share them.
+In production, build it with `stet release`, and set `DATABASE_URL` and `ADMIN_TOKEN` (16 bytes or more). `HOST` and `PORT` say where it listens, and `HOSTS` lists the names that it answers to. It creates its own tables, and several copies may share them. Stop any copy that's from before the status `superseded` as you upgrade, since it can't read such a claim.
 
 ## A walk through
 
@@ -75,10 +75,10 @@ The factory still owes M1's replacement or credit, and labor for both:
 **Proved, for every input** (`stet prove --list-claims` lists the claims):
 - A warranty's last day is the contract's number of months after the purchase, and a failure is in warranty just when it's on or before that day.
 - A count of faults is past the threshold just when it's more than the contract's share of the batch.
-- Given a claim's facts, a replacement or credit is owed just when the fault is confirmed, the meter failed in warranty or its batch is faulty, and it has had neither. Labor is owed just when the fault is confirmed, its batch is faulty and the labor is unpaid.
+- Given a claim's facts, a replacement or credit is owed just when the fault is confirmed, the meter failed in warranty or its batch is faulty, and it has had neither. Labor is owed just when the fault is confirmed, its batch is faulty and the labor is unpaid. A superseded claim doesn't count as confirmed.
 - When its batch proves faulty, an expired claim becomes owed, and no other claim's status changes. Neither that nor a verdict lowers the money that's owed for a claim.
 - When its batch stops being faulty, a revived claim that has had no remedy expires again, no other claim's status changes, and no labor is owed.
-- Given their facts, a rejected failure can supersede another claim just when it was in warranty and the other has expired. A superseded claim isn't revived, and is owed no remedy or labor.
+- Given their facts, a rejected failure can supersede another claim just when it was in warranty and the other has expired. A superseded claim is never revived.
 - A claim shows its whole price and its whole labor as owed just when each is, and their sum as its total. It's marked as revived just when it would have expired but for its faulty batch. The totals are the exact sums of what's owed for the claims that they're given.
 - On every route, the functions that save a remedy or a labor payment are only called for a claim that was read in the same transaction and is owed one, and with a date from its box's shipping through today.
 - The checks for a technician, stores and the factory each let in just that role.

@@ -49,11 +49,12 @@ pub data Details is Json, Row {
 // A correction is never deleted, and nor is its claim.
 pub Details is row_ids.Searchable { skip corrections }
 
-pub data Claim is Row { details: Details, facts: Facts }
+pub data Claim is Row { details: Details, facts: Facts, purchase_id: Int }
 
 pub fn all() -> sql.Rows<Claim> {
   """
-    select claim.*, batch.code as batch, purchase.covered_through, purchase.unit_price,
+    select claim.*, batch.code as batch,
+      meter.purchase_id, purchase.covered_through, purchase.unit_price,
       box.label as box, box.shipped_on, box.id is not null as is_shipped,
       batch.faulty_since is not null as is_batch_faulty,
       settlement.remedy, settlement.replacement_serial, settlement.credit_reference,
@@ -76,6 +77,32 @@ pub fn all() -> sql.Rows<Claim> {
 
 // Fails with 404 if there's no such claim.
 pub fn with_id(edit tx: Tx, id: Int) -> Claim { error.found(tx.find<Claim>(all(), id)) }
+
+// What it takes to record a remedy or labor. It has none of a claim's long texts, so that thousands
+// can be read at once.
+pub data Standing is Row {
+  id: Int,
+  serial: Text,
+  purchase_id: Int,
+  unit_price: Price,
+  labor_cost: Price,
+  shipped_on: Date?,
+  labor_paid_on: Date?,
+  facts: Facts,
+}
+
+pub fn standings(edit tx: Tx, wanted: sql.Where<Claim>) -> List<Standing> {
+  tx.all<Standing>("""
+    select id, serial, purchase_id, unit_price, labor_cost, shipped_on, labor_paid_on,
+      is_shipped, verdict, is_in_warranty, is_batch_faulty, remedy, is_labor_paid
+    from {all().where(wanted)} as found
+    """)
+}
+
+// Fails with 404 if there's no such claim.
+pub fn standing_of(edit tx: Tx, id: Int) -> Standing {
+  error.found(standings(edit tx, "id = {id}").first())
+}
 
 pub data ClaimView is Json {
   details: Flat<Details>,

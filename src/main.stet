@@ -29,24 +29,32 @@ claim never uses access.settlements_for except [settlements.settle]
 claim never uses access.labor_payments_for except [settlements.pay_labor]
 
 // The facts that they go by were read in the same transaction, so they still hold at the commit.
-claim before settlements.settle(_, _, found, _, _, _, _) inside db.change {
-  any claims.with_id(_, _) returned stored { stored == found }
-}
-
-claim before settlements.pay_labor(_, _, found, _) inside db.change {
-  any claims.with_id(_, _) returned stored { stored == found }
-}
-
-// The day that it arrived has been checked against the claim's box and today's date.
-claim before settlements.settle(_, _, found, received_on, _, _, _) inside db.change {
-  any fields.check_day(_, day, earliest, _) returned _ {
-    day == received_on and found.details.shipped_on == earliest
+claim before settlements.settle(_, _, settled, _) inside db.change {
+  every each in settled {
+    any claims.standings(_, _) returned stored { stored.has(each.found) }
   }
 }
 
-claim before settlements.pay_labor(_, _, found, note) inside db.change {
-  any fields.check_day(_, day, earliest, _) returned _ {
-    day == note.received_on and found.details.shipped_on == earliest
+claim before settlements.pay_labor(_, _, paid, _, _) inside db.change {
+  every found in paid {
+    any claims.standings(_, _) returned stored { stored.has(found) }
+  }
+}
+
+// The day that it arrived has been checked against each claim's box and today's date.
+claim before settlements.settle(_, _, settled, received_on) inside db.change {
+  every each in settled {
+    any fields.check_day(_, day, earliest, _) returned _ {
+      day == received_on and each.found.shipped_on == earliest
+    }
+  }
+}
+
+claim before settlements.pay_labor(_, _, paid, _, received_on) inside db.change {
+  every found in paid {
+    any fields.check_day(_, day, earliest, _) returned _ {
+      day == received_on and found.shipped_on == earliest
+    }
   }
 }
 

@@ -1,16 +1,17 @@
 // Stores record what arrives from the factory for a confirmed fault.
 import error
 import json { Json }
+import sql { Row }
 import time { Date }
 import server/db { Tx }
 import server/http { Created }
 import server/verbs { Verbs }
 import ./access { Stores }
 import ./batches
-import ./claims { Claim, ClaimView }
+import ./claims { ClaimView, Standing }
 import ./fields { Code, Name }
 import ./meters
-import ./warranty { Facts, Price, Remedy }
+import ./warranty { Facts, Remedy }
 
 pub fn add_routes(edit router: http.Router<Text>) {
   router.change("POST /claims/:id/replacement", record_replacement)
@@ -29,15 +30,14 @@ fn record_replacement(
   id: Int,
   new: Replacement,
 ) -> Created<ClaimView> {
-  found = claims.with_id(edit tx, id)
-  check_remedy_owed(found.facts)
-  check_received_on(found, new.received_on)
+  found = claims.standing_of(edit tx, id)
+  check_remedy(found, new.received_on)
 
-  failed = meters.with_serial(edit tx, found.details.serial)
   batch = batches.named(edit tx, new.batch)
   table_rows = access.meters_to_replace(stores)
-  meters.register(edit tx, table_rows, [new.serial], batch, failed.purchase_id, new.received_on)
-  settle(stores, edit tx, found, new.received_on, :replacement, replacement_serial: new.serial)
+  meters.register(edit tx, table_rows, [new.serial], batch, found.purchase_id, new.received_on)
+  settle(stores, edit tx, [replacement_for(found, new.serial)], new.received_on)
+  Created(claims.with_id(edit tx, id).view())
 }
 
 data RightValues is Json { serial: Code, batch: Code }
@@ -68,16 +68,29 @@ fn correct_replacement(stores: Stores, edit tx: Tx, id: Int, right: RightValues)
 data CreditNote is Json { reference: Name, received_on: Date }
 
 fn record_credit(stores: Stores, edit tx: Tx, id: Int, note: CreditNote) -> Created<ClaimView> {
-  found = claims.with_id(edit tx, id)
-  check_remedy_owed(found.facts)
-  check_received_on(found, note.received_on)
-  settle(stores, edit tx, found, note.received_on, :credit, credit_reference: note.reference)
+  found = claims.standing_of(edit tx, id)
+  check_remedy(found, note.received_on)
+  settle(stores, edit tx, [credit_for(found, note.reference)], note.received_on)
+  Created(claims.with_id(edit tx, id).view())
 }
 
 // Labor is apart from the remedy, since a batch may prove faulty long after a claim is settled.
 fn record_labor(stores: Stores, edit tx: Tx, id: Int, note: CreditNote) -> Created<ClaimView> {
-  found = claims.with_id(edit tx, id)
-  if found.details.labor_paid_on is not none {
+  found = claims.standing_of(edit tx, id)
+  check_labor(found, note.received_on)
+  pay_labor(stores, edit tx, [found], note.reference, note.received_on)
+  Created(claims.with_id(edit tx, id).view())
+}
+
+// ## What a claim may be given
+
+pub fn check_remedy(found: Standing, received_on: Date) {
+  check_remedy_owed(found.facts)
+  check_received_on(found, received_on)
+}
+
+pub fn check_labor(found: Standing, received_on: Date) {
+  if found.labor_paid_on is not none {
     fail error.conflict("That claim's labor has been paid.", code: "already_paid")
   }
 
@@ -85,20 +98,7 @@ fn record_labor(stores: Stores, edit tx: Tx, id: Int, note: CreditNote) -> Creat
     fail error.conflict("That claim has earned no labor.", code: "no_labor")
   }
 
-  check_received_on(found, note.received_on)
-  pay_labor(stores, edit tx, found, note)
-}
-
-fn pay_labor(stores: Stores, edit tx: Tx, found: Claim, note: CreditNote) -> Created<ClaimView> {
-  proved require found.facts.verdict == :confirmed and found.facts.is_batch_faulty
-  proved require not found.facts.is_labor_paid
-
-  id = found.details.id.value
-  tx.execute("""
-    insert into {access.labor_payments_for(stores)} (claim_id, reference, received_on, recorded_by)
-    values ({id}, {note.reference}, {note.received_on}, {stores.id})
-    """)
-  Created(claims.with_id(edit tx, id).view())
+  check_received_on(found, received_on)
 }
 
 fn check_remedy_owed(facts: Facts) {
@@ -116,29 +116,72 @@ fn check_remedy_owed(facts: Facts) {
   }
 }
 
-fn check_received_on(found: Claim, day: Date) {
-  shipped_on = found.details.shipped_on else panic("only a shipped meter has a verdict")
+fn check_received_on(found: Standing, day: Date) {
+  shipped_on = found.shipped_on else panic("only a shipped meter has a verdict")
   fields.check_day("received_on", day, shipped_on, "the failed meter was shipped")
 }
 
-// Both remedies go in one table, which has room for one row for each claim.
-fn settle(
-  stores: Stores,
-  edit tx: Tx,
-  found: Claim,
-  received_on: Date,
-  remedy: Remedy,
-  replacement_serial: Str? = none,
-  credit_reference: Str? = none,
-) -> Created<ClaimView> {
-  proved require found.facts.verdict == :confirmed and found.facts.remedy is none
-  proved require found.facts.is_in_warranty or found.facts.is_batch_faulty
+// ## Saving it
 
-  id = found.details.id.value
-  tx.execute("""
-    insert into {access.settlements_for(stores)}
-      (claim_id, remedy, replacement_serial, credit_reference, received_on, recorded_by)
-    values ({id}, {remedy}, {replacement_serial}, {credit_reference}, {received_on}, {stores.id})
-    """)
-  Created(claims.with_id(edit tx, id).view())
+pub data Settlement {
+  found: Standing,
+  remedy: Remedy,
+  replacement_serial: Text? = none,
+  credit_reference: Text? = none,
+}
+
+pub fn credit_for(found: Standing, reference: Str) -> Settlement {
+  Settlement { found, remedy: :credit, credit_reference: reference }
+}
+
+pub fn replacement_for(found: Standing, serial: Str) -> Settlement {
+  Settlement { found, remedy: :replacement, replacement_serial: serial }
+}
+
+data SettlementRow is Row {
+  claim_id: Int,
+  remedy: Remedy,
+  replacement_serial: Text?,
+  credit_reference: Text?,
+  received_on: Date,
+  recorded_by: Int,
+}
+
+// Both remedies go in one table, which has room for one row for each claim.
+pub fn settle(stores: Stores, edit tx: Tx, settled: [Settlement], received_on: Date) {
+  proved require every each in settled {
+    each.found.facts.verdict == :confirmed
+      and each.found.facts.remedy is none
+      and (each.found.facts.is_in_warranty or each.found.facts.is_batch_faulty)
+  }
+
+  rows = settled.map(each => SettlementRow {
+    claim_id: each.found.id,
+    remedy: each.remedy,
+    replacement_serial: each.replacement_serial,
+    credit_reference: each.credit_reference,
+    received_on,
+    recorded_by: stores.id,
+  })
+
+  _ = tx.insert_all(access.settlements_for(stores), rows)
+}
+
+data LaborRow is Row { claim_id: Int, reference: Text, received_on: Date, recorded_by: Int }
+
+pub fn pay_labor(stores: Stores, edit tx: Tx, paid: [Standing], reference: Str, received_on: Date) {
+  proved require every found in paid {
+    found.facts.verdict == :confirmed
+      and found.facts.is_batch_faulty
+      and not found.facts.is_labor_paid
+  }
+
+  rows = paid.map(found => LaborRow {
+    claim_id: found.id,
+    reference,
+    received_on,
+    recorded_by: stores.id,
+  })
+
+  _ = tx.insert_all(access.labor_payments_for(stores), rows)
 }

@@ -185,3 +185,14 @@ LaborPayments is tables.Shared { name = "labor_payment" }
 
 pub fn labor_payments() -> Rows<LaborPayments> { LaborPayments.rows().read_only() }
 pub fn labor_payments_for(_: Stores) -> Writable<LaborPayments, Everyone> { LaborPayments.rows() }
+
+pub type Receipts {}
+Receipts is tables.Shared { name = "receipt" }
+
+pub Receipts is row_ids.Table {
+  Key = Int
+  fn column() -> row_ids.Column { Receipts.whole().ids_in("id") }
+}
+
+pub fn receipts() -> Rows<Receipts> { Receipts.rows().read_only() }
+pub fn receipts_for(_: Stores) -> Writable<Receipts, Everyone> { Receipts.rows() }

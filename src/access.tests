@@ -5,7 +5,7 @@ import server/db
 import server/request_search
 import server/scenarios { anonymous }
 import server/test_db
-import ./helpers { admin, with_server }
+import ./helpers { ReceiptBody, admin, with_server }
 
 with scenarios, Keys, keys.KeyChecks = helpers.test_keys()
 
@@ -28,12 +28,13 @@ const one_role_only: List<(Role, Str, Str)> = [
   (:stores, "PUT", "/claims/1/replacement"),
   (:stores, "POST", "/claims/1/credit"),
   (:stores, "POST", "/claims/1/labor"),
+  (:stores, "POST", "/receipts"),
   (:factory, "POST", "/boxes/X/verdicts"),
 ]
 
 const any_role: List<Str> = [
   "/contracts", "/batches", "/batches/A", "/purchases", "/meters/A1", "/claims", "/claims/1",
-  "/boxes", "/boxes/X", "/owed",
+  "/boxes", "/boxes/X", "/receipts/1", "/owed",
 ]
 
 test "each job belongs to one role, and a stranger can do nothing" {
@@ -80,6 +81,8 @@ test "every role reads the warranty records" {
   helpers.with_team(team => {
     _ = team.log("A1")
     _ = team.ship("X", ["A1"])
+    _ = team.judge("X", ["A1"], :confirmed)
+    _ = team.receive(ReceiptBody { amount: 40, credits: ["A1"] })
     for client in [team.technician, team.stores, team.factory, helpers.admin()] {
       for path in any_role { expect client.get(path).status() == 200 }
     }
@@ -110,6 +113,7 @@ test "a role's rows don't let it do another's part of a claim" {
 
 const stores_routes: List<Str> = [
   "/boxes", "/boxes/:label", "/claims/:id/replacement", "/claims/:id/credit", "/claims/:id/labor",
+  "/receipts",
 ]
 
 // Leaves a record of each kind and a claim at each stage, so that every route has work to do.
@@ -138,6 +142,7 @@ fn set_up_company(name: Str) -> Customer {
   _ = team.correct(ids[0], "{prefix}-NEW", batch)
   _ = team.credit(ids[1])
   _ = team.pay_labor(ids[1])
+  _ = team.receive(ReceiptBody { reference: prefix, amount: 5, labor: [names[0]] })
 
   _ = helpers.add_batch(mistake, size: 1, contract_id)
   _ = admin().delete("/batches/{mistake}")
@@ -166,6 +171,7 @@ fn set_up_company(name: Str) -> Customer {
       ([boss, technician, factory], "select * from settlement"),
       ([boss, technician, factory], "select * from correction"),
       ([boss, technician, factory], "select * from labor_payment"),
+      ([boss, technician, factory], "select * from receipt"),
       ([technician, stores, factory], "select account::text from account"),
       ([technician, stores, factory], "select * from contract"),
       ([technician, stores, factory], "select id, code, contract_id, size from batch"),

@@ -42,8 +42,10 @@ pub data Details is Json, Row {
   credit_reference: Text?,
   settled_on: Date?,
   settled_by: Int?,
+  remedy_receipt: Int?,
   labor_reference: Text?,
   labor_paid_on: Date?,
+  labor_receipt: Int?,
 }
 
 // A correction is never deleted, and nor is its claim.
@@ -59,6 +61,7 @@ pub fn all() -> sql.Rows<Claim> {
       batch.faulty_since is not null as is_batch_faulty,
       settlement.remedy, settlement.replacement_serial, settlement.credit_reference,
       settlement.received_on as settled_on, settlement.recorded_by as settled_by,
+      settlement.receipt_id as remedy_receipt, labor_payment.receipt_id as labor_receipt,
       (select coalesce(json_agg(correction order by correction.id), '[]')
         from {access.corrections()} where correction.claim_id = claim.id) as corrections,
       contract.labor_cost, labor_payment.reference as labor_reference,

@@ -396,5 +396,62 @@ pub Migrations is db.Schema {
     ),
     db_rules.drop("meter_is_fixed"),
     db_rules.drop("settlement_is_final"),
+    // A receipt's lines are the settlements and labor payments that point to it.
+    db.step(
+      "create_receipt",
+      """
+        create table receipt (
+          id bigserial primary key,
+          reference text not null,
+          received_on date not null,
+          amount numeric(13, 2) not null,
+          line_count integer not null check (line_count > 0),
+          recorded_by bigint not null references account);
+        create unique index one_receipt_per_reference on receipt (reference)
+        """,
+    ),
+    db.step(
+      "add_settlement_receipt",
+      """
+        alter table settlement add receipt_id bigint references receipt;
+        create index settlement_by_receipt on settlement (receipt_id)
+        """,
+    ),
+    db.step(
+      "add_labor_payment_receipt",
+      """
+        alter table labor_payment add receipt_id bigint references receipt;
+        create index labor_payment_by_receipt on labor_payment (receipt_id)
+        """,
+    ),
+    // The sum is only checked once, since prices are fixed and the rules after it fix the lines.
+    db_rules.on_insert(
+      "receipt_adds_up",
+      "receipt",
+      """
+        new.amount = (
+          select coalesce(sum(purchase.unit_price), 0) from settlement
+          join claim on claim.id = settlement.claim_id
+          join meter on meter.serial = claim.serial
+          join purchase on purchase.id = meter.purchase_id
+          where settlement.receipt_id = new.id and settlement.remedy = 'credit'
+        ) + (
+          select coalesce(sum(contract.labor_cost), 0) from labor_payment
+          join claim on claim.id = labor_payment.claim_id
+          join batch on batch.id = claim.batch_id
+          join contract on contract.id = batch.contract_id
+          where labor_payment.receipt_id = new.id)
+        """,
+    ),
+    db_rules.always(
+      "receipt_keeps_its_lines",
+      "receipt",
+      """
+        line_count = (select count(*) from settlement where receipt_id = receipt.id)
+          + (select count(*) from labor_payment where receipt_id = receipt.id)
+        """,
+    ),
+    db_rules.on_update("receipt_is_final", "receipt", "false"),
+    db_rules.on_delete("receipt_is_kept", "receipt", "false"),
   ]
 }

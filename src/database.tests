@@ -4,7 +4,7 @@ import keys
 import sql
 import server/scenarios
 import server/test_db
-import ./helpers { admin, too_late, with_team }
+import ./helpers { ReceiptBody, admin, too_late, with_team }
 import ./main as server
 
 with scenarios, Keys, keys.KeyChecks = helpers.test_keys()
@@ -262,6 +262,44 @@ test "a claim only leaves its box when that's unpacked, and never once it has a 
     )
     expect_refused("box_is_fixed", "update box set shipped_on = '2020-01-01'")
     expect_refused("verdict_is_kept", "update claim set verdict = null where id = 1")
+  })
+}
+
+test "a receipt adds up, and keeps its lines" {
+  with_team(team => {
+    for n in 0..3 { _ = team.send_back("A{n}") }
+    expect team.receive(ReceiptBody { amount: 46.25, credits: ["A0"], labor: ["A0"] }).status()
+      == 201
+    expect team.replace(2, "B1").status() == 201
+
+    expect_refused(
+      "receipt_adds_up",
+      """
+        with added as (insert into receipt values (2, 'CN-2', now(), 40.01, 1, 1))
+        insert into settlement values (3, 'credit', null, 'CN-2', now(), 1, 2)
+        """,
+    )
+    expect_refused(
+      "receipt_adds_up",
+      """
+        with added as (insert into receipt values (2, 'CN-2', now(), 0, 1, 1))
+        insert into labor_payment values (3, 'CN-2', now(), 1, 2)
+        """,
+    )
+    expect_refused(
+      "one_receipt_per_reference",
+      "insert into receipt values (2, 'CN-1', now(), 0, 1, 1)",
+    )
+
+    kept = "receipt_keeps_its_lines"
+    expect_refused(kept, "insert into receipt values (2, 'CN-2', now(), 0, 1, 1)")
+    expect_refused(kept, "insert into settlement values (3, 'credit', null, 'CN-1', now(), 1, 1)")
+    expect_refused(kept, "insert into labor_payment values (3, 'CN-1', now(), 1, 1)")
+    expect_refused(
+      "settlement_only_follows_meter",
+      "update settlement set receipt_id = 1 where claim_id = 2",
+    )
+    expect_refused("receipt_is_final", "update receipt set amount = 40")
   })
 }
 

@@ -1,6 +1,6 @@
 // What the scenes share. Each runs the real server beside an empty database, on a simulated network
 // and a clock that starts on 2027-03-01.
-import json
+import json { Json }
 import keys { FakeKeys }
 import server/db { Schema }
 import server/scenarios { Reply, TestClient, as_user }
@@ -154,4 +154,16 @@ pub fn Team.credit(self, id: Int, on_day: Str = "2027-02-20") -> Reply {
 
 pub fn Team.pay_labor(self, id: Int, on_day: Str = "2027-02-20") -> Reply {
   @stores.post("/claims/{id}/labor", credit_note(on_day))
+}
+
+pub data ReceiptBody is Json {
+  reference: Text = "CN-1",
+  received_on: Text = "2027-02-20",
+  amount: warranty.Money,
+  credits: List<Text> = [],
+  labor: List<Text> = [],
+}
+
+pub fn Team.receive(self, receipt: ReceiptBody) -> Reply {
+  @stores.post("/receipts", json.encode(receipt))
 }

@@ -21,6 +21,7 @@ import ./fields
 import ./meters
 import ./owed
 import ./purchases
+import ./receipts
 import ./settlements
 import ./verdicts
 
@@ -29,20 +30,20 @@ claim never uses access.settlements_for except [settlements.settle]
 claim never uses access.labor_payments_for except [settlements.pay_labor]
 
 // The facts that they go by were read in the same transaction, so they still hold at the commit.
-claim before settlements.settle(_, _, settled, _) inside db.change {
+claim before settlements.settle(_, _, settled, _, _) inside db.change {
   every each in settled {
     any claims.standings(_, _) returned stored { stored.has(each.found) }
   }
 }
 
-claim before settlements.pay_labor(_, _, paid, _, _) inside db.change {
+claim before settlements.pay_labor(_, _, paid, _, _, _) inside db.change {
   every found in paid {
     any claims.standings(_, _) returned stored { stored.has(found) }
   }
 }
 
 // The day that it arrived has been checked against each claim's box and today's date.
-claim before settlements.settle(_, _, settled, received_on) inside db.change {
+claim before settlements.settle(_, _, settled, received_on, _) inside db.change {
   every each in settled {
     any fields.check_day(_, day, earliest, _) returned _ {
       day == received_on and each.found.shipped_on == earliest
@@ -50,7 +51,7 @@ claim before settlements.settle(_, _, settled, received_on) inside db.change {
   }
 }
 
-claim before settlements.pay_labor(_, _, paid, _, received_on) inside db.change {
+claim before settlements.pay_labor(_, _, paid, _, received_on, _) inside db.change {
   every found in paid {
     any fields.check_day(_, day, earliest, _) returned _ {
       day == received_on and found.shipped_on == earliest
@@ -69,6 +70,7 @@ fn add_routes(edit router: http.Router<Text>) {
   boxes.add_routes(edit router)
   verdicts.add_routes(edit router)
   settlements.add_routes(edit router)
+  receipts.add_routes(edit router)
   owed.add_routes(edit router)
   router.health("/healthz", () => true)
 }

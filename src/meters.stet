@@ -47,7 +47,13 @@ pub fn with_serial(edit tx: Tx, serial: Str) -> Meter {
     join {access.purchases()} on purchase.id = meter.purchase_id
     where meter.serial = {serial}
     """)
-  found else fail error.not_found("There's no meter with that serial number.")
+  found else fail unknown()
+}
+
+pub fn unknown() -> error.Error { error.not_found("There's no meter with that serial number.") }
+
+pub fn known_among(edit tx: Tx, serials: [Code]) -> Set<Text> {
+  Set.of(tx.all<Text>("select serial from {access.meters()} where serial = any({serials})"))
 }
 
 fn show_meter(_: SignedIn<Text>, edit tx: Tx, serial: Code) -> Meter {

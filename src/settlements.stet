@@ -111,9 +111,12 @@ fn check_remedy_owed(facts: Facts) {
     :expired => fail error.conflict("That meter failed after its warranty.", code: "expired")
     :superseded =>
       fail error.conflict("An earlier claim for that meter took its place.", code: "superseded")
-    :logged | :at_factory | :rejected =>
-      fail error.conflict("The factory hasn't confirmed that fault.", code: "not_confirmed")
+    :logged | :at_factory | :rejected => fail not_confirmed()
   }
+}
+
+pub fn not_confirmed() -> error.Error {
+  error.conflict("The factory hasn't confirmed that fault.", code: "not_confirmed")
 }
 
 fn check_received_on(found: Standing, day: Date) {
@@ -145,10 +148,17 @@ data SettlementRow is Row {
   credit_reference: Text?,
   received_on: Date,
   recorded_by: Int,
+  receipt_id: Int?,
 }
 
 // Both remedies go in one table, which has room for one row for each claim.
-pub fn settle(stores: Stores, edit tx: Tx, settled: [Settlement], received_on: Date) {
+pub fn settle(
+  stores: Stores,
+  edit tx: Tx,
+  settled: [Settlement],
+  received_on: Date,
+  receipt_id: Int? = none,
+) {
   proved require every each in settled {
     each.found.facts.verdict == :confirmed
       and each.found.facts.remedy is none
@@ -162,14 +172,28 @@ pub fn settle(stores: Stores, edit tx: Tx, settled: [Settlement], received_on: D
     credit_reference: each.credit_reference,
     received_on,
     recorded_by: stores.id,
+    receipt_id,
   })
 
   _ = tx.insert_all(access.settlements_for(stores), rows)
 }
 
-data LaborRow is Row { claim_id: Int, reference: Text, received_on: Date, recorded_by: Int }
+data LaborRow is Row {
+  claim_id: Int,
+  reference: Text,
+  received_on: Date,
+  recorded_by: Int,
+  receipt_id: Int?,
+}
 
-pub fn pay_labor(stores: Stores, edit tx: Tx, paid: [Standing], reference: Str, received_on: Date) {
+pub fn pay_labor(
+  stores: Stores,
+  edit tx: Tx,
+  paid: [Standing],
+  reference: Str,
+  received_on: Date,
+  receipt_id: Int? = none,
+) {
   proved require every found in paid {
     found.facts.verdict == :confirmed
       and found.facts.is_batch_faulty
@@ -181,6 +205,7 @@ pub fn pay_labor(stores: Stores, edit tx: Tx, paid: [Standing], reference: Str, 
     reference,
     received_on,
     recorded_by: stores.id,
+    receipt_id,
   })
 
   _ = tx.insert_all(access.labor_payments_for(stores), rows)

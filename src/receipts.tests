@@ -1,0 +1,174 @@
+import keys
+import tasks
+import server/scenarios { Reply }
+import ./helpers { ReceiptBody, Team, admin, conflict, too_late, with_team }
+
+with scenarios, Keys, keys.KeyChecks = helpers.test_keys()
+
+// Makes batch A faulty, with claims 1 to 3 for A1 to A3. It then owes 138.75.
+fn confirm_three(team: Team) {
+  for n in 1..=3 { expect team.send_back("A{n}") == n }
+}
+
+fn total() -> Text { admin().get("/owed").json_at("total") }
+
+// A refusal's status, its code if it has one, and its field.
+fn refusal(reply: Reply) -> Text {
+  code = if reply.status() == 404 { "" } else { " {reply.text_at("code")}" }
+  "{reply.status()}{code} {reply.text_at("field")}"
+}
+
+test "a receipt mixes contracts, and shows its lines by claim with the remedy first" {
+  with_team(team => {
+    confirm_three(team)
+    helpers.add_second_contract()
+    _ = helpers.add_batch("C", size: 1, contract_id: 2)
+    _ = helpers.buy("C", "2025-01-15", ["C1"], price: 1_000_000)
+    _ = team.send_back("C1")
+
+    saved =
+      team.receive(ReceiptBody { amount: 1_000_055.35, credits: ["C1", "A2"], labor: ["C1", "A1"] })
+    expect saved.status() == 201 and saved.body == admin().get("/receipts/1").body
+    expect saved.body
+      == `{"id":1,"reference":"CN-1","received_on":"2027-02-20","amount":1000055.35,"recorded_by":3,`
+        + `"lines":[{"claim_id":1,"failed":"A1","kind":"labor","amount":6.25},`
+        + `{"claim_id":2,"failed":"A2","kind":"credit","amount":40.00},`
+        + `{"claim_id":4,"failed":"C1","kind":"credit","amount":1000000.00},`
+        + `{"claim_id":4,"failed":"C1","kind":"labor","amount":9.10}]}`
+    expect total() == "92.50" and admin().get("/receipts/2").status() == 404
+
+    shown = admin().get("/claims/4")
+    expect shown.text_at("status") == "credited" and shown.int_at("settled_by") == 3
+    for field in ["credit_reference", "labor_reference"] { expect shown.text_at(field) == "CN-1" }
+    for field in ["settled_on", "labor_paid_on"] { expect shown.text_at(field) == "2027-02-20" }
+    for field in ["remedy_receipt", "labor_receipt"] { expect shown.int_at(field) == 1 }
+    expect not admin().get("/claims/1").contains("remedy_receipt")
+  })
+}
+
+test "a serial number stands for its meter's confirmed claim that isn't superseded" {
+  with_team(team => {
+    first = team.send_back("A1", verdict: :rejected)
+    _ = team.send_back("A1", too_late)
+    _ = team.judge("BOX{first}", ["A1"], :confirmed)
+    _ = team.send_back("A2", verdict: :rejected)
+    second = team.send_back("A2")
+
+    saved = team.receive(ReceiptBody { amount: 80, credits: ["A1", "A2"] })
+    expect saved.int_at("lines.0.claim_id") == first and saved.int_at("lines.1.claim_id") == second
+  })
+}
+
+test "a receipt is refused for its form, then its reference, then a line, then its amount" {
+  with_team(team => {
+    confirm_three(team)
+    expect team.receive(ReceiptBody { amount: 40, credits: ["A1"] }).status() == 201
+
+    wrong = ReceiptBody { amount: 1, credits: ["A2", "A1"] }
+    expect team.receive(ReceiptBody { amount: 0 }).status() == 400
+    expect refusal(team.receive(ReceiptBody { ..wrong, received_on: "2027-03-02" }))
+      == "400 bad_date received_on"
+    expect refusal(team.receive(ReceiptBody { ..wrong, credits: ["A2", "A2"] }))
+      == "400 listed_twice A2"
+    expect refusal(team.receive(ReceiptBody { ..wrong, labor: ["A3", "A3"] }))
+      == "400 listed_twice A3"
+
+    expect conflict(team.receive(wrong)) == "reference_taken"
+    expect conflict(team.receive(ReceiptBody { ..wrong, received_on: "0000-01-01" }))
+      == "reference_taken"
+    expect refusal(team.receive(ReceiptBody { ..wrong, reference: "CN-2" }))
+      == "409 already_settled A1"
+
+    for amount in [Money(0), -40, 39.99, 40.01, 90_000_000_000_000] {
+      reply = team.receive(ReceiptBody { reference: "CN-2", amount, credits: ["A2"] })
+      expect conflict(reply) == "wrong_amount" and reply.text_at("error").contains(" 40.00")
+    }
+
+    expect total() == "98.75" and admin().get("/receipts/2").status() == 404
+  })
+}
+
+test "a line that fails names its meter, and nothing is saved" {
+  with_team(team => {
+    _ = team.send_back("A1")
+    _ = team.send_back("A2", too_late)
+    _ = team.send_back("A3", verdict: :rejected)
+    _ = team.log("A4")
+
+    good = ReceiptBody { amount: 40, credits: ["A1"] }
+    for (serial, for_credit, for_labor) in [
+      ("Z1", "404", "404"),
+      ("A2", "409 expired", "409 no_labor"),
+      ("A3", "409 not_confirmed", "409 not_confirmed"),
+      ("A4", "409 not_confirmed", "409 not_confirmed"),
+      ("A5", "409 not_confirmed", "409 not_confirmed"),
+    ] {
+      expect refusal(team.receive(ReceiptBody { ..good, credits: ["A1", serial] }))
+        == "{for_credit} {serial}"
+      expect refusal(team.receive(ReceiptBody { ..good, labor: [serial] }))
+        == "{for_labor} {serial}"
+    }
+
+    expect team.status("A1") == "owed"
+  })
+}
+
+test "a receipt isn't from before any of its boxes was shipped" {
+  with_team(team => {
+    confirm_three(team)
+    _ = team.send_back("A4", too_late)
+
+    early = ReceiptBody { received_on: "2027-01-31", amount: 46.25 }
+    expect refusal(team.receive(ReceiptBody { ..early, credits: ["A4"], labor: ["A1"] }))
+      == "400 bad_date A4"
+    expect refusal(team.receive(ReceiptBody { ..early, credits: ["A1"], labor: ["A4"] }))
+      == "400 bad_date A4"
+    expect team.receive(ReceiptBody {
+      ..early,
+      received_on: too_late,
+      credits: ["A4"],
+      labor: ["A4"],
+    }).status() == 201
+  })
+}
+
+test "what a single route records belongs to no receipt, and doesn't take its reference" {
+  with_team(team => {
+    confirm_three(team)
+    expect team.credit(1).text_at("credit_reference") == "CN-7"
+    expect team.receive(ReceiptBody { reference: "CN-7", amount: 40, credits: ["A2"] }).status()
+      == 201
+    expect not team.pay_labor(1).contains("_receipt")
+    expect admin().get("/receipts/1").int_at("lines.size") == 1
+  })
+}
+
+test "a list may be left out or null" {
+  with_team(team => {
+    _ = team.send_back("A1")
+    body =
+      `{"reference":"CN-1","received_on":"2027-02-20","amount":40,"credits":["A1"],"labor":null}`
+    expect team.stores.post("/receipts", body).status() == 201
+  })
+}
+
+test "of two receipts at once that share a line or a reference, one is saved, and all of it" {
+  set_time_limit(5m)
+  (second, code) = each(
+    (ReceiptBody { reference: "CN-2", amount: 80, credits: ["A2", "A1"] }, "already_settled"),
+    (
+      ReceiptBody { reference: "CN-2", amount: 46.25, credits: ["A2"], labor: ["A1"] },
+      "already_paid",
+    ),
+    (ReceiptBody { amount: 40, credits: ["A2"] }, "reference_taken"),
+  )
+  with_team(team => {
+    confirm_three(team)
+    sent = [ReceiptBody { amount: 46.25, credits: ["A1"], labor: ["A1"] }, second]
+    replies = simulate(only: [], () => tasks.map_index(2, n => team.receive(sent[n])))
+
+    winner = replies.find_where(reply => reply.status() == 201) else panic("one is saved")
+    expect conflict(replies[1 - winner]) == code
+    expect total() == "{138.75 - sent[winner].amount}"
+  })
+}

@@ -42,9 +42,10 @@ fn with_terms() -> sql.Rows<Batch> {
 
 // Fails with 404 if there's no such batch.
 pub fn named(edit tx: Tx, code: Str) -> Batch {
-  tx.one<Batch>("select * from {with_terms()} as found where code = {code}")
-    else fail error.not_found("There's no batch with that code.")
+  tx.one<Batch>("select * from {with_terms()} as found where code = {code}") else fail unknown()
 }
+
+pub fn unknown() -> error.Error { error.not_found("There's no batch with that code.") }
 
 data NewBatch is Json { code: Code, contract_id: Int, size: BatchSize }
 
@@ -109,6 +110,18 @@ fn is_accepted_as_faulty(edit tx: Tx, batch: Batch) -> Bool {
 
 pub fn count_meters(edit tx: Tx, batch: Batch) -> Int {
   row.required(tx.one<Int>("select count(*) from {access.meters()} where batch_id = {batch.id}"))
+}
+
+pub data Room is Row { id: Int, code: Text, size: BatchSize, registered: Int }
+
+// How full each of these batches is, by its code. An unknown one is left out.
+pub fn rooms(edit tx: Tx, codes: [Code]) -> Map<Text, Room> {
+  found = tx.all<Room>("""
+    select id, code, size,
+      (select count(*) from {access.meters()} where batch_id = batch.id) as registered
+    from {access.batches()} where code = any({codes})
+    """)
+  Map.of(found, room => (copy room.code, room))
 }
 
 // Counts each batch's faults afresh, and marks it faulty if it's past the threshold. Call this in

@@ -156,12 +156,19 @@ pub fn Team.pay_labor(self, id: Int, on_day: Str = "2027-02-20") -> Reply {
   @stores.post("/claims/{id}/labor", credit_note(on_day))
 }
 
+pub data Swap is Json { failed: Text, serial: Text, batch: Text }
+
+pub fn swap_for(failed: Str, serial: Str, batch: Str = "B") -> Swap {
+  Swap { failed, serial, batch }
+}
+
 pub data ReceiptBody is Json {
   reference: Text = "CN-1",
   received_on: Text = "2027-02-20",
   amount: warranty.Money,
   credits: List<Text> = [],
   labor: List<Text> = [],
+  replacements: List<Swap> = [],
 }
 
 pub fn Team.receive(self, receipt: ReceiptBody) -> Reply {

@@ -7,7 +7,7 @@ import server/db { Tx }
 import server/http { SignedIn }
 import server/verbs { Verbs }
 import ./access { Meters, Stores }
-import ./batches { Batch }
+import ./batches { Batch, Room }
 import ./fields { Code }
 
 pub fn add_routes(edit router: http.Router<Text>) {
@@ -101,11 +101,45 @@ fn check_unknown(edit tx: Tx, serials: [Code]) {
 }
 
 fn check_room(edit tx: Tx, batch: Batch, wanted: Int) {
-  registered = batches.count_meters(edit tx, batch)
-  if wanted > batch.size - registered {
+  check_fits(batch.size, batches.count_meters(edit tx, batch), wanted)
+}
+
+fn check_fits(size: Int, registered: Int, wanted: Int) {
+  if wanted > size - registered {
     fail error.conflict(
-      "The batch has {batch.size} meters, and {registered} are already registered.",
+      "The batch has {size} meters, and {registered} are already registered.",
       code: "batch_full",
     )
   }
+}
+
+// Replacements that arrive together, from any batches. Each is checked as it's added, against what
+// was read at the start, and they're all saved by one statement.
+pub type Delivery {
+  taken: Set<Text>,
+  rooms: Map<Text, Room>,
+  wanted: Map<Text, Int> = Map(),  // how many have been added to each batch
+  added: List<NewMeter> = [],
+}
+
+// Takes the serial number and the batch of each meter that will be added. The serials have to be
+// distinct.
+pub fn start_delivery(edit tx: Tx, serials: [Code], codes: [Code]) -> Delivery {
+  Delivery { taken: known_among(edit tx, serials), rooms: batches.rooms(edit tx, codes) }
+}
+
+pub fn Delivery.add(edit self, serial: Code, batch: Code, purchase_id: Int, received_on: Date) {
+  room = @rooms.get(batch) else fail batches.unknown()
+  if @taken.has(serial) {
+    fail error.conflict("Its replacement is already registered.", code: "serial_taken")
+  }
+
+  edit wanted = @wanted.get_or_insert(batch, 0)
+  wanted += 1
+  check_fits(room.size, room.registered, wanted)
+  @added.push(NewMeter { serial, batch_id: room.id, purchase_id, received_on })
+}
+
+pub fn Delivery.save(self, stores: Stores, edit tx: Tx) {
+  _ = tx.insert_all(access.meters_to_replace(stores), @added)
 }

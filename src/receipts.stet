@@ -14,7 +14,7 @@ import ./access { Receipts, Stores }
 import ./claims { Standing }
 import ./fields { Code, Name }
 import ./meters
-import ./settlements
+import ./settlements { Settlement }
 import ./warranty { Money, Price }
 
 // Three full lists of the longest serial numbers take 3.7 MB.
@@ -36,11 +36,33 @@ data Receipt is Json, Row {
   recorded_by: Int,
 }
 
-type Kind = credit | labor
+type Kind = credit | replacement | labor
 Kind is Json
 Kind is Row
 
-data Line is Json, Row { claim_id: Int, failed: Text, kind: Kind, amount: Price }
+data Line is Json, Row {
+  claim_id: Int,
+  failed: Text,
+  kind: Kind,
+  amount: Price,
+  serial: Text?,  // the new meter's, if it's a replacement
+  batch: Text?,
+}
+
+data Entry is Row { claim_id: Int, kind: Kind, serial: Text?, batch: Text? }
+
+// What stands recorded under a receipt, with each replacement as it was last corrected.
+fn entries(id: Int) -> sql.Rows<Entry> {
+  """
+    select claim_id, remedy as kind, meter.serial, batch.code as batch
+    from {access.settlements()}
+    left join {access.meters()} on meter.serial = settlement.replacement_serial
+    left join {access.batches()} on batch.id = meter.batch_id
+    where receipt_id = {id}
+    union all
+    select claim_id, 'labor', null, null from {access.labor_payments()} where receipt_id = {id}
+    """
+}
 
 data ReceiptView is Json { receipt: Flat<Receipt>, lines: List<Line> }
 
@@ -52,11 +74,8 @@ fn with_lines(edit tx: Tx, id: Int) -> ReceiptView {
   receipt = error.found(tx.find<Receipt>(access.receipts(), id))
   lines = tx.all<Line>("""
     select line.*, found.serial as failed,
-      case kind when 'credit' then unit_price else labor_cost end as amount
-    from (
-      select claim_id, remedy as kind from {access.settlements()} where receipt_id = {id}
-      union all
-      select claim_id, 'labor' from {access.labor_payments()} where receipt_id = {id}) as line
+      case kind when 'credit' then unit_price when 'labor' then labor_cost else 0 end as amount
+    from {entries(id)} as line
     join {claims.all()} as found on found.id = line.claim_id
     order by claim_id, kind = 'labor'
     """)
@@ -69,37 +88,60 @@ fn show_receipt(_: SignedIn<Text>, edit tx: Tx, id: Int) -> ReceiptView { with_l
 
 type Listed = List<Code> where it.size <= fields.max_listed, "can't list over 10,000 meters"
 
+data Replacement is Json { failed: Code, serial: Code, batch: Code }
+
+type Replacements = List<Replacement>
+  where it.size <= fields.max_listed, "can't list over 10,000 meters"
+
 data NewReceipt is Json {
   reference: Name,
   received_on: Date,
   amount: Money,
   credits: Listed = [],
   labor: Listed = [],
+  replacements: Replacements = [],
 }
 
-fn NewReceipt.line_count(self) -> Int { @credits.size + @labor.size }
+fn NewReceipt.line_count(self) -> Int { @credits.size + @labor.size + @replacements.size }
+fn NewReceipt.replaced(self) -> List<Code> { @replacements.map(line => copy line.failed) }
+fn NewReceipt.new_serials(self) -> List<Code> { @replacements.map(line => copy line.serial) }
 
 // Nothing is saved until every line has been checked, so each goes by the records as they were.
 fn record_receipt(stores: Stores, edit tx: Tx, new: NewReceipt) -> Created<ReceiptView> {
   check_form(new)
   check_reference_free(edit tx, new.reference)
 
-  (day, named) = (new.received_on, new.credits + new.labor)
-  failed = FailedMeters {
-    known: meters.known_among(edit tx, named),
-    confirmed: claims.standings(edit tx, "serial = any({named}) and verdict = 'confirmed'"),
+  day = new.received_on
+  failed = read_failed(edit tx, new.credits + new.labor + new.replaced())
+  var settled = List<Settlement>(), paid = List<Standing>()
+  for serial in new.credits {
+    found = failed.claim_for(serial, each => settlements.check_remedy(each, day))
+    settled.push(settlements.credit_for(found, new.reference))
   }
 
-  credited = failed.claims_for(new.credits, found => settlements.check_remedy(found, day))
-  paid = failed.claims_for(new.labor, found => settlements.check_labor(found, day))
-  check_amount(new.amount, credited, paid)
+  for serial in new.labor {
+    paid.push(failed.claim_for(serial, each => settlements.check_labor(each, day)))
+  }
+
+  codes = new.replacements.map(line => copy line.batch)
+  var delivery = meters.start_delivery(edit tx, new.new_serials(), codes)
+  for line in new.replacements {
+    found = failed.claim_for(line.failed, each => {
+      settlements.check_remedy(each, day)
+      delivery.add(line.serial, line.batch, each.purchase_id, day)
+    })
+
+    settled.push(settlements.replacement_for(found, line.serial))
+  }
+
+  check_amount(new.amount, settled, paid)
 
   id = row.required(tx.execute_one<Int>("""
     insert into {access.receipts_for(stores)} (reference, received_on, amount, line_count, recorded_by)
     values ({new.reference}, {day}, {new.amount}, {new.line_count()}, {stores.id}) returning id
     """))
-  credits = credited.map(found => settlements.credit_for(found, new.reference))
-  settlements.settle(stores, edit tx, credits, day, receipt_id: id)
+  delivery.save(stores, edit tx)
+  settlements.settle(stores, edit tx, settled, day, receipt_id: id)
   settlements.pay_labor(stores, edit tx, paid, new.reference, day, receipt_id: id)
   Created(with_lines(edit tx, id))
 }
@@ -112,8 +154,11 @@ fn check_form(new: NewReceipt) {
 
   // Each line has an earliest day of its own, so this only refuses a day after today.
   fields.check_day("received_on", new.received_on, new.received_on, "its meters were shipped")
-  fields.check_distinct(new.credits)
+
+  // No meter is named twice for a remedy, whether that's the same one or not.
+  fields.check_distinct(new.credits + new.replaced())
   fields.check_distinct(new.labor)
+  fields.check_distinct(new.new_serials())
 }
 
 fn check_reference_free(edit tx: Tx, reference: Str) {
@@ -123,30 +168,29 @@ fn check_reference_free(edit tx: Tx, reference: Str) {
   }
 }
 
-// Which of a receipt's serial numbers are meters', and their claims that are confirmed.
-data FailedMeters { known: Set<Text>, confirmed: List<Standing> }
+// The meters that a receipt names as failed, and their confirmed claims. Each has one at most.
+data FailedMeters { known: Set<Text>, confirmed: List<Standing>, positions: Map<Text, Int> }
 
-// The claim that each serial number stands for. Fails at the first that has none, or whose claim
-// `check` refuses, and names that serial number.
-fn FailedMeters.claims_for(
-  self,
-  serials: [Code],
-  check: fn(Standing) fails error.Error,
-) -> List<Standing> {
-  by_serial = Map.of(@confirmed, found => (copy found.serial, found))
-  var checked = List<Standing>()
-  for serial in serials {
-    if not @known.has(serial) { fail fields.about(serial, meters.unknown()) }
-    found = by_serial.get(serial) else fail fields.about(serial, settlements.not_confirmed())
-    check(found) catch error.Error(refusal) { fail fields.about(serial, refusal) }
-    checked.push(found)
-  }
-
-  checked
+fn read_failed(edit tx: Tx, serials: [Code]) -> FailedMeters {
+  confirmed = claims.standings(edit tx, "serial = any({serials}) and verdict = 'confirmed'")
+  var positions = Map<Text, Int>()
+  for at, found in confirmed { positions[found.serial] = at }
+  FailedMeters { known: meters.known_among(edit tx, serials), confirmed, positions }
 }
 
-fn check_amount(amount: Money, credited: [Standing], paid: [Standing]) {
-  sum = credited.sum(found => Money(found.unit_price)) + paid.sum(found => Money(found.labor_cost))
+// The claim that a line's serial number stands for. If there's none, or `check` refuses it, the
+// failure names that serial number.
+fn FailedMeters.claim_for(self, serial: Code, check: fn(Standing) fails error.Error) -> Standing {
+  if not @known.has(serial) { fail fields.about(serial, meters.unknown()) }
+  at = @positions.get(serial) else fail fields.about(serial, settlements.not_confirmed())
+  check(@confirmed[at]) catch error.Error(refusal) { fail fields.about(serial, refusal) }
+  @confirmed[at]
+}
+
+fn check_amount(amount: Money, settled: [Settlement], paid: [Standing]) {
+  credits =
+    settled.sum(each => Money(if each.remedy == :credit { each.found.unit_price } else { 0 }))
+  sum = credits + paid.sum(found => Money(found.labor_cost))
   if amount != sum {
     fail error.conflict("The credits and labor come to {sum}.", code: "wrong_amount")
   }

@@ -1,7 +1,7 @@
 import keys
 import tasks
 import server/scenarios { Reply }
-import ./helpers { ReceiptBody, Team, admin, conflict, too_late, with_team }
+import ./helpers { ReceiptBody, Swap, Team, admin, conflict, swap_for, too_late, with_team }
 
 with scenarios, Keys, keys.KeyChecks = helpers.test_keys()
 
@@ -170,5 +170,110 @@ test "of two receipts at once that share a line or a reference, one is saved, an
     winner = replies.find_where(reply => reply.status() == 201) else panic("one is saved")
     expect conflict(replies[1 - winner]) == code
     expect total() == "{138.75 - sent[winner].amount}"
+  })
+}
+
+// ## Replacements
+
+fn delivery(replacements: [Swap]) -> ReceiptBody { ReceiptBody { amount: 0, replacements } }
+
+test "each replacement keeps its own meter's warranty, and shows as it was last corrected" {
+  with_team(team => {
+    _ = helpers.add_batch("C", size: 10)
+    _ = helpers.buy("C", "2025-06-30", ["C0"])
+    for serial in ["A1", "C0"] { _ = team.send_back(serial) }
+
+    saved = team.receive(delivery([swap_for("C0", "B1"), swap_for("A1", "C1", "C")]))
+    expect saved.json_at("amount") == "0.00" and total() == "0.00"
+    expect saved.json_at("lines.0")
+      == `{"claim_id":1,"failed":"A1","kind":"replacement","amount":0.00,"serial":"C1","batch":"C"}`
+    expect team.status("A1") == "replaced" and team.latest("A1", "remedy_receipt") == "1"
+    for (serial, failed, last_day) in [("C1", "A1", "2027-01-15"), ("B1", "C0", "2027-06-30")] {
+      meter = admin().get("/meters/{serial}")
+      expect meter.text_at("replaces") == failed and meter.text_at("covered_through") == last_day
+      expect meter.text_at("received_on") == "2027-02-20"
+    }
+
+    expect team.correct(1, "B2").int_at("remedy_receipt") == 1
+    shown = admin().get("/receipts/1")
+    expect shown.text_at("lines.0.serial") == "B2" and shown.text_at("lines.0.batch") == "B"
+  })
+}
+
+test "a meter is named once for a remedy, and so is a new one" {
+  with_team(team => {
+    confirm_three(team)
+    first = swap_for("A1", "B1")
+    expect refusal(team.receive(delivery([first, swap_for("A1", "B2")]))) == "400 listed_twice A1"
+    expect refusal(team.receive(delivery([first, swap_for("A2", "B1")]))) == "400 listed_twice B1"
+    expect refusal(team.receive(ReceiptBody { amount: 40, credits: ["A1"], replacements: [first] }))
+      == "400 listed_twice A1"
+  })
+}
+
+test "a replacement that fails names the failed meter, and goes by the records before the receipt" {
+  with_team(team => {
+    confirm_three(team)
+    _ = team.credit(3)
+    _ = team.send_back("A4", too_late)
+
+    first = swap_for("A1", "B1")
+    for (second, wanted) in [
+      (swap_for("A2", "A9"), "409 serial_taken A2"),
+      (swap_for("A2", "A1"), "409 serial_taken A2"),
+      (swap_for("A2", "Z1", "Z"), "404 A2"),
+      (swap_for("A2", "A10", "A"), "409 batch_full A2"),
+      (swap_for("A3", "B2"), "409 already_settled A3"),
+      (swap_for("A4", "B2"), "400 bad_date A4"),
+      (swap_for("A5", "B2"), "409 not_confirmed A5"),
+      (swap_for("B1", "B2"), "404 B1"),
+    ] {
+      sent = ReceiptBody {
+        ..delivery([first, second, swap_for("Z9", "B9")]),
+        received_on: "2026-08-01",
+      }
+
+      expect refusal(team.receive(sent)) == wanted
+    }
+
+    expect team.status("A1") == "owed" and admin().get("/meters/B1").status() == 404
+  })
+}
+
+test "new meters have to fit their batches all together" {
+  with_team(team => {
+    confirm_three(team)
+    for code in ["C", "D"] { _ = helpers.add_batch(code, size: 2) }
+    _ = helpers.buy("C", "2025-01-15", ["C0"])
+
+    two = [swap_for("A1", "C1", "C"), swap_for("A2", "D1", "D")]
+    expect refusal(team.receive(delivery([two[0], two[1], swap_for("A3", "C2", "C")])))
+      == "409 batch_full A3"
+    expect team.receive(delivery([two[0], two[1], swap_for("A3", "D2", "D")])).status() == 201
+  })
+}
+
+test "when a receipt and a single route want one meter, serial number or place, one gets it" {
+  set_time_limit(5m)
+  (id, serial, batch, code) = each(
+    (1, "B1", "B", "already_settled"),
+    (3, "C1", "B", "serial_taken"),
+    (3, "C2", "C", "batch_full"),
+  )
+  with_team(team => {
+    confirm_three(team)
+    _ = helpers.add_batch("C", size: 1)
+    sent = ReceiptBody { amount: 40, credits: ["A1"], replacements: [swap_for("A2", "C1", "C")] }
+    replies = simulate(only: [], () => {
+      tasks.map_index(2, n => if n == 0 {
+        team.receive(sent)
+      } else {
+        team.replace(id, serial, batch)
+      })
+    })
+
+    winner = replies.find_where(reply => reply.status() == 201) else panic("one is saved")
+    expect conflict(replies[1 - winner]) == code
+    expect total() == if winner == 0 { "58.75" } else { "98.75" }
   })
 }

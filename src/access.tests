@@ -34,7 +34,7 @@ const one_role_only: List<(Role, Str, Str)> = [
 
 const any_role: List<Str> = [
   "/contracts", "/batches", "/batches/A", "/purchases", "/meters/A1", "/claims", "/claims/1",
-  "/boxes", "/boxes/X", "/receipts/1", "/owed",
+  "/boxes", "/boxes/X", "/receipts", "/receipts/1", "/owed",
 ]
 
 test "each job belongs to one role, and a stranger can do nothing" {

@@ -5,14 +5,14 @@ import format { Flat }
 import json { Json }
 import sql { Row }
 import time { Date }
-import server/db { Tx }
+import server/db { Page, Tx }
 import server/http { Created, SignedIn }
 import server/row
 import server/row_ids { Id }
 import server/verbs { Verbs }
 import ./access { Receipts, Stores }
 import ./claims { Standing }
-import ./fields { Code, Name }
+import ./fields { Code, Name, Paging }
 import ./meters
 import ./settlements { Settlement }
 import ./warranty { Money, Price }
@@ -23,6 +23,7 @@ const long_replies = http.Options { cpu: 2s }
 
 pub fn add_routes(edit router: http.Router<Text>) {
   router.with(three_lists, group => group.change("POST /receipts", record_receipt))
+  router.read("GET /receipts", list_receipts)
   router.with(long_replies, group => group.query("GET /receipts/:id", show_receipt))
 }
 
@@ -83,6 +84,14 @@ fn with_lines(edit tx: Tx, id: Int) -> ReceiptView {
 }
 
 fn show_receipt(_: SignedIn<Text>, edit tx: Tx, id: Int) -> ReceiptView { with_lines(edit tx, id) }
+
+data Filter is http.Query { reference: Name? = none }
+
+fn list_receipts(_: SignedIn<Text>, filter: Filter, paging: Paging) -> Page<Receipt> {
+  var rows = access.receipts()
+  if filter.reference is some(reference) { rows = rows.where("reference = {reference}") }
+  db.page<Receipt>(rows, "id", paging.page())
+}
 
 // ## Recording
 

@@ -143,6 +143,28 @@ test "what a single route records belongs to no receipt, and doesn't take its re
   })
 }
 
+test "receipts are paged oldest first, without their lines, and filtered by reference" {
+  with_team(team => {
+    confirm_three(team)
+    for n, reference in ["CN 9/27", "CN-1", "cn-1"] {
+      _ = team.receive(ReceiptBody { reference, amount: 40, credits: ["A{n + 1}"] })
+    }
+
+    first = admin().get("/receipts?limit=2")
+    expect first.int_at("items.size") == 2
+      and first.json_at("items.0")
+        == `{"id":1,"reference":"CN 9/27","received_on":"2027-02-20","amount":40.00,"recorded_by":3}`
+    expect admin().get("/receipts?after={first.text_at("next")}").int_at("items.0.id") == 3
+
+    for (reference, id) in [("CN%209%2F27", 1), ("CN-1", 2)] {
+      found = admin().get("/receipts?reference={reference}")
+      expect found.int_at("items.size") == 1 and found.int_at("items.0.id") == id
+    }
+
+    expect admin().get("/receipts?reference=CN").int_at("items.size") == 0
+  })
+}
+
 test "a list may be left out or null" {
   with_team(team => {
     _ = team.send_back("A1")

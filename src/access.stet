@@ -196,3 +196,9 @@ pub Receipts is row_ids.Table {
 
 pub fn receipts() -> Rows<Receipts> { Receipts.rows().read_only() }
 pub fn receipts_for(_: Stores) -> Writable<Receipts, Everyone> { Receipts.rows() }
+
+pub type VoidedLines {}
+VoidedLines is tables.Shared { name = "voided_line" }
+
+pub fn voided_lines() -> Rows<VoidedLines> { VoidedLines.rows().read_only() }
+pub fn voided_lines_for(_: Stores) -> Writable<VoidedLines, Everyone> { VoidedLines.rows() }

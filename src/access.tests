@@ -29,6 +29,7 @@ const one_role_only: List<(Role, Str, Str)> = [
   (:stores, "POST", "/claims/1/credit"),
   (:stores, "POST", "/claims/1/labor"),
   (:stores, "POST", "/receipts"),
+  (:stores, "POST", "/receipts/1/void"),
   (:factory, "POST", "/boxes/X/verdicts"),
 ]
 
@@ -113,7 +114,7 @@ test "a role's rows don't let it do another's part of a claim" {
 
 const stores_routes: List<Str> = [
   "/boxes", "/boxes/:label", "/claims/:id/replacement", "/claims/:id/credit", "/claims/:id/labor",
-  "/receipts",
+  "/receipts", "/receipts/:id/void",
 ]
 
 // Leaves a record of each kind and a claim at each stage, so that every route has work to do.
@@ -142,7 +143,9 @@ fn set_up_company(name: Str) -> Customer {
   _ = team.correct(ids[0], "{prefix}-NEW", batch)
   _ = team.credit(ids[1])
   _ = team.pay_labor(ids[1])
-  _ = team.receive(ReceiptBody { reference: prefix, amount: 5, labor: [names[0]] })
+  receipt = ReceiptBody { reference: prefix, amount: 5, labor: [names[0]] }
+  _ = team.void(team.receive(receipt).int_at("id"))
+  _ = team.receive(receipt)
 
   _ = helpers.add_batch(mistake, size: 1, contract_id)
   _ = admin().delete("/batches/{mistake}")
@@ -172,6 +175,7 @@ fn set_up_company(name: Str) -> Customer {
       ([boss, technician, factory], "select * from correction"),
       ([boss, technician, factory], "select * from labor_payment"),
       ([boss, technician, factory], "select * from receipt"),
+      ([boss, technician, factory], "select * from voided_line"),
       ([technician, stores, factory], "select account::text from account"),
       ([technician, stores, factory], "select * from contract"),
       ([technician, stores, factory], "select id, code, contract_id, size from batch"),

@@ -443,15 +443,83 @@ pub Migrations is db.Schema {
           where labor_payment.receipt_id = new.id)
         """,
     ),
-    db_rules.always(
-      "receipt_keeps_its_lines",
-      "receipt",
+    db_rules.on_delete("receipt_is_kept", "receipt", "false"),
+    // Voiding a receipt deletes what it recorded, so no other rule or query has to leave that out.
+    // Its lines are kept here, with a replacement's serial number and batch as plain text.
+    db.step(
+      "add_voiding",
       """
-        line_count = (select count(*) from settlement where receipt_id = receipt.id)
-          + (select count(*) from labor_payment where receipt_id = receipt.id)
+        alter table receipt
+          add voided_by bigint references account,
+          add voided_at timestamptz,
+          add void_reason text,
+          add constraint void_is_explained
+            check (num_nulls(voided_by, voided_at, void_reason) in (0, 3));
+        drop index one_receipt_per_reference;
+        create unique index one_receipt_per_reference on receipt (reference)
+          where voided_at is null;
+        create index receipt_by_reference on receipt (reference, id);
+        create table voided_line (
+          receipt_id bigint not null references receipt,
+          claim_id bigint not null references claim,
+          kind text not null check (kind in ('credit', 'replacement', 'labor')),
+          serial text,
+          batch text,
+          primary key (claim_id, receipt_id, kind));
+        create index voided_line_by_receipt on voided_line (receipt_id)
         """,
     ),
-    db_rules.on_update("receipt_is_final", "receipt", "false"),
-    db_rules.on_delete("receipt_is_kept", "receipt", "false"),
+    db.step(
+      "correction_outlasts_settlement",
+      """
+        alter table correction
+          drop constraint correction_claim_id_fkey,
+          add foreign key (claim_id) references claim
+        """,
+    ),
+    db_rules.on_update(
+      "receipt_is_only_voided",
+      "receipt",
+      """
+        old.voided_at is null and new.voided_at is not null
+          and (new.id, new.reference, new.received_on, new.amount, new.line_count, new.recorded_by)
+            = (old.id, old.reference, old.received_on, old.amount, old.line_count, old.recorded_by)
+        """,
+    ),
+    db_rules.always(
+      "lines_stand_or_are_all_void",
+      "receipt",
+      """
+        (select count(*) from settlement where receipt_id = receipt.id)
+          + (select count(*) from labor_payment where receipt_id = receipt.id)
+          = case when voided_at is null then line_count else 0 end
+        and (select count(*) from voided_line where receipt_id = receipt.id)
+          = case when voided_at is null then 0 else line_count end
+        """,
+    ),
+    db_rules.on_delete(
+      "settlement_is_only_voided",
+      "settlement",
+      """
+        exists (
+          select 1 from voided_line
+          where claim_id = old.claim_id and receipt_id = old.receipt_id and kind = old.remedy
+            and serial is not distinct from old.replacement_serial)
+        and not exists (select 1 from meter where serial = old.replacement_serial)
+        """,
+    ),
+    db_rules.on_delete(
+      "labor_payment_is_only_voided",
+      "labor_payment",
+      """
+        exists (
+          select 1 from voided_line
+          where claim_id = old.claim_id and receipt_id = old.receipt_id and kind = 'labor')
+        """,
+    ),
+    db_rules.on_update("voided_line_is_final", "voided_line", "false"),
+    db_rules.on_delete("voided_line_is_kept", "voided_line", "false"),
+    db_rules.drop("settlement_is_kept"),
+    db_rules.drop("labor_payment_is_kept"),
   ]
 }

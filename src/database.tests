@@ -4,7 +4,7 @@ import keys
 import sql
 import server/scenarios
 import server/test_db
-import ./helpers { ReceiptBody, admin, too_late, with_team }
+import ./helpers { ReceiptBody, admin, swap_for, too_late, with_team }
 import ./main as server
 
 with scenarios, Keys, keys.KeyChecks = helpers.test_keys()
@@ -50,7 +50,7 @@ test "the database keeps the rules by itself" {
       "insert into settlement values (2, 'replacement', 'B1', null, now(), 1)",
     )
     expect_refused("settlement_only_follows_meter", "update settlement set claim_id = 2")
-    expect_refused("settlement_is_kept", "delete from settlement")
+    expect_refused("settlement_is_only_voided", "delete from settlement")
     expect_refused(
       "labor_only_if_batch_faulty",
       "insert into labor_payment values (4, 'CN', now(), 1)",
@@ -95,7 +95,7 @@ test "a labor payment is final" {
 
     expect_refused("labor_payment_pkey", "insert into labor_payment values (1, 'CN', now(), 1)")
     expect_refused("labor_payment_is_final", "update labor_payment set claim_id = 2")
-    expect_refused("labor_payment_is_kept", "delete from labor_payment")
+    expect_refused("labor_payment_is_only_voided", "delete from labor_payment")
 
     // This refusal comes from the same rule, but doesn't name it.
     expect_refused("it failed", "truncate labor_payment")
@@ -291,7 +291,7 @@ test "a receipt adds up, and keeps its lines" {
       "insert into receipt values (2, 'CN-1', now(), 0, 1, 1)",
     )
 
-    kept = "receipt_keeps_its_lines"
+    kept = "lines_stand_or_are_all_void"
     expect_refused(kept, "insert into receipt values (2, 'CN-2', now(), 0, 1, 1)")
     expect_refused(kept, "insert into settlement values (3, 'credit', null, 'CN-1', now(), 1, 1)")
     expect_refused(kept, "insert into labor_payment values (3, 'CN-1', now(), 1, 1)")
@@ -299,12 +299,77 @@ test "a receipt adds up, and keeps its lines" {
       "settlement_only_follows_meter",
       "update settlement set receipt_id = 1 where claim_id = 2",
     )
-    expect_refused("receipt_is_final", "update receipt set amount = 40")
+    expect_refused("receipt_is_only_voided", "update receipt set amount = 40")
+  })
+}
+
+test "a receipt is voided whole and on record, and stays so" {
+  with_team(team => {
+    for n in 0..3 { _ = team.send_back("A{n}") }
+    _ = team.receive(ReceiptBody { amount: 46.25, credits: ["A0"], labor: ["A0"] })
+    _ = team.receive(ReceiptBody {
+      reference: "CN-2",
+      amount: 0,
+      replacements: [swap_for("A1", "B1")],
+    })
+
+    whole = "lines_stand_or_are_all_void"
+    expect_refused("void_is_explained", "update receipt set voided_at = now()")
+    expect_refused(whole, "update receipt set voided_at = now(), voided_by = 1, void_reason = 'No'")
+    expect_refused(whole, """
+      with kept as (insert into voided_line values (1, 1, 'labor'))
+      delete from labor_payment
+      """)
+
+    // These keep the wrong line, and leave the replacement's meter behind.
+    expect_refused(
+      "labor_payment_is_only_voided",
+      """
+        with kept as (insert into voided_line values (1, 1, 'credit'), (1, 2, 'labor')),
+          credit as (delete from settlement where receipt_id = 1), labor as (delete from labor_payment)
+        update receipt set voided_at = now(), voided_by = 1, void_reason = 'No' where id = 1
+        """,
+    )
+    expect_refused(
+      "settlement_is_only_voided",
+      """
+        with kept as (insert into voided_line values (2, 2, 'replacement', 'B1', 'B')),
+          removed as (delete from settlement where receipt_id = 2)
+        update receipt set voided_at = now(), voided_by = 1, void_reason = 'No' where id = 2
+        """,
+    )
+
+    expect team.void(1).status() == 200
+    expect_refused("receipt_is_only_voided", "update receipt set void_reason = 'No' where id = 1")
+    expect_refused(whole, "insert into settlement values (1, 'credit', null, 'CN-1', now(), 1, 1)")
+    expect_refused("voided_line_is_final", "update voided_line set claim_id = 3")
+    expect_refused(
+      "voided_line_is_kept",
+      """
+        with added as (insert into voided_line values (1, 3, 'labor'))
+        delete from voided_line where kind = 'labor'
+        """,
+    )
   })
 }
 
 // How many steps the first release had.
 const first_release = 23
+
+// On the simulated network, the later steps take longer than the 10 s that a scene waits by itself.
+fn upgrade_from_first_release(rows: Sql, scene: fn()) {
+  test_db.run(
+    server.main,
+    Migrations.steps[..first_release],
+    autostart: false,
+    inserts: [rows],
+    () => {
+      scenarios.start([])
+      expect scenarios.becomes_true(30s, () => admin().get("/healthz").end is :status(200))
+      scene()
+    },
+  )
+}
 
 test "the later rules accept the first release's rows, even a faulty batch that has since grown" {
   rows: Sql = """
@@ -315,7 +380,7 @@ test "the later rules accept the first release's rows, even a faulty batch that 
     insert into box values (1, 'X', '2027-02-15', 1);
     insert into claim values (1, 'A1', 1, '2027-02-01', 'Blank', false, 1, now(), 1, 'confirmed')
     """
-  test_db.run(server.main, Migrations.steps[..first_release], inserts: [rows], () => {
+  upgrade_from_first_release(rows, () => {
     expect admin().get("/owed").json_at("total") == "46.25"
     expect_refused("faults_are_counted", "update batch set confirmed_faults = 0")
 
@@ -339,7 +404,7 @@ test "a rejection and a replacement that the first release saved can be put righ
       (3, 'A2', 1, '2026-06-01', 'Blank', true, 1, now(), 1, 'confirmed');
     insert into settlement values (3, 'replacement', 'R1O', null, '2026-08-01', 1)
     """
-  test_db.run(server.main, Migrations.steps[..first_release], inserts: [rows], () => {
+  upgrade_from_first_release(rows, () => {
     team = helpers.add_team()
     expect team.judge("X", ["A1"], :confirmed).status() == 200 and team.status("A1") == "superseded"
     expect team.correct(3, "R10", "A").text_at("replacement_serial") == "R10"

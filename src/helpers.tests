@@ -174,3 +174,7 @@ pub data ReceiptBody is Json {
 pub fn Team.receive(self, receipt: ReceiptBody) -> Reply {
   @stores.post("/receipts", json.encode(receipt))
 }
+
+pub fn Team.void(self, id: Int, reason: Str = "Wrong meter") -> Reply {
+  @stores.post("/receipts/{id}/void", json.object().put("reason", reason).finish())
+}

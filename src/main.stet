@@ -26,8 +26,9 @@ import ./settlements
 import ./verdicts
 
 // Whichever route records a remedy or a labor payment, it goes through one of these two functions.
-claim never uses access.settlements_for except [settlements.settle]
-claim never uses access.labor_payments_for except [settlements.pay_labor]
+// The only other write to their tables removes a receipt's.
+claim never uses access.settlements_for except [settlements.settle, settlements.reverse]
+claim never uses access.labor_payments_for except [settlements.pay_labor, settlements.reverse]
 
 // The facts that they go by were read in the same transaction, so they still hold at the commit.
 claim before settlements.settle(_, _, settled, _, _) inside db.change {

@@ -143,3 +143,15 @@ pub fn Delivery.add(edit self, serial: Code, batch: Code, purchase_id: Int, rece
 pub fn Delivery.save(self, stores: Stores, edit tx: Tx) {
   _ = tx.insert_all(access.meters_to_replace(stores), @added)
 }
+
+// For replacements whose receipt is void. Fails if one of them has a claim, even a rejected one.
+pub fn remove_replacements(stores: Stores, edit tx: Tx, serials: [Text]) {
+  claimed = tx.one<Text>(
+    "select serial from {access.claims()} where serial = any({serials}) order by serial limit 1"
+  )
+  if claimed is some(serial) {
+    fail fields.about(serial, error.conflict("has a claim", code: "in_use"))
+  }
+
+  tx.execute("delete from {access.meters_to_replace(stores)} where serial = any({serials})")
+}

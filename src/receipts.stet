@@ -12,7 +12,7 @@ import server/row_ids { Id }
 import server/verbs { Verbs }
 import ./access { Receipts, Stores }
 import ./claims { Standing }
-import ./fields { Code, Name, Paging }
+import ./fields { Code, Name, Paging, Remark }
 import ./meters
 import ./settlements { Settlement }
 import ./warranty { Money, Price }
@@ -24,7 +24,10 @@ const long_replies = http.Options { cpu: 2s }
 pub fn add_routes(edit router: http.Router<Text>) {
   router.with(three_lists, group => group.change("POST /receipts", record_receipt))
   router.read("GET /receipts", list_receipts)
-  router.with(long_replies, group => group.query("GET /receipts/:id", show_receipt))
+  router.with(long_replies, group => {
+    group.query("GET /receipts/:id", show_receipt)
+    group.change("POST /receipts/:id/void", void_receipt)
+  })
 }
 
 // ## Reading
@@ -35,6 +38,9 @@ data Receipt is Json, Row {
   received_on: Date,
   amount: Money,
   recorded_by: Int,
+  voided_by: Int?,
+  voided_at: Moment?,
+  void_reason: Text?,
 }
 
 type Kind = credit | replacement | labor
@@ -52,7 +58,8 @@ data Line is Json, Row {
 
 data Entry is Row { claim_id: Int, kind: Kind, serial: Text?, batch: Text? }
 
-// What stands recorded under a receipt, with each replacement as it was last corrected.
+// What a receipt has recorded, with each replacement as it was last corrected. Once it's void,
+// that's all gone, and these are the lines that it then had.
 fn entries(id: Int) -> sql.Rows<Entry> {
   """
     select claim_id, remedy as kind, meter.serial, batch.code as batch
@@ -62,6 +69,8 @@ fn entries(id: Int) -> sql.Rows<Entry> {
     where receipt_id = {id}
     union all
     select claim_id, 'labor', null, null from {access.labor_payments()} where receipt_id = {id}
+    union all
+    select claim_id, kind, serial, batch from {access.voided_lines()} where receipt_id = {id}
     """
 }
 
@@ -171,7 +180,9 @@ fn check_form(new: NewReceipt) {
 }
 
 fn check_reference_free(edit tx: Tx, reference: Str) {
-  taken = tx.one<Int>("select id from {access.receipts()} where reference = {reference}")
+  taken = tx.one<Int>(
+    "select id from {access.receipts()} where reference = {reference} and voided_at is null"
+  )
   if taken is some(id) {
     fail error.conflict("Receipt {id} has that reference.", code: "reference_taken")
   }
@@ -203,4 +214,34 @@ fn check_amount(amount: Money, settled: [Settlement], paid: [Standing]) {
   if amount != sum {
     fail error.conflict("The credits and labor come to {sum}.", code: "wrong_amount")
   }
+}
+
+// ## Voiding
+
+data Voiding is Json { reason: Remark }
+data VoidedLine is Row { receipt_id: Int, claim_id: Int, kind: Kind, serial: Text?, batch: Text? }
+
+// This leaves each batch's faulty mark alone. Only a size can judge it afresh.
+fn void_receipt(stores: Stores, edit tx: Tx, id: Int, voiding: Voiding) -> ReceiptView {
+  before = with_lines(edit tx, id)
+  if before.receipt.value.voided_at is not none { return before }
+
+  settlements.reverse(stores, edit tx, id)
+  meters.remove_replacements(stores, edit tx, before.lines.filter_map(line => copy line.serial))
+  kept = before.lines.map(line => VoidedLine {
+    receipt_id: id,
+    claim_id: line.claim_id,
+    kind: line.kind,
+    serial: line.serial,
+    batch: line.batch,
+  })
+
+  _ = tx.insert_all(access.voided_lines_for(stores), kept)
+
+  voided = row.required(tx.execute_one<Receipt>("""
+    update {access.receipts_for(stores)}
+    set voided_by = {stores.id}, voided_at = now(), void_reason = {voiding.reason}
+    where id = {id} returning *
+    """))
+  ReceiptView { receipt: Flat(voided), lines: before.lines }
 }

@@ -299,3 +299,100 @@ test "when a receipt and a single route want one meter, serial number or place, 
     expect total() == if winner == 0 { "58.75" } else { "98.75" }
   })
 }
+
+// ## Voiding
+
+// It has a line of each kind, for the claims of `confirm_three`.
+fn mixed() -> ReceiptBody {
+  ReceiptBody {
+    amount: 46.25,
+    credits: ["A1"],
+    labor: ["A2"],
+    replacements: [swap_for("A2", "B2")],
+  }
+}
+
+test "voiding puts the records back as they were, and keeps the receipt" {
+  with_team(team => {
+    confirm_three(team)
+    _ = team.pay_labor(1)
+    paths = ["/owed", "/claims", "/batches", "/meters/A2", "/meters/B2"]
+    before = paths.map(path => admin().get(path).body)
+    saved = team.receive(mixed())
+
+    scenarios.move_clock(24h)
+    other_clerk = Team { ..team, stores: helpers.add_account(:stores) }
+    voided = other_clerk.void(1)
+    expect paths.map(path => admin().get(path).body) == before
+    expect voided.int_at("voided_by") == 5 and voided.text_at("void_reason") == "Wrong meter"
+    expect voided.text_at("voided_at").starts_with("2027-03-02")
+    for field in ["reference", "received_on", "amount", "recorded_by", "lines"] {
+      expect voided.json_at(field) == saved.json_at(field)
+    }
+
+    // Its reference and its new serial number are used again, the other way round.
+    again = ReceiptBody { ..mixed(), credits: ["A2"], replacements: [swap_for("A1", "B2")] }
+    expect team.receive(again).status() == 201 and team.correct(1, "B3").status() == 200
+    expect team.void(1, "Again").body == voided.body
+      and admin().get("/receipts/1").body == voided.body
+    expect total() == "46.25" and admin().get("/meters/B3").status() == 200
+  })
+}
+
+test "a void receipt's replacements give up their places, and their claims keep their corrections" {
+  with_team(team => {
+    confirm_three(team)
+    _ = helpers.add_batch("C", size: 1)
+    _ = team.receive(mixed())
+    _ = team.correct(2, "C1", "C")
+    expect helpers.buy("B", "2025-01-15", ["B2"]).status() == 201
+
+    expect team.void(1).text_at("lines.1.serial") == "C1"
+    expect admin().get("/meters/B2").status() == 200
+      and admin().delete("/batches/C").status() == 204
+    expect admin().get("/receipts/1").text_at("lines.1.batch") == "C"
+    expect conflict(team.correct(2, "B3")) == "not_replaced"
+    expect team.credit(2).text_at("corrections.0.serial") == "B2"
+  })
+}
+
+test "a receipt isn't voided without a reason, or while one of its replacements has a claim" {
+  with_team(team => {
+    confirm_three(team)
+    saved = team.receive(mixed()).body
+    for reason in ["", " ", "é".repeat(2001)] { expect team.void(1, reason).status() == 400 }
+    expect team.void(2).status() == 404
+
+    _ = team.send_back("B2", "2027-02-20", :rejected)
+    expect refusal(team.void(1, "é".repeat(2000))) == "409 in_use B2"
+    expect admin().get("/receipts/1").body == saved and total() == "52.50"
+  })
+}
+
+test "a batch stays faulty until all that it earned is void, and a size judges it afresh" {
+  with_team(team => {
+    for n in 1..=3 { _ = team.send_back("A{n}", too_late) }
+    _ = team.receive(ReceiptBody { amount: 6.25, labor: ["A1"] })
+    _ = team.receive(ReceiptBody { reference: "CN-2", amount: 40, credits: ["A2"] })
+
+    expect team.void(1).status() == 200 and helpers.set_size("A", 1000).contains("faulty_since")
+    expect team.void(2).status() == 200 and helpers.is_faulty("A") and total() == "138.75"
+    expect not helpers.set_size("A", 1000).contains("faulty_since") and total() == "0.00"
+  })
+}
+
+test "a claim whose receipt is void can be superseded, and its meter then earns once" {
+  with_team(team => {
+    first = team.send_back("A1", verdict: :rejected)
+    for n in 1..=3 { _ = team.send_back("A{n}", too_late) }
+    sent = ReceiptBody { amount: 46.25, credits: ["A1"], labor: ["A1"] }
+    _ = team.receive(sent)
+    _ = team.void(1)
+    _ = helpers.set_size("A", 1000)
+    expect team.judge("BOX{first}", ["A1"], :confirmed).status() == 200
+
+    _ = helpers.set_size("A", 10)
+    expect team.receive(sent).int_at("lines.0.claim_id") == first and total() == "92.50"
+    expect admin().get("/receipts/1").int_at("lines.0.claim_id") == first + 1
+  })
+}

@@ -210,3 +210,9 @@ pub fn pay_labor(
 
   _ = tx.insert_all(access.labor_payments_for(stores), rows)
 }
+
+// Removes all that a receipt recorded. A claim's status isn't stored, so each is then owed again.
+pub fn reverse(stores: Stores, edit tx: Tx, receipt_id: Int) {
+  tx.execute("delete from {access.settlements_for(stores)} where receipt_id = {receipt_id}")
+  tx.execute("delete from {access.labor_payments_for(stores)} where receipt_id = {receipt_id}")
+}

@@ -117,9 +117,9 @@ pub data Room is Row { id: Int, code: Text, size: BatchSize, registered: Int }
 // How full each of these batches is, by its code. An unknown one is left out.
 pub fn rooms(edit tx: Tx, codes: [Code]) -> Map<Text, Room> {
   found = tx.all<Room>("""
-    select id, code, size,
-      (select count(*) from {access.meters()} where batch_id = batch.id) as registered
-    from {access.batches()} where code = any({codes})
+    select id, code, size, count(meter.serial) as registered
+    from {access.batches()} left join {access.meters()} on meter.batch_id = batch.id
+    where code = any({codes}) group by id, code, size
     """)
   Map.of(found, room => (copy room.code, room))
 }

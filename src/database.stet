@@ -521,5 +521,18 @@ pub Migrations is db.Schema {
     db_rules.on_delete("voided_line_is_kept", "voided_line", "false"),
     db_rules.drop("settlement_is_kept"),
     db_rules.drop("labor_payment_is_kept"),
+    // This says what replacement_inherits_warranty did, with each meter found by its own key. As a
+    // join, Postgres could choose to read the whole purchase for each line of a receipt.
+    db_rules.on_insert(
+      "replacement_shares_purchase",
+      "settlement",
+      """
+        new.replacement_serial is null
+          or (select purchase_id from meter where serial = new.replacement_serial) = (
+            select purchase_id from meter
+            where serial = (select serial from claim where id = new.claim_id))
+        """,
+    ),
+    db_rules.drop("replacement_inherits_warranty"),
   ]
 }

@@ -46,7 +46,7 @@ test "the database keeps the rules by itself" {
       "insert into settlement values (5, 'credit', null, 'CN', now(), 1)",
     )
     expect_refused(
-      "replacement_inherits_warranty",
+      "replacement_shares_purchase",
       "insert into settlement values (2, 'replacement', 'B1', null, now(), 1)",
     )
     expect_refused("settlement_only_follows_meter", "update settlement set claim_id = 2")

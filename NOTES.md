@@ -50,6 +50,6 @@ None.
 - Serial numbers, batch codes and box labels have 1 to 64 capital letters, digits, `-` or `_`. Any other spelling is refused.
 - An account has one role for good, and an admin can't do another role's job. Every account, even the factory's, can read everything but the accounts.
 - Admins are trusted. One can issue a new token for any account, even the factory's, and what's done with it is recorded as that account's. Tokens that an admin issued outlast their own.
-- A write of up to 10,000 meters, or a receipt of any size, is saved while other people work. Their writes may wait a few seconds for it. If several that long come at once, some may get a 503, which saves nothing and can be sent again.
+- A write of up to 10,000 meters, or a receipt of any size, is saved while other people work. Their writes may wait a few seconds for it. Such writes take turns, so on a busy server one that follows another may wait half a minute. If several that long come at once, some may get a 503, which saves nothing and can be sent again.
 - A write that's already under way may still be saved after its token is revoked.
 - A request lists up to 10,000 meters in 2 MB, and a receipt has three such lists in 5 MB. A price or a labor cost is from 0 to 1,000,000, with two decimal places. A receipt's amount may be more. A warranty is 1 to 600 months, and a batch has up to 100 million meters.

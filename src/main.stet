@@ -96,8 +96,8 @@ fn main() {
   var opened = db.open_from_settings(db.all_serializable())
 
   // A long write would lose to short ones on every try, so they wait while it runs alone. That only
-  // happens if it takes less than this, and the longest takes a few seconds.
-  opened.max_write_pause = 10s
+  // happens if it takes less than this, and the longest receipt takes 7 to 9 seconds.
+  opened.max_write_pause = 15s
   opened.migrate<database.Migrations>()
 
   // Up to four cores serve requests. They share what's created above, and the database's

@@ -18,13 +18,16 @@ import ./settlements { Settlement }
 import ./warranty { Money, Price }
 
 // Three full lists of the longest serial numbers take 3.7 MB.
-const three_lists = http.Options { max_body: 5_000_000, cpu: 2s, accepts_null_as_empty: true }
-const long_replies = http.Options { cpu: 2s }
+const three_lists = http.Options { max_body: 5_000_000, accepts_null_as_empty: true }
+
+// A long write has to run alone on a busy server. Others are only paused for a fifth of the time,
+// so its turn may not come until a minute after the last one's.
+const long_work = http.Options { cpu: 2s, time_limit: 2m }
 
 pub fn add_routes(edit router: http.Router<Text>) {
-  router.with(three_lists, group => group.change("POST /receipts", record_receipt))
   router.read("GET /receipts", list_receipts)
-  router.with(long_replies, group => {
+  router.with(long_work, group => {
+    group.with(three_lists, inner => inner.change("POST /receipts", record_receipt))
     group.query("GET /receipts/:id", show_receipt)
     group.change("POST /receipts/:id/void", void_receipt)
   })

@@ -1,9 +1,10 @@
 #!/usr/bin/env python3
-"""Takes the largest purchase, box and list of verdicts through two busy copies of the server."""
+"""Takes the largest purchase, box, verdicts and receipt through two busy copies of the server."""
 import http.client
 import itertools
 import json
 import os
+import shutil
 import subprocess
 import threading
 import time
@@ -15,6 +16,7 @@ METERS = 10_000
 PRICE = 1_000_000
 RACES = 200
 SUPERSEDED = int(os.environ.get("SUPERSEDED", 200))  # slow/superseded.sh makes this a full box.
+IS_SLOW = "SLOW" in os.environ  # slow/receipts.sh sets this.
 ADMIN = "a token for this script alone"
 PORTS = [int(os.environ["PORT"]), int(os.environ["PORT"]) + 1]
 local = threading.local()
@@ -23,7 +25,7 @@ local = threading.local()
 def send(token, method, path, body=None, copy=0):
     connections = local.__dict__.setdefault("connections", {})
     if copy not in connections:
-        connections[copy] = http.client.HTTPConnection("127.0.0.1", PORTS[copy], timeout=60)
+        connections[copy] = http.client.HTTPConnection("127.0.0.1", PORTS[copy], timeout=150)
     headers = {"authorization": f"Bearer {token}", "content-type": "application/json"}
     connections[copy].request(method, path, json.dumps(body).encode() if body else None, headers)
     reply = connections[copy].getresponse()
@@ -69,6 +71,17 @@ def meanwhile(*jobs):
             is_over.set()
     for each in running:
         each.result()
+
+
+def insert_late_failures(serials, day):
+    """Saves claims straight to the database, since a request for each would take most of a minute."""
+    statement = f"""
+        insert into claim (serial, batch_id, failed_on, symptom, is_in_warranty, logged_by)
+        select serial, batch_id, '{day}', 'Relay stuck', false, 2 from meter
+        where serial = any('{{{",".join(serials)}}}') order by serial returning id"""
+    psql = ["psql", "-XqAt", "-v", "ON_ERROR_STOP=1", "-d", os.environ["DATABASE_URL"]]
+    saved = subprocess.run(psql, input=statement, stdout=subprocess.PIPE, text=True, check=True)
+    return [int(line) for line in saved.stdout.split()]
 
 
 def wait_until_up(port):
@@ -146,11 +159,17 @@ def scene():
 
     with_no_claims = seconds_to_remove_a_purchase()
 
-    def log_late_failure(n):
-        failure = {"serial": serials[n], "failed_on": "2022-01-01", "symptom": "Relay stuck"}
-        return must(technician, "POST", "/claims", failure, copy=n % 2)["id"]
+    def log_late_failures(failed, day):
+        if not IS_SLOW and shutil.which("psql"):
+            return insert_late_failures(failed, day)
 
-    ids = at_once(log_late_failure, range(METERS))
+        def log_late_failure(n):
+            failure = {"serial": failed[n], "failed_on": day, "symptom": "Relay stuck"}
+            return must(technician, "POST", "/claims", failure, copy=n % 2)["id"]
+
+        return at_once(log_late_failure, range(len(failed)))
+
+    ids = log_late_failures(serials, "2022-01-01")
     assert seconds_to_remove_a_purchase() < 8 * with_no_claims, "other meters' claims slow it down"
 
     box = {"label": "X", "shipped_on": "2022-02-01", "serials": serials}
@@ -241,6 +260,59 @@ def scene():
     claim = must(stores, "GET", "/claims?status=replaced&limit=1")["items"][0]["id"]
     right = {"serial": "R" * 64, "batch": "A"}
     assert len(while_busy(stores, "PUT", f"/claims/{claim}/replacement", right)["corrections"]) == 1
+
+    terms = {"name": "Receipts", "warranty_months": 24, "threshold_percent": 5, "labor_cost": 6.25}
+    receipt_terms = must(ADMIN, "POST", "/contracts", terms)["id"]
+
+    def add_faulty_batch(code):
+        failed = [f"{code}{n:063}" for n in range(METERS)]
+        bought = {"batch": code, "purchased_on": "2023-01-15", "unit_price": 400, "serials": failed}
+        must(ADMIN, "POST", "/batches", {"code": code, "contract_id": receipt_terms, "size": METERS})
+        must(ADMIN, "POST", "/purchases", bought)
+        log_late_failures(failed, "2025-03-01")
+        timed(stores, "POST", "/boxes", {"label": code, "shipped_on": "2025-04-01", "serials": failed})
+        verdicts = [{"serial": each, "verdict": "confirmed"} for each in failed]
+        timed(factory, "POST", f"/boxes/{code}/verdicts", {"verdicts": verdicts})
+        return failed
+
+    def owed_by_batch():
+        return {each["batch"]: each["total"] for each in must(ADMIN, "GET", "/owed")["batches"]}
+
+    def within_ten_seconds(path, body):
+        start = time.monotonic()
+        reply = timed(stores, "POST", path, body)
+        assert time.monotonic() - start < 10, path
+        return reply
+
+    # One receipt credits a whole batch and pays its labor, and is then voided.
+    credited = add_faulty_batch("G")
+    note = {"reference": "CN-G", "received_on": "2025-09-01", "amount": 4_062_500}
+    note.update(credits=credited, labor=credited)
+    assert send(stores, "POST", "/receipts", {**note, "labor": credited + ["X"]})[0] == 400
+    saved = within_ten_seconds("/receipts", note)
+    assert len(saved["lines"]) == 2 * METERS and "G" not in owed_by_batch()
+    voided = within_ten_seconds(f"/receipts/{saved['id']}/void", {"reason": "Wrong batch"})
+    assert voided["lines"] == saved["lines"] and owed_by_batch()["G"] == 4_062_500
+
+    # The longest there can be has 30,000 failed meters, and each new one is in a batch of its own.
+    def record_and_void_the_longest_receipt():
+        paid, replaced = add_faulty_batch("H"), add_faulty_batch("J")
+        swaps = [{"failed": each, "serial": f"K{each[1:]}", "batch": f"L{each[1:]}"} for each in replaced]
+
+        def add_batch(swap):
+            must(ADMIN, "POST", "/batches", {"code": swap["batch"], "contract_id": contract, "size": 1})
+
+        at_once(add_batch, swaps)
+        before = owed_by_batch()
+        saved = while_busy(stores, "POST", "/receipts", {**note, "labor": paid, "replacements": swaps})
+        assert len(saved["lines"]) == 3 * METERS
+        assert timed(factory, "GET", f"/receipts/{saved['id']}") == saved
+        assert owed_by_batch() == {**before, "G": 62_500, "H": 4_000_000, "J": 62_500}
+        while_busy(stores, "POST", f"/receipts/{saved['id']}/void", {"reason": "é" * 2000})
+        assert owed_by_batch() == before
+
+    if IS_SLOW:
+        record_and_void_the_longest_receipt()
 
 
 servers = [

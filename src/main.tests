@@ -3,6 +3,7 @@ import keys
 import tasks
 import server/scenarios
 import ./helpers { admin, too_late, with_team }
+import ./warranty
 
 with scenarios, Keys, keys.KeyChecks = helpers.test_keys()
 
@@ -65,6 +66,20 @@ fn requests_for_lists_of(team: helpers.Team, size: Int) -> List<Int> {
   _ = team.ship(box, serials)
   counts.push(requests_for(() => team.judge(box, serials, :rejected)))
   counts.push(requests_for(() => team.judge(box, serials, :confirmed)))
+
+  // One meter is credited, and each of the others is replaced from a batch of its own.
+  for serial in serials { _ = helpers.set_size(serial, 2) }
+  receipt = helpers.ReceiptBody {
+    reference: box,
+    amount: 40 + warranty.Money(6.25) * size,
+    credits: [names[0]],
+    labor: names,
+    replacements: serials[1..].map(serial => helpers.swap_for(serial, "R{serial}", serial)),
+  }
+
+  counts.push(requests_for(() => team.receive(receipt)))
+  id = admin().get("/receipts?reference={box}").int_at("items.0.id")
+  counts.push(requests_for(() => team.void(id)))
   counts
 }
 
@@ -72,7 +87,7 @@ fn requests_for_lists_of(team: helpers.Team, size: Int) -> List<Int> {
 // finish. test/largest.py tries the longest lists on a busy server.
 test "a write waits for the database no more often for a long list than for a short one" {
   with_team(team => {
-    _ = requests_for_lists_of(team, 1)  // A statement's first use takes an extra request.
+    _ = requests_for_lists_of(team, 3)  // A statement's first use takes an extra request.
     expect requests_for_lists_of(team, 9) == requests_for_lists_of(team, 2)
   })
 }

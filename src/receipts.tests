@@ -396,3 +396,95 @@ test "a claim whose receipt is void can be superseded, and its meter then earns 
     expect admin().get("/receipts/1").int_at("lines.0.claim_id") == first + 1
   })
 }
+
+// ## Races and faults
+
+// Sends the second request as receipt 1 is voided. Returns both statuses.
+fn void_beside(team: Team, other: concurrent fn() -> Reply) -> List<Int> {
+  simulate(only: [], () => {
+    tasks.map_index(2, n => if n == 0 { team.void(1).status() } else { other().status() })
+  })
+}
+
+test "when a receipt is voided twice at once, one reason is kept and both are told it" {
+  set_time_limit(5m)
+  with_team(team => {
+    confirm_three(team)
+    _ = team.receive(mixed())
+    replies = simulate(only: [], () => tasks.map_index(2, n => team.void(1, "Reason {n}")))
+
+    for reply in replies { expect reply.body == admin().get("/receipts/1").body }
+    expect replies[0].int_at("lines.size") == 3 and total() == "138.75"
+  })
+}
+
+test "when a receipt is voided as its replacement's failure is logged, one of them is saved" {
+  set_time_limit(5m)
+  with_team(team => {
+    confirm_three(team)
+    _ = team.receive(mixed())
+    statuses = void_beside(team, () => team.log("B2", "2027-02-20"))
+
+    expect (statuses, total()) == ([200, 404], "138.75")
+      or (statuses, total()) == ([409, 201], "52.50")
+  })
+}
+
+test "when a receipt is voided as its replacement is corrected, it shows the last serial number" {
+  set_time_limit(5m)
+  with_team(team => {
+    confirm_three(team)
+    _ = team.receive(mixed())
+    statuses = void_beside(team, () => team.correct(2, "B3"))
+
+    kept = admin().get("/receipts/1").text_at("lines.1.serial")
+    expect statuses == [200, if kept == "B3" { 200 } else { 409 }]
+    for serial in ["B2", "B3"] { expect admin().get("/meters/{serial}").status() == 404 }
+  })
+}
+
+test "when a receipt is voided as its meter is settled again, the meter has one remedy at most" {
+  set_time_limit(5m)
+  with_team(team => {
+    confirm_three(team)
+    _ = team.receive(mixed())
+    again = ReceiptBody { reference: "CN-2", amount: 46.25, credits: ["A2"], labor: ["A2"] }
+    statuses = void_beside(team, () => team.receive(again))
+
+    expect (statuses, total()) == ([200, 201], "92.50")
+      or (statuses, total()) == ([200, 409], "138.75")
+  })
+}
+
+test "when a receipt and a larger size arrive at once, its batch is faulty just if it's saved" {
+  set_time_limit(5m)
+  with_team(team => {
+    for n in 1..=3 { _ = team.send_back("A{n}", too_late) }
+    replies = simulate(only: [], () => {
+      tasks.map_index(2, n => if n == 0 {
+        team.receive(mixed())
+      } else {
+        helpers.set_size("A", 1000)
+      })
+    })
+
+    expect replies.map(reply => reply.status())
+      == [if helpers.is_faulty("A") { 201 } else { 409 }, 200]
+  })
+}
+
+test "whatever fails, a receipt is saved whole or not at all, and so is voiding it" {
+  set_time_limit(5m)
+  is_voiding = each(false, true)
+  with_team(team => {
+    confirm_three(team)
+    if is_voiding { _ = team.receive(mixed()) }
+    reply = simulate(() => if is_voiding { team.void(1) } else { team.receive(mixed()) })
+
+    listed = admin().get("/receipts")
+    stands = listed.int_at("items.size") == 1 and not listed.contains("voided_at")
+    expect total() == if stands { "52.50" } else { "138.75" }
+    expect admin().get("/meters/B2").status() == if stands { 200 } else { 404 }
+    if reply.end is :status(200 | 201) { expect stands == not is_voiding }
+  })
+}

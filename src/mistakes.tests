@@ -1,8 +1,10 @@
-// The owner's own cases for putting mistakes right. They run in order, on one server.
+// The owner's own cases for putting mistakes right, and for receipts. They run in order, on one
+// server. The last, a receipt for 10,000 meters, is in test/largest.py.
+import json
 import keys
 import time { Date }
 import server/scenarios
-import ./helpers { Team, admin, conflict, is_faulty, set_size }
+import ./helpers { ReceiptBody, Team, admin, conflict, is_faulty, set_size, swap_for }
 import ./warranty { Verdict }
 
 with scenarios, Keys, keys.KeyChecks = helpers.test_keys()
@@ -119,6 +121,138 @@ fn correct_a_replacement(team: Team) {
   expect conflict(team.correct(id_of(team, "C1"), "R11", "A")) == "not_replaced"
 }
 
+fn owed_by(batch: Str) -> Text {
+  statement = admin().get("/owed")
+  for n in 0..statement.int_at("batches.size") {
+    if statement.text_at("batches.{n}.batch") == batch {
+      return statement.json_at("batches.{n}.total")
+    }
+  }
+
+  "nothing"
+}
+
+fn is_unknown(serial: Str) -> Bool { admin().get("/meters/{serial}").status() == 404 }
+
+fn send_in_two_batches(team: Team) {
+  add_meters("E", size: 20, ["E1", "E2", "E3", "E4"])
+  expect helpers.add_batch("F", size: 100).status() == 201
+  expect helpers.buy("F", "2023-01-15", ["F1", "F2", "F3"], price: 55.5).status() == 201
+  expect helpers.add_batch("N", size: 2).status() == 201
+
+  serials = ["E1", "E2", "E3", "E4", "F1", "F2", "F3"]
+  for serial in serials {
+    _ = team.log(serial, if serial is "E3" | "F3" { "2025-03-01" } else { "2024-06-01" })
+  }
+
+  _ = team.ship("X6", serials, "2025-04-01")
+  _ = team.judge("X6", ["E4"], :rejected)
+  _ = team.judge("X6", serials.filter(serial => serial != "E4"), :confirmed)
+  expect is_faulty("E")
+    and not is_faulty("F")
+    and owed_by("E") == "138.75"
+    and owed_by("F") == "111.00"
+}
+
+const arrived: Str = "2025-09-01"
+
+fn record_a_receipt(team: Team) {
+  note = ReceiptBody {
+    received_on: arrived,
+    amount: 148,
+    credits: ["E1", "E3", "F1"],
+    labor: ["E1", "E2"],
+    replacements: [swap_for("E2", "N1", "N")],
+  }
+
+  wrong = team.receive(ReceiptBody { ..note, amount: 148.01 })
+  expect conflict(wrong) == "wrong_amount" and wrong.text_at("error").contains("148.00")
+  expect is_unknown("N1") and owed_by("E") == "138.75" and owed_by("F") == "111.00"
+  for client in [team.technician, admin()] {
+    expect client.post("/receipts", json.encode(note)).status() == 403
+  }
+
+  saved = team.receive(note)
+  expect saved.status() == 201 and saved.int_at("id") == 1
+  lines = List.filled_by(saved.int_at("lines.size"), n => {
+    "{saved.text_at("lines.{n}.failed")} {saved.text_at("lines.{n}.kind")} {saved.json_at("lines.{n}.amount")}"
+  })
+
+  expect lines.join(", ")
+    == "E1 credit 40.00, E1 labor 6.25, E2 replacement 0.00, E2 labor 6.25, E3 credit 40.00, F1 credit 55.50"
+  expect owed_by("E") == "6.25" and owed_by("F") == "55.50"
+
+  meter = admin().get("/meters/N1")
+  expect meter.text_at("replaces") == "E2" and meter.text_at("covered_through") == "2025-01-15"
+  for field in ["credit_reference", "labor_reference"] {
+    expect team.latest("E1", field) == `"CN-1"`
+  }
+
+  for field in ["remedy_receipt", "labor_receipt"] { expect team.latest("E1", field) == "1" }
+}
+
+fn refuse_other_receipts(team: Team) {
+  first = ReceiptBody { received_on: arrived, amount: 55.5, credits: ["F2"] }
+  expect conflict(team.receive(first)) == "reference_taken"
+
+  note = ReceiptBody { ..first, reference: "CN-2" }
+  for (serial, code) in [("F3", "expired"), ("E4", "not_confirmed"), ("E2", "already_settled")] {
+    reply = team.receive(ReceiptBody { ..note, credits: ["F2", serial] })
+    expect conflict(reply) == code and reply.text_at("field") == serial
+  }
+
+  expect conflict(team.receive(ReceiptBody { ..note, labor: ["F2"] })) == "no_labor"
+  expect conflict(team.receive(ReceiptBody { ..note, labor: ["E1"] })) == "already_paid"
+  both = ReceiptBody { ..note, replacements: [swap_for("F2", "N2", "N")] }
+  expect team.receive(both).status() == 400 and team.status("F2") == "owed"
+}
+
+fn void_a_receipt(team: Team) {
+  expect team.correct(id_of(team, "E2"), "N9", "N").status() == 200
+  expect admin().get("/receipts/1").text_at("lines.2.serial") == "N9"
+  single = `{"reference":"CN-1","received_on":"2025-09-01"}`
+  expect team.stores.post("/claims/{id_of(team, "F2")}/credit", single).status() == 201
+  expect set_size("E", 10_000).contains("faulty_since")
+
+  voided = team.void(1, "First")
+  expect voided.status() == 200 and voided.int_at("lines.size") == 6
+  expect voided.text_at("lines.2.serial") == "N9" and voided.json_at("amount") == "148.00"
+  expect owed_by("E") == "138.75" and owed_by("F") == "55.50"
+  expect team.status("F2") == "credited" and is_unknown("N9")
+
+  reopened = claim_with(id_of(team, "E2"))
+  expect reopened.text_at("status") == "owed" and reopened.int_at("corrections.size") == 1
+  expect not reopened.contains("_receipt")
+
+  expect is_faulty("E") and set_size("E", 10_000).status() == 200 and not is_faulty("E")
+  expect team.status("E3") == "expired" and owed_by("E") == "80.00"
+}
+
+fn use_a_reference_again(team: Team) {
+  replacements = [swap_for("E1", "N1", "N"), swap_for("E2", "N2", "N"), swap_for("F1", "N3", "N")]
+  note = ReceiptBody { received_on: arrived, amount: 0, replacements }
+  expect conflict(team.receive(note)) == "batch_full"
+  expect team.receive(ReceiptBody { ..note, replacements: replacements[..2] }).status() == 201
+
+  again = team.void(1, "Second")
+  expect again.status() == 200 and again.text_at("void_reason") == "First"
+  expect team.status("E1") == "replaced" and team.status("E2") == "replaced"
+
+  listed = admin().get("/receipts?reference=CN-1")
+  expect listed.int_at("items.size") == 2 and listed.text_at("items.0.void_reason") == "First"
+  expect listed.int_at("items.1.id") == 2 and not listed.json_at("items.1").contains("void")
+}
+
+fn void_a_delivery(team: Team) {
+  id = team.log("N2", "2025-10-01").int_at("id")
+  refused = team.void(2)
+  expect conflict(refused) == "in_use" and refused.text_at("field") == "N2"
+  expect admin().get("/meters/N1").text_at("replaces") == "E1"
+
+  expect team.technician.delete("/claims/{id}").status() == 204
+  expect team.void(2).status() == 200 and owed_by("E") == "80.00"
+}
+
 test "mistakes are put right, and the factory is asked for just what it owes" {
   helpers.with_server(() => {
     terms = `{"name":"Main","warranty_months":24,"threshold_percent":5,"labor_cost":6.25}`
@@ -130,5 +264,12 @@ test "mistakes are put right, and the factory is asked for just what it owes" {
     overturn_a_rejection(team)
     keep_a_rejection(team)
     correct_a_replacement(team)
+
+    send_in_two_batches(team)
+    record_a_receipt(team)
+    refuse_other_receipts(team)
+    void_a_receipt(team)
+    use_a_reference_again(team)
+    void_a_delivery(team)
   })
 }

@@ -6,7 +6,7 @@ import keys
 import random
 import time { Date }
 import server/scenarios { Reply }
-import ./helpers { Team, admin }
+import ./helpers { ReceiptBody, Swap, Team, admin }
 import ./warranty { Money }
 
 with scenarios, Keys, keys.KeyChecks = helpers.test_keys()
@@ -47,6 +47,25 @@ data Claim {
   has_labor: Bool = false,
   replacement: Text? = none,
   corrections: List<Correction> = [],
+  remedy_receipt: Int? = none,
+  labor_receipt: Int? = none,
+}
+
+data Line is Json {
+  claim_id: Int,
+  failed: Text,
+  kind: Text,
+  amount: Money,
+  serial: Text? = none,
+  batch: Text? = none,
+}
+
+data Receipt is Json {
+  id: Int,
+  reference: Text,
+  amount: Money,
+  lines: List<Line>,
+  void_reason: Text? = none,
 }
 
 data Model {
@@ -57,6 +76,7 @@ data Model {
   meters: Map<Text, Meter> = Map(),
   claims: List<Claim> = [],
   boxes: Map<Text, Date> = Map(),  // the day that each was shipped
+  receipts: List<Receipt> = [],
   names_made: Int = 0,
   reached: Set<Text> = Set(),
 }
@@ -112,7 +132,8 @@ fn Model.was_done(edit self, action: Action, reply: Reply, reasons: [(Bool, Str)
   code: Text = if reply.status() == 404 { "missing" } else { reply.text_at("code") }
   expect codes.has(code)
   if code != "missing" {
-    expect reply.status() == if code == "bad_date" { 400 } else { 409 }
+    expect reply.status()
+      == if code is "bad_date" | "no_lines" | "listed_twice" { 400 } else { 409 }
   }
 
   if codes.size == 1 { @reached.add("{action} {code}") }
@@ -167,6 +188,8 @@ table Action      | weight: F64 {
   correct         | 2.0
   credit          | 2.0
   pay_labor       | 2.0
+  receive         | 8.0
+  void            | 2.0
 }
 
 fn Model.act(edit self, action: Action) {
@@ -182,6 +205,8 @@ fn Model.act(edit self, action: Action) {
     :replace | :credit => @settle(action)
     :correct => @correct()
     :pay_labor => @pay_labor()
+    :receive => @receive()
+    :void => @void()
   }
 
   @apply_thresholds()
@@ -431,6 +456,11 @@ fn Model.correct(edit self) {
   @claims[at].replacement = serial
   @claims[at].corrections.push(Correction { serial: wrong, batch: meter.batch.code() })
   for each in [wrong, serial] { @expect_meter_agrees(each) }
+
+  edit receipt = @receipts.first_where(each => each.id == entry.remedy_receipt) else return
+  edit line = receipt.lines.first_where(each => each.serial == wrong) else panic("it has that line")
+  line.serial = serial
+  line.batch = batch.code()
 }
 
 fn Model.pay_labor(edit self) {
@@ -446,6 +476,203 @@ fn Model.pay_labor(edit self) {
   if @was_done(:pay_labor, @team.pay_labor(entry.id, "{day}"), reasons) {
     @claims[at].has_labor = true
   }
+}
+
+// ## Receipts
+
+// Mostly up to `most` meters whose claims fit, and sometimes any serial number as well.
+fn Model.pick_failed(edit self, most: Int, fits: fn(Claim) -> Bool) -> List<Text> {
+  fitting = @claims.filter(each => fits(each)).map(each => copy each.serial)
+  var serials = @rng.sample(fitting, min(fitting.size, @rng.below(most + 1)))
+  if @rng.below(8) == 0 {
+    named = @claims.map(each => copy each.serial)
+    serials.push(
+      if @rng.below(5) != 0 and @rng.choice(named) is some(one) { one } else { "UNKNOWN" }
+    )
+  }
+
+  serials
+}
+
+fn Model.pick_receipt(edit self) -> ReceiptBody {
+  credits = @pick_failed(2, each => each.status == "owed")
+  labor = @pick_failed(2, each => each.is_labor_owed)
+  var replacements = List<Swap>()
+  for failed in @pick_failed(2, each => each.status == "owed" and not credits.has(each.serial)) {
+    taken = if @rng.below(4) == 0 { @rng.choice(@meters.keys()) } else { none }
+    replacements.push(Swap {
+      failed,
+      serial: taken else @pick_name([]),
+      batch: @pick_batch().code(),
+    })
+  }
+
+  reference = if @rng.below(4) == 0 and @rng.choice(@receipts) is some(earlier) {
+    earlier.reference
+  } else {
+    @pick_name([])
+  }
+
+  day = if @rng.below(6) == 0 { @pick_day(@rng.choice(@boxes.values()) else today) } else { today }
+  ReceiptBody { reference, received_on: "{day}", amount: 0, credits, labor, replacements }
+}
+
+fn Model.claim_for(self, serial: Str) -> Int? {
+  @claims.find_where(
+    each => each.serial == serial and each.is_confirmed and each.status != "superseded"
+  )
+}
+
+fn batch_with(code: Str) -> Batch {
+  Batch.from_name(code.lower_ascii()) else panic("a known batch")
+}
+
+// The lines that were asked for, in the order that they were sent, with no claims or amounts yet.
+fn asked_for(sent: ReceiptBody) -> List<Line> {
+  sent.credits.map(failed => Line { claim_id: 0, failed, kind: "credit", amount: 0 })
+    + sent.labor.map(failed => Line { claim_id: 0, failed, kind: "labor", amount: 0 })
+    + sent.replacements.map(each => Line {
+      claim_id: 0,
+      failed: each.failed,
+      kind: "replacement",
+      amount: 0,
+      serial: each.serial,
+      batch: each.batch,
+    })
+}
+
+// Each of the reasons that a line may fail for, and whether it's true.
+fn Model.line_reasons(self, line: Line, earlier: [Line], day: Date) -> List<(Bool, Str)> {
+  from constants
+
+  if not @meters.has(line.failed) { return [(true, "missing")] }
+  entry = @claims[@claim_for(line.failed) else return [(true, "not_confirmed")]]
+  is_labor = line.kind == "labor"
+  is_full = line.batch is some(code)
+    and @registered(batch_with(code)) + earlier.count(each => each.batch == code)
+      >= @sizes[Int(batch_with(code))]
+  [
+    (is_labor and entry.has_labor, "already_paid"),
+    (is_labor and not entry.has_labor and not entry.is_labor_owed, "no_labor"),
+    (not is_labor and entry.status == "expired", "expired"),
+    (not is_labor and entry.status is "replaced" | "credited", "already_settled"),
+    (@shipped_on(entry) is some(shipped_on) and day < shipped_on, "bad_date"),
+    (line.serial is some(serial) and @meters.has(serial), "serial_taken"),
+    (is_full, "batch_full"),
+  ]
+}
+
+fn has_repeat(serials: [Text]) -> Bool { Set.of(serials).size < serials.size }
+
+fn Model.receive(edit self) {
+  sent = @pick_receipt()
+  day = Date.parse(sent.received_on) else panic("that's a date")
+  var lines = asked_for(sent)
+  for edit line in lines {
+    entry = @claims[@claim_for(line.failed) else continue]
+    line.claim_id = entry.id
+    if line.kind == "credit" { line.amount = entry.meter.price }
+    if line.kind == "labor" { line.amount = entry.meter.batch.labor }
+  }
+
+  sum = lines.sum(line => line.amount)
+  amount = if @rng.below(10) == 0 { sum + 0.01 } else { sum }
+  reply = @team.receive(ReceiptBody { ..sent, amount })
+
+  replaced = sent.replacements.map(each => copy each.failed)
+  is_repeated = has_repeat(sent.credits)
+    or has_repeat(sent.labor)
+    or has_repeat(replaced)
+    or has_repeat(lines.filter_map(line => copy line.serial))
+    or replaced.any(serial => sent.credits.has(serial))
+  is_taken = @receipts.any(each => each.reference == sent.reference and each.void_reason is none)
+
+  // It's refused at the first of these stages where a reason is true.
+  var stages: List<List<(Bool, Str)>> = [
+    [(lines.is_empty(), "no_lines"), (day > today, "bad_date"), (is_repeated, "listed_twice")],
+    [(is_taken, "reference_taken")],
+  ]
+  for n, line in lines { stages.push(@line_reasons(line, lines[..n], day)) }
+  stages.push([(amount != sum, "wrong_amount")])
+  at = stages.find_where(reasons => reasons.any(reason => reason.0)) else 0
+  if not @was_done(:receive, reply, stages[at]) {
+    if 2 <= at < lines.size + 2 { expect reply.text_at("field") == lines[at - 2].failed }
+    return
+  }
+
+  if @receipts.any(each => each.reference == sent.reference) {
+    @reached.add("used a void reference")
+  }
+
+  id = reply.int_at("id")
+  for line in lines { @apply_line(id, line, day) }
+  lines.sort_by(line => (line.claim_id, line.kind == "labor"))
+  @receipts.push(Receipt { id, reference: sent.reference, amount, lines })
+  expect json.decode<Receipt>(reply.body) == @receipts.last()
+}
+
+fn Model.apply_line(edit self, receipt_id: Int, line: Line, day: Date) {
+  edit entry = @claims.first_where(each => each.id == line.claim_id) else panic("it has a claim")
+  if line.kind == "labor" {
+    entry.has_labor = true
+    entry.labor_receipt = receipt_id
+    return
+  }
+
+  entry.status = if line.kind == "credit" { "credited" } else { "replaced" }
+  entry.remedy_receipt = receipt_id
+  entry.replacement = line.serial
+  if (line.serial, line.batch) is (some(serial), some(code)) {
+    @meters[serial] = Meter { ..entry.meter, batch: batch_with(code), received_on: day }
+  }
+}
+
+fn Model.void(edit self) {
+  if @receipts.is_empty() { return }
+  at = @rng.below(@receipts.size)
+  (receipt, reason) = (copy @receipts[at], @pick_name([]))
+  stands = receipt.void_reason is none
+  replacements = receipt.lines.filter_map(line => copy line.serial)
+
+  // Sometimes one of its replacements has just failed.
+  if stands
+      and @rng.below(3) == 0
+      and @rng.choice(replacements) is some(serial)
+      and not @has_live_claim(serial) {
+    meter = copy @meters.get(serial) else panic("a replacement is a known meter")
+    @claims.push(Claim {
+      id: @team.log(serial, "{today}").int_at("id"),
+      serial,
+      meter,
+      failed_on: today,
+    })
+  }
+
+  claimed = replacements.filter(serial => @claims.any(each => each.serial == serial))
+  reply = @team.void(receipt.id, reason)
+  if not @was_done(:void, reply, [(stands and not claimed.is_empty(), "in_use")]) {
+    expect claimed.has(reply.text_at("field"))
+    return
+  }
+
+  if stands { @receipts[at].void_reason = reason } else { @reached.add("voided again") }
+  expect json.decode<Receipt>(reply.body) == @receipts[at]
+  if stands { @meters.retain((serial, _) => not replacements.has(serial)) }
+  for edit entry in @claims {
+    if entry.labor_receipt == receipt.id {
+      entry.has_labor = false
+      entry.labor_receipt = none
+    }
+
+    if entry.remedy_receipt == receipt.id {
+      if not entry.corrections.is_empty() { @reached.add("voided a corrected claim's remedy") }
+      entry.status = "owed"
+      entry.replacement = none
+      entry.remedy_receipt = none
+    }
+  }
+
+  for serial in replacements { @expect_meter_agrees(serial) }
 }
 
 // ## What the server should show
@@ -472,6 +699,8 @@ data ShownClaim is Json {
   is_revived: Bool,
   replacement_serial: Text?,
   corrections: List<Correction> = [],
+  remedy_receipt: Int?,
+  labor_receipt: Int?,
   owed: Owed,
 }
 
@@ -486,6 +715,8 @@ fn Claim.shown(self) -> ShownClaim {
     is_revived: @is_revived,
     replacement_serial: @replacement,
     corrections: @corrections,
+    remedy_receipt: @remedy_receipt,
+    labor_receipt: @labor_receipt,
     owed: owed_for([self]),
   }
 }
@@ -587,19 +818,47 @@ const to_reach: List<Str> = [
   "pay_labor already_paid",
   "pay_labor no_labor",
   "pay_labor bad_date",
+  "receive no_lines",
+  "receive listed_twice",
+  "receive reference_taken",
+  "receive missing",
+  "receive not_confirmed",
+  "receive expired",
+  "receive already_settled",
+  "receive already_paid",
+  "receive no_labor",
+  "receive bad_date",
+  "receive serial_taken",
+  "receive batch_full",
+  "receive wrong_amount",
+  "used a void reference",
+  "void in_use",
+  "voided again",
+  "voided a corrected claim's remedy",
 ]
 
 test "the server agrees with a plain model" {
   set_time_limit(5m)
   var reached = Set<Text>()
-  for seed in 0..6 {
+  for seed in 0..12 {
     helpers.with_server(() => {
       add_batches()
       var model = Model { team: helpers.add_team(), rng: random.new(seed) }
-      weights = Action.all.map(action => action.weight)
+
+      // Receipts settle claims quickly, which would keep the first six runs from the rarer cases.
+      weights = Action.all.map(action => if seed < 6 and action is :receive | :void {
+        0.0
+      } else {
+        action.weight
+      })
+
       for n in 1..=400 {
         model.act(Action.all[model.rng.weighted(weights) else panic("each has a weight")])
         if n % 5 == 0 { model.expect_server_agrees() }
+      }
+
+      for receipt in model.receipts {
+        expect json.decode<Receipt>(admin().get("/receipts/{receipt.id}").body) == receipt
       }
 
       reached.add_all(model.reached)

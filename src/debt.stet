@@ -1,7 +1,7 @@
 // Adds up what the factory owes.
 import json { Json }
 import sql { Row }
-import ./warranty { Facts, Money, Price, Verdict }
+import ./warranty { Facts, Money, Price, Remedy, Verdict }
 
 pub type ClaimCount = Int where 1 <= it <= 1_000_000_000
 
@@ -83,4 +83,19 @@ pub proof fn a_verdict_never_lowers_the_debt(
   require after == Lot { ..before, facts: Facts { ..before.facts, verdict, is_batch_faulty } }
   claim add_up([after]).meters_value >= add_up([before]).meters_value
   claim add_up([after]).labor >= add_up([before]).labor
+}
+
+// A remedy takes just its meter's price off the debt, and a labor payment just its labor. So taking
+// either away again, as voiding a receipt does, puts back just that much.
+pub proof fn a_line_is_worth_what_it_settles(open: Lot, remedy: Remedy, settled: Lot, paid: Lot) {
+  require open.claims == 1
+  require settled == Lot { ..open, facts: Facts { ..open.facts, remedy } }
+  require paid == Lot { ..open, facts: Facts { ..open.facts, is_labor_paid: true } }
+  claim if open.facts.status() == :owed {
+    add_up([open]).total.units == add_up([settled]).total.units + open.unit_price.units
+  }
+
+  claim if open.facts.is_labor_owed() {
+    add_up([open]).total.units == add_up([paid]).total.units + open.labor_cost.units
+  }
 }

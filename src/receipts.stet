@@ -134,35 +134,20 @@ fn record_receipt(stores: Stores, edit tx: Tx, new: NewReceipt) -> Created<Recei
 
   day = new.received_on
   failed = read_failed(edit tx, new.credits + new.labor + new.replaced())
-  var settled = List<Settlement>(), paid = List<Standing>()
-  for serial in new.credits {
-    found = failed.claim_for(serial, each => settlements.check_remedy(each, day))
-    settled.push(settlements.credit_for(found, new.reference))
-  }
-
-  for serial in new.labor {
-    paid.push(failed.claim_for(serial, each => settlements.check_labor(each, day)))
-  }
-
+  credits = failed.check_credits(new.credits, new.reference, day)
+  paid = failed.check_labor(new.labor, day)
   codes = new.replacements.map(line => copy line.batch)
   var delivery = meters.start_delivery(edit tx, new.new_serials(), codes)
-  for line in new.replacements {
-    found = failed.claim_for(line.failed, each => {
-      settlements.check_remedy(each, day)
-      delivery.add(line.serial, line.batch, each.purchase_id, day)
-    })
-
-    settled.push(settlements.replacement_for(found, line.serial))
-  }
-
-  check_amount(new.amount, settled, paid)
+  replacements = failed.check_replacements(new.replacements, edit delivery, day)
+  check_amount(new.amount, credits, paid)
 
   id = row.required(tx.execute_one<Int>("""
     insert into {access.receipts_for(stores)} (reference, received_on, amount, line_count, recorded_by)
     values ({new.reference}, {day}, {new.amount}, {new.line_count()}, {stores.id}) returning id
     """))
   delivery.save(stores, edit tx)
-  settlements.settle(stores, edit tx, settled, day, receipt_id: id)
+  settlements.settle(stores, edit tx, credits, day, receipt_id: id)
+  settlements.settle(stores, edit tx, replacements, day, receipt_id: id)
   settlements.pay_labor(stores, edit tx, paid, new.reference, day, receipt_id: id)
   Created(with_lines(edit tx, id))
 }
@@ -203,17 +188,106 @@ fn read_failed(edit tx: Tx, serials: [Code]) -> FailedMeters {
 
 // The claim that a line's serial number stands for. If there's none, or `check` refuses it, the
 // failure names that serial number.
-fn FailedMeters.claim_for(self, serial: Code, check: fn(Standing) fails error.Error) -> Standing {
+inline fn FailedMeters.claim_for(
+  self,
+  serial: Code,
+  check: fn(Standing) fails error.Error,
+) -> Standing {
   if not @known.has(serial) { fail fields.about(serial, meters.unknown()) }
   at = @positions.get(serial) else fail fields.about(serial, settlements.not_confirmed())
   check(@confirmed[at]) catch error.Error(refusal) { fail fields.about(serial, refusal) }
   @confirmed[at]
 }
 
-fn check_amount(amount: Money, settled: [Settlement], paid: [Standing]) {
-  credits =
-    settled.sum(each => Money(if each.remedy == :credit { each.found.unit_price } else { 0 }))
-  sum = credits + paid.sum(found => Money(found.labor_cost))
+// It's one of the claims that were read, and the day has been checked against its box's.
+spec fn was_checked(failed: FailedMeters, found: Standing, received_on: Date) -> Bool {
+  failed.confirmed.has(found) and any fields.check_day(_, day, earliest, _) returned _ {
+    day == received_on and found.shipped_on == earliest
+  }
+}
+
+fn FailedMeters.check_credits(
+  self,
+  serials: [Code],
+  reference: Str,
+  day: Date,
+) -> List<Settlement> {
+  claim if succeeds {
+    every each in result { each.found.facts.status() == :owed }
+  }
+
+  claim if succeeds {
+    every each in result { was_checked(self, each.found, day) }
+  }
+
+  var credits = List<Settlement>()
+  for serial in serials {
+    invariant every each in credits { was_checked(self, each.found, day) }
+
+    found = @claim_for(serial, each => settlements.check_remedy(each, day))
+    credits.push(settlements.credit_for(found, reference))
+  }
+
+  credits
+}
+
+fn FailedMeters.check_labor(self, serials: [Code], day: Date) -> List<Standing> {
+  claim if succeeds {
+    every found in result { found.facts.is_labor_owed() }
+  }
+
+  claim if succeeds {
+    every found in result { was_checked(self, found, day) }
+  }
+
+  var paid = List<Standing>()
+  for serial in serials {
+    invariant every found in paid { was_checked(self, found, day) }
+
+    paid.push(@claim_for(serial, each => settlements.check_labor(each, day)))
+  }
+
+  paid
+}
+
+fn FailedMeters.check_replacements(
+  self,
+  lines: [Replacement],
+  edit delivery: meters.Delivery,
+  day: Date,
+) -> List<Settlement> {
+  claim if succeeds {
+    every each in result { each.found.facts.status() == :owed }
+  }
+
+  claim if succeeds {
+    every each in result { was_checked(self, each.found, day) }
+  }
+
+  var replacements = List<Settlement>()
+  for line in lines {
+    invariant every each in replacements { was_checked(self, each.found, day) }
+
+    found = @claim_for(line.failed, each => {
+      settlements.check_remedy(each, day)
+      delivery.add(line.serial, line.batch, each.purchase_id, day)
+    })
+
+    replacements.push(settlements.replacement_for(found, line.serial))
+  }
+
+  replacements
+}
+
+fn check_amount(amount: Money, credits: [Settlement], paid: [Standing]) {
+  claim succeeds
+    == (amount.units
+      == credits.sum(each => each.found.unit_price.units)
+        + paid.sum(found => found.labor_cost.units))
+
+  var sum = Money(0)
+  for each in credits { sum += each.found.unit_price }
+  for found in paid { sum += found.labor_cost }
   if amount != sum {
     fail error.conflict("The credits and labor come to {sum}.", code: "wrong_amount")
   }

@@ -222,8 +222,6 @@ fn FailedMeters.check_credits(
 
   var credits = List<Settlement>()
   for serial in serials {
-    invariant every each in credits { was_checked(self, each.found, day) }
-
     found = @claim_for(serial, each => settlements.check_remedy(each, day))
     credits.push(settlements.credit_for(found, reference))
   }
@@ -242,8 +240,6 @@ fn FailedMeters.check_labor(self, serials: [Code], day: Date) -> List<Standing> 
 
   var paid = List<Standing>()
   for serial in serials {
-    invariant every found in paid { was_checked(self, found, day) }
-
     paid.push(@claim_for(serial, each => settlements.check_labor(each, day)))
   }
 

@@ -409,6 +409,11 @@ test "a rejection and a replacement that the first release saved can be put righ
     expect team.judge("X", ["A1"], :confirmed).status() == 200 and team.status("A1") == "superseded"
     expect team.correct(3, "R10", "A").text_at("replacement_serial") == "R10"
     expect admin().get("/owed").json_at("total") == "40.00"
+
+    // Its claims can go on a receipt, and its replacement belongs to none.
+    expect team.receive(ReceiptBody { amount: 40, credits: ["A1"] }).status() == 201
+    expect team.void(1).status() == 200 and admin().get("/owed").json_at("total") == "40.00"
+    expect team.status("A2") == "replaced" and not admin().get("/claims").contains("_receipt")
   })
 }
 

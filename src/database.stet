@@ -424,7 +424,7 @@ pub Migrations is db.Schema {
         create index labor_payment_by_receipt on labor_payment (receipt_id)
         """,
     ),
-    // The sum is only checked once, since prices are fixed and the rules after it fix the lines.
+    // The sum is only checked once, since prices are fixed and later rules fix the lines.
     db_rules.on_insert(
       "receipt_adds_up",
       "receipt",

@@ -1,7 +1,7 @@
 # Notes
 
 ## Open questions for the owner
-None.
+- **If a price is corrected and an earlier receipt is then voided, which price is owed?** Say a receipt credited or replaced a meter at 400.00, and its price is now 40.00. Rule 9 says that voiding puts back 400.00, but the ticket for correcting prices says that a meter that's owed is worth 40.00. That ticket doesn't name rule 9, so the rule stands, and 400.00 is owed. To get 40.00, void the receipt before correcting the price, or afterward set another price and then 40.00 again. If you'd rather have 40.00 at once, rule 9 has to change.
 
 ## Rules that must always hold
 1. Void receipts aside, a failed meter has one replacement or one credit, and labor once at most, even when requests come at the same moment. It counts once toward its batch, however many of its failures the factory confirms.
@@ -13,6 +13,8 @@ None.
 7. Only technicians log failures, only the factory gives verdicts, and only stores record what was sent and received, or void a receipt.
 8. A batch stays faulty while anything that only a faulty batch earns is recorded and not void, even if that and a new size come at the same moment.
 9. A receipt's amount is the sum of its lines, and voiding it puts back on `/owed` exactly what it took off.
+10. Only an admin can correct a price.
+11. Correcting a price changes no claim's status, no warranty and no labor.
 
 ## Other rules
 - There's one factory and one currency. Every factory account sees, and may judge, every box.
@@ -26,7 +28,10 @@ None.
 - Once stores have recorded labor for any of a batch's claims, or a replacement or credit for a revived one, the factory has accepted that it's faulty. It then stays so at any size. A void receipt doesn't count, but voiding it leaves the batch faulty until a size judges it afresh.
 - A replacement is a serial number that no meter has. If it fails, it counts toward the batch it was made in, and that batch's contract sets its threshold and labor.
 - Labor is a flat amount for each confirmed fault, and is paid apart from the replacement or credit. It's owed even for a claim that was settled before its batch proved faulty.
-- A credit is the whole price at the original purchase, even for a replacement that failed. Credits and labor can't be recorded in part.
+- A credit is the whole price of the original purchase, as last corrected, even for a replacement that failed. Credits and labor can't be recorded in part.
+- An admin can correct a purchase's price, up or down, any number of times. The claims for its meters and their replacements all show the new one, and those that are owed are worth it. At a price of 0 they're still owed. No difference is owed for a meter that has been replaced or credited. Sending the price that it already has changes nothing.
+- A receipt's lines keep their amounts when a price is corrected, whether or not it's void.
+- Voiding a receipt puts each meter back at what it was worth when the receipt credited or replaced it. If that's no longer its purchase's price, it's the claim's `held_price`, and is what's owed and what a credit comes to. That lasts until the purchase's price next changes.
 - A failure after the warranty is logged and shipped like any other. It shows as `expired` once the factory confirms it.
 - A faulty batch doesn't revive a rejected or a superseded claim.
 - A meter can be logged again only if all of its claims were rejected, and for a failure on or after the day it was last shipped.
@@ -34,7 +39,7 @@ None.
 - A list of verdicts goes by the claims as they were before it, so it can supersede a claim and make its batch faulty. A revived claim isn't `expired`, so it can't be superseded. If a corrected size expires it again, the factory has to send the earlier confirmation again.
 - A superseded claim stays so for good. It owes nothing, earns no labor and adds no fault to its batch. It still counts as confirmed if the factory sends a verdict for it.
 - A verdict that's sent again changes nothing, not even its note.
-- A contract is final, and so is a confirmation, except that it can be superseded. A purchase's price and date can't be corrected.
+- A contract is final, and so is a confirmation, except that it can be superseded. A purchase's date and batch can't be corrected.
 - A credit, a labor payment or a replacement is only undone by voiding its receipt. What the single routes record belongs to no receipt, even with the same reference, so it's final, except for a replacement's serial number and batch.
 - Stores can correct a replacement's serial number and batch until it has a claim, even a rejected one. They send both, whichever is wrong. The claim keeps its day and its recorder, and the wrong serial number becomes unknown, is free to use and gives up its place in its batch.
 - A correction is refused for the first of these that applies: the claim isn't `replaced`, the recorded replacement has a claim, the batch is unknown, the serial number is another meter's, or the meter would move to a full batch. Sending the values that it already has is accepted, and changes nothing.

@@ -202,3 +202,9 @@ VoidedLines is tables.Shared { name = "voided_line" }
 
 pub fn voided_lines() -> Rows<VoidedLines> { VoidedLines.rows().read_only() }
 pub fn voided_lines_for(_: Stores) -> Writable<VoidedLines, Everyone> { VoidedLines.rows() }
+
+pub type LinePrices {}
+LinePrices is tables.Shared { name = "line_price" }
+
+pub fn line_prices() -> Rows<LinePrices> { LinePrices.rows().read_only() }
+pub fn line_prices_for(_: Stores) -> Writable<LinePrices, Everyone> { LinePrices.rows() }

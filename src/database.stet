@@ -424,7 +424,7 @@ pub Migrations is db.Schema {
         create index labor_payment_by_receipt on labor_payment (receipt_id)
         """,
     ),
-    // The sum is only checked once, since prices are fixed and later rules fix the lines.
+    // The sum is only checked once, since later rules fix the lines and their prices.
     db_rules.on_insert(
       "receipt_adds_up",
       "receipt",
@@ -534,5 +534,50 @@ pub Migrations is db.Schema {
         """,
     ),
     db_rules.drop("replacement_inherits_warranty"),
+    // What each meter was worth when a receipt credited or replaced it. Voiding leaves these here.
+    // An older build would show a receipt's lines at today's prices, so it mustn't start.
+    db.step(
+      "create_line_price",
+      """
+        create table line_price (
+          receipt_id bigint not null references receipt,
+          claim_id bigint not null references claim,
+          price numeric(9, 2) not null,
+          primary key (claim_id, receipt_id));
+        create index line_price_by_receipt on line_price (receipt_id)
+        """,
+    ).block_rollback(),
+    db_rules.on_update("line_price_is_final", "line_price", "false"),
+    db_rules.on_delete("line_price_is_kept", "line_price", "false"),
+    // This comes before the older receipts are priced, so that none can be added in between.
+    db_rules.on_insert(
+      "receipt_is_priced",
+      "receipt",
+      """
+        not exists (
+          select 1 from settlement
+          where settlement.receipt_id = new.id
+            and (select price from line_price
+              where claim_id = settlement.claim_id and receipt_id = new.id)
+            is distinct from (select unit_price from purchase where id = (
+              select purchase_id from meter
+              where serial = (select serial from claim where id = settlement.claim_id))))
+        """,
+    ),
+    // No price could be corrected until now, so each is still what its receipts took off.
+    db.step(
+      "price_older_receipts",
+      """
+        insert into line_price (receipt_id, claim_id, price)
+        select line.receipt_id, line.claim_id, purchase.unit_price
+        from (
+          select receipt_id, claim_id from settlement where receipt_id is not null
+          union all
+          select receipt_id, claim_id from voided_line where kind <> 'labor') as line
+        join claim on claim.id = line.claim_id
+        join meter on meter.serial = claim.serial
+        join purchase on purchase.id = meter.purchase_id
+        """,
+    ),
   ]
 }

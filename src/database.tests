@@ -303,6 +303,31 @@ test "a receipt adds up, and keeps its lines" {
   })
 }
 
+test "a receipt keeps what each of its meters was worth" {
+  with_team(team => {
+    for n in 0..2 { _ = team.send_back("A{n}") }
+    expect team.receive(ReceiptBody { amount: 40, credits: ["A0"] }).status() == 201
+
+    expect_refused(
+      "receipt_is_priced",
+      """
+        with added as (insert into receipt values (2, 'CN-2', now(), 0, 1, 1))
+        insert into settlement values (2, 'replacement', 'A9', null, now(), 1, 2)
+        """,
+    )
+    expect_refused(
+      "receipt_is_priced",
+      """
+        with added as (insert into receipt values (2, 'CN-2', now(), 0, 1, 1)),
+          priced as (insert into line_price values (2, 2, 40.01))
+        insert into settlement values (2, 'replacement', 'A9', null, now(), 1, 2)
+        """,
+    )
+    expect_refused("line_price_is_final", "update line_price set price = 4")
+    expect_refused("line_price_is_kept", "delete from line_price")
+  })
+}
+
 test "a receipt is voided whole and on record, and stays so" {
   with_team(team => {
     for n in 0..3 { _ = team.send_back("A{n}") }
@@ -353,22 +378,17 @@ test "a receipt is voided whole and on record, and stays so" {
   })
 }
 
-// How many steps the first release had.
+// How many steps some earlier releases had.
 const first_release = 23
+const receipts_release = 72
 
 // On the simulated network, the later steps take longer than the 10 s that a scene waits by itself.
-fn upgrade_from_first_release(rows: Sql, scene: fn()) {
-  test_db.run(
-    server.main,
-    Migrations.steps[..first_release],
-    autostart: false,
-    inserts: [rows],
-    () => {
-      scenarios.start([])
-      expect scenarios.becomes_true(30s, () => admin().get("/healthz").end is :status(200))
-      scene()
-    },
-  )
+fn upgrade_from(release: Int, rows: Sql, scene: fn()) {
+  test_db.run(server.main, Migrations.steps[..release], autostart: false, inserts: [rows], () => {
+    scenarios.start([])
+    expect scenarios.becomes_true(30s, () => admin().get("/healthz").end is :status(200))
+    scene()
+  })
 }
 
 test "the later rules accept the first release's rows, even a faulty batch that has since grown" {
@@ -380,7 +400,7 @@ test "the later rules accept the first release's rows, even a faulty batch that 
     insert into box values (1, 'X', '2027-02-15', 1);
     insert into claim values (1, 'A1', 1, '2027-02-01', 'Blank', false, 1, now(), 1, 'confirmed')
     """
-  upgrade_from_first_release(rows, () => {
+  upgrade_from(first_release, rows, () => {
     expect admin().get("/owed").json_at("total") == "46.25"
     expect_refused("faults_are_counted", "update batch set confirmed_faults = 0")
 
@@ -404,7 +424,7 @@ test "a rejection and a replacement that the first release saved can be put righ
       (3, 'A2', 1, '2026-06-01', 'Blank', true, 1, now(), 1, 'confirmed');
     insert into settlement values (3, 'replacement', 'R1O', null, '2026-08-01', 1)
     """
-  upgrade_from_first_release(rows, () => {
+  upgrade_from(first_release, rows, () => {
     team = helpers.add_team()
     expect team.judge("X", ["A1"], :confirmed).status() == 200 and team.status("A1") == "superseded"
     expect team.correct(3, "R10", "A").text_at("replacement_serial") == "R10"
@@ -414,6 +434,41 @@ test "a rejection and a replacement that the first release saved can be put righ
     expect team.receive(ReceiptBody { amount: 40, credits: ["A1"] }).status() == 201
     expect team.void(1).status() == 200 and admin().get("/owed").json_at("total") == "40.00"
     expect team.status("A2") == "replaced" and not admin().get("/claims").contains("_receipt")
+  })
+}
+
+test "receipts from before prices were kept are given theirs, even if they're void" {
+  rows: Sql = """
+    insert into contract values (1, 'Main', 24, 20, 6.25);
+    insert into batch values (1, 'A', 1, 100, 0, null);
+    insert into purchase values
+      (1, 1, '2025-01-15', 400, '2027-01-15'), (2, 1, '2025-01-15', 55.5, '2027-01-15');
+    insert into meter values
+      ('A1', 1, 1, '2025-01-15'), ('A2', 1, 1, '2025-01-15'), ('A3', 1, 2, '2025-01-15'),
+      ('R2', 1, 1, '2026-08-01');
+    insert into box values (1, 'X', '2026-07-01', 1);
+    with counted as (update batch set confirmed_faults = 3)
+    insert into claim values
+      (1, 'A1', 1, '2026-06-01', 'Blank', true, 1, now(), 1, 'confirmed'),
+      (2, 'A2', 1, '2026-06-01', 'Blank', true, 1, now(), 1, 'confirmed'),
+      (3, 'A3', 1, '2026-06-01', 'Blank', true, 1, now(), 1, 'confirmed');
+    with added as (insert into receipt values (1, 'CN-1', '2026-08-01', 400, 1, 1))
+    insert into settlement values (1, 'credit', null, 'CN-1', '2026-08-01', 1, 1);
+    with kept as (insert into voided_line values (1, 1, 'credit')), gone as (delete from settlement)
+    update receipt set voided_by = 1, voided_at = now(), void_reason = 'Wrong meter';
+    with added as (insert into receipt values (2, 'CN-1', '2026-08-01', 455.5, 3, 1))
+    insert into settlement values
+      (1, 'credit', null, 'CN-1', '2026-08-01', 1, 2),
+      (2, 'replacement', 'R2', null, '2026-08-01', 1, 2),
+      (3, 'credit', null, 'CN-1', '2026-08-01', 1, 2)
+    """
+  upgrade_from(receipts_release, rows, () => {
+    team = helpers.add_team()
+    expect admin().get("/receipts/1").json_at("lines.0.amount") == "400.00"
+
+    voided = team.void(2)
+    expect List.filled_by(3, n => voided.json_at("lines.{n}.amount")) == ["400.00", "0.00", "55.50"]
+    expect admin().get("/owed").json_at("total") == "855.50"
   })
 }
 

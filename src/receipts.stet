@@ -87,7 +87,13 @@ fn with_lines(edit tx: Tx, id: Int) -> ReceiptView {
   receipt = error.found(tx.find<Receipt>(access.receipts(), id))
   lines = tx.all<Line>("""
     select line.*, found.serial as failed,
-      case kind when 'credit' then unit_price when 'labor' then labor_cost else 0 end as amount
+      case kind
+        when 'credit' then (
+          select price from {access.line_prices()}
+          where line_price.claim_id = line.claim_id and line_price.receipt_id = {id})
+        when 'labor' then labor_cost
+        else 0
+      end as amount
     from {entries(id)} as line
     join {claims.all()} as found on found.id = line.claim_id
     order by claim_id, kind = 'labor'
@@ -149,7 +155,21 @@ fn record_receipt(stores: Stores, edit tx: Tx, new: NewReceipt) -> Created<Recei
   settlements.settle(stores, edit tx, credits, day, receipt_id: id)
   settlements.settle(stores, edit tx, replacements, day, receipt_id: id)
   settlements.pay_labor(stores, edit tx, paid, new.reference, day, receipt_id: id)
+  keep_prices(stores, edit tx, id, credits + replacements)
   Created(with_lines(edit tx, id))
+}
+
+data LinePrice is Row { receipt_id: Int, claim_id: Int, price: Price }
+
+// Records what each remedy takes off the debt, since its purchase's price may be corrected later.
+fn keep_prices(stores: Stores, edit tx: Tx, receipt_id: Int, settled: [Settlement]) {
+  prices = settled.map(each => LinePrice {
+    receipt_id,
+    claim_id: each.found.id,
+    price: each.found.unit_price,
+  })
+
+  _ = tx.insert_all(access.line_prices_for(stores), prices)
 }
 
 // What can be refused without looking at any record.

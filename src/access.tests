@@ -19,6 +19,7 @@ const one_role_only: List<(Role, Str, Str)> = [
   (:admin, "PUT", "/batches/A/size"),
   (:admin, "DELETE", "/batches/A"),
   (:admin, "POST", "/purchases"),
+  (:admin, "PUT", "/purchases/1/price"),
   (:admin, "DELETE", "/purchases/1"),
   (:technician, "POST", "/claims"),
   (:technician, "DELETE", "/claims/1"),
@@ -133,7 +134,7 @@ fn set_up_company(name: Str) -> Customer {
 
   names = List.filled_by(9, n => "{prefix}{n}")
   serials = names.map(serial => serial[..])
-  _ = helpers.buy(batch, "2025-01-15", serials[..8])
+  _ = helpers.set_price(helpers.buy(batch, "2025-01-15", serials[..8]).int_at("id"), 42)
   _ = helpers.buy(batch, "2025-01-15", serials[8..])
   ids = serials[..8].map(serial => team.log(serial).int_at("id"))
   _ = team.ship(box, serials[..5])

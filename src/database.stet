@@ -579,5 +579,14 @@ pub Migrations is db.Schema {
         join purchase on purchase.id = meter.purchase_id
         """,
     ),
+    db_rules.on_update(
+      "purchase_only_changes_price",
+      "purchase",
+      """
+        (new.id, new.batch_id, new.purchased_on, new.covered_through)
+          = (old.id, old.batch_id, old.purchased_on, old.covered_through)
+        """,
+    ),
+    db_rules.drop("purchase_is_fixed"),
   ]
 }

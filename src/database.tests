@@ -73,7 +73,10 @@ test "the database keeps the rules by itself" {
       "meter_is_only_corrected",
       "update meter set purchase_id = 2 where serial = 'B2'",
     )
-    expect_refused("purchase_is_fixed", "update purchase set covered_through = '2030-01-01'")
+    repriced = "purchase_only_changes_price"
+    expect_refused(repriced, "update purchase set covered_through = '2030-01-01'")
+    expect_refused(repriced, "update purchase set unit_price = 4, purchased_on = '2025-01-14'")
+    expect_refused(repriced, "update purchase set unit_price = 4, batch_id = 2")
     expect_refused("shipped_claim_is_kept", "delete from claim where id = 2")
     expect_refused("failure_is_fixed", "update claim set is_in_warranty = true where id = 5")
   })
@@ -464,7 +467,10 @@ test "receipts from before prices were kept are given theirs, even if they're vo
     """
   upgrade_from(receipts_release, rows, () => {
     team = helpers.add_team()
+    expect helpers.set_price(1, 40).status() == 200
     expect admin().get("/receipts/1").json_at("lines.0.amount") == "400.00"
+    expect admin().get("/receipts/2").json_at("lines.0.amount") == "400.00"
+    expect helpers.set_price(1, 400).status() == 200
 
     voided = team.void(2)
     expect List.filled_by(3, n => voided.json_at("lines.{n}.amount")) == ["400.00", "0.00", "55.50"]

@@ -63,6 +63,10 @@ pub fn buy(batch: Str, on_day: Str, serials: [Str], price: warranty.Money = 40) 
   admin().post("/purchases", body.put("serials", serials).finish())
 }
 
+pub fn set_price(purchase_id: Int, price: warranty.Money) -> Reply {
+  admin().put("/purchases/{purchase_id}/price", json.object().put("unit_price", price).finish())
+}
+
 pub data Team { technician: TestClient, stores: TestClient, factory: TestClient }
 
 pub fn add_team() -> Team {

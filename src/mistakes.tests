@@ -1,10 +1,10 @@
 // The owner's own cases for putting mistakes right, and for receipts. They run in order, on one
-// server. The last, a receipt for 10,000 meters, is in test/largest.py.
+// server. One, a receipt for 10,000 meters, is in test/largest.py.
 import json
 import keys
 import time { Date }
 import server/scenarios
-import ./helpers { ReceiptBody, Team, admin, conflict, is_faulty, set_size, swap_for }
+import ./helpers { ReceiptBody, Team, admin, conflict, is_faulty, set_price, set_size, swap_for }
 import ./warranty { Verdict }
 
 with scenarios, Keys, keys.KeyChecks = helpers.test_keys()
@@ -121,11 +121,11 @@ fn correct_a_replacement(team: Team) {
   expect conflict(team.correct(id_of(team, "C1"), "R11", "A")) == "not_replaced"
 }
 
-fn owed_by(batch: Str) -> Text {
+fn owed_by(batch: Str, field: Str = "total") -> Text {
   statement = admin().get("/owed")
   for n in 0..statement.int_at("batches.size") {
     if statement.text_at("batches.{n}.batch") == batch {
-      return statement.json_at("batches.{n}.total")
+      return statement.json_at("batches.{n}.{field}")
     }
   }
 
@@ -253,6 +253,85 @@ fn void_a_delivery(team: Team) {
   expect team.void(2).status() == 200 and owed_by("E") == "80.00"
 }
 
+// Returns the id of the purchase whose price is wrong.
+fn mistype_a_price(team: Team) -> Int {
+  expect helpers.add_batch("H", size: 100).status() == 201
+  expect helpers.add_batch("K", size: 10).status() == 201
+  id = helpers.buy("H", "2023-01-15", ["H1", "H2", "H3", "H4", "H5"], price: 400).int_at("id")
+  expect helpers.buy("H", "2023-01-15", ["H6"], price: 55.5).int_at("id") == id + 1
+
+  serials = ["H1", "H2", "H3", "H4", "H6"]
+  for serial in serials {
+    _ = team.log(serial, if serial == "H4" { "2025-03-01" } else { "2024-06-01" })
+  }
+
+  _ = team.ship("X7", serials, "2025-04-01")
+  _ = team.judge("X7", serials, :confirmed)
+  expect team.credit(id_of(team, "H2"), arrived).status() == 201
+  expect team.replace(id_of(team, "H3"), "K1", "K", arrived).status() == 201
+  _ = send_in(team, "X8", "K1", "2025-10-01", :confirmed)
+  expect not is_faulty("H") and is_faulty("K")
+  expect owed_by("H") == "455.50" and owed_by("K") == "406.25"
+  id
+}
+
+fn refuse_other_prices(team: Team, id: Int) {
+  path = "/purchases/{id}/price"
+  for client in [team.technician, team.stores, team.factory] {
+    expect client.put(path, `{"unit_price":40.00}`).status() == 403
+  }
+
+  for body in [`{"unit_price":-1}`, `{"unit_price":40.001}`, `{"unit_price":1000000.01}`, `{}`] {
+    expect admin().put(path, body).status() == 400
+  }
+
+  expect set_price(999, 40).status() == 404
+  expect owed_by("H") == "455.50" and owed_by("K") == "406.25"
+}
+
+fn correct_a_price(team: Team, id: Int) {
+  corrected = set_price(id, 40)
+  expect corrected.status() == 200 and corrected.json_at("unit_price") == "40.00"
+  expect corrected.text_at("purchased_on") == "2023-01-15"
+  expect corrected.text_at("covered_through") == "2025-01-15"
+  expect owed_by("H") == "95.50" and owed_by("K") == "46.25"
+
+  listed = admin().get("/purchases")
+  expect listed.json_at("items.{id - 1}") == corrected.body
+  expect listed.json_at("items.{id}.unit_price") == "55.50"
+
+  for serial in ["H1", "H2", "H3", "H4", "K1"] {
+    expect team.latest(serial, "unit_price") == "40.00"
+  }
+
+  expect team.latest("H6", "unit_price") == "55.50"
+  for (serial, status) in [("H2", "credited"), ("H3", "replaced"), ("H4", "expired")] {
+    expect team.status(serial) == status and team.latest(serial, "owed.total") == "0.00"
+  }
+}
+
+fn correct_it_again(team: Team, id: Int) {
+  expect set_price(id, 40).status() == 200 and owed_by("H") == "95.50" and owed_by("K") == "46.25"
+
+  expect set_price(id, 0).status() == 200 and team.status("H1") == "owed"
+  expect owed_by("H", "meters") == "2" and owed_by("H") == "55.50" and owed_by("K") == "6.25"
+
+  expect set_price(id, 42).status() == 200 and owed_by("H") == "97.50" and owed_by("K") == "48.25"
+}
+
+fn claim_at_the_new_price(team: Team) {
+  expect team.log("H5", "2024-07-01").json_at("unit_price") == "42.00"
+  _ = team.ship("X9", ["H5"], "2025-11-01")
+  _ = team.judge("X9", ["H5"], :confirmed)
+  expect is_faulty("H") and owed_by("H") == "219.00"
+  expect team.status("H4") == "owed" and team.latest("H4", "owed.meters_value") == "42.00"
+
+  note = ReceiptBody { reference: "CN-9", received_on: "2025-12-01", amount: 42, credits: ["H1"] }
+  wrong = team.receive(ReceiptBody { ..note, amount: 400 })
+  expect conflict(wrong) == "wrong_amount" and wrong.text_at("error").contains("42.00")
+  expect team.receive(note).status() == 201 and owed_by("H") == "177.00"
+}
+
 test "mistakes are put right, and the factory is asked for just what it owes" {
   helpers.with_server(() => {
     terms = `{"name":"Main","warranty_months":24,"threshold_percent":5,"labor_cost":6.25}`
@@ -271,5 +350,11 @@ test "mistakes are put right, and the factory is asked for just what it owes" {
     void_a_receipt(team)
     use_a_reference_again(team)
     void_a_delivery(team)
+
+    purchase_id = mistype_a_price(team)
+    refuse_other_prices(team, purchase_id)
+    correct_a_price(team, purchase_id)
+    correct_it_again(team, purchase_id)
+    claim_at_the_new_price(team)
   })
 }

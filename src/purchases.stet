@@ -16,6 +16,7 @@ import ./warranty { Price }
 pub fn add_routes(edit router: http.Router<Text>) {
   router.with(fields.long_lists, group => group.change("POST /purchases", add_purchase))
   router.read("GET /purchases", list_purchases)
+  router.change("PUT /purchases/:id/price", correct_price)
   router.change("DELETE /purchases/:id", remove_purchase)
 }
 
@@ -53,6 +54,20 @@ fn add_purchase(admin: Admin, edit tx: Tx, new: NewPurchase) -> Created<Purchase
 
 fn list_purchases(_: SignedIn<Text>, paging: Paging) -> Page<Purchase> {
   db.page<Purchase>(access.purchases(), "id", paging.page())
+}
+
+data RightPrice is Json { unit_price: Price }
+
+// For a price that was mistyped. A claim reads its price from its meter's purchase, which a
+// replacement shares, so they all follow this one row.
+fn correct_price(admin: Admin, edit tx: Tx, id: Int, right: RightPrice) -> Purchase {
+  found = error.found(tx.find<Purchase>(access.purchases(), id))
+  if right.unit_price == found.unit_price { return found }
+
+  row.required(tx.execute_one<Purchase>("""
+    update {access.purchases_for(admin)} set unit_price = {right.unit_price}
+    where id = {id} returning *
+    """))
 }
 
 // For a purchase that was entered by mistake. Its meters go with it.

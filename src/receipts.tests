@@ -397,6 +397,23 @@ test "a claim whose receipt is void can be superseded, and its meter then earns 
   })
 }
 
+// ## Corrected prices
+
+test "a receipt keeps its lines when their price is corrected, even if it's void" {
+  with_team(team => {
+    confirm_three(team)
+    _ = team.receive(mixed())
+    voided = team.void(1).body
+    expect helpers.set_price(1, 4).status() == 200
+    saved = team.receive(ReceiptBody { ..mixed(), amount: 10.25 })
+    expect saved.json_at("lines.0.amount") == "4.00"
+
+    expect helpers.set_price(1, 400).status() == 200 and total() == "412.50"
+    expect admin().get("/receipts/1").body == voided
+    expect admin().get("/receipts/2").body == saved.body
+  })
+}
+
 // ## Races and faults
 
 // Sends the second request as receipt 1 is voided. Returns both statuses.

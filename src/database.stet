@@ -549,6 +549,15 @@ pub Migrations is db.Schema {
     ).block_rollback(),
     db_rules.on_update("line_price_is_final", "line_price", "false"),
     db_rules.on_delete("line_price_is_kept", "line_price", "false"),
+    // What a claim is worth in place of its purchase's price, since a void receipt put it back so.
+    db.step(
+      "create_held_price",
+      """
+        create table held_price (
+          claim_id bigint primary key references claim,
+          price numeric(9, 2) not null)
+        """,
+    ),
     // This comes before the older receipts are priced, so that none can be added in between.
     db_rules.on_insert(
       "receipt_is_priced",
@@ -559,9 +568,11 @@ pub Migrations is db.Schema {
           where settlement.receipt_id = new.id
             and (select price from line_price
               where claim_id = settlement.claim_id and receipt_id = new.id)
-            is distinct from (select unit_price from purchase where id = (
-              select purchase_id from meter
-              where serial = (select serial from claim where id = settlement.claim_id))))
+            is distinct from coalesce(
+              (select price from held_price where claim_id = settlement.claim_id),
+              (select unit_price from purchase where id = (
+                select purchase_id from meter
+                where serial = (select serial from claim where id = settlement.claim_id)))))
         """,
     ),
     // No price could be corrected until now, so each is still what its receipts took off.
@@ -579,6 +590,51 @@ pub Migrations is db.Schema {
         join purchase on purchase.id = meter.purchase_id
         """,
     ),
+    // This says what receipt_adds_up did, of the prices that the receipt keeps.
+    db_rules.on_insert(
+      "amount_is_sum_of_lines",
+      "receipt",
+      """
+        new.amount = (
+          select coalesce(sum((
+            select price from line_price
+            where claim_id = settlement.claim_id and receipt_id = new.id)), 0)
+          from settlement
+          where settlement.receipt_id = new.id and settlement.remedy = 'credit'
+        ) + (
+          select coalesce(sum(contract.labor_cost), 0) from labor_payment
+          join claim on claim.id = labor_payment.claim_id
+          join batch on batch.id = claim.batch_id
+          join contract on contract.id = batch.contract_id
+          where labor_payment.receipt_id = new.id)
+        """,
+    ),
+    db_rules.drop("receipt_adds_up"),
+    // A receipt's only update is its void.
+    db_rules.on_update(
+      "void_puts_back_its_prices",
+      "receipt",
+      """
+        not exists (
+          select 1 from line_price
+          where line_price.receipt_id = new.id and line_price.price <> coalesce(
+            (select price from held_price where claim_id = line_price.claim_id),
+            (select unit_price from purchase where id = (
+              select purchase_id from meter
+              where serial = (select serial from claim where id = line_price.claim_id)))))
+        """,
+    ),
+    db_rules.on_insert(
+      "held_only_by_a_void",
+      "held_price",
+      """
+        exists (
+          select 1 from line_price
+          where claim_id = new.claim_id and price = new.price
+            and (select voided_at from receipt where id = line_price.receipt_id) is not null)
+        """,
+    ),
+    db_rules.on_update("held_price_is_final", "held_price", "false"),
     db_rules.on_update(
       "purchase_only_changes_price",
       "purchase",

@@ -276,14 +276,15 @@ test "a receipt adds up, and keeps its lines" {
     expect team.replace(2, "B1").status() == 201
 
     expect_refused(
-      "receipt_adds_up",
+      "amount_is_sum_of_lines",
       """
-        with added as (insert into receipt values (2, 'CN-2', now(), 40.01, 1, 1))
+        with added as (insert into receipt values (2, 'CN-2', now(), 40.01, 1, 1)),
+          priced as (insert into line_price values (2, 3, 40))
         insert into settlement values (3, 'credit', null, 'CN-2', now(), 1, 2)
         """,
     )
     expect_refused(
-      "receipt_adds_up",
+      "amount_is_sum_of_lines",
       """
         with added as (insert into receipt values (2, 'CN-2', now(), 0, 1, 1))
         insert into labor_payment values (3, 'CN-2', now(), 1, 2)
@@ -328,6 +329,37 @@ test "a receipt keeps what each of its meters was worth" {
     )
     expect_refused("line_price_is_final", "update line_price set price = 4")
     expect_refused("line_price_is_kept", "delete from line_price")
+  })
+}
+
+test "a void holds the price that its receipt took off, and nothing else holds one" {
+  with_team(team => {
+    _ = team.send_back("A0")
+    _ = team.receive(ReceiptBody { amount: 40, credits: ["A0"] })
+    expect helpers.set_price(1, 4).status() == 200
+
+    expect_refused("held_only_by_a_void", "insert into held_price values (1, 40)")
+    expect_refused(
+      "void_puts_back_its_prices",
+      """
+        with kept as (insert into voided_line values (1, 1, 'credit')), gone as (delete from settlement)
+        update receipt set voided_at = now(), voided_by = 1, void_reason = 'No'
+        """,
+    )
+
+    expect team.void(1).status() == 200
+    expect_refused("held_price_is_final", "update held_price set price = 400")
+    expect_refused(
+      "receipt_is_priced",
+      """
+        with added as (insert into receipt values (2, 'CN-2', now(), 4, 1, 1)),
+          priced as (insert into line_price values (2, 1, 4))
+        insert into settlement values (1, 'credit', null, 'CN-2', now(), 1, 2)
+        """,
+    )
+
+    expect helpers.set_price(1, 5).status() == 200
+    expect_refused("held_only_by_a_void", "insert into held_price values (1, 400)")
   })
 }
 
@@ -470,7 +502,6 @@ test "receipts from before prices were kept are given theirs, even if they're vo
     expect helpers.set_price(1, 40).status() == 200
     expect admin().get("/receipts/1").json_at("lines.0.amount") == "400.00"
     expect admin().get("/receipts/2").json_at("lines.0.amount") == "400.00"
-    expect helpers.set_price(1, 400).status() == 200
 
     voided = team.void(2)
     expect List.filled_by(3, n => voided.json_at("lines.{n}.amount")) == ["400.00", "0.00", "55.50"]

@@ -320,6 +320,7 @@ fn void_receipt(stores: Stores, edit tx: Tx, id: Int, voiding: Voiding) -> Recei
   if before.receipt.value.voided_at is not none { return before }
 
   settlements.reverse(stores, edit tx, id)
+  hold_prices(stores, edit tx, id)
   meters.remove_replacements(stores, edit tx, before.lines.filter_map(line => copy line.serial))
   kept = before.lines.map(line => VoidedLine {
     receipt_id: id,
@@ -337,4 +338,17 @@ fn void_receipt(stores: Stores, edit tx: Tx, id: Int, voiding: Voiding) -> Recei
     where id = {id} returning *
     """))
   ReceiptView { receipt: Flat(voided), lines: before.lines }
+}
+
+data HeldPrice is Row { claim_id: Int, price: Price }
+
+// Voiding puts back exactly what the receipt took off. So a meter whose price has been corrected
+// since is owed at the price that it had then.
+fn hold_prices(stores: Stores, edit tx: Tx, receipt_id: Int) {
+  held = tx.all<HeldPrice>("""
+    select claim_id, price from {access.line_prices()}
+    where receipt_id = {receipt_id}
+      and price <> (select worth from {claims.all()} as found where found.id = line_price.claim_id)
+    """)
+  _ = tx.insert_all(access.held_prices_for(stores), held)
 }

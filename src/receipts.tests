@@ -414,6 +414,63 @@ test "a receipt keeps its lines when their price is corrected, even if it's void
   })
 }
 
+// Receipt 1 takes 86.25 off the debt. Their price then goes from 40 to 4, and it's voided.
+fn void_after_a_correction(team: Team) {
+  confirm_three(team)
+  expect team.receive(mixed()).status() == 201 and total() == "52.50"
+  expect helpers.set_price(1, 4).status() == 200 and total() == "16.50"
+  expect team.void(1).status() == 200 and total() == "102.75"
+}
+
+test "voiding puts back what a receipt took off, even if its price has been corrected" {
+  with_team(team => {
+    void_after_a_correction(team)
+    for serial in ["A1", "A2"] {
+      expect team.latest(serial, "unit_price") == "4.00"
+      for field in ["held_price", "owed.meters_value"] {
+        expect team.latest(serial, field) == "40.00"
+      }
+    }
+
+    expect not admin().get("/claims/3").contains("held_price")
+
+    // A credit comes to what's owed, and so does voiding that.
+    again = ReceiptBody { amount: 44, credits: ["A1", "A3"] }
+    expect conflict(team.receive(ReceiptBody { ..again, amount: 8 })) == "wrong_amount"
+    expect team.receive(again).json_at("lines.0.amount") == "40.00" and total() == "58.75"
+    expect team.void(2).status() == 200 and total() == "102.75"
+
+    // A replacement's own failure is worth the purchase's price.
+    _ = team.replace(2, "B2")
+    _ = team.send_back("B2", "2027-02-20")
+    expect team.latest("B2", "unit_price") == "4.00"
+      and not admin().get("/claims/4").contains("held")
+  })
+}
+
+test "a held price lasts until its own purchase's price changes" {
+  with_team(team => {
+    void_after_a_correction(team)
+    other = helpers.buy("B", "2025-01-15", ["B0"]).int_at("id")
+    expect helpers.set_price(other, 5).status() == 200 and total() == "102.75"
+    expect helpers.set_price(1, 4).status() == 200 and total() == "102.75"
+
+    expect helpers.set_price(1, 5).status() == 200 and total() == "33.75"
+    expect team.void(1).status() == 200 and total() == "33.75"
+    expect not admin().get("/claims").contains("held_price")
+  })
+}
+
+test "no price is held if it's back to what the receipt took off" {
+  with_team(team => {
+    confirm_three(team)
+    _ = team.receive(mixed())
+    for price in [Money(4), 40] { _ = helpers.set_price(1, price) }
+    expect team.void(1).status() == 200 and total() == "138.75"
+    expect not admin().get("/claims").contains("held_price")
+  })
+}
+
 // ## Races and faults
 
 // Sends the second request as receipt 1 is voided. Returns both statuses.

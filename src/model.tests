@@ -49,7 +49,11 @@ data Claim {
   corrections: List<Correction> = [],
   remedy_receipt: Int? = none,
   labor_receipt: Int? = none,
+  worth_on_receipt: Money? = none,
+  held_price: Money? = none,
 }
+
+fn Claim.worth(self) -> Money { @held_price else @meter.price }
 
 data Line is Json {
   claim_id: Int,
@@ -77,6 +81,7 @@ data Model {
   claims: List<Claim> = [],
   boxes: Map<Text, Date> = Map(),  // the day that each was shipped
   receipts: List<Receipt> = [],
+  taken_off: Map<Int, Money> = Map(),  // how far each receipt lowered the server's own total
   names_made: Int = 0,
   reached: Set<Text> = Set(),
 }
@@ -190,6 +195,7 @@ table Action      | weight: F64 {
   pay_labor       | 2.0
   receive         | 8.0
   void            | 2.0
+  reprice         | 4.0
 }
 
 fn Model.act(edit self, action: Action) {
@@ -207,6 +213,7 @@ fn Model.act(edit self, action: Action) {
     :pay_labor => @pay_labor()
     :receive => @receive()
     :void => @void()
+    :reprice => @reprice()
   }
 
   @apply_thresholds()
@@ -236,6 +243,28 @@ fn Model.remove_purchase(edit self) {
   reasons = [(@claims.any(each => each.meter.purchase_id == id), "in_use")]
   if @was_done(:remove_purchase, admin().delete("/purchases/{id}"), reasons) {
     @meters.retain((_, meter) => meter.purchase_id != id)
+  }
+}
+
+// Mostly for a purchase that has been on a receipt, if there's one.
+fn Model.reprice(edit self) {
+  at = @pick_claim(each => each.worth_on_receipt is not none) else return
+  (id, before) = (@claims[at].meter.purchase_id, @claims[at].meter.price)
+  price = if @rng.below(8) == 0 { 0 } else { prices[@rng.below(prices.size)] }
+  _ = @was_done(:reprice, helpers.set_price(id, price), [])
+
+  for _, edit meter in @meters {
+    if meter.purchase_id == id { meter.price = price }
+  }
+
+  for edit entry in @claims {
+    if entry.meter.purchase_id != id { continue }
+    if entry.held_price is not none {
+      @reached.add(if price == before { "kept a held price" } else { "ended a held price" })
+    }
+
+    entry.meter.price = price
+    if price != before { entry.held_price = none }
   }
 }
 
@@ -571,12 +600,13 @@ fn Model.receive(edit self) {
   for edit line in lines {
     entry = @claims[@claim_for(line.failed) else continue]
     line.claim_id = entry.id
-    if line.kind == "credit" { line.amount = entry.meter.price }
+    if line.kind == "credit" { line.amount = entry.worth() }
     if line.kind == "labor" { line.amount = entry.meter.batch.labor }
   }
 
   sum = lines.sum(line => line.amount)
   amount = if @rng.below(10) == 0 { sum + 0.01 } else { sum }
+  total_before = total_owed()
   reply = @team.receive(ReceiptBody { ..sent, amount })
 
   replaced = sent.replacements.map(each => copy each.failed)
@@ -605,6 +635,7 @@ fn Model.receive(edit self) {
   }
 
   id = reply.int_at("id")
+  @taken_off[id] = total_before - total_owed()
   for line in lines { @apply_line(id, line, day) }
   lines.sort_by(line => (line.claim_id, line.kind == "labor"))
   @receipts.push(Receipt { id, reference: sent.reference, amount, lines })
@@ -621,6 +652,8 @@ fn Model.apply_line(edit self, receipt_id: Int, line: Line, day: Date) {
 
   entry.status = if line.kind == "credit" { "credited" } else { "replaced" }
   entry.remedy_receipt = receipt_id
+  entry.worth_on_receipt = entry.worth()
+  if entry.held_price is not none { @reached.add("received at a held price") }
   entry.replacement = line.serial
   if (line.serial, line.batch) is (some(serial), some(code)) {
     @meters[serial] = Meter { ..entry.meter, batch: batch_with(code), received_on: day }
@@ -649,10 +682,16 @@ fn Model.void(edit self) {
   }
 
   claimed = replacements.filter(serial => @claims.any(each => each.serial == serial))
+  total_before = total_owed()
   reply = @team.void(receipt.id, reason)
   if not @was_done(:void, reply, [(stands and not claimed.is_empty(), "in_use")]) {
     expect claimed.has(reply.text_at("field"))
     return
+  }
+
+  // This compares the server with itself, so it doesn't share a mistake in the model's prices.
+  if stands {
+    expect total_owed() - total_before == @taken_off.get(receipt.id)
   }
 
   if stands { @receipts[at].void_reason = reason } else { @reached.add("voided again") }
@@ -666,6 +705,11 @@ fn Model.void(edit self) {
 
     if entry.remedy_receipt == receipt.id {
       if not entry.corrections.is_empty() { @reached.add("voided a corrected claim's remedy") }
+      if entry.worth_on_receipt != entry.meter.price {
+        @reached.add("held a {entry.status} meter's price")
+        entry.held_price = entry.worth_on_receipt
+      }
+
       entry.status = "owed"
       entry.replacement = none
       entry.remedy_receipt = none
@@ -681,9 +725,11 @@ data Owed is Json { verdicts: Int, meters: Int, meters_value: Money, labor: Mone
 
 const nothing = Owed { verdicts: 0, meters: 0, meters_value: 0, labor: 0, total: 0 }
 
+fn total_owed() -> Money { json.decode<Owed>(admin().get("/owed").body).total }
+
 fn owed_for(claims: [Claim]) -> Owed {
   unsettled = claims.filter(each => each.status == "owed")
-  meters_value = unsettled.sum(each => each.meter.price)
+  meters_value = unsettled.sum(each => each.worth())
   labor = claims.filter(each => each.is_labor_owed).sum(each => each.meter.batch.labor)
   verdicts = claims.count(each => each.status == "at_factory")
   Owed { verdicts, meters: unsettled.size, meters_value, labor, total: meters_value + labor }
@@ -694,6 +740,8 @@ data ShownClaim is Json {
   serial: Text,
   batch: Text,
   covered_through: Date,
+  unit_price: Money,
+  held_price: Money?,
   box: Text?,
   status: Text,
   is_revived: Bool,
@@ -710,6 +758,8 @@ fn Claim.shown(self) -> ShownClaim {
     serial: @serial,
     batch: @meter.batch.code(),
     covered_through: @meter.covered_through,
+    unit_price: @meter.price,
+    held_price: @held_price,
     box: @box,
     status: @status,
     is_revived: @is_revived,
@@ -835,21 +885,27 @@ const to_reach: List<Str> = [
   "void in_use",
   "voided again",
   "voided a corrected claim's remedy",
+  "held a credited meter's price",
+  "held a replaced meter's price",
+  "received at a held price",
+  "kept a held price",
+  "ended a held price",
 ]
 
 test "the server agrees with a plain model" {
   set_time_limit(5m)
   var reached = Set<Text>()
-  for seed in 0..12 {
+  for seed in 0..16 {
     helpers.with_server(() => {
       add_batches()
       var model = Model { team: helpers.add_team(), rng: random.new(seed) }
 
       // Receipts settle claims quickly, which would keep the first six runs from the rarer cases.
-      weights = Action.all.map(action => if seed < 6 and action is :receive | :void {
-        0.0
-      } else {
-        action.weight
+      // Only the last four correct prices.
+      weights = Action.all.map(action => match action {
+        :receive | :void if seed < 6 => 0.0
+        :reprice if seed < 12 => 0.0
+        else => action.weight
       })
 
       for n in 1..=400 {

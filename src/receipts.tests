@@ -547,6 +547,47 @@ test "when a receipt and a larger size arrive at once, its batch is faulty just 
   })
 }
 
+test "when a receipt and a new price arrive at once, it's saved at the old one or refused" {
+  set_time_limit(5m)
+  with_team(team => {
+    confirm_three(team)
+    replies = simulate(only: [], () => {
+      tasks.map_index(2, n => if n == 0 { team.receive(mixed()) } else { helpers.set_price(1, 4) })
+    })
+
+    expect replies[1].status() == 200
+    if replies[0].status() == 201 {
+      expect admin().get("/receipts/1").body == replies[0].body and total() == "16.50"
+      expect team.void(1).status() == 200 and total() == "102.75"
+    } else {
+      expect conflict(replies[0]) == "wrong_amount" and total() == "30.75"
+    }
+  })
+}
+
+test "when a receipt is voided as its price is corrected, both its meters are held or neither" {
+  set_time_limit(5m)
+  with_team(team => {
+    confirm_three(team)
+    _ = team.receive(mixed())
+    _ = helpers.set_price(1, 4)
+    expect void_beside(team, () => helpers.set_price(1, 5)) == [200, 200]
+    expect total() is "103.75" | "33.75"
+  })
+}
+
+test "whatever fails, a new price is saved together with the end of its held prices" {
+  set_time_limit(5m)
+  with_team(team => {
+    void_after_a_correction(team)
+    reply = simulate(() => helpers.set_price(1, 5))
+
+    is_saved = team.latest("A1", "unit_price") == "5.00"
+    expect total() == if is_saved { "33.75" } else { "102.75" }
+    if reply.end is :status(200) { expect is_saved }
+  })
+}
+
 test "whatever fails, a receipt is saved whole or not at all, and so is voiding it" {
   set_time_limit(5m)
   is_voiding = each(false, true)

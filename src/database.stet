@@ -535,7 +535,8 @@ pub Migrations is db.Schema {
     ),
     db_rules.drop("replacement_inherits_warranty"),
     // What each meter was worth when a receipt credited or replaced it. Voiding leaves these here.
-    // An older build would show a receipt's lines at today's prices, so it mustn't start.
+    // An older build would show a receipt's lines at today's prices, so it mustn't start. Given an
+    // index on the receipt alone, Postgres could choose to read all of a new one for each line.
     db.step(
       "create_line_price",
       """
@@ -543,8 +544,8 @@ pub Migrations is db.Schema {
           receipt_id bigint not null references receipt,
           claim_id bigint not null references claim,
           price numeric(9, 2) not null,
-          primary key (claim_id, receipt_id));
-        create index line_price_by_receipt on line_price (receipt_id)
+          primary key (receipt_id, claim_id));
+        create index line_price_by_claim on line_price (claim_id)
         """,
     ).block_rollback(),
     db_rules.on_update("line_price_is_final", "line_price", "false"),

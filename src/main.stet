@@ -96,7 +96,7 @@ fn main() {
   var opened = db.open_from_settings(db.all_serializable())
 
   // A long write would lose to short ones on every try, so they wait while it runs alone. That only
-  // happens if it takes less than this, and the longest receipt takes 7 to 9 seconds.
+  // happens if it takes less than this, and the longest receipt takes 7 to 10 seconds.
   opened.max_write_pause = 15s
   opened.migrate<database.Migrations>()
 

@@ -294,6 +294,14 @@ def scene():
     voided = within_ten_seconds(f"/receipts/{saved['id']}/void", {"reason": "Wrong batch"})
     assert voided["lines"] == saved["lines"] and owed_by_batch()["G"] == 4_062_500
 
+    def correct_price(serial, price):
+        bought = must(ADMIN, "GET", f"/meters/{serial}")["purchase_id"]
+        while_busy(ADMIN, "PUT", f"/purchases/{bought}/price", {"unit_price": price})
+
+    for price in (40, 400):
+        correct_price(credited[0], price)
+        assert owed_by_batch()["G"] == METERS * price + 62_500
+
     # The longest there can be has 30,000 failed meters, and each new one is in a batch of its own.
     def record_and_void_the_longest_receipt():
         paid, replaced = add_faulty_batch("H"), add_faulty_batch("J")
@@ -306,10 +314,17 @@ def scene():
         before = owed_by_batch()
         saved = while_busy(stores, "POST", "/receipts", {**note, "labor": paid, "replacements": swaps})
         assert len(saved["lines"]) == 3 * METERS
+        for failed in (credited, replaced):
+            correct_price(failed[0], 40)
         assert timed(factory, "GET", f"/receipts/{saved['id']}") == saved
         assert owed_by_batch() == {**before, "G": 62_500, "H": 4_000_000, "J": 62_500}
         while_busy(stores, "POST", f"/receipts/{saved['id']}/void", {"reason": "é" * 2000})
         assert owed_by_batch() == before
+
+        # The void held 20,000 prices, which these end.
+        for failed in (credited, replaced):
+            correct_price(failed[0], 42)
+        assert owed_by_batch() == {**before, "G": 482_500, "J": 482_500}
 
     if IS_SLOW:
         record_and_void_the_longest_receipt()

@@ -68,7 +68,8 @@ pub fn add_up(lots: [Lot]) -> Debt {
 }
 
 // A verdict, or a batch's proving faulty, never lowers what a claim is worth. That takes something
-// that stores record as having arrived, or a corrected size that makes the batch sound.
+// that stores record as having arrived, a corrected size that makes the batch sound, or a lower
+// price.
 pub proof fn a_verdict_never_lowers_the_debt(
   before: Lot,
   verdict: Verdict?,
@@ -98,4 +99,20 @@ pub proof fn a_line_is_worth_what_it_settles(open: Lot, remedy: Remedy, settled:
   claim if open.facts.is_labor_owed() {
     add_up([open]).total.units == add_up([paid]).total.units + open.labor_cost.units
   }
+}
+
+// Another price, even 0, leaves the same verdicts, meters and labor owed. It only moves the total
+// by the difference on each meter that's owed, so a claim that's settled owes none.
+pub proof fn a_price_only_changes_what_meters_are_worth(
+  before: Lot,
+  unit_price: Price,
+  after: Lot,
+) {
+  require after == Lot { ..before, unit_price }
+  claim add_up([after]).verdicts == add_up([before]).verdicts
+  claim add_up([after]).meters == add_up([before]).meters
+  claim add_up([after]).labor == add_up([before]).labor
+  claim add_up([after]).total.units - add_up([before]).total.units
+    == add_up([before]).meters * (unit_price.units - before.unit_price.units)
+  claim if before.facts.remedy is not none { add_up([after]) == add_up([before]) }
 }

@@ -12,7 +12,7 @@ It needs Postgres 14 or later. This builds it, and serves http://127.0.0.1:8080 
     stet build
     kit/bin/with-database tmp/main
 
-In production, build it with `stet release`, and set `DATABASE_URL` and `ADMIN_TOKEN` (16 bytes or more). `HOST` and `PORT` say where it listens, and `HOSTS` lists the names that it answers to. It creates its own tables, and several copies may share them. Stop any copy that's from before the status `superseded` as you upgrade, since it can't read such a claim.
+In production, build it with `stet release`, and set `DATABASE_URL` and `ADMIN_TOKEN` (16 bytes or more). `HOST` and `PORT` say where it listens, and `HOSTS` lists the names that it answers to. It creates its own tables, and several copies may share them. As you upgrade, stop any copy that's from before prices could be corrected. It can't record a receipt's credits or replacements any more, would show their amounts at today's prices, and won't start again.
 
 ## A walk through
 
@@ -56,6 +56,7 @@ One receipt records its credit note for all of that, and is refused unless the a
 | admin | `POST /batches` | `code`, `contract_id`, `size` |
 | admin | `PUT /batches/:code/size` | `size` |
 | admin | `POST /purchases` | `batch`, `purchased_on`, `unit_price`, `serials` |
+| admin | `PUT /purchases/:id/price`, which corrects it | `unit_price` |
 | admin | `DELETE /batches/:code`, `DELETE /purchases/:id` | |
 | technician | `POST /claims` | `serial`, `failed_on`, `symptom` |
 | technician | `DELETE /claims/:id` | |
@@ -73,6 +74,7 @@ One receipt records its credit note for all of that, and is refused unless the a
 - A claim's `status` goes from `logged` to `at_factory`, and then to `rejected`, `expired` or `owed`. One that's owed ends as `replaced` or `credited`, unless its receipt is voided. An expired one is `superseded` if the factory confirms the meter's earlier failure, which was in warranty. `is_revived` marks one that's covered only because its batch is faulty.
 - A claim's `corrections` lists what its replacement was recorded as before, oldest first. Each has the old `serial` and `batch`, `corrected_by` and `corrected_at`. The list is empty if there have been none.
 - A receipt has `id`, `reference`, `received_on`, `amount`, `recorded_by` and `lines`, and once it's void, `voided_by`, `voided_at` and `void_reason`. Its lines are in order of claim, with the remedy before the labor. Each has `claim_id`, `failed`, `kind` (`credit`, `replacement` or `labor`) and `amount`. A replacement's amount is 0, and it has its `serial` and `batch` as last corrected. `GET /receipts` lists them oldest first without lines, and filters by `reference`.
+- A claim's `unit_price` is its purchase's, as last corrected. It also has a `held_price` if a void receipt put it back at an earlier price, and is then owed at that. NOTES.md says how long that lasts.
 - A claim shows the `remedy_receipt` and `labor_receipt` that it has, if they aren't void.
 - `/owed` counts the `verdicts` that are awaited and the `meters` to be replaced or credited, and adds their value to the `labor` for a `total`. `GET /claims?outstanding=true` lists the claims behind it. `/claims` also filters by `status`, `batch`, `box` and `serial`.
 - A list has up to 200 `items`. Pass its `next` as `?after=` for more.
@@ -88,9 +90,10 @@ One receipt records its credit note for all of that, and is refused unless the a
 - When its batch proves faulty, an expired claim becomes owed, and no other claim's status changes. Neither that nor a verdict lowers the money that's owed for a claim.
 - When its batch stops being faulty, a revived claim that has had no remedy expires again, no other claim's status changes, and no labor is owed.
 - Given their facts, a rejected failure can supersede another claim just when it was in warranty and the other has expired. A superseded claim is never revived.
-- A claim shows its whole price and its whole labor as owed just when each is, and their sum as its total. It's marked as revived just when it would have expired but for its faulty batch. The totals are the exact sums of what's owed for the claims that they're given.
+- A claim shows its whole price and its whole labor as owed just when each is, and their sum as its total. That's its held price, if it has one. It's marked as revived just when it would have expired but for its faulty batch. The totals are the exact sums of what's owed for the claims that they're given.
 - On every route, including a receipt's, the functions that save remedies and labor payments are only called for claims that were read in the same transaction and are owed one, and with a date from each one's shipping through today.
-- The check of a receipt's amount passes just when that's the sum of the prices and the labor that it's given. Given a claim's facts, its remedy takes just its price off the debt, and its labor payment just its labor, so taking either away puts back that much. That each line is matched to the right claim, and that voiding takes away the right ones, is only tested.
+- The check of a receipt's amount passes just when that's the sum of the prices and the labor that it's given. Given a claim's facts, its remedy takes just its price off the debt, and its labor payment just its labor, so taking either away puts back that much. That each line is matched to the right claim, and that voiding takes away the right ones and puts them back at the prices that they had, is only tested.
+- Given a claim's facts, another price leaves the same verdicts, meters and labor owed. It changes the total by just the difference on each meter that's owed, and not at all for one that has had its remedy. That correcting a price leaves those facts and the warranty alone is only tested.
 - The checks for a technician, stores and the factory each let in just that role.
 
 The proofs stop at SQL. They don't cover what a statement reads or writes, so they take a claim's facts, its prices and a batch's count as given. They don't say that a route passes the right dates and terms to the first two rules, which the database checks. Nor do they say which role a route asks for, or whose a token is.
@@ -98,18 +101,19 @@ The proofs stop at SQL. They don't cover what a statement reads or writes, so th
 **Checked by the database at each commit,** whichever route or program writes (src/database.stet):
 - A meter has one open or confirmed claim at most, apart from one that's superseded. It has one remedy and one labor payment at most, and only for a claim that has earned them.
 - A receipt's amount is the sum of its credits and labor, and it never gains a line. No two that aren't void share a reference. It's voided whole and once, with a reason, its lines are kept, and its replacements' meters are removed.
+- A receipt keeps what each meter that it credits or replaces was then worth, and those prices never change. It's only voided if each is then worth that again. A price is only held at what a void receipt took off for that claim.
 - A purchase's last covered day follows from its batch's contract, and a claim's `is_in_warranty` from that day and its `failed_on`. A replacement has the same purchase as the meter it replaces.
 - A batch's count is the number of its confirmed claims that aren't superseded. A batch that's past its threshold is marked faulty, and none is marked unless it's past it then. The mark keeps its date, and can't be removed while the batch has labor, or a remedy for a revived claim, that isn't void.
 - Only a confirmed failure from after the warranty is superseded, and that's never undone.
 - A shipped claim isn't deleted, and only leaves its box if it has no verdict and the box is deleted.
 - The only meter that can change is a replacement with no claims, in its serial number and batch, and with the old ones on record.
-- Apart from those, nothing changes or deletes a contract, a receipt, a remedy, a correction or a labor payment, or undoes a confirmation. Nothing changes a purchase, a box, a batch's contract or a failure's date.
+- Apart from those, nothing changes or deletes a contract, a receipt, a remedy, a correction or a labor payment, or undoes a confirmation. Nothing changes a purchase apart from its price, a box, a batch's contract or a failure's date.
 
 Each write to a claim is also checked as it runs, so that a technician can't pack one and stores can't judge one (src/access.stet).
 
 **Only tested:**
-- The SQL that gathers a claim's facts and prices, the filters, a batch's limit on its meters, that a corrected size removes its faulty mark, finding the claim that a confirmation supersedes, and the dates that a purchase, a failure and a box may have. The server is compared with a plain model that has three contracts, mixed boxes, corrected sizes and replacements, superseded claims, receipts that are refused, saved and voided, and undone mistakes.
+- The SQL that gathers a claim's facts and prices, the filters, a batch's limit on its meters, that a corrected size removes its faulty mark, that a new price ends its purchase's held prices, finding the claim that a confirmation supersedes, and the dates that a purchase, a failure and a box may have. The server is compared with a plain model that has three contracts, mixed boxes, corrected sizes, prices and replacements, superseded claims, receipts that are refused, saved and voided, and undone mistakes.
 - Which role may use each route, with none left out. A generated test also checks what each role can change, on the routes that it can find a working request for.
 - That only an admin can learn a new account's name or role. Records show the number of the account that made them, which gives away that one's role.
 - Callers who race, crashes in the middle of a request, generated requests, and 10,000 meters through two copies of the built program while every role is writing. A receipt for 10,000 credits and their labor is recorded and voided, in under 10 seconds each if nobody else is writing.
-- The gate doesn't run slow/. There, superseded.sh supersedes 10,000 claims at once, and receipts.sh records and voids a receipt of 30,000 lines while others write.
+- The gate doesn't run slow/. There, superseded.sh supersedes 10,000 claims at once, and receipts.sh records and voids a receipt of 30,000 lines while others write, with its prices corrected in between.

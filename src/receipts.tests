@@ -549,10 +549,18 @@ test "when a receipt and a larger size arrive at once, its batch is faulty just 
 
 test "when a receipt and a new price arrive at once, it's saved at the old one or refused" {
   set_time_limit(5m)
+
+  // A price takes fewer statements, so with no delay it always comes first.
+  delay = each(0ms, 100ms, 200ms, 400ms)
   with_team(team => {
     confirm_three(team)
     replies = simulate(only: [], () => {
-      tasks.map_index(2, n => if n == 0 { team.receive(mixed()) } else { helpers.set_price(1, 4) })
+      tasks.map_index(2, n => if n == 0 {
+        team.receive(mixed())
+      } else {
+        _ = tasks.sleep(delay)
+        helpers.set_price(1, 4)
+      })
     })
 
     expect replies[1].status() == 200

@@ -84,19 +84,22 @@ One receipt records its credit note for all of that, and is refused unless the a
 ## What's proved, and what's tested
 
 **Proved, for every input** (`stet prove --list-claims` lists the claims):
-- A warranty's last day is the contract's number of months after the purchase, and a failure is in warranty just when it's on or before that day.
+- A warranty's last day is the contract's number of months after the purchase. A failure is in warranty just when it's on or before that day.
 - A count of faults is past the threshold just when it's more than the contract's share of the batch.
-- Given a claim's facts, a replacement or credit is owed just when the fault is confirmed, the meter failed in warranty or its batch is faulty, and it has had neither. Labor is owed just when the fault is confirmed, its batch is faulty and the labor is unpaid. A superseded claim doesn't count as confirmed.
-- When its batch proves faulty, an expired claim becomes owed, and no other claim's status changes. Neither that nor a verdict lowers the money that's owed for a claim.
-- When its batch stops being faulty, a revived claim that has had no remedy expires again, no other claim's status changes, and no labor is owed.
-- Given their facts, a rejected failure can supersede another claim just when it was in warranty and the other has expired. A superseded claim is never revived.
-- A claim shows its whole price and its whole labor as owed just when each is, and their sum as its total. That's its held price, if it has one. It's marked as revived just when it would have expired but for its faulty batch. The totals are the exact sums of what's owed for the claims that they're given.
-- On every route, including a receipt's, the functions that save remedies and labor payments are only called for claims that were read in the same transaction and are owed one, and with a date from each one's shipping through today.
-- The check of a receipt's amount passes just when that's the sum of the prices and the labor that it's given. Given a claim's facts, its remedy takes just its price off the debt, and its labor payment just its labor, so taking either away puts back that much. That each line is matched to the right claim, and that voiding takes away the right ones and puts them back at the prices that they had, is only tested.
-- Given a claim's facts, another price leaves the same verdicts, meters and labor owed. It changes the total by just the difference on each meter that's owed, and not at all for one that has had its remedy. That correcting a price leaves those facts and the warranty alone is only tested.
-- The checks for a technician, stores and the factory each let in just that role.
+- A replacement or credit is owed just when the fault is confirmed, the meter failed in warranty or its batch is faulty, and it has had neither. Labor is owed just when the fault is confirmed, its batch is faulty and the labor is unpaid. A superseded claim is owed nothing, and is never revived.
+- When its batch proves faulty, an expired claim becomes owed, no other claim's status changes, and no claim is owed less.
+- When its batch stops being faulty, a revived claim that hasn't been replaced or credited expires again. No other claim's status changes, and no labor is owed.
+- A verdict never lowers the money that's owed for a claim. The proof assumes that a confirmation is never taken back, which the database checks, and that only an expired claim is superseded.
+- A rejected failure may supersede another claim just when it was in warranty and the other has expired. That the route for verdicts keeps to this is only tested.
+- A claim shows its meter and its labor as owed in full or not at all, and their sum as its total. The meter is owed at its `held_price` if it has one, and otherwise at its `unit_price`. The claim is marked as revived just when it would have expired but for its faulty batch.
+- A total is the exact sum of what's owed for the claims in it. That `/owed` counts each claim once, and under the right batch, is only tested.
+- No route records a replacement, a credit or labor unless it has just read that the claim is owed it, in the same transaction. Its date is from the day that the meter was shipped through today. It's the database that makes sure that one receipt can't settle a meter twice.
+- The check of a receipt's amount passes just when that's the sum of its credits and labor. It's the database that makes sure that every saved receipt adds up.
+- A replacement or credit takes just its meter's price off the debt, and a labor payment just its labor. That each line of a receipt is matched to the right claim, and that a void puts back what the receipt took off, is only tested.
+- At another price, the same verdicts, meters and labor are owed. The total moves by just the difference on each meter that's owed, and not at all for one that has been replaced or credited. That a corrected price reaches the right claims, and changes nothing else about them, is only tested. A void can bring an earlier price back, as NOTES.md explains.
+- The checks for a technician, stores and the factory each let in just that role. The check for an admin is only tested, and so is the rule that only an admin can correct a price.
 
-The proofs stop at SQL. They don't cover what a statement reads or writes, so they take a claim's facts, its prices and a batch's count as given. They don't say that a route passes the right dates and terms to the first two rules, which the database checks. Nor do they say which role a route asks for, or whose a token is.
+The proofs stop at SQL, so they don't cover what's read or saved. They take as given a claim's verdict, dates and prices, what has arrived for it, and its batch's count and faulty mark. The database checks that the first two rules are given the right dates and terms. Which role a route asks for, and whose a token is, are only tested.
 
 **Checked by the database at each commit,** whichever route or program writes (src/database.stet):
 - A meter has one open or confirmed claim at most, apart from one that's superseded. It has one remedy and one labor payment at most, and only for a claim that has earned them.
@@ -115,5 +118,5 @@ Each write to a claim is also checked as it runs, so that a technician can't pac
 - The SQL that gathers a claim's facts and prices, the filters, a batch's limit on its meters, that a corrected size removes its faulty mark, that a new price ends its purchase's held prices, finding the claim that a confirmation supersedes, and the dates that a purchase, a failure and a box may have. The server is compared with a plain model that has three contracts, mixed boxes, corrected sizes, prices and replacements, superseded claims, receipts that are refused, saved and voided, and undone mistakes.
 - Which role may use each route, with none left out. A generated test also checks what each role can change, on the routes that it can find a working request for.
 - That only an admin can learn a new account's name or role. Records show the number of the account that made them, which gives away that one's role.
-- Callers who race, crashes in the middle of a request, generated requests, and 10,000 meters through two copies of the built program while every role is writing. A receipt for 10,000 credits and their labor is recorded and voided, in under 10 seconds each if nobody else is writing.
+- Callers who race, crashes in the middle of a request, generated requests, and 10,000 meters through two copies of the built program while every role is writing. A receipt for 10,000 credits and their labor is recorded and voided, in under 10 seconds each if nobody else is writing. That's on a new database, and the void can take longer after many small ones (REVIEWS.md).
 - The gate doesn't run slow/. There, superseded.sh supersedes 10,000 claims at once, and receipts.sh records and voids a receipt of 30,000 lines while others write, with its prices corrected in between.

@@ -332,6 +332,37 @@ fn claim_at_the_new_price(team: Team) {
   expect team.receive(note).status() == 201 and owed_by("H") == "177.00"
 }
 
+// Logs each meter's failure on that day, and has the factory confirm them all.
+fn confirm_all(team: Team, box: Str, serials: [Str], failed_on: Str = "2024-06-01") {
+  for serial in serials { expect team.log(serial, failed_on).status() == 201 }
+  expect team.ship(box, serials, "2025-04-01").status() == 201
+  expect team.judge(box, serials, :confirmed).status() == 200
+}
+
+fn void_after_a_new_price(team: Team) {
+  expect helpers.add_batch("L", size: 100).status() == 201
+  id = helpers.buy("L", "2023-01-15", ["L1", "L2", "L3"], price: 400).int_at("id")
+  confirm_all(team, "XL", ["L1", "L2", "L3"])
+
+  replacements = [swap_for("L1", "L8", "L"), swap_for("L2", "L9", "L")]
+  delivery =
+    team.receive(ReceiptBody { reference: "DN-20", received_on: arrived, amount: 0, replacements })
+  expect set_price(id, 40).status() == 200 and team.void(delivery.int_at("id")).status() == 200
+  expect owed_by("L") == "120.00" and not admin().get("/claims").contains("held_price")
+
+  note = team.receive(ReceiptBody {
+    reference: "CN-20",
+    received_on: arrived,
+    amount: 120,
+    credits: ["L1", "L2", "L3"],
+  })
+
+  expect note.status() == 201 and set_price(id, 42).status() == 200
+  voided = team.void(note.int_at("id"))
+  expect voided.json_at("amount") == "120.00" and owed_by("L") == "126.00"
+  expect List.filled_by(3, n => voided.json_at("lines.{n}.amount")) == ["40.00", "40.00", "40.00"]
+}
+
 test "mistakes are put right, and the factory is asked for just what it owes" {
   helpers.with_server(() => {
     terms = `{"name":"Main","warranty_months":24,"threshold_percent":5,"labor_cost":6.25}`
@@ -356,5 +387,7 @@ test "mistakes are put right, and the factory is asked for just what it owes" {
     correct_a_price(team, purchase_id)
     correct_it_again(team, purchase_id)
     claim_at_the_new_price(team)
+
+    void_after_a_new_price(team)
   })
 }

@@ -124,14 +124,7 @@ pub fn Claim.view(self) -> ClaimView {
   claim result.status == @facts.status()
   claim result.owed.verdicts == if result.status == :at_factory { 1 } else { 0 }
   claim result.owed.meters == if result.status == :owed { 1 } else { 0 }
-  claim if @details.held_price is none {
-    result.owed.meters_value.units == result.owed.meters * @details.unit_price.units
-  }
-
-  claim if @details.held_price is some(held) {
-    result.owed.meters_value.units == result.owed.meters * held.units
-  }
-
+  claim result.owed.meters_value.units == result.owed.meters * @details.unit_price.units
   claim result.owed.labor.units
     == if @facts.is_labor_owed() { @details.labor_cost.units } else { 0 }
   claim result.owed.total == result.owed.meters_value + result.owed.labor

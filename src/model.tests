@@ -50,10 +50,7 @@ data Claim {
   remedy_receipt: Int? = none,
   labor_receipt: Int? = none,
   worth_on_receipt: Money? = none,
-  held_price: Money? = none,
 }
-
-fn Claim.worth(self) -> Money { @held_price else @meter.price }
 
 data Line is Json {
   claim_id: Int,
@@ -81,7 +78,7 @@ data Model {
   claims: List<Claim> = [],
   boxes: Map<Text, Date> = Map(),  // the day that each was shipped
   receipts: List<Receipt> = [],
-  taken_off: Map<Int, Money> = Map(),  // how far each receipt lowered the server's own total
+  taken_off: Map<Int, Owed> = Map(),  // how far each receipt lowered the server's own figures
   names_made: Int = 0,
   reached: Set<Text> = Set(),
 }
@@ -249,7 +246,7 @@ fn Model.remove_purchase(edit self) {
 // Mostly for a purchase that has been on a receipt, if there's one.
 fn Model.reprice(edit self) {
   at = @pick_claim(each => each.worth_on_receipt is not none) else return
-  (id, before) = (@claims[at].meter.purchase_id, @claims[at].meter.price)
+  id = @claims[at].meter.purchase_id
   price = if @rng.below(8) == 0 { 0 } else { prices[@rng.below(prices.size)] }
   _ = @was_done(:reprice, helpers.set_price(id, price), [])
 
@@ -258,13 +255,7 @@ fn Model.reprice(edit self) {
   }
 
   for edit entry in @claims {
-    if entry.meter.purchase_id != id { continue }
-    if entry.held_price is not none {
-      @reached.add(if price == before { "kept a held price" } else { "ended a held price" })
-    }
-
-    entry.meter.price = price
-    if price != before { entry.held_price = none }
+    if entry.meter.purchase_id == id { entry.meter.price = price }
   }
 }
 
@@ -600,13 +591,13 @@ fn Model.receive(edit self) {
   for edit line in lines {
     entry = @claims[@claim_for(line.failed) else continue]
     line.claim_id = entry.id
-    if line.kind == "credit" { line.amount = entry.worth() }
+    if line.kind == "credit" { line.amount = entry.meter.price }
     if line.kind == "labor" { line.amount = entry.meter.batch.labor }
   }
 
   sum = lines.sum(line => line.amount)
   amount = if @rng.below(10) == 0 { sum + 0.01 } else { sum }
-  total_before = total_owed()
+  before = shown_as_owed()
   reply = @team.receive(ReceiptBody { ..sent, amount })
 
   replaced = sent.replacements.map(each => copy each.failed)
@@ -635,7 +626,7 @@ fn Model.receive(edit self) {
   }
 
   id = reply.int_at("id")
-  @taken_off[id] = total_before - total_owed()
+  @taken_off[id] = before.minus(shown_as_owed())
   for line in lines { @apply_line(id, line, day) }
   lines.sort_by(line => (line.claim_id, line.kind == "labor"))
   @receipts.push(Receipt { id, reference: sent.reference, amount, lines })
@@ -652,8 +643,11 @@ fn Model.apply_line(edit self, receipt_id: Int, line: Line, day: Date) {
 
   entry.status = if line.kind == "credit" { "credited" } else { "replaced" }
   entry.remedy_receipt = receipt_id
-  entry.worth_on_receipt = entry.worth()
-  if entry.held_price is not none { @reached.add("received at a held price") }
+  if entry.worth_on_receipt is some(earlier) and earlier != entry.meter.price {
+    @reached.add("received again at another price")
+  }
+
+  entry.worth_on_receipt = entry.meter.price
   entry.replacement = line.serial
   if (line.serial, line.batch) is (some(serial), some(code)) {
     @meters[serial] = Meter { ..entry.meter, batch: batch_with(code), received_on: day }
@@ -682,7 +676,7 @@ fn Model.void(edit self) {
   }
 
   claimed = replacements.filter(serial => @claims.any(each => each.serial == serial))
-  total_before = total_owed()
+  before = shown_as_owed()
   reply = @team.void(receipt.id, reason)
   if not @was_done(:void, reply, [(stands and not claimed.is_empty(), "in_use")]) {
     expect claimed.has(reply.text_at("field"))
@@ -691,7 +685,13 @@ fn Model.void(edit self) {
 
   // This compares the server with itself, so it doesn't share a mistake in the model's prices.
   if stands {
-    expect total_owed() - total_before == @taken_off.get(receipt.id)
+    put_back = shown_as_owed().minus(before)
+    taken_off = @taken_off.get(receipt.id) else panic("each receipt was measured")
+    expect put_back.meters == taken_off.meters and put_back.labor == taken_off.labor
+    settled = @claims.filter(each => each.remedy_receipt == receipt.id)
+    if settled.all(each => each.worth_on_receipt == each.meter.price) {
+      expect put_back == taken_off
+    }
   }
 
   if stands { @receipts[at].void_reason = reason } else { @reached.add("voided again") }
@@ -706,8 +706,7 @@ fn Model.void(edit self) {
     if entry.remedy_receipt == receipt.id {
       if not entry.corrections.is_empty() { @reached.add("voided a corrected claim's remedy") }
       if entry.worth_on_receipt != entry.meter.price {
-        @reached.add("held a {entry.status} meter's price")
-        entry.held_price = entry.worth_on_receipt
+        @reached.add("put a {entry.status} meter back at another price")
       }
 
       entry.status = "owed"
@@ -725,11 +724,21 @@ data Owed is Json { verdicts: Int, meters: Int, meters_value: Money, labor: Mone
 
 const nothing = Owed { verdicts: 0, meters: 0, meters_value: 0, labor: 0, total: 0 }
 
-fn total_owed() -> Money { json.decode<Owed>(admin().get("/owed").body).total }
+fn Owed.minus(self, other: Owed) -> Owed {
+  Owed {
+    verdicts: @verdicts - other.verdicts,
+    meters: @meters - other.meters,
+    meters_value: @meters_value - other.meters_value,
+    labor: @labor - other.labor,
+    total: @total - other.total,
+  }
+}
+
+fn shown_as_owed() -> Owed { json.decode<Owed>(admin().get("/owed").body) }
 
 fn owed_for(claims: [Claim]) -> Owed {
   unsettled = claims.filter(each => each.status == "owed")
-  meters_value = unsettled.sum(each => each.worth())
+  meters_value = unsettled.sum(each => each.meter.price)
   labor = claims.filter(each => each.is_labor_owed).sum(each => each.meter.batch.labor)
   verdicts = claims.count(each => each.status == "at_factory")
   Owed { verdicts, meters: unsettled.size, meters_value, labor, total: meters_value + labor }
@@ -741,7 +750,6 @@ data ShownClaim is Json {
   batch: Text,
   covered_through: Date,
   unit_price: Money,
-  held_price: Money?,
   box: Text?,
   status: Text,
   is_revived: Bool,
@@ -759,7 +767,6 @@ fn Claim.shown(self) -> ShownClaim {
     batch: @meter.batch.code(),
     covered_through: @meter.covered_through,
     unit_price: @meter.price,
-    held_price: @held_price,
     box: @box,
     status: @status,
     is_revived: @is_revived,
@@ -885,11 +892,9 @@ const to_reach: List<Str> = [
   "void in_use",
   "voided again",
   "voided a corrected claim's remedy",
-  "held a credited meter's price",
-  "held a replaced meter's price",
-  "received at a held price",
-  "kept a held price",
-  "ended a held price",
+  "put a credited meter back at another price",
+  "put a replaced meter back at another price",
+  "received again at another price",
 ]
 
 test "the server agrees with a plain model" {

@@ -1,7 +1,7 @@
 # Notes
 
 ## Open questions for the owner
-- **If a price is corrected and an earlier receipt is then voided, which price is owed?** Say a receipt credited or replaced a meter at 400.00, and its price is now 40.00. Rule 9 says that voiding puts back 400.00, but the ticket for correcting prices says that a meter that's owed is worth 40.00. That ticket doesn't name rule 9, so the rule stands, and 400.00 is owed. To get 40.00, void the receipt before correcting the price, or afterward set another price and then 40.00 again. If you'd rather have 40.00 at once, rule 9 has to change.
+None.
 
 ## Rules that must always hold
 1. Void receipts aside, a failed meter has one replacement or one credit, and labor once at most, even when requests come at the same moment. It counts once toward its batch, however many of its failures the factory confirms.
@@ -12,9 +12,10 @@
 6. What the factory owes stays on the list until stores record that it has arrived, or a corrected size shows that its batch isn't faulty. If its receipt is voided, it's owed again.
 7. Only technicians log failures, only the factory gives verdicts, and only stores record what was sent and received, or void a receipt.
 8. A batch stays faulty while anything that only a faulty batch earns is recorded and not void, even if that and a new size come at the same moment.
-9. A receipt's amount is the sum of its lines, and voiding it puts back on `/owed` exactly what it took off.
+9. A receipt's amount is the sum of its lines, and voiding it puts back on `/owed` the same meters and labor, at today's prices.
 10. Only an admin can correct a price.
 11. Correcting a price changes no claim's status, no warranty and no labor.
+12. Whatever was corrected or voided, and in whichever order, a meter that's owed is worth its purchase's price, as last corrected.
 
 ## Other rules
 - There's one factory and one currency. Every factory account sees, and may judge, every box.
@@ -31,7 +32,6 @@
 - A credit is the whole price of the original purchase, as last corrected, even for a replacement that failed. Credits and labor can't be recorded in part.
 - An admin can correct a purchase's price, up or down, any number of times. The claims for its meters and their replacements all show the new one, and those that are owed are worth it. At a price of 0 they're still owed. No difference is owed for a meter that has been replaced or credited. Sending the price that it already has changes nothing.
 - A receipt's lines keep their amounts when a price is corrected, whether or not it's void.
-- Voiding a receipt puts each meter back at what it was worth when the receipt credited or replaced it. If that's no longer its purchase's price, it's the claim's `held_price`, and is what's owed and what a credit comes to. That lasts until the purchase's price next changes.
 - A failure after the warranty is logged and shipped like any other. It shows as `expired` once the factory confirms it.
 - A faulty batch doesn't revive a rejected or a superseded claim.
 - A meter can be logged again only if all of its claims were rejected, and for a failure on or after the day it was last shipped.

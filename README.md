@@ -12,7 +12,7 @@ It needs Postgres 14 or later. This builds it, and serves http://127.0.0.1:8080 
     stet build
     kit/bin/with-database tmp/main
 
-In production, build it with `stet release`, and set `DATABASE_URL` and `ADMIN_TOKEN` (16 bytes or more). `HOST` and `PORT` say where it listens, and `HOSTS` lists the names that it answers to. It creates its own tables, and several copies may share them. As you upgrade, stop any copy that's from before prices could be corrected. It can't record a receipt's credits or replacements any more, would show their amounts at today's prices, and won't start again.
+In production, build it with `stet release`, and set `DATABASE_URL` and `ADMIN_TOKEN` (16 bytes or more). `HOST` and `PORT` say where it listens, and `HOSTS` lists the names that it answers to. It creates its own tables, and several copies may share them. As you upgrade, stop any copy that's from before `held_price` was removed. It can't void a receipt whose price has been corrected, and won't start again.
 
 ## A walk through
 
@@ -74,7 +74,7 @@ One receipt records its credit note for all of that, and is refused unless the a
 - A claim's `status` goes from `logged` to `at_factory`, and then to `rejected`, `expired` or `owed`. One that's owed ends as `replaced` or `credited`, unless its receipt is voided. An expired one is `superseded` if the factory confirms the meter's earlier failure, which was in warranty. `is_revived` marks one that's covered only because its batch is faulty.
 - A claim's `corrections` lists what its replacement was recorded as before, oldest first. Each has the old `serial` and `batch`, `corrected_by` and `corrected_at`. The list is empty if there have been none.
 - A receipt has `id`, `reference`, `received_on`, `amount`, `recorded_by` and `lines`, and once it's void, `voided_by`, `voided_at` and `void_reason`. Its lines are in order of claim, with the remedy before the labor. Each has `claim_id`, `failed`, `kind` (`credit`, `replacement` or `labor`) and `amount`. A replacement's amount is 0, and it has its `serial` and `batch` as last corrected. `GET /receipts` lists them oldest first without lines, and filters by `reference`.
-- A claim's `unit_price` is its purchase's, as last corrected. It also has a `held_price` if a void receipt put it back at an earlier price, and is then owed at that. NOTES.md says how long that lasts.
+- A claim's `unit_price` is its purchase's, as last corrected.
 - A claim shows the `remedy_receipt` and `labor_receipt` that it has, if they aren't void.
 - `/owed` counts the `verdicts` that are awaited and the `meters` to be replaced or credited, and adds their value to the `labor` for a `total`. `GET /claims?outstanding=true` lists the claims behind it. `/claims` also filters by `status`, `batch`, `box` and `serial`.
 - A list has up to 200 `items`. Pass its `next` as `?after=` for more.
@@ -91,12 +91,12 @@ One receipt records its credit note for all of that, and is refused unless the a
 - When its batch stops being faulty, a revived claim that hasn't been replaced or credited expires again. No other claim's status changes, and no labor is owed.
 - A verdict never lowers the money that's owed for a claim. The proof assumes that a confirmation is never taken back, which the database checks, and that only an expired claim is superseded.
 - A rejected failure may supersede another claim just when it was in warranty and the other has expired. That the route for verdicts keeps to this is only tested.
-- A claim shows its meter and its labor as owed in full or not at all, and their sum as its total. The meter is owed at its `held_price` if it has one, and otherwise at its `unit_price`. The claim is marked as revived just when it would have expired but for its faulty batch.
+- A claim shows its meter and its labor as owed in full or not at all, and their sum as its total. The meter is owed at its `unit_price`. The claim is marked as revived just when it would have expired but for its faulty batch.
 - A total is the exact sum of what's owed for the claims in it. That `/owed` counts each claim once, and under the right batch, is only tested.
 - No route records a replacement, a credit or labor unless it has just read that the claim is owed it, in the same transaction. Its date is from the day that the meter was shipped through today. It's the database that makes sure that one receipt can't settle a meter twice.
 - The check of a receipt's amount passes just when that's the sum of its credits and labor. It's the database that makes sure that every saved receipt adds up.
-- A replacement or credit takes just its meter's price off the debt, and a labor payment just its labor. That each line of a receipt is matched to the right claim, and that a void puts back what the receipt took off, is only tested.
-- At another price, the same verdicts, meters and labor are owed. The total moves by just the difference on each meter that's owed, and not at all for one that has been replaced or credited. That a corrected price reaches the right claims, and changes nothing else about them, is only tested. A void can bring an earlier price back, as NOTES.md explains.
+- A replacement or credit takes just its meter's price off the debt, and a labor payment just its labor. That each line of a receipt is matched to the right claim, and that a void puts back the same meters and labor, is only tested.
+- At another price, the same verdicts, meters and labor are owed. The total moves by just the difference on each meter that's owed, and not at all for one that has been replaced or credited. That a corrected price reaches the right claims, and changes nothing else about them, is only tested.
 - The checks for a technician, stores and the factory each let in just that role. The check for an admin is only tested, and so is the rule that only an admin can correct a price.
 
 The proofs stop at SQL, so they don't cover what's read or saved. They take as given a claim's verdict, dates and prices, what has arrived for it, and its batch's count and faulty mark. The database checks that the first two rules are given the right dates and terms. Which role a route asks for, and whose a token is, are only tested.
@@ -104,7 +104,7 @@ The proofs stop at SQL, so they don't cover what's read or saved. They take as g
 **Checked by the database at each commit,** whichever route or program writes (src/database.stet):
 - A meter has one open or confirmed claim at most, apart from one that's superseded. It has one remedy and one labor payment at most, and only for a claim that has earned them.
 - A receipt's amount is the sum of its credits and labor, and it never gains a line. No two that aren't void share a reference. It's voided whole and once, with a reason, its lines are kept, and its replacements' meters are removed.
-- A receipt keeps what each meter that it credits or replaces was then worth, and those prices never change. It's only voided if each is then worth that again. A price is only held at what a void receipt took off for that claim.
+- A receipt keeps what each of its credits came to, which was its purchase's price then, and those amounts never change.
 - A purchase's last covered day follows from its batch's contract, and a claim's `is_in_warranty` from that day and its `failed_on`. A replacement has the same purchase as the meter it replaces.
 - A batch's count is the number of its confirmed claims that aren't superseded. A batch that's past its threshold is marked faulty, and none is marked unless it's past it then. The mark keeps its date, and can't be removed while the batch has labor, or a remedy for a revived claim, that isn't void.
 - Only a confirmed failure from after the warranty is superseded, and that's never undone.
@@ -115,7 +115,7 @@ The proofs stop at SQL, so they don't cover what's read or saved. They take as g
 Each write to a claim is also checked as it runs, so that a technician can't pack one and stores can't judge one (src/access.stet).
 
 **Only tested:**
-- The SQL that gathers a claim's facts and prices, the filters, a batch's limit on its meters, that a corrected size removes its faulty mark, that a new price ends its purchase's held prices, finding the claim that a confirmation supersedes, and the dates that a purchase, a failure and a box may have. The server is compared with a plain model that has three contracts, mixed boxes, corrected sizes, prices and replacements, superseded claims, receipts that are refused, saved and voided, and undone mistakes.
+- The SQL that gathers a claim's facts and prices, the filters, a batch's limit on its meters, that a corrected size removes its faulty mark, finding the claim that a confirmation supersedes, and the dates that a purchase, a failure and a box may have. The server is compared with a plain model that has three contracts, mixed boxes, corrected sizes, prices and replacements, superseded claims, receipts that are refused, saved and voided, and undone mistakes.
 - Which role may use each route, with none left out. A generated test also checks what each role can change, on the routes that it can find a working request for.
 - That only an admin can learn a new account's name or role. Records show the number of the account that made them, which gives away that one's role.
 - Callers who race, crashes in the middle of a request, generated requests, and 10,000 meters through two copies of the built program while every role is writing. A receipt for 10,000 credits and their labor is recorded and voided, in under 10 seconds each if nobody else is writing. That's on a new database, and the void can take longer after many small ones (REVIEWS.md).

@@ -208,10 +208,3 @@ LinePrices is tables.Shared { name = "line_price" }
 
 pub fn line_prices() -> Rows<LinePrices> { LinePrices.rows().read_only() }
 pub fn line_prices_for(_: Stores) -> Writable<LinePrices, Everyone> { LinePrices.rows() }
-
-pub type HeldPrices {}
-HeldPrices is tables.Shared { name = "held_price" }
-
-pub fn held_prices() -> Rows<HeldPrices> { HeldPrices.rows().read_only() }
-pub fn held_prices_for(_: Stores) -> Writable<HeldPrices, Everyone> { HeldPrices.rows() }
-pub fn held_prices_to_end(_: Admin) -> Writable<HeldPrices, Everyone> { HeldPrices.rows() }

@@ -27,9 +27,8 @@ pub data Details is Json, Row {
   batch: Text,
   failed_on: Date,
   covered_through: Date,
-  unit_price: Price,   // of the original purchase, as last corrected
-  held_price: Price?,  // what a void receipt put the meter back at, if that's another price
-  labor_cost: Price,   // in its batch's contract, and only owed if the batch is faulty
+  unit_price: Price,  // of the original purchase, as last corrected
+  labor_cost: Price,  // in its batch's contract, and only owed if the batch is faulty
   symptom: Text,
   logged_by: Int,
   logged_at: Moment,
@@ -52,14 +51,12 @@ pub data Details is Json, Row {
 // A correction is never deleted, and nor is its claim.
 pub Details is row_ids.Searchable { skip corrections }
 
-// `worth` is what the meter is owed at, and so what a credit for it comes to.
-pub data Claim is Row { details: Details, facts: Facts, purchase_id: Int, worth: Price }
+pub data Claim is Row { details: Details, facts: Facts, purchase_id: Int }
 
 pub fn all() -> sql.Rows<Claim> {
   """
     select claim.*, batch.code as batch,
       meter.purchase_id, purchase.covered_through, purchase.unit_price,
-      held_price.price as held_price, coalesce(held_price.price, purchase.unit_price) as worth,
       box.label as box, box.shipped_on, box.id is not null as is_shipped,
       batch.faulty_since is not null as is_batch_faulty,
       settlement.remedy, settlement.replacement_serial, settlement.credit_reference,
@@ -75,7 +72,6 @@ pub fn all() -> sql.Rows<Claim> {
     join {access.batches()} on batch.id = claim.batch_id
     join {access.contracts()} on contract.id = batch.contract_id
     join {access.purchases()} on purchase.id = meter.purchase_id
-    left join {access.held_prices()} on held_price.claim_id = claim.id
     left join {access.boxes()} on box.id = claim.box_id
     left join {access.settlements()} on settlement.claim_id = claim.id
     left join {access.labor_payments()} on labor_payment.claim_id = claim.id
@@ -91,7 +87,7 @@ pub data Standing is Row {
   id: Int,
   serial: Text,
   purchase_id: Int,
-  unit_price: Price,  // its held price, if it has one
+  unit_price: Price,
   labor_cost: Price,
   shipped_on: Date?,
   labor_paid_on: Date?,
@@ -100,7 +96,7 @@ pub data Standing is Row {
 
 pub fn standings(edit tx: Tx, wanted: sql.Where<Claim>) -> List<Standing> {
   tx.all<Standing>("""
-    select id, serial, purchase_id, worth as unit_price, labor_cost, shipped_on, labor_paid_on,
+    select id, serial, purchase_id, unit_price, labor_cost, shipped_on, labor_paid_on,
       is_shipped, verdict, is_in_warranty, is_batch_faulty, remedy, is_labor_paid
     from {all().where(wanted)} as found
     """)
@@ -132,7 +128,7 @@ pub fn Claim.view(self) -> ClaimView {
 
   lot = Lot {
     facts: @facts,
-    unit_price: @details.held_price else @details.unit_price,
+    unit_price: @details.unit_price,
     labor_cost: @details.labor_cost,
     claims: 1,
   }

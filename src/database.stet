@@ -645,5 +645,28 @@ pub Migrations is db.Schema {
         """,
     ),
     db_rules.drop("purchase_is_fixed"),
+    // A meter that's owed has no price but its purchase's. So a receipt only keeps its credits'
+    // prices, and only to show its lines.
+    db_rules.on_insert(
+      "credits_are_priced",
+      "receipt",
+      """
+        not exists (
+          select 1 from settlement
+          where settlement.receipt_id = new.id and settlement.remedy = 'credit'
+            and (select price from line_price
+              where claim_id = settlement.claim_id and receipt_id = new.id)
+            is distinct from (select unit_price from purchase where id = (
+              select purchase_id from meter
+              where serial = (select serial from claim where id = settlement.claim_id))))
+        """,
+    ),
+    db_rules.drop("receipt_is_priced"),
+    db_rules.drop("void_puts_back_its_prices"),
+    db_rules.drop("held_only_by_a_void"),
+    db_rules.drop("held_price_is_final"),
+    // The release before reads this table as it serves during an upgrade, so it's only emptied.
+    db_rules.on_insert("no_price_is_held", "held_price", "false"),
+    db.step("end_held_prices", "delete from held_price").block_rollback(),
   ]
 }

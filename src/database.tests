@@ -307,59 +307,31 @@ test "a receipt adds up, and keeps its lines" {
   })
 }
 
-test "a receipt keeps what each of its meters was worth" {
+test "a receipt keeps what each of its credits came to, which was its purchase's price" {
   with_team(team => {
     for n in 0..2 { _ = team.send_back("A{n}") }
     expect team.receive(ReceiptBody { amount: 40, credits: ["A0"] }).status() == 201
 
     expect_refused(
-      "receipt_is_priced",
+      "credits_are_priced",
       """
         with added as (insert into receipt values (2, 'CN-2', now(), 0, 1, 1))
-        insert into settlement values (2, 'replacement', 'A9', null, now(), 1, 2)
-        """,
-    )
-    expect_refused(
-      "receipt_is_priced",
-      """
-        with added as (insert into receipt values (2, 'CN-2', now(), 0, 1, 1)),
-          priced as (insert into line_price values (2, 2, 40.01))
-        insert into settlement values (2, 'replacement', 'A9', null, now(), 1, 2)
+        insert into settlement values (2, 'credit', null, 'CN-2', now(), 1, 2)
         """,
     )
     expect_refused("line_price_is_final", "update line_price set price = 4")
     expect_refused("line_price_is_kept", "delete from line_price")
-  })
-}
 
-test "a void holds the price that its receipt took off, and nothing else holds one" {
-  with_team(team => {
-    _ = team.send_back("A0")
-    _ = team.receive(ReceiptBody { amount: 40, credits: ["A0"] })
-    expect helpers.set_price(1, 4).status() == 200
-
-    expect_refused("held_only_by_a_void", "insert into held_price values (1, 40)")
+    // The price that a void receipt had is no longer the meter's.
+    expect helpers.set_price(1, 4).status() == 200 and team.void(1).status() == 200
     expect_refused(
-      "void_puts_back_its_prices",
+      "credits_are_priced",
       """
-        with kept as (insert into voided_line values (1, 1, 'credit')), gone as (delete from settlement)
-        update receipt set voided_at = now(), voided_by = 1, void_reason = 'No'
-        """,
-    )
-
-    expect team.void(1).status() == 200
-    expect_refused("held_price_is_final", "update held_price set price = 400")
-    expect_refused(
-      "receipt_is_priced",
-      """
-        with added as (insert into receipt values (2, 'CN-2', now(), 4, 1, 1)),
-          priced as (insert into line_price values (2, 1, 4))
+        with added as (insert into receipt values (2, 'CN-2', now(), 40, 1, 1)),
+          priced as (insert into line_price values (2, 1, 40))
         insert into settlement values (1, 'credit', null, 'CN-2', now(), 1, 2)
         """,
     )
-
-    expect helpers.set_price(1, 5).status() == 200
-    expect_refused("held_only_by_a_void", "insert into held_price values (1, 400)")
   })
 }
 
@@ -416,6 +388,7 @@ test "a receipt is voided whole and on record, and stays so" {
 // How many steps some earlier releases had.
 const first_release = 23
 const receipts_release = 72
+const prices_release = 85
 
 // On the simulated network, the later steps take longer than the 10 s that a scene waits by itself.
 fn upgrade_from(release: Int, rows: Sql, scene: fn()) {
@@ -505,7 +478,42 @@ test "receipts from before prices were kept are given theirs, even if they're vo
 
     voided = team.void(2)
     expect List.filled_by(3, n => voided.json_at("lines.{n}.amount")) == ["400.00", "0.00", "55.50"]
-    expect admin().get("/owed").json_at("total") == "855.50"
+    expect admin().get("/owed").json_at("total") == "135.50"
+  })
+}
+
+test "a price that a void brought back ends at the upgrade" {
+  rows: Sql = """
+    insert into contract values (1, 'Main', 24, 5, 6.25);
+    insert into batch values (1, 'L', 1, 100, 0, null);
+    insert into purchase values (1, 1, '2023-01-15', 400, '2025-01-15');
+    insert into meter select 'L' || n, 1, 1, '2023-01-15' from generate_series(1, 3) as n;
+    insert into box values (1, 'X', '2025-04-01', 1);
+    with counted as (update batch set confirmed_faults = 3)
+    insert into claim
+    select n, 'L' || n, 1, '2024-06-01', 'Blank', true, 1, now(), 1, 'confirmed'
+    from generate_series(1, 3) as n;
+    insert into meter values ('L8', 1, 1, '2025-09-01'), ('L9', 1, 1, '2025-09-01');
+    with added as (insert into receipt values (1, 'DN-20', '2025-09-01', 0, 2, 1)),
+      priced as (insert into line_price values (1, 1, 400), (1, 2, 400))
+    insert into settlement values
+      (1, 'replacement', 'L8', null, '2025-09-01', 1, 1),
+      (2, 'replacement', 'L9', null, '2025-09-01', 1, 1);
+    update purchase set unit_price = 40;
+    with kept as (
+        insert into voided_line values (1, 1, 'replacement', 'L8', 'L'), (1, 2, 'replacement', 'L9', 'L')),
+      held as (insert into held_price values (1, 400), (2, 400)),
+      gone as (delete from settlement), removed as (delete from meter where serial in ('L8', 'L9'))
+    update receipt set voided_by = 1, voided_at = now(), void_reason = 'Wrong meters'
+    """
+  upgrade_from(prices_release, rows, () => {
+    expect admin().get("/owed").json_at("total") == "120.00"
+    expect not admin().get("/claims").contains("held_price")
+    expect admin().get("/receipts/1").int_at("lines.size") == 2
+
+    // Nor can a copy of that release, if it's still running, find one or add one.
+    expect test_db.rows("select * from held_price") == []
+    expect_refused("no_price_is_held", "insert into held_price values (1, 400)")
   })
 }
 

@@ -87,7 +87,7 @@ pub proof fn a_verdict_never_lowers_the_debt(
 }
 
 // A remedy takes just its meter's price off the debt, and a labor payment just its labor. So taking
-// either away again, as voiding a receipt does, puts back just that much.
+// either away again, as voiding a receipt does, puts back what it's worth by then.
 pub proof fn a_line_is_worth_what_it_settles(open: Lot, remedy: Remedy, settled: Lot, paid: Lot) {
   require open.claims == 1
   require settled == Lot { ..open, facts: Facts { ..open.facts, remedy } }

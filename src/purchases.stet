@@ -61,16 +61,7 @@ data RightPrice is Json { unit_price: Price }
 // For a price that was mistyped. A claim reads its price from its meter's purchase, which a
 // replacement shares, so they all follow this one row.
 fn correct_price(admin: Admin, edit tx: Tx, id: Int, right: RightPrice) -> Purchase {
-  found = error.found(tx.find<Purchase>(access.purchases(), id))
-  if right.unit_price == found.unit_price { return found }
-
-  // Those that a void receipt put back at an earlier price now follow it again.
-  tx.execute("""
-    delete from {access.held_prices_to_end(admin)} where claim_id in (
-      select claim.id from {access.claims()} join {access.meters()} on meter.serial = claim.serial
-      where meter.purchase_id = {id})
-    """)
-  row.required(tx.execute_one<Purchase>("""
+  error.found(tx.execute_one<Purchase>("""
     update {access.purchases_for(admin)} set unit_price = {right.unit_price}
     where id = {id} returning *
     """))

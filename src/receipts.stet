@@ -155,15 +155,15 @@ fn record_receipt(stores: Stores, edit tx: Tx, new: NewReceipt) -> Created<Recei
   settlements.settle(stores, edit tx, credits, day, receipt_id: id)
   settlements.settle(stores, edit tx, replacements, day, receipt_id: id)
   settlements.pay_labor(stores, edit tx, paid, new.reference, day, receipt_id: id)
-  keep_prices(stores, edit tx, id, credits + replacements)
+  keep_prices(stores, edit tx, id, credits)
   Created(with_lines(edit tx, id))
 }
 
 data LinePrice is Row { receipt_id: Int, claim_id: Int, price: Price }
 
-// Records what each remedy takes off the debt, since its purchase's price may be corrected later.
-fn keep_prices(stores: Stores, edit tx: Tx, receipt_id: Int, settled: [Settlement]) {
-  prices = settled.map(each => LinePrice {
+// Records what each credit comes to, since its purchase's price may be corrected later.
+fn keep_prices(stores: Stores, edit tx: Tx, receipt_id: Int, credits: [Settlement]) {
+  prices = credits.map(each => LinePrice {
     receipt_id,
     claim_id: each.found.id,
     price: each.found.unit_price,
@@ -320,7 +320,6 @@ fn void_receipt(stores: Stores, edit tx: Tx, id: Int, voiding: Voiding) -> Recei
   if before.receipt.value.voided_at is not none { return before }
 
   settlements.reverse(stores, edit tx, id)
-  hold_prices(stores, edit tx, id)
   meters.remove_replacements(stores, edit tx, before.lines.filter_map(line => copy line.serial))
   kept = before.lines.map(line => VoidedLine {
     receipt_id: id,
@@ -338,17 +337,4 @@ fn void_receipt(stores: Stores, edit tx: Tx, id: Int, voiding: Voiding) -> Recei
     where id = {id} returning *
     """))
   ReceiptView { receipt: Flat(voided), lines: before.lines }
-}
-
-data HeldPrice is Row { claim_id: Int, price: Price }
-
-// Voiding puts back exactly what the receipt took off. So a meter whose price has been corrected
-// since is owed at the price that it had then.
-fn hold_prices(stores: Stores, edit tx: Tx, receipt_id: Int) {
-  held = tx.all<HeldPrice>("""
-    select claim_id, price from {access.line_prices()}
-    where receipt_id = {receipt_id}
-      and price <> (select worth from {claims.all()} as found where found.id = line_price.claim_id)
-    """)
-  _ = tx.insert_all(access.held_prices_for(stores), held)
 }

@@ -414,60 +414,24 @@ test "a receipt keeps its lines when their price is corrected, even if it's void
   })
 }
 
-// Receipt 1 takes 86.25 off the debt. Their price then goes from 40 to 4, and it's voided.
-fn void_after_a_correction(team: Team) {
-  confirm_three(team)
-  expect team.receive(mixed()).status() == 201 and total() == "52.50"
-  expect helpers.set_price(1, 4).status() == 200 and total() == "16.50"
-  expect team.void(1).status() == 200 and total() == "102.75"
-}
-
-test "voiding puts back what a receipt took off, even if its price has been corrected" {
+test "voiding puts back the same meters and labor, at today's price" {
+  price = each(Money(0), 4, 40, 400)
   with_team(team => {
-    void_after_a_correction(team)
-    for serial in ["A1", "A2"] {
-      expect team.latest(serial, "unit_price") == "4.00"
-      for field in ["held_price", "owed.meters_value"] {
-        expect team.latest(serial, field) == "40.00"
+    confirm_three(team)
+    expect team.receive(mixed()).status() == 201 and total() == "52.50"
+    for each in [Money(7), price] { expect helpers.set_price(1, each).status() == 200 }
+    expect team.void(1).status() == 200 and total() == "{price * 3 + 18.75}"
+    for serial in ["A1", "A2", "A3"] {
+      for field in ["unit_price", "owed.meters_value"] {
+        expect team.latest(serial, field) == "{price}"
       }
     }
 
-    expect not admin().get("/claims/3").contains("held_price")
-
     // A credit comes to what's owed, and so does voiding that.
-    again = ReceiptBody { amount: 44, credits: ["A1", "A3"] }
-    expect conflict(team.receive(ReceiptBody { ..again, amount: 8 })) == "wrong_amount"
-    expect team.receive(again).json_at("lines.0.amount") == "40.00" and total() == "58.75"
-    expect team.void(2).status() == 200 and total() == "102.75"
-
-    // A replacement's own failure is worth the purchase's price.
-    _ = team.replace(2, "B2")
-    _ = team.send_back("B2", "2027-02-20")
-    expect team.latest("B2", "unit_price") == "4.00"
-      and not admin().get("/claims/4").contains("held")
-  })
-}
-
-test "a held price lasts until its own purchase's price changes" {
-  with_team(team => {
-    void_after_a_correction(team)
-    other = helpers.buy("B", "2025-01-15", ["B0"]).int_at("id")
-    expect helpers.set_price(other, 5).status() == 200 and total() == "102.75"
-    expect helpers.set_price(1, 4).status() == 200 and total() == "102.75"
-
-    expect helpers.set_price(1, 5).status() == 200 and total() == "33.75"
-    expect team.void(1).status() == 200 and total() == "33.75"
-    expect not admin().get("/claims").contains("held_price")
-  })
-}
-
-test "no price is held if it's back to what the receipt took off" {
-  with_team(team => {
-    confirm_three(team)
-    _ = team.receive(mixed())
-    for price in [Money(4), 40] { _ = helpers.set_price(1, price) }
-    expect team.void(1).status() == 200 and total() == "138.75"
-    expect not admin().get("/claims").contains("held_price")
+    again = ReceiptBody { amount: price * 2, credits: ["A1", "A3"] }
+    expect team.receive(again).json_at("lines.0.amount") == "{price}"
+    expect total() == "{price + 18.75}"
+    expect team.void(2).status() == 200 and total() == "{price * 3 + 18.75}"
   })
 }
 
@@ -566,32 +530,34 @@ test "when a receipt and a new price arrive at once, it's saved at the old one o
     expect replies[1].status() == 200
     if replies[0].status() == 201 {
       expect admin().get("/receipts/1").body == replies[0].body and total() == "16.50"
-      expect team.void(1).status() == 200 and total() == "102.75"
+      expect team.void(1).status() == 200 and total() == "30.75"
     } else {
       expect conflict(replies[0]) == "wrong_amount" and total() == "30.75"
     }
   })
 }
 
-test "when a receipt is voided as its price is corrected, both its meters are held or neither" {
+test "when a receipt is voided as its price is corrected, its meters are owed at the new one" {
   set_time_limit(5m)
   with_team(team => {
     confirm_three(team)
     _ = team.receive(mixed())
     _ = helpers.set_price(1, 4)
     expect void_beside(team, () => helpers.set_price(1, 5)) == [200, 200]
-    expect total() is "103.75" | "33.75"
+    expect total() == "33.75"
   })
 }
 
-test "whatever fails, a new price is saved together with the end of its held prices" {
+test "whatever fails, a new price reaches all of its claims or none" {
   set_time_limit(5m)
   with_team(team => {
-    void_after_a_correction(team)
+    confirm_three(team)
+    _ = team.receive(mixed())
+    _ = team.void(1)
     reply = simulate(() => helpers.set_price(1, 5))
 
     is_saved = team.latest("A1", "unit_price") == "5.00"
-    expect total() == if is_saved { "33.75" } else { "102.75" }
+    expect total() == if is_saved { "33.75" } else { "138.75" }
     if reply.end is :status(200) { expect is_saved }
   })
 }

@@ -1,107 +1,22 @@
 #!/usr/bin/env python3
 """Takes the largest purchase, box, verdicts and receipt through two busy copies of the server."""
-import http.client
 import itertools
-import json
 import os
 import shutil
-import subprocess
-import threading
 import time
 from concurrent.futures import ThreadPoolExecutor
-from contextlib import contextmanager
-from decimal import Decimal
+
+from harness import ADMIN, add_team, at_once, insert_failures, meanwhile, must, send, serving, timed
 
 METERS = 10_000
 PRICE = 1_000_000
 RACES = 200
 SUPERSEDED = int(os.environ.get("SUPERSEDED", 200))  # slow/superseded.sh makes this a full box.
 IS_SLOW = "SLOW" in os.environ  # slow/receipts.sh sets this.
-ADMIN = "a token for this script alone"
-PORTS = [int(os.environ["PORT"]), int(os.environ["PORT"]) + 1]
-local = threading.local()
-
-
-def send(token, method, path, body=None, copy=0):
-    connections = local.__dict__.setdefault("connections", {})
-    if copy not in connections:
-        connections[copy] = http.client.HTTPConnection("127.0.0.1", PORTS[copy], timeout=150)
-    headers = {"authorization": f"Bearer {token}", "content-type": "application/json"}
-    connections[copy].request(method, path, json.dumps(body).encode() if body else None, headers)
-    reply = connections[copy].getresponse()
-    return reply.status, json.loads(reply.read() or "null", parse_float=Decimal)
-
-
-def must(token, method, path, body=None, copy=0):
-    status, reply = send(token, method, path, body, copy)
-    assert status in (200, 201, 204), (method, path, status, reply)
-    return reply
-
-
-def timed(token, method, path, body=None):
-    local.connections = {}  # An idle one may have been closed.
-    start = time.monotonic()
-    reply = must(token, method, path, body)
-    print(f"{time.monotonic() - start:6.2f} s  {method} {path}", flush=True)
-    return reply
-
-
-def at_once(job, items):
-    start = time.monotonic()
-    with ThreadPoolExecutor(8) as pool:
-        results = list(pool.map(job, items))
-    print(f"{time.monotonic() - start:6.2f} s  {job.__name__} x {len(results)}", flush=True)
-    return results
-
-
-@contextmanager
-def meanwhile(*jobs):
-    """Repeats each job, on a thread of its own, until the block ends. None of them may fail."""
-    is_over = threading.Event()
-
-    def repeat(job):
-        while not is_over.is_set():
-            job()
-
-    with ThreadPoolExecutor(len(jobs)) as pool:
-        running = [pool.submit(repeat, job) for job in jobs]
-        try:
-            yield
-        finally:
-            is_over.set()
-    for each in running:
-        each.result()
-
-
-def insert_late_failures(serials, day):
-    """Saves claims straight to the database, since a request for each would take most of a minute."""
-    statement = f"""
-        insert into claim (serial, batch_id, failed_on, symptom, is_in_warranty, logged_by)
-        select serial, batch_id, '{day}', 'Relay stuck', false, 2 from meter
-        where serial = any('{{{",".join(serials)}}}') order by serial returning id"""
-    psql = ["psql", "-XqAt", "-v", "ON_ERROR_STOP=1", "-d", os.environ["DATABASE_URL"]]
-    saved = subprocess.run(psql, input=statement, stdout=subprocess.PIPE, text=True, check=True)
-    return [int(line) for line in saved.stdout.split()]
-
-
-def wait_until_up(port):
-    for _ in range(600):
-        try:
-            connection = http.client.HTTPConnection("127.0.0.1", port, timeout=5)
-            connection.request("GET", "/healthz")
-            if connection.getresponse().status == 200:
-                return
-        except OSError:
-            pass
-        time.sleep(0.1)
-    raise SystemExit("the server didn't start")
 
 
 def scene():
-    technician, stores, factory = (
-        must(ADMIN, "POST", "/accounts", {"name": role, "role": role})["token"]
-        for role in ("technician", "stores", "factory")
-    )
+    technician, stores, factory = add_team()
     terms = {"name": "Main", "warranty_months": 12, "threshold_percent": 50, "labor_cost": PRICE}
     contract = must(ADMIN, "POST", "/contracts", terms)["id"]
     for code in "ABC":
@@ -161,7 +76,7 @@ def scene():
 
     def log_late_failures(failed, day):
         if not IS_SLOW and shutil.which("psql"):
-            return insert_late_failures(failed, day)
+            return insert_failures(failed, day, is_in_warranty=False)
 
         def log_late_failure(n):
             failure = {"serial": failed[n], "failed_on": day, "symptom": "Relay stuck"}
@@ -329,20 +244,5 @@ def scene():
         record_and_void_the_longest_receipt()
 
 
-servers = [
-    subprocess.Popen(
-        [os.environ["PROGRAM"]],
-        env={**os.environ, "PORT": str(port), "ADMIN_TOKEN": ADMIN},
-        stdout=subprocess.DEVNULL,
-    )
-    for port in PORTS
-]
-try:
-    for port in PORTS:
-        wait_until_up(port)
+with serving(copies=2):
     scene()
-finally:
-    for server in servers:
-        server.terminate()
-    for server in servers:
-        server.wait()

@@ -67,6 +67,10 @@ pub fn set_price(purchase_id: Int, price: warranty.Money) -> Reply {
   admin().put("/purchases/{purchase_id}/price", json.object().put("unit_price", price).finish())
 }
 
+pub fn set_labor(contract_id: Int, cost: warranty.Money) -> Reply {
+  admin().put("/contracts/{contract_id}/labor", json.object().put("labor_cost", cost).finish())
+}
+
 pub data Team { technician: TestClient, stores: TestClient, factory: TestClient }
 
 pub fn add_team() -> Team {

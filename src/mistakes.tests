@@ -363,6 +363,36 @@ fn void_after_a_new_price(team: Team) {
   expect List.filled_by(3, n => voided.json_at("lines.{n}.amount")) == ["40.00", "40.00", "40.00"]
 }
 
+fn correct_a_labor_cost(team: Team) {
+  terms = `{"name":"Second","warranty_months":24,"threshold_percent":5,"labor_cost":625.00}`
+  id = admin().post("/contracts", terms).int_at("id")
+  expect helpers.add_batch("M", size: 10, contract_id: id).status() == 201
+  expect helpers.buy("M", "2023-01-15", ["M1", "M2", "M3"]).status() == 201
+  confirm_all(team, "XM", ["M1", "M2", "M3"])
+  expect owed_by("M") == "1995.00"
+
+  note = ReceiptBody { reference: "CN-21", received_on: arrived, amount: 625, labor: ["M1"] }
+  receipt_id = team.receive(note).int_at("id")
+  expect team.pay_labor(id_of(team, "M2"), arrived).status() == 201
+
+  path = "/contracts/{id}/labor"
+  for client in [team.technician, team.stores, team.factory] {
+    expect client.put(path, `{"labor_cost":6.25}`).status() == 403
+  }
+
+  for body in [`{"labor_cost":-1}`, `{"labor_cost":6.251}`] {
+    expect admin().put(path, body).status() == 400
+  }
+
+  expect helpers.set_labor(id, 6.25).status() == 200 and owed_by("M") == "126.25"
+  voided = team.void(receipt_id)
+  expect voided.json_at("amount") == "625.00" and voided.json_at("lines.0.amount") == "625.00"
+  expect owed_by("M") == "132.50"
+
+  again = ReceiptBody { ..note, reference: "CN-22", amount: 12.5, labor: ["M1", "M3"] }
+  expect team.receive(again).status() == 201 and owed_by("M") == "120.00"
+}
+
 test "mistakes are put right, and the factory is asked for just what it owes" {
   helpers.with_server(() => {
     terms = `{"name":"Main","warranty_months":24,"threshold_percent":5,"labor_cost":6.25}`
@@ -389,5 +419,6 @@ test "mistakes are put right, and the factory is asked for just what it owes" {
     claim_at_the_new_price(team)
 
     void_after_a_new_price(team)
+    correct_a_labor_cost(team)
   })
 }

@@ -12,7 +12,7 @@ import ./warranty { Money }
 with scenarios, Keys, keys.KeyChecks = helpers.test_keys()
 
 // Each batch has a contract of its own, and no two have a term in common.
-table Batch | years: Int | threshold_percent: Int | labor: Money {
+table Batch | years: Int | threshold_percent: Int | first_labor: Money {
   a         | 2          | 40                     | 6.25
   b         | 3          | 25                     | 9.10
   c         | 1          | 20                     | 0
@@ -44,12 +44,14 @@ data Claim {
   is_confirmed: Bool = false,
   is_revived: Bool = false,
   is_labor_owed: Bool = false,
+  labor_cost: Money = 0,
   has_labor: Bool = false,
   replacement: Text? = none,
   corrections: List<Correction> = [],
   remedy_receipt: Int? = none,
   labor_receipt: Int? = none,
   worth_on_receipt: Money? = none,
+  labor_on_receipt: Money? = none,
 }
 
 data Line is Json {
@@ -73,6 +75,7 @@ data Model {
   team: Team,
   rng: random.Rng,
   sizes: List<Int> = List.filled(Batch.all.size, first_size),
+  labor_costs: List<Money> = Batch.all.map(batch => batch.first_labor),
   faulty: List<Batch> = [],
   meters: Map<Text, Meter> = Map(),
   claims: List<Claim> = [],
@@ -108,13 +111,14 @@ fn Model.apply_thresholds(edit self) {
   }
 
   for edit entry in @claims {
+    entry.labor_cost = @labor_costs[Int(entry.meter.batch)]
     if not entry.is_confirmed or not @faulty.has(entry.meter.batch) { continue }
     if entry.status == "superseded" {
       @reached.add("superseded in a faulty batch")
       continue
     }
 
-    entry.is_labor_owed = entry.meter.batch.labor > 0 and not entry.has_labor
+    entry.is_labor_owed = entry.labor_cost > 0 and not entry.has_labor
     if entry.status == "expired" {
       entry.status = "owed"
       entry.is_revived = true
@@ -160,6 +164,11 @@ fn Model.pick_day(edit self, earliest: Date) -> Date {
 
 fn Model.pick_batch(edit self) -> Batch { Batch.all[@rng.below(Batch.all.size)] }
 
+// Mostly one that's faulty, if there's one.
+fn Model.pick_faulty_batch(edit self) -> Batch {
+  if @rng.below(3) != 0 and @rng.choice(@faulty) is some(one) { one } else { @pick_batch() }
+}
+
 // Mostly the position of a claim that `fits`, and sometimes that of any.
 fn Model.pick_claim(edit self, fits: fn(Claim) -> Bool) -> Int? {
   is_any = @rng.below(3) == 0
@@ -193,6 +202,7 @@ table Action      | weight: F64 {
   receive         | 8.0
   void            | 2.0
   reprice         | 4.0
+  set_labor       | 3.0
 }
 
 fn Model.act(edit self, action: Action) {
@@ -211,6 +221,7 @@ fn Model.act(edit self, action: Action) {
     :receive => @receive()
     :void => @void()
     :reprice => @reprice()
+    :set_labor => @set_labor()
   }
 
   @apply_thresholds()
@@ -259,9 +270,23 @@ fn Model.reprice(edit self) {
   }
 }
 
-// Mostly for a batch that's faulty, if there's one.
+fn Model.set_labor(edit self) {
+  batch = @pick_faulty_batch()
+  cost = [Money(0), 6.25, 9.10, 625][@rng.below(4)]
+  _ = @was_done(:set_labor, helpers.set_labor(Int(batch) + 1, cost), [])
+
+  before = replace(edit @labor_costs[Int(batch)], cost)
+  its_claims = @claims.filter(each => each.meter.batch == batch)
+  if cost != before and its_claims.any(each => each.has_labor) {
+    @reached.add("changed labor that was paid")
+  }
+
+  if cost == 0 and its_claims.any(each => each.is_labor_owed) { @reached.add("ended labor") }
+  if cost > 0 and before == 0 and @faulty.has(batch) { @reached.add("began labor") }
+}
+
 fn Model.resize(edit self) {
-  batch = if @rng.below(3) != 0 and @rng.choice(@faulty) is some(one) { one } else { @pick_batch() }
+  batch = @pick_faulty_batch()
   size = max(1, @registered(batch) + [-1, 0, 3, 10, 40][@rng.below(5)])
   reply = helpers.set_size(batch.code(), size)
   if not @was_done(:resize, reply, [(size < @registered(batch), "too_small")]) { return }
@@ -592,7 +617,7 @@ fn Model.receive(edit self) {
     entry = @claims[@claim_for(line.failed) else continue]
     line.claim_id = entry.id
     if line.kind == "credit" { line.amount = entry.meter.price }
-    if line.kind == "labor" { line.amount = entry.meter.batch.labor }
+    if line.kind == "labor" { line.amount = entry.labor_cost }
   }
 
   sum = lines.sum(line => line.amount)
@@ -638,6 +663,7 @@ fn Model.apply_line(edit self, receipt_id: Int, line: Line, day: Date) {
   if line.kind == "labor" {
     entry.has_labor = true
     entry.labor_receipt = receipt_id
+    entry.labor_on_receipt = line.amount
     return
   }
 
@@ -687,10 +713,17 @@ fn Model.void(edit self) {
   if stands {
     put_back = shown_as_owed().minus(before)
     taken_off = @taken_off.get(receipt.id) else panic("each receipt was measured")
-    expect put_back.meters == taken_off.meters and put_back.labor == taken_off.labor
+    expect put_back.meters == taken_off.meters
     settled = @claims.filter(each => each.remedy_receipt == receipt.id)
     if settled.all(each => each.worth_on_receipt == each.meter.price) {
-      expect put_back == taken_off
+      expect put_back.meters_value == taken_off.meters_value
+    }
+
+    paid = @claims.filter(each => each.labor_receipt == receipt.id)
+    if paid.all(each => each.labor_on_receipt == each.labor_cost) {
+      expect put_back.labor == taken_off.labor
+    } else {
+      @reached.add("put labor back at another cost")
     }
   }
 
@@ -739,7 +772,7 @@ fn shown_as_owed() -> Owed { json.decode<Owed>(admin().get("/owed").body) }
 fn owed_for(claims: [Claim]) -> Owed {
   unsettled = claims.filter(each => each.status == "owed")
   meters_value = unsettled.sum(each => each.meter.price)
-  labor = claims.filter(each => each.is_labor_owed).sum(each => each.meter.batch.labor)
+  labor = claims.filter(each => each.is_labor_owed).sum(each => each.labor_cost)
   verdicts = claims.count(each => each.status == "at_factory")
   Owed { verdicts, meters: unsettled.size, meters_value, labor, total: meters_value + labor }
 }
@@ -750,6 +783,7 @@ data ShownClaim is Json {
   batch: Text,
   covered_through: Date,
   unit_price: Money,
+  labor_cost: Money,
   box: Text?,
   status: Text,
   is_revived: Bool,
@@ -767,6 +801,7 @@ fn Claim.shown(self) -> ShownClaim {
     batch: @meter.batch.code(),
     covered_through: @meter.covered_through,
     unit_price: @meter.price,
+    labor_cost: @labor_cost,
     box: @box,
     status: @status,
     is_revived: @is_revived,
@@ -823,7 +858,7 @@ fn add_batches() {
       .put("name", batch.name)
       .put("warranty_months", batch.years * 12)
       .put("threshold_percent", batch.threshold_percent)
-      .put("labor_cost", batch.labor)
+      .put("labor_cost", batch.first_labor)
     contract_id = admin().post("/contracts", terms.finish()).int_at("id")
     expect helpers.add_batch(batch.code(), first_size, contract_id).status() == 201
   }
@@ -895,21 +930,26 @@ const to_reach: List<Str> = [
   "put a credited meter back at another price",
   "put a replaced meter back at another price",
   "received again at another price",
+  "changed labor that was paid",
+  "ended labor",
+  "began labor",
+  "put labor back at another cost",
 ]
 
 test "the server agrees with a plain model" {
   set_time_limit(5m)
   var reached = Set<Text>()
-  for seed in 0..16 {
+  for seed in 0..19 {
     helpers.with_server(() => {
       add_batches()
       var model = Model { team: helpers.add_team(), rng: random.new(seed) }
 
       // Receipts settle claims quickly, which would keep the first six runs from the rarer cases.
-      // Only the last four correct prices.
+      // Each kind of correction begins at a later run, for the same reason.
       weights = Action.all.map(action => match action {
         :receive | :void if seed < 6 => 0.0
         :reprice if seed < 12 => 0.0
+        :set_labor if seed < 16 => 0.0
         else => action.weight
       })
 

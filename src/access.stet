@@ -208,3 +208,9 @@ LinePrices is tables.Shared { name = "line_price" }
 
 pub fn line_prices() -> Rows<LinePrices> { LinePrices.rows().read_only() }
 pub fn line_prices_for(_: Stores) -> Writable<LinePrices, Everyone> { LinePrices.rows() }
+
+pub type LineLabor {}
+LineLabor is tables.Shared { name = "line_labor" }
+
+pub fn line_labor() -> Rows<LineLabor> { LineLabor.rows().read_only() }
+pub fn line_labor_for(_: Stores) -> Writable<LineLabor, Everyone> { LineLabor.rows() }

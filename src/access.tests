@@ -178,6 +178,7 @@ fn set_up_company(name: Str) -> Customer {
       ([boss, technician, factory], "select * from receipt"),
       ([boss, technician, factory], "select * from voided_line"),
       ([boss, technician, factory], "select * from line_price"),
+      ([boss, technician, factory], "select * from line_labor"),
       ([technician, stores, factory], "select account::text from account"),
       ([technician, stores, factory], "select * from contract"),
       ([technician, stores, factory], "select id, code, contract_id, size from batch"),

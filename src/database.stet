@@ -668,5 +668,70 @@ pub Migrations is db.Schema {
     // The release before reads this table as it serves during an upgrade, so it's only emptied.
     db_rules.on_insert("no_price_is_held", "held_price", "false"),
     db.step("end_held_prices", "delete from held_price").block_rollback(),
+    // What each labor line of a receipt came to, as line_price has for each credit. An older build
+    // would show them at today's costs, so it mustn't start.
+    db.step(
+      "create_line_labor",
+      """
+        create table line_labor (
+          receipt_id bigint not null references receipt,
+          claim_id bigint not null references claim,
+          cost numeric(9, 2) not null,
+          primary key (receipt_id, claim_id));
+        create index line_labor_by_claim on line_labor (claim_id)
+        """,
+    ).block_rollback(),
+    db_rules.on_update("line_labor_is_final", "line_labor", "false"),
+    db_rules.on_delete("line_labor_is_kept", "line_labor", "false"),
+    // This comes before the older receipts are costed, so that none can be added in between.
+    db_rules.on_insert(
+      "labor_is_costed",
+      "receipt",
+      """
+        not exists (
+          select 1 from labor_payment
+          where labor_payment.receipt_id = new.id
+            and (select cost from line_labor
+              where claim_id = labor_payment.claim_id and receipt_id = new.id)
+            is distinct from (select labor_cost from contract where id = (
+              select contract_id from batch
+              where id = (select batch_id from claim where id = labor_payment.claim_id))))
+        """,
+    ),
+    // No labor cost could be corrected until now, so each is still what its receipts paid.
+    db.step(
+      "cost_older_receipts",
+      """
+        insert into line_labor (receipt_id, claim_id, cost)
+        select line.receipt_id, line.claim_id, (
+          select labor_cost from contract where id = (
+            select contract_id from batch
+            where id = (select batch_id from claim where id = line.claim_id)))
+        from (
+          select receipt_id, claim_id from labor_payment where receipt_id is not null
+          union all
+          select receipt_id, claim_id from voided_line where kind = 'labor') as line
+        """,
+    ),
+    // This says what amount_is_sum_of_lines did, of the costs that the receipt keeps.
+    db_rules.on_insert(
+      "amount_is_sum_of_kept_lines",
+      "receipt",
+      """
+        new.amount = (
+          select coalesce(sum((
+            select price from line_price
+            where claim_id = settlement.claim_id and receipt_id = new.id)), 0)
+          from settlement
+          where settlement.receipt_id = new.id and settlement.remedy = 'credit'
+        ) + (
+          select coalesce(sum((
+            select cost from line_labor
+            where claim_id = labor_payment.claim_id and receipt_id = new.id)), 0)
+          from labor_payment
+          where labor_payment.receipt_id = new.id)
+        """,
+    ),
+    db_rules.drop("amount_is_sum_of_lines"),
   ]
 }

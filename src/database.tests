@@ -276,7 +276,7 @@ test "a receipt adds up, and keeps its lines" {
     expect team.replace(2, "B1").status() == 201
 
     expect_refused(
-      "amount_is_sum_of_lines",
+      "amount_is_sum_of_kept_lines",
       """
         with added as (insert into receipt values (2, 'CN-2', now(), 40.01, 1, 1)),
           priced as (insert into line_price values (2, 3, 40))
@@ -284,9 +284,10 @@ test "a receipt adds up, and keeps its lines" {
         """,
     )
     expect_refused(
-      "amount_is_sum_of_lines",
+      "amount_is_sum_of_kept_lines",
       """
-        with added as (insert into receipt values (2, 'CN-2', now(), 0, 1, 1))
+        with added as (insert into receipt values (2, 'CN-2', now(), 0, 1, 1)),
+          costed as (insert into line_labor values (2, 3, 6.25))
         insert into labor_payment values (3, 'CN-2', now(), 1, 2)
         """,
     )
@@ -332,6 +333,31 @@ test "a receipt keeps what each of its credits came to, which was its purchase's
         insert into settlement values (1, 'credit', null, 'CN-2', now(), 1, 2)
         """,
     )
+  })
+}
+
+test "a receipt keeps what each of its labor lines came to, which was its contract's cost" {
+  with_team(team => {
+    for n in 0..3 { _ = team.send_back("A{n}") }
+    expect team.receive(ReceiptBody { amount: 6.25, labor: ["A0"] }).status() == 201
+
+    expect_refused(
+      "labor_is_costed",
+      """
+        with added as (insert into receipt values (2, 'CN-2', now(), 0, 1, 1))
+        insert into labor_payment values (2, 'CN-2', now(), 1, 2)
+        """,
+    )
+    expect_refused(
+      "labor_is_costed",
+      """
+        with added as (insert into receipt values (2, 'CN-2', now(), 6.26, 1, 1)),
+          costed as (insert into line_labor values (2, 2, 6.26))
+        insert into labor_payment values (2, 'CN-2', now(), 1, 2)
+        """,
+    )
+    expect_refused("line_labor_is_final", "update line_labor set cost = 4")
+    expect_refused("line_labor_is_kept", "delete from line_labor")
   })
 }
 

@@ -91,7 +91,9 @@ fn with_lines(edit tx: Tx, id: Int) -> ReceiptView {
         when 'credit' then (
           select price from {access.line_prices()}
           where line_price.claim_id = line.claim_id and line_price.receipt_id = {id})
-        when 'labor' then labor_cost
+        when 'labor' then (
+          select cost from {access.line_labor()}
+          where line_labor.claim_id = line.claim_id and line_labor.receipt_id = {id})
         else 0
       end as amount
     from {entries(id)} as line
@@ -155,21 +157,30 @@ fn record_receipt(stores: Stores, edit tx: Tx, new: NewReceipt) -> Created<Recei
   settlements.settle(stores, edit tx, credits, day, receipt_id: id)
   settlements.settle(stores, edit tx, replacements, day, receipt_id: id)
   settlements.pay_labor(stores, edit tx, paid, new.reference, day, receipt_id: id)
-  keep_prices(stores, edit tx, id, credits)
+  keep_amounts(stores, edit tx, id, credits, paid)
   Created(with_lines(edit tx, id))
 }
 
 data LinePrice is Row { receipt_id: Int, claim_id: Int, price: Price }
+data LineCost is Row { receipt_id: Int, claim_id: Int, cost: Price }
 
-// Records what each credit comes to, since its purchase's price may be corrected later.
-fn keep_prices(stores: Stores, edit tx: Tx, receipt_id: Int, credits: [Settlement]) {
+// Records what each line comes to, since a price or a labor cost may be corrected later.
+fn keep_amounts(
+  stores: Stores,
+  edit tx: Tx,
+  receipt_id: Int,
+  credits: [Settlement],
+  paid: [Standing],
+) {
   prices = credits.map(each => LinePrice {
     receipt_id,
     claim_id: each.found.id,
     price: each.found.unit_price,
   })
 
+  costs = paid.map(found => LineCost { receipt_id, claim_id: found.id, cost: found.labor_cost })
   _ = tx.insert_all(access.line_prices_for(stores), prices)
+  _ = tx.insert_all(access.line_labor_for(stores), costs)
 }
 
 // What can be refused without looking at any record.

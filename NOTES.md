@@ -12,10 +12,10 @@ None.
 6. What the factory owes stays on the list until stores record that it has arrived, or a corrected size shows that its batch isn't faulty. If its receipt is voided, it's owed again.
 7. Only technicians log failures, only the factory gives verdicts, and only stores record what was sent and received, or void a receipt.
 8. A batch stays faulty while anything that only a faulty batch earns is recorded and not void, even if that and a new size come at the same moment.
-9. A receipt's amount is the sum of its lines, and voiding it puts back on `/owed` the same meters and labor, at today's prices.
-10. Only an admin can correct a price.
-11. Correcting a price changes no claim's status, no warranty and no labor.
-12. Whatever was corrected or voided, and in whichever order, a meter that's owed is worth its purchase's price, as last corrected.
+9. A receipt's amount is the sum of its lines, and voiding it puts back on `/owed` the same meters and labor, at today's prices. No correction of a price or a labor cost changes its amount or a line's, even if it's void.
+10. Only an admin can correct a price or a labor cost.
+11. Correcting a price changes no claim's status, no warranty and no labor. Correcting a labor cost changes no status, and labor that's paid stays paid.
+12. Whatever was corrected or voided, and in whichever order, a meter that's owed is worth its purchase's price, and labor that's owed its contract's cost, as last corrected.
 
 ## Other rules
 - There's one factory and one currency. Every factory account sees, and may judge, every box.
@@ -31,7 +31,7 @@ None.
 - Labor is a flat amount for each confirmed fault, and is paid apart from the replacement or credit. It's owed even for a claim that was settled before its batch proved faulty.
 - A credit is the whole price of the original purchase, as last corrected, even for a replacement that failed. Credits and labor can't be recorded in part.
 - An admin can correct a purchase's price, up or down, any number of times. The claims for its meters and their replacements all show the new one, and those that are owed are worth it. At a price of 0 they're still owed. No difference is owed for a meter that has been replaced or credited. Sending the price that it already has changes nothing.
-- A receipt's lines keep their amounts when a price is corrected, whether or not it's void.
+- An admin can correct a contract's labor cost in the same way. Every claim in its batches shows the new one, and no difference is owed for labor that's paid. While it's 0, no labor is owed or can be recorded, and raising it makes all that's unpaid in a faulty batch owed.
 - A failure after the warranty is logged and shipped like any other. It shows as `expired` once the factory confirms it.
 - A faulty batch doesn't revive a rejected or a superseded claim.
 - A meter can be logged again only if all of its claims were rejected, and for a failure on or after the day it was last shipped.
@@ -39,7 +39,7 @@ None.
 - A list of verdicts goes by the claims as they were before it, so it can supersede a claim and make its batch faulty. A revived claim isn't `expired`, so it can't be superseded. If a corrected size expires it again, the factory has to send the earlier confirmation again.
 - A superseded claim stays so for good. It owes nothing, earns no labor and adds no fault to its batch. It still counts as confirmed if the factory sends a verdict for it.
 - A verdict that's sent again changes nothing, not even its note.
-- A contract is final, and so is a confirmation, except that it can be superseded. A purchase's date and batch can't be corrected.
+- A contract's name, months and threshold are final, and so is a confirmation, except that it can be superseded. A purchase's date and batch can't be corrected.
 - A credit, a labor payment or a replacement is only undone by voiding its receipt. What the single routes record belongs to no receipt, even with the same reference, so it's final, except for a replacement's serial number and batch.
 - Stores can correct a replacement's serial number and batch until it has a claim, even a rejected one. They send both, whichever is wrong. The claim keeps its day and its recorder, and the wrong serial number becomes unknown, is free to use and gives up its place in its batch.
 - A correction is refused for the first of these that applies: the claim isn't `replaced`, the recorded replacement has a claim, the batch is unknown, the serial number is another meter's, or the meter would move to a full batch. Sending the values that it already has is accepted, and changes nothing.

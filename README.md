@@ -12,7 +12,7 @@ It needs Postgres 14 or later. This builds it, and serves http://127.0.0.1:8080 
     stet build
     kit/bin/with-database tmp/main
 
-In production, build it with `stet release`, and set `DATABASE_URL` and `ADMIN_TOKEN` (16 bytes or more). `HOST` and `PORT` say where it listens, and `HOSTS` lists the names that it answers to. It creates its own tables, and several copies may share them. As you upgrade, stop any copy that's from before `held_price` was removed. It can't void a receipt whose price has been corrected, and won't start again.
+In production, build it with `stet release`, and set `DATABASE_URL` and `ADMIN_TOKEN` (16 bytes or more). `HOST` and `PORT` say where it listens, and `HOSTS` lists the names that it answers to. It creates its own tables, and several copies may share them. As you upgrade, stop any copy that's from before a labor cost could be corrected. It can't record a receipt's labor any more, would show that at today's cost, can't void a receipt whose price has been corrected, and won't start again.
 
 ## A walk through
 
@@ -53,6 +53,7 @@ One receipt records its credit note for all of that, and is refused unless the a
 | admin | `POST /accounts`, which returns a token | `name`, `role` |
 | admin | `GET /accounts`, `POST` or `DELETE /accounts/:id/token` | |
 | admin | `POST /contracts` | `name`, `warranty_months`, `threshold_percent`, `labor_cost` |
+| admin | `PUT /contracts/:id/labor`, which corrects it | `labor_cost` |
 | admin | `POST /batches` | `code`, `contract_id`, `size` |
 | admin | `PUT /batches/:code/size` | `size` |
 | admin | `POST /purchases` | `batch`, `purchased_on`, `unit_price`, `serials` |
@@ -74,7 +75,7 @@ One receipt records its credit note for all of that, and is refused unless the a
 - A claim's `status` goes from `logged` to `at_factory`, and then to `rejected`, `expired` or `owed`. One that's owed ends as `replaced` or `credited`, unless its receipt is voided. An expired one is `superseded` if the factory confirms the meter's earlier failure, which was in warranty. `is_revived` marks one that's covered only because its batch is faulty.
 - A claim's `corrections` lists what its replacement was recorded as before, oldest first. Each has the old `serial` and `batch`, `corrected_by` and `corrected_at`. The list is empty if there have been none.
 - A receipt has `id`, `reference`, `received_on`, `amount`, `recorded_by` and `lines`, and once it's void, `voided_by`, `voided_at` and `void_reason`. Its lines are in order of claim, with the remedy before the labor. Each has `claim_id`, `failed`, `kind` (`credit`, `replacement` or `labor`) and `amount`. A replacement's amount is 0, and it has its `serial` and `batch` as last corrected. `GET /receipts` lists them oldest first without lines, and filters by `reference`.
-- A claim's `unit_price` is its purchase's, as last corrected.
+- A claim's `unit_price` is its purchase's, and its `labor_cost` is its batch's contract's, both as last corrected.
 - A claim shows the `remedy_receipt` and `labor_receipt` that it has, if they aren't void.
 - `/owed` counts the `verdicts` that are awaited and the `meters` to be replaced or credited, and adds their value to the `labor` for a `total`. `GET /claims?outstanding=true` lists the claims behind it. `/claims` also filters by `status`, `batch`, `box` and `serial`.
 - A list has up to 200 `items`. Pass its `next` as `?after=` for more.
@@ -97,25 +98,25 @@ One receipt records its credit note for all of that, and is refused unless the a
 - The check of a receipt's amount passes just when that's the sum of its credits and labor. It's the database that makes sure that every saved receipt adds up.
 - A replacement or credit takes just its meter's price off the debt, and a labor payment just its labor. That each line of a receipt is matched to the right claim, and that a void puts back the same meters and labor, is only tested.
 - At another price, the same verdicts, meters and labor are owed. The total moves by just the difference on each meter that's owed, and not at all for one that has been replaced or credited. That a corrected price reaches the right claims, and changes nothing else about them, is only tested.
-- The checks for a technician, stores and the factory each let in just that role. The check for an admin is only tested, and so is the rule that only an admin can correct a price.
+- The checks for a technician, stores and the factory each let in just that role. The check for an admin is only tested, and so is the rule that only an admin can correct a price or a labor cost.
 
 The proofs stop at SQL, so they don't cover what's read or saved. They take as given a claim's verdict, dates and prices, what has arrived for it, and its batch's count and faulty mark. The database checks that the first two rules are given the right dates and terms. Which role a route asks for, and whose a token is, are only tested.
 
 **Checked by the database at each commit,** whichever route or program writes (src/database.stet):
 - A meter has one open or confirmed claim at most, apart from one that's superseded. It has one remedy and one labor payment at most, and only for a claim that has earned them.
 - A receipt's amount is the sum of its credits and labor, and it never gains a line. No two that aren't void share a reference. It's voided whole and once, with a reason, its lines are kept, and its replacements' meters are removed.
-- A receipt keeps what each of its credits came to, which was its purchase's price then, and those amounts never change.
+- A receipt keeps what each of its credits and labor lines came to, which was its purchase's price or its contract's cost then, and those amounts never change.
 - A purchase's last covered day follows from its batch's contract, and a claim's `is_in_warranty` from that day and its `failed_on`. A replacement has the same purchase as the meter it replaces.
 - A batch's count is the number of its confirmed claims that aren't superseded. A batch that's past its threshold is marked faulty, and none is marked unless it's past it then. The mark keeps its date, and can't be removed while the batch has labor, or a remedy for a revived claim, that isn't void.
 - Only a confirmed failure from after the warranty is superseded, and that's never undone.
 - A shipped claim isn't deleted, and only leaves its box if it has no verdict and the box is deleted.
 - The only meter that can change is a replacement with no claims, in its serial number and batch, and with the old ones on record.
-- Apart from those, nothing changes or deletes a contract, a receipt, a remedy, a correction or a labor payment, or undoes a confirmation. Nothing changes a purchase apart from its price, a box, a batch's contract or a failure's date.
+- Apart from those, nothing changes or deletes a receipt, a remedy, a correction or a labor payment, or undoes a confirmation. No contract is deleted. Nothing changes a contract apart from its labor cost, a purchase apart from its price, a box, a batch's contract or a failure's date.
 
 Each write to a claim is also checked as it runs, so that a technician can't pack one and stores can't judge one (src/access.stet).
 
 **Only tested:**
-- The SQL that gathers a claim's facts and prices, the filters, a batch's limit on its meters, that a corrected size removes its faulty mark, finding the claim that a confirmation supersedes, and the dates that a purchase, a failure and a box may have. The server is compared with a plain model that has three contracts, mixed boxes, corrected sizes, prices and replacements, superseded claims, receipts that are refused, saved and voided, and undone mistakes.
+- The SQL that gathers a claim's facts and prices, the filters, a batch's limit on its meters, that a corrected size removes its faulty mark, finding the claim that a confirmation supersedes, and the dates that a purchase, a failure and a box may have. The server is compared with a plain model that has three contracts, mixed boxes, corrected sizes, prices, labor costs and replacements, superseded claims, receipts that are refused, saved and voided, and undone mistakes.
 - Which role may use each route, with none left out. A generated test also checks what each role can change, on the routes that it can find a working request for.
 - That only an admin can learn a new account's name or role. Records show the number of the account that made them, which gives away that one's role.
 - Callers who race, crashes in the middle of a request, generated requests, and 10,000 meters through two copies of the built program while every role is writing. A receipt for 10,000 credits and their labor is recorded and voided, in under 10 seconds each if nobody else is writing. That's on a new database, and the void can take longer after many small ones (REVIEWS.md).

@@ -15,6 +15,7 @@ const one_role_only: List<(Role, Str, Str)> = [
   (:admin, "POST", "/accounts/99/token"),
   (:admin, "DELETE", "/accounts/99/token"),
   (:admin, "POST", "/contracts"),
+  (:admin, "PUT", "/contracts/1/labor"),
   (:admin, "POST", "/batches"),
   (:admin, "PUT", "/batches/A/size"),
   (:admin, "DELETE", "/batches/A"),
@@ -126,8 +127,9 @@ fn set_up_company(name: Str) -> Customer {
     .put("name", name)
     .put("warranty_months", 24)
     .put("threshold_percent", 20)
-    .put("labor_cost", 5)
+    .put("labor_cost", 50)
   contract_id = admin().post("/contracts", terms.finish()).int_at("id")
+  _ = helpers.set_labor(contract_id, 5)
   (batch, box, mistake) = ("{prefix}-A", "{prefix}-X", "{prefix}-MISTAKE")
   _ = helpers.add_batch(batch, size: 12, contract_id)
   _ = admin().put("/batches/{batch}/size", `{"size":14}`)

@@ -28,7 +28,7 @@ pub data Details is Json, Row {
   failed_on: Date,
   covered_through: Date,
   unit_price: Price,  // of the original purchase, as last corrected
-  labor_cost: Price,  // in its batch's contract, and only owed if the batch is faulty
+  labor_cost: Price,  // its batch's contract's, as last corrected. Only a faulty batch owes it.
   symptom: Text,
   logged_by: Int,
   logged_at: Moment,

@@ -1,4 +1,5 @@
-// The terms agreed with the factory. They can't be edited, since claims have been decided by them.
+// The terms agreed with the factory. Only the labor cost can be corrected, since claims have been
+// decided by the others.
 import error
 import json { Json }
 import sql { Row }
@@ -13,6 +14,7 @@ import ./warranty { Months, Percent, Price }
 pub fn add_routes(edit router: http.Router<Text>) {
   router.change("POST /contracts", add_contract)
   router.read("GET /contracts", list_contracts)
+  router.change("PUT /contracts/:id/labor", correct_labor)
 }
 
 data NewContract is Json {
@@ -41,4 +43,15 @@ fn add_contract(admin: Admin, edit tx: Tx, new: NewContract) -> Created<Contract
 
 fn list_contracts(_: SignedIn<Text>, paging: Paging) -> Page<Contract> {
   db.page<Contract>(access.contracts(), "id", paging.page())
+}
+
+data RightLabor is Json { labor_cost: Price }
+
+// For a cost that was mistyped. A claim reads it from its batch's contract, so they all follow this
+// one row.
+fn correct_labor(admin: Admin, edit tx: Tx, id: Int, right: RightLabor) -> Contract {
+  error.found(tx.execute_one<Contract>("""
+    update {access.contracts_for(admin)} set labor_cost = {right.labor_cost}
+    where id = {id} returning *
+    """))
 }

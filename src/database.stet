@@ -733,5 +733,14 @@ pub Migrations is db.Schema {
         """,
     ),
     db_rules.drop("amount_is_sum_of_lines"),
+    db_rules.on_update(
+      "contract_only_changes_labor",
+      "contract",
+      """
+        (new.id, new.name, new.warranty_months, new.threshold_percent)
+          = (old.id, old.name, old.warranty_months, old.threshold_percent)
+        """,
+    ),
+    db_rules.drop("contract_is_final"),
   ]
 }

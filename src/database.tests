@@ -82,10 +82,13 @@ test "the database keeps the rules by itself" {
   })
 }
 
-test "a contract is final, and a batch stays under its own" {
+test "a contract is final but for its labor cost, and a batch stays under its own" {
   with_team(_ => {
     helpers.add_second_contract()
-    expect_refused("contract_is_final", "update contract set labor_cost = 1 where id = 1")
+    rule = "contract_only_changes_labor"
+    expect_refused(rule, "update contract set labor_cost = 1, warranty_months = 25 where id = 1")
+    expect_refused(rule, "update contract set threshold_percent = 21 where id = 1")
+    expect_refused(rule, "update contract set name = 'Other' where id = 1")
     expect_refused("contract_is_kept", "delete from contract where id = 2")
     expect_refused("batch_keeps_its_contract", "update batch set contract_id = 2 where code = 'A'")
   })
@@ -540,6 +543,43 @@ test "a price that a void brought back ends at the upgrade" {
     // Nor can a copy of that release, if it's still running, find one or add one.
     expect test_db.rows("select * from held_price") == []
     expect_refused("no_price_is_held", "insert into held_price values (1, 400)")
+  })
+}
+
+test "labor that was paid before its cost could be corrected keeps its amount, even if it's void" {
+  rows: Sql = """
+    insert into contract values (1, 'Main', 24, 5, 9.10), (2, 'Second', 24, 5, 625);
+    insert into batch values (1, 'M', 2, 10, 0, null), (2, 'P', 1, 10, 0, null);
+    insert into purchase values (1, 1, '2023-01-15', 40, '2025-01-15');
+    insert into meter select 'M' || n, 1, 1, '2023-01-15' from generate_series(1, 3) as n;
+    insert into meter values ('P1', 2, 1, '2023-01-15');
+    insert into box values (1, 'X', '2025-04-01', 1);
+    with counted as (update batch set confirmed_faults = 5 - 2 * id, faulty_since = now())
+    insert into claim
+    select row_number() over (order by serial), serial, batch_id, '2024-06-01', 'Blank', true, 1,
+      now(), 1, 'confirmed'
+    from meter;
+    with added as (insert into receipt values (1, 'CN-21', '2025-09-01', 634.10, 2, 1))
+    insert into labor_payment values (1, 'CN-21', '2025-09-01', 1, 1), (4, 'CN-21', '2025-09-01', 1, 1);
+    with kept as (insert into voided_line values (1, 1, 'labor'), (1, 4, 'labor')),
+      gone as (delete from labor_payment)
+    update receipt set voided_by = 1, voided_at = now(), void_reason = 'Wrong meter';
+    with added as (insert into receipt values (2, 'CN-21', '2025-09-01', 625, 1, 1))
+    insert into labor_payment values (1, 'CN-21', '2025-09-01', 1, 2);
+    insert into labor_payment values (2, 'CN-7', '2025-09-01', 1)
+    """
+  upgrade_from(prices_release, rows, () => {
+    expect admin().get("/owed").json_at("batches.0.total") == "745.00"
+    for id in 1..=2 { expect helpers.set_labor(id, 6.25).status() == 200 }
+    expect admin().get("/owed").json_at("batches.0.total") == "126.25"
+
+    fields = ["amount", "lines.0.amount", "lines.1.amount"]
+    expect fields.map(field => admin().get("/receipts/1").json_at(field))
+      == ["634.10", "625.00", "9.10"]
+    for field in fields[..2] { expect admin().get("/receipts/2").json_at(field) == "625.00" }
+
+    expect helpers.add_team().void(2).json_at("lines.0.amount") == "625.00"
+    expect admin().get("/owed").json_at("batches.0.total") == "132.50"
   })
 }
 

@@ -69,7 +69,7 @@ pub fn add_up(lots: [Lot]) -> Debt {
 
 // A verdict, or a batch's proving faulty, never lowers what a claim is worth. That takes something
 // that stores record as having arrived, a corrected size that makes the batch sound, or a lower
-// price.
+// price or labor cost.
 pub proof fn a_verdict_never_lowers_the_debt(
   before: Lot,
   verdict: Verdict?,

@@ -397,7 +397,7 @@ test "a claim whose receipt is void can be superseded, and its meter then earns 
   })
 }
 
-// ## Corrected prices
+// ## Corrected prices and labor costs
 
 test "a receipt keeps its lines when their price is corrected, even if it's void" {
   with_team(team => {
@@ -411,6 +411,25 @@ test "a receipt keeps its lines when their price is corrected, even if it's void
     expect helpers.set_price(1, 400).status() == 200 and total() == "412.50"
     expect admin().get("/receipts/1").body == voided
     expect admin().get("/receipts/2").body == saved.body
+  })
+}
+
+test "a receipt keeps its lines when their labor cost is corrected, and its void owes the new one" {
+  cost = each(Money(0), 625)
+  with_team(team => {
+    confirm_three(team)
+    saved = team.receive(mixed())
+    expect helpers.set_labor(1, cost).status() == 200 and total() == "{cost * 2 + 40}"
+    expect admin().get("/receipts/1").body == saved.body
+    expect conflict(team.pay_labor(2)) == "already_paid"
+
+    voided = team.void(1)
+    expect voided.json_at("lines") == saved.json_at("lines") and total() == "{cost * 3 + 120}"
+
+    expect helpers.set_labor(1, 7).status() == 200 and total() == "141.00"
+    expect conflict(team.receive(mixed())) == "wrong_amount"
+    expect team.receive(ReceiptBody { ..mixed(), amount: 47 }).json_at("lines.2.amount") == "7.00"
+    expect admin().get("/receipts/1").body == voided.body
   })
 }
 
@@ -533,6 +552,30 @@ test "when a receipt and a new price arrive at once, it's saved at the old one o
       expect team.void(1).status() == 200 and total() == "30.75"
     } else {
       expect conflict(replies[0]) == "wrong_amount" and total() == "30.75"
+    }
+  })
+}
+
+test "when a receipt and a new labor cost arrive at once, it's saved at the old one or refused" {
+  set_time_limit(5m)
+  delay = each(0ms, 200ms, 400ms)
+  with_team(team => {
+    confirm_three(team)
+    replies = simulate(only: [], () => {
+      tasks.map_index(2, n => if n == 0 {
+        team.receive(mixed())
+      } else {
+        _ = tasks.sleep(delay)
+        helpers.set_labor(1, 7)
+      })
+    })
+
+    expect replies[1].status() == 200
+    if replies[0].status() == 201 {
+      expect replies[0].json_at("lines.2.amount") == "6.25"
+      expect admin().get("/receipts/1").body == replies[0].body and total() == "54.00"
+    } else {
+      expect conflict(replies[0]) == "wrong_amount" and total() == "141.00"
     }
   })
 }

@@ -102,6 +102,10 @@ pub fn Team.log(self, serial: Str, failed_on: Str = in_warranty) -> Reply {
   @technician.post("/claims", body.put("symptom", "Blank display").finish())
 }
 
+pub fn Team.redate(self, id: Int, failed_on: Str) -> Reply {
+  @technician.put("/claims/{id}/failure", json.object().put("failed_on", failed_on).finish())
+}
+
 pub fn Team.ship(self, label: Str, serials: [Str], on_day: Str = "2027-02-15") -> Reply {
   body = json.object().put("label", label).put("shipped_on", on_day).put("serials", serials)
   @stores.post("/boxes", body.finish())

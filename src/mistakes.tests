@@ -363,6 +363,42 @@ fn void_after_a_new_price(team: Team) {
   expect List.filled_by(3, n => voided.json_at("lines.{n}.amount")) == ["40.00", "40.00", "40.00"]
 }
 
+fn refuse_other_dates(team: Team) {
+  add_meters("R", size: 100, ["R1", "R2"])
+  rejected = send_in(team, "XR1", "R2", "2024-06-01", :rejected)
+  confirm_all(team, "XR2", ["R1", "R2"], failed_on: "2025-03-01")
+  for serial in ["R1", "R2"] { expect team.status(serial) == "expired" }
+
+  id = id_of(team, "R1")
+  for client in [admin(), team.stores, team.factory] {
+    expect client.put("/claims/{id}/failure", `{"failed_on":"2024-03-01"}`).status() == 403
+  }
+
+  for day in ["2023-01-14", "2025-04-02"] { expect team.redate(id, day).status() == 400 }
+  expect team.redate(id_of(team, "R2"), "2024-06-30").status() == 400
+  expect conflict(team.redate(rejected, "2024-06-01")) == "not_expired"
+  expect owed_by("R") == "nothing"
+}
+
+fn correct_a_failure_date(team: Team) {
+  id = id_of(team, "R1")
+  for _ in 0..2 {
+    expect team.redate(id, "2025-01-16").text_at("status") == "expired"
+  }
+
+  corrected = team.redate(id, "2025-01-15")
+  expect corrected.status() == 200 and corrected.text_at("status") == "owed"
+  expect corrected.json_at("is_in_warranty") == "true"
+    and corrected.json_at("is_revived") == "false"
+  old_days = List.filled_by(corrected.int_at("date_corrections.size"), n => {
+    corrected.text_at("date_corrections.{n}.failed_on")
+  })
+
+  expect old_days == ["2025-03-01", "2025-01-16"]
+  expect owed_by("R") == "40.00" and faults("R") == 2
+  expect conflict(team.redate(id, "2025-01-14")) == "not_expired"
+}
+
 fn correct_a_labor_cost(team: Team) {
   terms = `{"name":"Second","warranty_months":24,"threshold_percent":5,"labor_cost":625.00}`
   id = admin().post("/contracts", terms).int_at("id")
@@ -419,6 +455,8 @@ test "mistakes are put right, and the factory is asked for just what it owes" {
     claim_at_the_new_price(team)
 
     void_after_a_new_price(team)
+    refuse_other_dates(team)
+    correct_a_failure_date(team)
     correct_a_labor_cost(team)
   })
 }

@@ -33,12 +33,14 @@ data Meter {
 }
 
 data Correction is Json { serial: Text, batch: Text }
+data DateCorrection is Json { failed_on: Date }
 
 data Claim {
   id: Int,
   serial: Text,
   meter: Meter,
   failed_on: Date,
+  date_corrections: List<DateCorrection> = [],
   status: Text = "logged",
   box: Text? = none,
   is_confirmed: Bool = false,
@@ -203,6 +205,7 @@ table Action      | weight: F64 {
   void            | 2.0
   reprice         | 4.0
   set_labor       | 3.0
+  redate          | 5.0
 }
 
 fn Model.act(edit self, action: Action) {
@@ -222,6 +225,7 @@ fn Model.act(edit self, action: Action) {
     :void => @void()
     :reprice => @reprice()
     :set_labor => @set_labor()
+    :redate => @redate()
   }
 
   @apply_thresholds()
@@ -339,6 +343,36 @@ fn Model.log(edit self) {
   if @was_done(:log, reply, reasons) {
     @claims.push(Claim { id: reply.int_at("id"), serial, meter, failed_on })
   }
+}
+
+// Sends a day at one of the limits, at the end of the warranty, or the one that it has. Or it sends
+// the day before or after that.
+fn Model.redate(edit self) {
+  at = @pick_claim(each => each.status == "expired") else return
+  entry = copy @claims[at]
+  trips = @claims[..at].filter(each => each.serial == entry.serial)
+  last_trip = trips.filter_map(each => @shipped_on(each)).max()
+  (received_on, shipped_on) = (entry.meter.received_on, @shipped_on(entry) else today)
+  days = [last_trip else received_on, shipped_on, entry.meter.covered_through, entry.failed_on]
+  day = days_after(days[@rng.below(4)], @rng.below(3) - 1)
+
+  is_expired = entry.status == "expired"
+  is_before_trip = last_trip is some(trip) and day < trip
+  reasons = [
+    (not is_expired, "not_expired"),
+    (is_expired and (day < received_on or is_before_trip or day > shipped_on), "bad_date"),
+  ]
+  if is_expired and is_before_trip { @reached.add("dated before an earlier trip") }
+  if not @was_done(:redate, @team.redate(entry.id, "{day}"), reasons) { return }
+  if day == entry.failed_on {
+    @reached.add("kept its date")
+    return
+  }
+
+  @claims[at].date_corrections.push(DateCorrection { failed_on: entry.failed_on })
+  @claims[at].failed_on = day
+  if day <= entry.meter.covered_through { @claims[at].status = "owed" }
+  @reached.add("{@claims[at].status} at a new date")
 }
 
 fn Model.withdraw(edit self) {
@@ -781,6 +815,8 @@ data ShownClaim is Json {
   id: Int,
   serial: Text,
   batch: Text,
+  failed_on: Date,
+  date_corrections: List<DateCorrection> = [],
   covered_through: Date,
   unit_price: Money,
   labor_cost: Money,
@@ -799,6 +835,8 @@ fn Claim.shown(self) -> ShownClaim {
     id: @id,
     serial: @serial,
     batch: @meter.batch.code(),
+    failed_on: @failed_on,
+    date_corrections: @date_corrections,
     covered_through: @meter.covered_through,
     unit_price: @meter.price,
     labor_cost: @labor_cost,
@@ -934,12 +972,18 @@ const to_reach: List<Str> = [
   "ended labor",
   "began labor",
   "put labor back at another cost",
+  "redate not_expired",
+  "redate bad_date",
+  "dated before an earlier trip",
+  "kept its date",
+  "expired at a new date",
+  "owed at a new date",
 ]
 
 test "the server agrees with a plain model" {
   set_time_limit(5m)
   var reached = Set<Text>()
-  for seed in 0..19 {
+  for seed in 0..22 {
     helpers.with_server(() => {
       add_batches()
       var model = Model { team: helpers.add_team(), rng: random.new(seed) }
@@ -950,6 +994,7 @@ test "the server agrees with a plain model" {
         :receive | :void if seed < 6 => 0.0
         :reprice if seed < 12 => 0.0
         :set_labor if seed < 16 => 0.0
+        :redate if seed < 19 => 0.0
         else => action.weight
       })
 

@@ -10,12 +10,13 @@ None.
 4. The factory owes nothing for a fault that it hasn't confirmed, and nothing for a meter that failed out of warranty unless its batch is faulty.
 5. A batch that's past its threshold is faulty. While it's faulty, each of its meters with a confirmed fault earns labor, and none of its claims is expired.
 6. What the factory owes stays on the list until stores record that it has arrived, or a corrected size shows that its batch isn't faulty. If its receipt is voided, it's owed again.
-7. Only technicians log failures, only the factory gives verdicts, and only stores record what was sent and received, or void a receipt.
+7. Only technicians log failures or correct their dates, only the factory gives verdicts, and only stores record what was sent and received, or void a receipt.
 8. A batch stays faulty while anything that only a faulty batch earns is recorded and not void, even if that and a new size come at the same moment.
 9. A receipt's amount is the sum of its lines, and voiding it puts back on `/owed` the same meters and labor, at today's prices. No correction of a price or a labor cost changes its amount or a line's, even if it's void.
 10. Only an admin can correct a price or a labor cost.
 11. Correcting a price changes no claim's status, no warranty and no labor. Correcting a labor cost changes no status, and labor that's paid stays paid.
 12. Whatever was corrected or voided, and in whichever order, a meter that's owed is worth its purchase's price, and labor that's owed its contract's cost, as last corrected.
+13. Only an expired claim's date can be corrected. Its coverage follows the new date, the old one stays on record, and its verdict, its box and its batch's count stay as they are.
 
 ## Other rules
 - There's one factory and one currency. Every factory account sees, and may judge, every box.
@@ -33,6 +34,7 @@ None.
 - An admin can correct a purchase's price, up or down, any number of times. The claims for its meters and their replacements all show the new one, and those that are owed are worth it. At a price of 0 they're still owed. No difference is owed for a meter that has been replaced or credited. Sending the price that it already has changes nothing.
 - An admin can correct a contract's labor cost in the same way. Every claim in its batches shows the new one, and no difference is owed for labor that's paid. While it's 0, no labor is owed or can be recorded, and raising it makes all that's unpaid in a faulty batch owed.
 - A failure after the warranty is logged and shipped like any other. It shows as `expired` once the factory confirms it.
+- A new failure date is refused for the first of these that applies: the claim isn't `expired`, even if it's only revived (`not_expired`); or the date is before the meter was received, before one of its earlier claims was shipped, or after this one was (`bad_date`). The meter's later claims don't limit it. Sending the date that an expired claim already has changes nothing. A date in warranty makes the claim `owed`, so that date is final, and the claim can no longer be superseded.
 - A faulty batch doesn't revive a rejected or a superseded claim.
 - A meter can be logged again only if all of its claims were rejected, and for a failure on or after the day it was last shipped.
 - The factory may change a rejection to a confirmation, unless the meter has another claim that's open or confirmed. The one exception is a failure in warranty whose meter's confirmed claim is `expired`. The earlier claim then becomes `owed`, and the later one `superseded`.

@@ -60,6 +60,7 @@ One receipt records its credit note for all of that, and is refused unless the a
 | admin | `PUT /purchases/:id/price`, which corrects it | `unit_price` |
 | admin | `DELETE /batches/:code`, `DELETE /purchases/:id` | |
 | technician | `POST /claims` | `serial`, `failed_on`, `symptom` |
+| technician | `PUT /claims/:id/failure`, which corrects an expired one's date | `failed_on` |
 | technician | `DELETE /claims/:id` | |
 | stores | `POST /boxes` | `label`, `shipped_on`, `serials` |
 | stores | `DELETE /boxes/:label` | |
@@ -72,8 +73,9 @@ One receipt records its credit note for all of that, and is refused unless the a
 | any | `GET /contracts`, `/batches`, `/batches/:code`, `/purchases`, `/meters/:serial`, `/boxes`, `/boxes/:label`, `/claims`, `/claims/:id`, `/receipts`, `/receipts/:id`, `/owed` | |
 | no token | `GET /healthz` | |
 
-- A claim's `status` goes from `logged` to `at_factory`, and then to `rejected`, `expired` or `owed`. One that's owed ends as `replaced` or `credited`, unless its receipt is voided. An expired one is `superseded` if the factory confirms the meter's earlier failure, which was in warranty. `is_revived` marks one that's covered only because its batch is faulty.
+- A claim's `status` goes from `logged` to `at_factory`, and then to `rejected`, `expired` or `owed`. One that's owed ends as `replaced` or `credited`, unless its receipt is voided. An expired one is `superseded` if the factory confirms the meter's earlier failure, which was in warranty, and `owed` if its own date is corrected to one in warranty. `is_revived` marks one that's covered only because its batch is faulty.
 - A claim's `corrections` lists what its replacement was recorded as before, oldest first. Each has the old `serial` and `batch`, `corrected_by` and `corrected_at`. The list is empty if there have been none.
+- A claim's `date_corrections` lists the dates that its failure had before, in the same way. Each has the old `failed_on`, `corrected_by` and `corrected_at`.
 - A receipt has `id`, `reference`, `received_on`, `amount`, `recorded_by` and `lines`, and once it's void, `voided_by`, `voided_at` and `void_reason`. Its lines are in order of claim, with the remedy before the labor. Each has `claim_id`, `failed`, `kind` (`credit`, `replacement` or `labor`) and `amount`. A replacement's amount is 0, and it has its `serial` and `batch` as last corrected. `GET /receipts` lists them oldest first without lines, and filters by `reference`.
 - A claim's `unit_price` is its purchase's, and its `labor_cost` is its batch's contract's, both as last corrected.
 - A claim shows the `remedy_receipt` and `labor_receipt` that it has, if they aren't void.
@@ -110,13 +112,14 @@ The proofs stop at SQL, so they don't cover what's read or saved. They take as g
 - A batch's count is the number of its confirmed claims that aren't superseded. A batch that's past its threshold is marked faulty, and none is marked unless it's past it then. The mark keeps its date, and can't be removed while the batch has labor, or a remedy for a revived claim, that isn't void.
 - Only a confirmed failure from after the warranty is superseded, and that's never undone.
 - A shipped claim isn't deleted, and only leaves its box if it has no verdict and the box is deleted.
+- Only an expired claim's date can change, and each change adds to its `date_corrections`.
 - The only meter that can change is a replacement with no claims, in its serial number and batch, and with the old ones on record.
-- Apart from those, nothing changes or deletes a receipt, a remedy, a correction or a labor payment, or undoes a confirmation. No contract is deleted. Nothing changes a contract apart from its labor cost, a purchase apart from its price, a box, a batch's contract or a failure's date.
+- Apart from those, nothing changes or deletes a receipt, a remedy, a correction or a labor payment, or undoes a confirmation. No contract is deleted. Nothing changes a contract apart from its labor cost, a purchase apart from its price, a box or a batch's contract.
 
-Each write to a claim is also checked as it runs, so that a technician can't pack one and stores can't judge one (src/access.stet).
+Each write to a claim is also checked as it runs, so that a technician can't pack or judge one and stores can't judge one (src/access.stet).
 
 **Only tested:**
-- The SQL that gathers a claim's facts and prices, the filters, a batch's limit on its meters, that a corrected size removes its faulty mark, finding the claim that a confirmation supersedes, and the dates that a purchase, a failure and a box may have. The server is compared with a plain model that has three contracts, mixed boxes, corrected sizes, prices, labor costs and replacements, superseded claims, receipts that are refused, saved and voided, and undone mistakes.
+- The SQL that gathers a claim's facts and prices, the filters, a batch's limit on its meters, that a corrected size removes its faulty mark, finding the claim that a confirmation supersedes, and the dates that a purchase, a failure and a box may have. The server is compared with a plain model that has three contracts, mixed boxes, corrected sizes, prices, labor costs, failure dates and replacements, superseded claims, receipts that are refused, saved and voided, and undone mistakes.
 - Which role may use each route, with none left out. A generated test also checks what each role can change, on the routes that it can find a working request for.
 - That only an admin can learn a new account's name or role. Records show the number of the account that made them, which gives away that one's role.
 - Callers who race, crashes in the middle of a request, generated requests, and 10,000 meters through two copies of the built program while every role is writing. A receipt for 10,000 credits and their labor is recorded and voided, in under 10 seconds each if nobody else is writing. That's on a new database, and the void can take longer after many small ones (REVIEWS.md).

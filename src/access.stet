@@ -144,9 +144,13 @@ pub Claims is row_ids.Table {
 pub fn claims() -> Rows<Claims> { Claims.rows().read_only() }
 
 // Three roles write to this table, so each is held to its own stage of a claim. A technician can't
-// pack one, stores can't judge one, and the factory can't send one back.
+// pack or judge one, stores can't judge one, and the factory can't send one back.
 pub fn claims_for(_: Technician) -> Writable<Claims, Everyone> {
   Claims.rows().restrict_to("box_id is null")
+}
+
+pub fn claims_to_redate(_: Technician) -> Writable<Claims, Everyone> {
+  Claims.rows().restrict_to("verdict = 'confirmed'")
 }
 
 pub fn claims_to_pack(_: Stores) -> Writable<Claims, Everyone> {
@@ -155,6 +159,15 @@ pub fn claims_to_pack(_: Stores) -> Writable<Claims, Everyone> {
 
 pub fn claims_to_judge(_: Factory) -> Writable<Claims, Everyone> {
   Claims.rows().restrict_to("box_id is not null")
+}
+
+pub type DateCorrections {}
+DateCorrections is tables.Shared { name = "date_correction" }
+
+pub fn date_corrections() -> Rows<DateCorrections> { DateCorrections.rows().read_only() }
+
+pub fn date_corrections_for(_: Technician) -> Writable<DateCorrections, Everyone> {
+  DateCorrections.rows()
 }
 
 pub type Boxes {}

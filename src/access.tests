@@ -23,6 +23,7 @@ const one_role_only: List<(Role, Str, Str)> = [
   (:admin, "PUT", "/purchases/1/price"),
   (:admin, "DELETE", "/purchases/1"),
   (:technician, "POST", "/claims"),
+  (:technician, "PUT", "/claims/1/failure"),
   (:technician, "DELETE", "/claims/1"),
   (:stores, "POST", "/boxes"),
   (:stores, "DELETE", "/boxes/X"),
@@ -109,6 +110,11 @@ test "a role's rows don't let it do another's part of a claim" {
       "update {claims_to_pack(Stores { id: 3 })} set verdict = 'rejected' where id = 1"
     )
     expect_forbidden("update {claims_to_judge(Factory { id: 4 })} set box_id = null where id = 1")
+
+    _ = team.judge("X", ["A1"], :confirmed)
+    expect_forbidden(
+      "update {claims_to_redate(Technician { id: 2 })} set verdict = 'superseded' where id = 1"
+    )
   })
 }
 
@@ -150,6 +156,11 @@ fn set_up_company(name: Str) -> Customer {
   _ = team.void(team.receive(receipt).int_at("id"))
   _ = team.receive(receipt)
 
+  late = "{prefix}-LATE"
+  _ = helpers.add_batch(late, size: 10, contract_id)
+  _ = helpers.buy(late, "2025-01-15", [late])
+  _ = team.redate(team.send_back(late, helpers.too_late), "2027-01-20")
+
   _ = helpers.add_batch(mistake, size: 1, contract_id)
   _ = admin().delete("/batches/{mistake}")
   _ = team.ship(mistake, [serials[6]])
@@ -162,7 +173,7 @@ fn set_up_company(name: Str) -> Customer {
     people: [boss, technician, stores, factory],
     // A new route that writes has to refuse these roles, until it's listed here.
     refused: [
-      (technician, "POST PUT PATCH DELETE /* except /claims /claims/:id"),
+      (technician, "POST PUT PATCH DELETE /* except /claims /claims/:id /claims/:id/failure"),
       (factory, "POST PUT PATCH DELETE /* except /boxes/:label/verdicts"),
       (stores, "POST PUT PATCH DELETE /* except {stores_routes.join(" ")}"),
     ],
@@ -172,6 +183,7 @@ fn set_up_company(name: Str) -> Customer {
         [boss, technician, stores],
         "select id, verdict, verdict_note from claim where verdict is not null",
       ),
+      ([boss, stores, factory], "select * from date_correction"),
       ([boss, technician, factory], "select id, box_id from claim where box_id is not null"),
       ([boss, technician, factory], "select * from box"),
       ([boss, technician, factory], "select * from settlement"),

@@ -21,11 +21,15 @@ pub fn add_routes(edit router: http.Router<Text>) {
 // What a claim's replacement was recorded as, until stores corrected it.
 pub data Correction is Json { serial: Text, batch: Text, corrected_by: Int, corrected_at: Moment }
 
+// The day that a failure was logged for, until a technician corrected it.
+pub data DateCorrection is Json { failed_on: Date, corrected_by: Int, corrected_at: Moment }
+
 pub data Details is Json, Row {
   id: Id<Claims>,
   serial: Text,
   batch: Text,
   failed_on: Date,
+  date_corrections: json.AsText<List<DateCorrection>>,  // oldest first
   covered_through: Date,
   unit_price: Price,  // of the original purchase, as last corrected
   labor_cost: Price,  // its batch's contract's, as last corrected. Only a faulty batch owes it.
@@ -49,7 +53,10 @@ pub data Details is Json, Row {
 }
 
 // A correction is never deleted, and nor is its claim.
-pub Details is row_ids.Searchable { skip corrections }
+pub Details is row_ids.Searchable {
+  skip corrections
+  skip date_corrections
+}
 
 pub data Claim is Row { details: Details, facts: Facts, purchase_id: Int }
 
@@ -64,6 +71,8 @@ pub fn all() -> sql.Rows<Claim> {
       settlement.receipt_id as remedy_receipt, labor_payment.receipt_id as labor_receipt,
       (select coalesce(json_agg(correction order by correction.id), '[]')
         from {access.corrections()} where correction.claim_id = claim.id) as corrections,
+      (select coalesce(json_agg(date_correction order by date_correction.id), '[]')
+        from {access.date_corrections()} where date_correction.claim_id = claim.id) as date_corrections,
       contract.labor_cost, labor_payment.reference as labor_reference,
       labor_payment.received_on as labor_paid_on,
       labor_payment.claim_id is not null or contract.labor_cost = 0 as is_labor_paid

@@ -742,5 +742,49 @@ pub Migrations is db.Schema {
         """,
     ),
     db_rules.drop("contract_is_final"),
+    // A subquery in a rule about a claim's update would slow down every full box. So a new date
+    // only has to raise this count, which takes a row of date_correction, and that's checked.
+    db.step(
+      "create_date_correction",
+      """
+        alter table claim add times_redated integer not null default 0;
+        create table date_correction (
+          id bigserial primary key,
+          claim_id bigint not null references claim,
+          failed_on date not null,
+          corrected_by bigint not null references account,
+          corrected_at timestamptz not null default now());
+        create index date_correction_by_claim on date_correction (claim_id, id)
+        """,
+    ),
+    db_rules.on_update("date_correction_is_final", "date_correction", "false"),
+    db_rules.on_delete("date_correction_is_kept", "date_correction", "false"),
+    db_rules.always(
+      "new_dates_are_on_record",
+      "claim",
+      "times_redated = (select count(*) from date_correction where claim_id = claim.id)",
+    ),
+    db_rules.on_insert(
+      "coverage_follows_new_date",
+      "date_correction",
+      """
+        (select (select faulty_since from batch where id = claim.batch_id) is null
+            and is_in_warranty = (failed_on <= (select covered_through from purchase
+              where id = (select purchase_id from meter where serial = claim.serial)))
+          from claim where id = new.claim_id)
+        """,
+    ),
+    db_rules.on_update(
+      "only_a_late_failure_is_redated",
+      "claim",
+      """
+        new.serial = old.serial and (
+          (new.failed_on, new.is_in_warranty) = (old.failed_on, old.is_in_warranty)
+          or (old.verdict = 'confirmed' and not old.is_in_warranty
+            and new.times_redated > old.times_redated))
+        """,
+    ),
+    db_rules.drop("failure_is_fixed"),
+    db_rules.drop("failure_date_is_fixed"),
   ]
 }

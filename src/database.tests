@@ -78,7 +78,10 @@ test "the database keeps the rules by itself" {
     expect_refused(repriced, "update purchase set unit_price = 4, purchased_on = '2025-01-14'")
     expect_refused(repriced, "update purchase set unit_price = 4, batch_id = 2")
     expect_refused("shipped_claim_is_kept", "delete from claim where id = 2")
-    expect_refused("failure_is_fixed", "update claim set is_in_warranty = true where id = 5")
+    expect_refused(
+      "only_a_late_failure_is_redated",
+      "update claim set is_in_warranty = true where id = 5",
+    )
   })
 }
 
@@ -129,7 +132,51 @@ test "a warranty's last day follows from the contract, and a claim's coverage fr
     )
 
     _ = team.log("A1")
-    expect_refused("failure_date_is_fixed", "update claim set failed_on = '2027-02-01'")
+    expect_refused("only_a_late_failure_is_redated", "update claim set failed_on = '2027-02-01'")
+  })
+}
+
+test "only an expired claim's date changes, on record, and its coverage follows" {
+  with_team(team => {
+    expect team.send_back("A1") == 1 and team.send_back("A2", too_late) == 2
+    expect team.send_back("A3", too_late, :rejected) == 3
+
+    (rule, follows) = ("only_a_late_failure_is_redated", "coverage_follows_new_date")
+    expect_refused(rule, "update claim set failed_on = '2027-01-20' where id = 2")
+    expect_refused(rule, """
+      with kept as (insert into date_correction values (9, 1, '2026-06-01', 2))
+      update claim set failed_on = '2026-05-01', times_redated = 1 where id = 1
+      """)
+    expect_refused(rule, """
+      with kept as (insert into date_correction values (9, 3, '2027-02-01', 2))
+      update claim set failed_on = '2027-01-20', times_redated = 1 where id = 3
+      """)
+    expect_refused(
+      "new_dates_are_on_record",
+      "update claim set failed_on = '2027-01-20', times_redated = 1 where id = 2",
+    )
+    expect_refused(follows, """
+      with kept as (insert into date_correction values (9, 2, '2027-02-01', 2))
+      update claim set failed_on = '2027-01-15', times_redated = 1 where id = 2
+      """)
+    expect_refused(follows, """
+      with kept as (insert into date_correction values (9, 2, '2027-02-01', 2))
+      update claim set failed_on = '2027-01-16', is_in_warranty = true, times_redated = 1 where id = 2
+      """)
+
+    expect team.redate(2, "2027-01-20").status() == 200
+    expect_refused("date_correction_is_final", "update date_correction set corrected_by = 1")
+    expect_refused(
+      "date_correction_is_kept",
+      "with lowered as (update claim set times_redated = 0) delete from date_correction",
+    )
+
+    // A claim that has been revived isn't expired.
+    _ = team.send_back("A4")
+    expect_refused(follows, """
+      with kept as (insert into date_correction values (9, 2, '2027-01-20', 2))
+      update claim set failed_on = '2027-01-21', times_redated = 2 where id = 2
+      """)
   })
 }
 
@@ -444,6 +491,10 @@ test "the later rules accept the first release's rows, even a faulty batch that 
     // Sending the size that it already has puts it right.
     expect helpers.set_size("A", 1000).status() == 200
     expect admin().get("/owed").json_at("total") == "0.00"
+
+    // Its claim has now expired, so its date can be corrected.
+    expect admin().get("/claims/1").json_at("date_corrections") == "[]"
+    expect helpers.add_team().redate(1, "2026-02-01").json_at("owed.total") == "40.00"
   })
 }
 

@@ -346,15 +346,19 @@ fn Model.log(edit self) {
 }
 
 // Sends a day at one of the limits, at the end of the warranty, or the one that it has. Or it sends
-// the day before or after that.
+// the day before or after that. It's mostly for a meter that was once rejected, if one has expired.
 fn Model.redate(edit self) {
-  at = @pick_claim(each => each.status == "expired") else return
+  returned = @claims.filter(each => each.status == "rejected").map(each => copy each.serial)
+  is_again = @claims.any(each => each.status == "expired" and returned.has(each.serial))
+  at = @pick_claim(each => each.status == "expired" and is_again == returned.has(each.serial))
+    else return
   entry = copy @claims[at]
   trips = @claims[..at].filter(each => each.serial == entry.serial)
   last_trip = trips.filter_map(each => @shipped_on(each)).max()
   (received_on, shipped_on) = (entry.meter.received_on, @shipped_on(entry) else today)
   days = [last_trip else received_on, shipped_on, entry.meter.covered_through, entry.failed_on]
-  day = days_after(days[@rng.below(4)], @rng.below(3) - 1)
+  near = if last_trip is not none and @rng.below(2) == 0 { days[0] } else { days[@rng.below(4)] }
+  day = days_after(near, @rng.below(3) - 1)
 
   is_expired = entry.status == "expired"
   is_before_trip = last_trip is some(trip) and day < trip
@@ -983,10 +987,16 @@ const to_reach: List<Str> = [
 test "the server agrees with a plain model" {
   set_time_limit(5m)
   var reached = Set<Text>()
-  for seed in 0..22 {
+  for seed in 0..24 {
     helpers.with_server(() => {
       add_batches()
       var model = Model { team: helpers.add_team(), rng: random.new(seed) }
+
+      // Claims are seldom left expired, unless their batches are too large to prove faulty.
+      if seed >= 21 {
+        for batch in Batch.all { expect helpers.set_size(batch.code(), 200).status() == 200 }
+        model.sizes.fill(200)
+      }
 
       // Receipts settle claims quickly, which would keep the first six runs from the rarer cases.
       // Each kind of correction begins at a later run, for the same reason.
@@ -995,6 +1005,7 @@ test "the server agrees with a plain model" {
         :reprice if seed < 12 => 0.0
         :set_labor if seed < 16 => 0.0
         :redate if seed < 19 => 0.0
+        :resize | :receive | :void | :reprice | :set_labor if seed >= 21 => 0.0
         else => action.weight
       })
 

@@ -786,5 +786,47 @@ pub Migrations is db.Schema {
     ),
     db_rules.drop("failure_is_fixed"),
     db_rules.drop("failure_date_is_fixed"),
+    // These four say what those that they replace did, with no join. A rule is checked for each
+    // line of a receipt, by a plan that Postgres makes from statistics that may be far out of date.
+    // Given a join, it may start from a table that it takes to be empty, and read all of it each
+    // time. So find each row by its own key, in a subquery of its own.
+    db_rules.on_insert(
+      "remedy_was_earned",
+      "settlement",
+      """
+        (select verdict = 'confirmed' and (is_in_warranty
+            or (select faulty_since from batch where id = claim.batch_id) is not null)
+          from claim where id = new.claim_id)
+        """,
+    ),
+    db_rules.on_insert(
+      "labor_was_earned",
+      "labor_payment",
+      """
+        (select verdict = 'confirmed'
+            and (select faulty_since from batch where id = claim.batch_id) is not null
+          from claim where id = new.claim_id)
+        """,
+    ),
+    db_rules.on_insert(
+      "meter_has_one_remedy",
+      "settlement",
+      """
+        (select count((select claim_id from settlement where claim_id = claim.id)) <= 1
+          from claim where serial = (select serial from claim where id = new.claim_id))
+        """,
+    ),
+    db_rules.on_insert(
+      "meter_has_one_labor_payment",
+      "labor_payment",
+      """
+        (select count((select claim_id from labor_payment where claim_id = claim.id)) <= 1
+          from claim where serial = (select serial from claim where id = new.claim_id))
+        """,
+    ),
+    db_rules.drop("settled_only_if_covered"),
+    db_rules.drop("labor_only_if_batch_faulty"),
+    db_rules.drop("one_remedy_per_meter"),
+    db_rules.drop("one_labor_payment_per_meter"),
   ]
 }

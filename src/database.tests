@@ -38,11 +38,11 @@ test "the database keeps the rules by itself" {
       "insert into settlement values (2, 'credit', 'A9', 'CN', now(), 1)",
     )
     expect_refused(
-      "settled_only_if_covered",
+      "remedy_was_earned",
       "insert into settlement values (4, 'credit', null, 'CN', now(), 1)",
     )
     expect_refused(
-      "settled_only_if_covered",
+      "remedy_was_earned",
       "insert into settlement values (5, 'credit', null, 'CN', now(), 1)",
     )
     expect_refused(
@@ -51,14 +51,8 @@ test "the database keeps the rules by itself" {
     )
     expect_refused("settlement_only_follows_meter", "update settlement set claim_id = 2")
     expect_refused("settlement_is_only_voided", "delete from settlement")
-    expect_refused(
-      "labor_only_if_batch_faulty",
-      "insert into labor_payment values (4, 'CN', now(), 1)",
-    )
-    expect_refused(
-      "labor_only_if_batch_faulty",
-      "insert into labor_payment values (5, 'CN', now(), 1)",
-    )
+    expect_refused("labor_was_earned", "insert into labor_payment values (4, 'CN', now(), 1)")
+    expect_refused("labor_was_earned", "insert into labor_payment values (5, 'CN', now(), 1)")
     expect_refused("one_claim_per_meter", "update claim set serial = 'A1' where id = 6")
     expect_refused("judged_after_shipping", "update claim set verdict = 'confirmed' where id = 6")
     expect_refused(
@@ -228,13 +222,10 @@ test "only a confirmed late failure is superseded, for good, and its meter earns
     expect_refused("confirmation_is_kept", "update claim set verdict = 'rejected' where id = 4")
     expect_refused("one_claim_per_meter", "update claim set verdict = 'confirmed' where id = 4")
     expect_refused(
-      "settled_only_if_covered",
+      "remedy_was_earned",
       "insert into settlement values (4, 'credit', null, 'CN', now(), 1)",
     )
-    expect_refused(
-      "labor_only_if_batch_faulty",
-      "insert into labor_payment values (4, 'CN', now(), 1)",
-    )
+    expect_refused("labor_was_earned", "insert into labor_payment values (4, 'CN', now(), 1)")
 
     expect_refused(
       "superseded_only_if_late",
@@ -259,11 +250,11 @@ test "only a confirmed late failure is superseded, for good, and its meter earns
     }
 
     expect_refused(
-      "one_remedy_per_meter",
+      "meter_has_one_remedy",
       "insert into settlement values (2, 'credit', null, 'CN', now(), 1)",
     )
     expect_refused(
-      "one_labor_payment_per_meter",
+      "meter_has_one_labor_payment",
       "insert into labor_payment values (2, 'CN', now(), 1)",
     )
   })

@@ -828,5 +828,18 @@ pub Migrations is db.Schema {
     db_rules.drop("labor_only_if_batch_faulty"),
     db_rules.drop("one_remedy_per_meter"),
     db_rules.drop("one_labor_payment_per_meter"),
+    // A void looks for each of its lines here. Given an index on the receipt alone, Postgres could
+    // choose that one, and read all of the receipt for each. Now either index finds just the line.
+    db.step(
+      "index_voided_line_by_receipt_and_claim",
+      """
+        create index concurrently if not exists voided_line_by_receipt_and_claim
+          on voided_line (receipt_id, claim_id)
+        """,
+    ),
+    db.step(
+      "drop_voided_line_by_receipt",
+      "drop index concurrently if exists voided_line_by_receipt",
+    ),
   ]
 }

@@ -17,6 +17,7 @@ None.
 11. Correcting a price changes no claim's status, no warranty and no labor. Correcting a labor cost changes no status, and labor that's paid stays paid.
 12. Whatever was corrected or voided, and in whichever order, a meter that's owed is worth its purchase's price, and labor that's owed its contract's cost, as last corrected.
 13. Only an expired claim's date can be corrected. Its coverage follows the new date, the old one stays on record, and its verdict, its box and its batch's count stay as they are.
+14. Whatever was recorded and voided earlier, one receipt of any size is recorded or voided without making other people's writes fail.
 
 ## Other rules
 - There's one factory and one currency. Every factory account sees, and may judge, every box.

@@ -95,14 +95,13 @@ fn resize(admin: Admin, edit tx: Tx, code: Code, new: NewSize) -> Batch {
 }
 
 // Whether the factory has sent something that only a faulty batch earns: labor, or a remedy for a
-// meter that failed out of warranty.
+// meter that failed out of warranty. As a join, this could read all that's recorded for each claim.
 fn is_accepted_as_faulty(edit tx: Tx, batch: Batch) -> Bool {
   received = tx.one<Int>("""
     select claim.id from {access.claims()}
-    left join {access.labor_payments()} on labor_payment.claim_id = claim.id
-    left join {access.settlements()} on settlement.claim_id = claim.id
-    where claim.batch_id = {batch.id} and (labor_payment.claim_id is not null
-      or (settlement.claim_id is not null and not claim.is_in_warranty))
+    where batch_id = {batch.id} and (
+      exists (select 1 from {access.labor_payments()} where claim_id = claim.id)
+      or (not is_in_warranty and exists (select 1 from {access.settlements()} where claim_id = claim.id)))
     limit 1
     """)
   received is not none

@@ -103,11 +103,14 @@ pub data Standing is Row {
   facts: Facts,
 }
 
-pub fn standings(edit tx: Tx, wanted: sql.Where<Claim>) -> List<Standing> {
+// `offset 0` has Postgres look each claim up by itself. Left to join them all at once, it may read
+// a whole table for each, if a void has made it take that table to be empty.
+pub fn standings(edit tx: Tx, wanted: sql.Where<Claims>) -> List<Standing> {
   tx.all<Standing>("""
-    select id, serial, purchase_id, unit_price, labor_cost, shipped_on, labor_paid_on,
-      is_shipped, verdict, is_in_warranty, is_batch_faulty, remedy, is_labor_paid
-    from {all().where(wanted)} as found
+    select found.* from {access.claims().where(wanted)} as chosen cross join lateral (
+      select id, serial, purchase_id, unit_price, labor_cost, shipped_on, labor_paid_on,
+        is_shipped, verdict, is_in_warranty, is_batch_faulty, remedy, is_labor_paid
+      from {all()} as each where id = chosen.id offset 0) as found
     """)
 }
 

@@ -65,10 +65,10 @@ data Entry is Row { claim_id: Int, kind: Kind, serial: Text?, batch: Text? }
 // that's all gone, and these are the lines that it then had.
 fn entries(id: Int) -> sql.Rows<Entry> {
   """
-    select claim_id, remedy as kind, meter.serial, batch.code as batch
+    select claim_id, remedy as kind, replacement_serial as serial, (
+      select code from {access.batches()} where id = (
+        select batch_id from {access.meters()} where serial = settlement.replacement_serial)) as batch
     from {access.settlements()}
-    left join {access.meters()} on meter.serial = settlement.replacement_serial
-    left join {access.batches()} on batch.id = meter.batch_id
     where receipt_id = {id}
     union all
     select claim_id, 'labor', null, null from {access.labor_payments()} where receipt_id = {id}
@@ -82,11 +82,12 @@ data ReceiptView is Json { receipt: Flat<Receipt>, lines: List<Line> }
 // A receipt is never deleted, and nor are its lines' claims.
 ReceiptView is row_ids.Searchable { skip lines }
 
-// Fails with 404 if there's no such receipt.
+// Fails with 404 if there's no such receipt. Each row is found by its key and not by a join, for
+// which Postgres may read a whole table for each line.
 fn with_lines(edit tx: Tx, id: Int) -> ReceiptView {
   receipt = error.found(tx.find<Receipt>(access.receipts(), id))
   lines = tx.all<Line>("""
-    select line.*, found.serial as failed,
+    select line.*, (select serial from {access.claims()} where id = line.claim_id) as failed,
       case kind
         when 'credit' then (
           select price from {access.line_prices()}
@@ -97,7 +98,6 @@ fn with_lines(edit tx: Tx, id: Int) -> ReceiptView {
         else 0
       end as amount
     from {entries(id)} as line
-    join {claims.all()} as found on found.id = line.claim_id
     order by claim_id, kind = 'labor'
     """)
   ReceiptView { receipt: Flat(receipt), lines }

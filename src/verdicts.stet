@@ -8,9 +8,9 @@ import server/verbs { Verbs }
 import ./access { Factory }
 import ./batches
 import ./boxes { ShippedBox }
-import ./claims
+import ./claims { Standing }
 import ./fields { Code, Remark }
-import ./warranty { Facts, Verdict }
+import ./warranty { Verdict }
 
 pub fn add_routes(edit router: http.Router<Text>) {
   router.with(fields.long_lists, group => group.change("POST /boxes/:label/verdicts", judge))
@@ -28,9 +28,6 @@ type AnswerList = List<Answer>
 data Answers is Json { verdicts: AnswerList }
 
 data Packed is Row { id: Int, serial: Text, batch_id: Int, verdict: Verdict?, is_in_warranty: Bool }
-
-// A meter's claim that's open or confirmed. It has one at most.
-data Current is Row { id: Int, serial: Text, facts: Facts }
 
 fn judge(factory: Factory, edit tx: Tx, label: Code, answers: Answers) -> ShippedBox {
   serials = answers.verdicts.map(answer => copy answer.serial)
@@ -77,14 +74,14 @@ fn judge(factory: Factory, edit tx: Tx, label: Code, answers: Answers) -> Shippe
   boxes.labeled(edit tx, label)
 }
 
-// The claims that have been made for these meters since they were rejected, by serial number.
-fn current_claims(edit tx: Tx, rejected: [Packed]) -> Map<Text, Current> {
-  found = tx.all<Current>("""
-    select id, serial, is_shipped, verdict, is_in_warranty, is_batch_faulty, remedy, is_labor_paid
-    from {claims.all()} as found
-    where serial = any({rejected.map(packed => copy packed.serial)})
-      and (verdict is null or verdict = 'confirmed')
-    """)
+// The claim that's open or confirmed for each of these meters, by serial number. It has one at
+// most.
+fn current_claims(edit tx: Tx, rejected: [Packed]) -> Map<Text, Standing> {
+  serials = rejected.map(packed => copy packed.serial)
+  found = claims.standings(
+    edit tx,
+    "serial = any({serials}) and (verdict is null or verdict = 'confirmed')",
+  )
   Map.of(found, current => (copy current.serial, current))
 }
 

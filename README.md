@@ -100,6 +100,8 @@ One receipt records its credit note for all of that, and is refused unless the a
 - The check of a receipt's amount passes just when that's the sum of its credits and labor. It's the database that makes sure that every saved receipt adds up.
 - A replacement or credit takes just its meter's price off the debt, and a labor payment just its labor. That each line of a receipt is matched to the right claim, and that a void puts back the same meters and labor, is only tested.
 - At another price, the same verdicts, meters and labor are owed. The total moves by just the difference on each meter that's owed, and not at all for one that has been replaced or credited. That a corrected price reaches the right claims, and changes nothing else about them, is only tested.
+- At another labor cost, the same verdicts and meters are owed, at the same value. Labor that's owed is worth the new cost, and labor that's paid owes no difference. That a corrected cost reaches the right claims, that none is owed at a cost of 0, and that a receipt's lines keep their amounts, is only tested.
+- The route that corrects a failure's date only changes it after reading that the claim is expired. An expired claim that comes into warranty is owed its meter's price and nothing more, and isn't marked as revived. One that doesn't stays expired. The limits on the new date are only tested.
 - The checks for a technician, stores and the factory each let in just that role. The check for an admin is only tested, and so is the rule that only an admin can correct a price or a labor cost.
 
 The proofs stop at SQL, so they don't cover what's read or saved. They take as given a claim's verdict, dates and prices, what has arrived for it, and its batch's count and faulty mark. The database checks that the first two rules are given the right dates and terms. Which role a route asks for, and whose a token is, are only tested.

@@ -116,3 +116,31 @@ pub proof fn a_price_only_changes_what_meters_are_worth(
     == add_up([before]).meters * (unit_price.units - before.unit_price.units)
   claim if before.facts.remedy is not none { add_up([after]) == add_up([before]) }
 }
+
+// Another labor cost leaves the same verdicts and meters owed, at the same value. Labor that's owed
+// is worth the new cost, and labor that has been paid owes no difference.
+pub proof fn a_labor_cost_only_changes_what_labor_is_worth(
+  before: Lot,
+  labor_cost: Price,
+  after: Lot,
+) {
+  require after == Lot { ..before, labor_cost }
+  claim add_up([after]).verdicts == add_up([before]).verdicts
+  claim add_up([after]).meters == add_up([before]).meters
+  claim add_up([after]).meters_value == add_up([before]).meters_value
+  claim if before.facts.is_labor_owed() {
+    add_up([after]).labor.units == before.claims * labor_cost.units
+  }
+
+  claim if before.facts.is_labor_paid { add_up([after]) == add_up([before]) }
+}
+
+// An expired claim's new date makes it owed just if that's in warranty. The factory is never billed
+// for more than the meter by it.
+pub proof fn a_new_date_only_earns_the_meter(before: Lot, is_in_warranty: Bool, after: Lot) {
+  require before.claims == 1 and before.facts.status() == :expired
+  require after == Lot { ..before, facts: Facts { ..before.facts, is_in_warranty } }
+  claim after.facts.status() == if is_in_warranty { :owed } else { :expired }
+  claim not after.facts.is_revived()
+  claim add_up([after]).total.units == if is_in_warranty { before.unit_price.units } else { 0 }
+}

@@ -55,6 +55,12 @@ data RightDate is Json { failed_on: Date }
 
 // For a claim that expired because its date was mistyped.
 fn correct_date(technician: Technician, edit tx: Tx, id: Int, right: RightDate) -> ClaimView {
+  claim before access.claims_to_redate(_) {
+    any claims.with_id(_, wanted) returned stored {
+      wanted == id and stored.facts.status() == :expired
+    }
+  }
+
   found = claims.with_id(edit tx, id)
   if found.facts.status() != :expired {
     fail error.conflict("Only an expired claim's date can be corrected.", code: "not_expired")

@@ -217,6 +217,18 @@ def scene():
         correct_price(credited[0], price)
         assert owed_by_batch()["G"] == METERS * price + 62_500
 
+    for cost in (625, 6.25):
+        while_busy(ADMIN, "PUT", f"/contracts/{receipt_terms}/labor", {"labor_cost": cost})
+        assert owed_by_batch()["G"] == METERS * (400 + cost)
+        assert timed(stores, "GET", f"/receipts/{saved['id']}") == voided
+
+    # Its claims expire at this size, until one's date is corrected.
+    must(ADMIN, "PUT", "/batches/G/size", {"size": 100 * METERS})
+    late = f"/claims/{saved['lines'][0]['claim_id']}/failure"
+    while_busy(technician, "PUT", late, {"failed_on": "2024-03-01"})
+    assert owed_by_batch()["G"] == 400
+    must(ADMIN, "PUT", "/batches/G/size", {"size": METERS})
+
     # The longest there can be has 30,000 failed meters, and each new one is in a batch of its own.
     def record_and_void_the_longest_receipt():
         paid, replaced = add_faulty_batch("H"), add_faulty_batch("J")

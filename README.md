@@ -124,5 +124,6 @@ Each write to a claim is also checked as it runs, so that a technician can't pac
 - The SQL that gathers a claim's facts and prices, the filters, a batch's limit on its meters, that a corrected size removes its faulty mark, finding the claim that a confirmation supersedes, and the dates that a purchase, a failure and a box may have. The server is compared with a plain model that has three contracts, mixed boxes, corrected sizes, prices, labor costs, failure dates and replacements, superseded claims, receipts that are refused, saved and voided, and undone mistakes.
 - Which role may use each route, with none left out. A generated test also checks what each role can change, on the routes that it can find a working request for.
 - That only an admin can learn a new account's name or role. Records show the number of the account that made them, which gives away that one's role.
-- Callers who race, crashes in the middle of a request, generated requests, and 10,000 meters through two copies of the built program while every role is writing. A receipt for 10,000 credits and their labor is recorded and voided, in under 10 seconds each if nobody else is writing. That's on a new database, and the void can take longer after many small ones (REVIEWS.md).
-- The gate doesn't run slow/. There, superseded.sh supersedes 10,000 claims at once, and receipts.sh records and voids a receipt of 30,000 lines while others write, with its prices corrected in between.
+- Callers who race, crashes in the middle of a request, generated requests, and 10,000 meters through two copies of the built program while every role is writing. A receipt for 10,000 credits and their labor is recorded and voided, in under 10 seconds each if nobody else is writing.
+- That earlier receipts and voids don't slow a large one. The 10 seconds hold when it's entered again after its void, and when it's voided after 60 small ones. On drawn histories of receipts, voids and vacuums, the database reads at most 60 rows for each line.
+- The gate doesn't run slow/. There, superseded.sh supersedes 10,000 claims at once, and receipts.sh records and voids a receipt of 30,000 lines while others write, with its prices corrected in between. histories.sh draws more histories, with full lists, and has a technician write during the longest void after many small ones.

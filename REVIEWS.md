@@ -1,5 +1,8 @@
 # Reviews
 
+Each says how things stood at its commit. Bugs 1 and 2, and gaps 1, 2 and 6, have since been mended,
+apart from a purchase's date and a contract's months and threshold, which are still final.
+
 ## 2027-01-07, at 5715469
 
 One bug, which is about speed. I found no wrong sum, lost write, panic or way past a role.

@@ -1,5 +1,5 @@
 // The owner's own cases for putting mistakes right, and for receipts. They run in order, on one
-// server. One, a receipt for 10,000 meters, is in test/largest.py.
+// server. Those with 10,000 meters are in test/, and those with an upgrade in database.tests.
 import json
 import keys
 import time { Date }

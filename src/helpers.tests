@@ -31,6 +31,13 @@ pub fn conflict(reply: Reply) -> Text {
   reply.text_at("code")
 }
 
+// A refusal's status, its code unless it's a 404, and its field if it has one.
+pub fn refusal(reply: Reply) -> Text {
+  code = if reply.status() == 404 { "" } else { " {reply.text_at("code")}" }
+  field = if reply.body.contains(`"field":`) { " {reply.text_at("field")}" } else { "" }
+  "{reply.status()}{code}{field}"
+}
+
 pub fn add_account(role: Role) -> TestClient {
   body = json.object().text("name", role.name).text("role", role.name).finish()
   with_token(role.name, admin().post("/accounts", body).text_at("token"))

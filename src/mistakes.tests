@@ -4,7 +4,9 @@ import json
 import keys
 import time { Date }
 import server/scenarios
-import ./helpers { ReceiptBody, Team, admin, conflict, is_faulty, set_price, set_size, swap_for }
+import ./helpers {
+  ReceiptBody, Team, admin, conflict, is_faulty, refusal, set_price, set_size, swap_for,
+}
 import ./warranty { Verdict }
 
 with scenarios, Keys, keys.KeyChecks = helpers.test_keys()
@@ -156,6 +158,14 @@ fn send_in_two_batches(team: Team) {
 
 const arrived: Str = "2025-09-01"
 
+fn lines_of(saved: scenarios.Reply) -> Text {
+  lines = List.filled_by(saved.int_at("lines.size"), n => {
+    "{saved.text_at("lines.{n}.failed")} {saved.text_at("lines.{n}.kind")} {saved.json_at("lines.{n}.amount")}"
+  })
+
+  lines.join(", ")
+}
+
 fn record_a_receipt(team: Team) {
   note = ReceiptBody {
     received_on: arrived,
@@ -174,11 +184,7 @@ fn record_a_receipt(team: Team) {
 
   saved = team.receive(note)
   expect saved.status() == 201 and saved.int_at("id") == 1
-  lines = List.filled_by(saved.int_at("lines.size"), n => {
-    "{saved.text_at("lines.{n}.failed")} {saved.text_at("lines.{n}.kind")} {saved.json_at("lines.{n}.amount")}"
-  })
-
-  expect lines.join(", ")
+  expect lines_of(saved)
     == "E1 credit 40.00, E1 labor 6.25, E2 replacement 0.00, E2 labor 6.25, E3 credit 40.00, F1 credit 55.50"
   expect owed_by("E") == "6.25" and owed_by("F") == "55.50"
 
@@ -429,6 +435,87 @@ fn correct_a_labor_cost(team: Team) {
   expect team.receive(again).status() == 201 and owed_by("M") == "120.00"
 }
 
+// Fills batch P, and returns the id of its contract.
+fn refuse_more_meters() -> Int {
+  terms = `{"name":"Third","warranty_months":24,"threshold_percent":5,"labor_cost":6.25}`
+  id = admin().post("/contracts", terms).int_at("id")
+  for (code, size) in [("P", 3), ("Q", 1)] {
+    expect helpers.add_batch(code, size, contract_id: id).status() == 201
+  }
+
+  expect helpers.buy("P", "2023-01-15", ["P1", "P2", "P3"]).status() == 201
+  taken = helpers.buy("P", "2023-01-15", ["P9", "P3", "P2"])
+  expect refusal(taken) == "409 serial_taken P2"
+  expect taken.text_at("error") == "P2: is already registered"
+  expect refusal(helpers.buy("P", "2023-01-15", ["P9"])) == "409 batch_full"
+  id
+}
+
+fn refuse_single_replacements(team: Team) {
+  confirm_all(team, "XP", ["P1", "P2", "P3"])
+  expect owed_by("P") == "138.75"
+
+  id = id_of(team, "P1")
+  expect refusal(team.replace(id, "P3", "NOWHERE", arrived)) == "404"
+  expect refusal(team.replace(id, "P3", "P", arrived)) == "409 serial_taken P3"
+  expect refusal(team.replace(id, "P9", "P", arrived)) == "409 batch_full"
+}
+
+fn refuse_the_first_bad_line(team: Team) {
+  taken = swap_for("P1", "P3", "P")
+  note = ReceiptBody { reference: "CN-30", received_on: arrived, amount: 0, replacements: [taken] }
+  expect refusal(team.receive(note)) == "409 serial_taken P1"
+
+  replacements = [swap_for("P3", "Q1", "Q"), swap_for("P2", "Q2", "Q"), swap_for("P1", "P3", "Q")]
+  expect refusal(team.receive(ReceiptBody { ..note, replacements })) == "409 batch_full P2"
+  expect is_unknown("Q1")
+
+  mixed = ReceiptBody { ..note, credits: ["Z2"], labor: ["Z1"] }
+  expect refusal(team.receive(ReceiptBody { ..mixed, received_on: "9999-12-31" }))
+    == "400 bad_date received_on"
+  expect refusal(team.receive(mixed)) == "404 Z2"
+  expect refusal(team.receive(ReceiptBody { ..mixed, credits: [] })) == "404 Z1"
+  expect owed_by("P") == "138.75"
+}
+
+fn outstanding_in(batch: Str) -> List<Text> {
+  listed = admin().get("/claims?batch={batch}&outstanding=true")
+  List.filled_by(listed.int_at("items.size"), n => listed.text_at("items.{n}.serial"))
+}
+
+fn end_a_labor_cost(team: Team, contract_id: Int) {
+  for serial in ["P1", "P2"] {
+    expect team.credit(id_of(team, serial), arrived).status() == 201
+  }
+
+  expect team.pay_labor(id_of(team, "P1"), arrived).status() == 201 and owed_by("P") == "52.50"
+
+  expect helpers.set_labor(contract_id, 0).status() == 200
+  expect owed_by("P") == "40.00" and outstanding_in("P") == ["P3"]
+  for (serial, code) in [("P1", "already_paid"), ("P2", "no_labor")] {
+    note = ReceiptBody { reference: "CN-30", received_on: arrived, amount: 0, labor: [serial] }
+    expect conflict(team.pay_labor(id_of(team, serial), arrived)) == code
+    expect conflict(team.receive(note)) == code
+  }
+}
+
+fn raise_it_again(team: Team, contract_id: Int) {
+  expect helpers.set_labor(contract_id, 7).status() == 200
+  expect owed_by("P") == "54.00" and outstanding_in("P") == ["P2", "P3"]
+
+  saved = team.receive(ReceiptBody {
+    reference: "CN-30",
+    received_on: arrived,
+    amount: 14,
+    labor: ["P3", "P2"],
+    replacements: [swap_for("P3", "Q1", "Q")],
+  })
+
+  expect saved.status() == 201
+  expect lines_of(saved) == "P2 labor 7.00, P3 replacement 0.00, P3 labor 7.00"
+  expect owed_by("P") == "nothing" and outstanding_in("P") == []
+}
+
 test "mistakes are put right, and the factory is asked for just what it owes" {
   helpers.with_server(() => {
     terms = `{"name":"Main","warranty_months":24,"threshold_percent":5,"labor_cost":6.25}`
@@ -458,5 +545,11 @@ test "mistakes are put right, and the factory is asked for just what it owes" {
     refuse_other_dates(team)
     correct_a_failure_date(team)
     correct_a_labor_cost(team)
+
+    contract_id = refuse_more_meters()
+    refuse_single_replacements(team)
+    refuse_the_first_bad_line(team)
+    end_a_labor_cost(team, contract_id)
+    raise_it_again(team, contract_id)
   })
 }

@@ -1,7 +1,9 @@
 import keys
 import tasks
 import server/scenarios { Reply }
-import ./helpers { ReceiptBody, Swap, Team, admin, conflict, swap_for, too_late, with_team }
+import ./helpers {
+  ReceiptBody, Swap, Team, admin, conflict, refusal, swap_for, too_late, with_team,
+}
 
 with scenarios, Keys, keys.KeyChecks = helpers.test_keys()
 
@@ -11,12 +13,6 @@ fn confirm_three(team: Team) {
 }
 
 fn total() -> Text { admin().get("/owed").json_at("total") }
-
-// A refusal's status, its code if it has one, and its field.
-fn refusal(reply: Reply) -> Text {
-  code = if reply.status() == 404 { "" } else { " {reply.text_at("code")}" }
-  "{reply.status()}{code} {reply.text_at("field")}"
-}
 
 test "a receipt mixes contracts, and shows its lines by claim with the remedy first" {
   with_team(team => {

@@ -4,7 +4,6 @@ import json { Json }
 import sql { Everyone, Row, Writable }
 import server/db { Page, Tx }
 import server/http { Created, SignedIn }
-import server/row
 import server/row_ids { Id }
 import server/verbs { Verbs }
 import ./access { Admin, Batches }
@@ -45,6 +44,11 @@ pub fn named(edit tx: Tx, code: Str) -> Batch {
   tx.one<Batch>("select * from {with_terms()} as found where code = {code}") else fail unknown()
 }
 
+// An unknown one is left out.
+pub fn all_named(edit tx: Tx, codes: [Code]) -> List<Batch> {
+  tx.all<Batch>("select * from {with_terms()} as found where code = any({codes})")
+}
+
 pub fn unknown() -> error.Error { error.not_found("There's no batch with that code.") }
 
 data NewBatch is Json { code: Code, contract_id: Int, size: BatchSize }
@@ -77,7 +81,7 @@ data NewSize is Json { size: BatchSize }
 // afresh, so this is the one way for it to stop being faulty.
 fn resize(admin: Admin, edit tx: Tx, code: Code, new: NewSize) -> Batch {
   batch = named(edit tx, code)
-  registered = count_meters(edit tx, batch)
+  registered = room_in(edit tx, batch).registered
   if new.size < registered {
     fail error.conflict("{registered} of its meters are registered.", code: "too_small")
   }
@@ -107,21 +111,37 @@ fn is_accepted_as_faulty(edit tx: Tx, batch: Batch) -> Bool {
   received is not none
 }
 
-pub fn count_meters(edit tx: Tx, batch: Batch) -> Int {
-  row.required(tx.one<Int>("select count(*) from {access.meters()} where batch_id = {batch.id}"))
+// How full a batch is.
+pub data Room { batch_id: Int, size: BatchSize, registered: Int }
+
+pub fn Room.check_fits(self, wanted: Int) {
+  if wanted > @size - @registered {
+    fail error.conflict(
+      "The batch has {@size} meters, and {@registered} are already registered.",
+      code: "batch_full",
+    )
+  }
 }
 
-pub data Room is Row { id: Int, code: Text, size: BatchSize, registered: Int }
+data MeterCount is Row { batch_id: Int, meters: Int }
 
-// How full each of these batches is, by its code. An unknown one is left out.
-pub fn rooms(edit tx: Tx, codes: [Code]) -> Map<Text, Room> {
-  found = tx.all<Room>("""
-    select id, code, size, count(meter.serial) as registered
-    from {access.batches()} left join {access.meters()} on meter.batch_id = batch.id
-    where code = any({codes}) group by id, code, size
+// The room in each of these batches, by its code. They're counted in one pass, since with a
+// subquery Postgres may read every meter for each batch.
+pub fn rooms(edit tx: Tx, batches: [Batch]) -> Map<Text, Room> {
+  if batches.is_empty() { return Map() }
+
+  counted = tx.all<MeterCount>("""
+    select batch_id, count(*) as meters from {access.meters()}
+    where batch_id = any({batches.map(batch => batch.id.value)}) group by batch_id
     """)
-  Map.of(found, room => (copy room.code, room))
+  counts = Map.of(counted, each => (each.batch_id, each.meters))
+  Map.of(batches, batch => {
+    registered = counts.get(batch.id.value) else 0  // An empty batch has no row.
+    (copy batch.code, Room { batch_id: batch.id.value, size: batch.size, registered })
+  })
 }
+
+pub fn room_in(edit tx: Tx, batch: Batch) -> Room { rooms(edit tx, [batch]).values()[0] }
 
 // Counts each batch's faults afresh, and marks it faulty if it's past the threshold. Call this in
 // any transaction that changes a rate. It never takes the mark away.
@@ -151,7 +171,7 @@ pub fn review(edit tx: Tx, batches: Writable<Batches, Everyone>, ids: [Int]) {
 // For a batch that was entered by mistake.
 fn remove_batch(admin: Admin, edit tx: Tx, code: Code) {
   batch = named(edit tx, code)
-  if count_meters(edit tx, batch) > 0 {
+  if room_in(edit tx, batch).registered > 0 {
     fail error.conflict("The batch has meters.", code: "in_use")
   }
 

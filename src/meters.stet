@@ -52,38 +52,87 @@ pub fn with_serial(edit tx: Tx, serial: Str) -> Meter {
 
 pub fn unknown() -> error.Error { error.not_found("There's no meter with that serial number.") }
 
-pub fn known_among(edit tx: Tx, serials: [Code]) -> Set<Text> {
-  Set.of(tx.all<Text>("select serial from {access.meters()} where serial = any({serials})"))
+// Those of the serial numbers that are registered, in the database's order.
+pub fn known_among(edit tx: Tx, serials: [Code]) -> List<Text> {
+  tx.all<Text>("select serial from {access.meters()} where serial = any({serials}) order by serial")
 }
 
 fn show_meter(_: SignedIn<Text>, edit tx: Tx, serial: Code) -> Meter {
   with_serial(edit tx, serial)
 }
 
+// ## Registering
+
 data NewMeter is Row { serial: Text, batch_id: Int, purchase_id: Int, received_on: Date }
 
-// Adds new meters to a batch, under the warranty of a purchase. The serials have to be distinct.
-pub fn register(
-  edit tx: Tx,
-  table_rows: Writable<Meters, sql.Everyone>,
+// New meters that arrive together, as a purchase or as replacements. They're checked as they're
+// added, against what was read at the start, and they're all saved by one statement.
+pub type Delivery {
+  taken: Map<Text, Int>,  // the serial numbers that are already registered, and their order
+  rooms: Map<Text, Room>,
+  wanted: Map<Text, Int> = Map(),  // how many have been added to each batch
+  added: List<NewMeter> = [],
+}
+
+// Takes the serial numbers and the batches of all that will be added. The serials have to be
+// distinct.
+pub fn start_delivery(edit tx: Tx, serials: [Code], made_in: [Batch]) -> Delivery {
+  var taken = Map<Text, Int>()
+  for at, serial in known_among(edit tx, serials) { taken[serial] = at }
+  Delivery { taken, rooms: batches.rooms(edit tx, made_in) }
+}
+
+// Adds meters of one batch, under the warranty of a purchase. If any are already registered, it
+// fails with what `if_taken` says of the lowest serial number.
+pub fn Delivery.add(
+  edit self,
   serials: [Code],
-  batch: Batch,
+  batch: Code,
   purchase_id: Int,
   received_on: Date,
+  if_taken: fn(Str) -> error.Error,
 ) {
-  check_unknown(edit tx, serials)
-  check_room(edit tx, batch, serials.size)
+  room = @rooms.get(batch) else fail batches.unknown()
+  taken = serials.filter_map(serial => (copy try @taken.get(serial), copy serial))
+  if taken.min() is some((_, serial)) { fail if_taken(serial) }
 
-  batch_id = batch.id.value
-  new = serials.map(serial => NewMeter { serial, batch_id, purchase_id, received_on })
-  _ = tx.insert_all(table_rows, new)
+  edit wanted = @wanted.get_or_insert(batch, 0)
+  wanted += serials.size
+  room.check_fits(wanted)
+  for serial in serials {
+    @added.push(NewMeter { serial, batch_id: room.batch_id, purchase_id, received_on })
+  }
+}
+
+pub fn Delivery.save(self, edit tx: Tx, table_rows: Writable<Meters, sql.Everyone>) {
+  _ = tx.insert_all(table_rows, @added)
+}
+
+pub fn already_registered(serial: Str) -> error.Error {
+  fields.about(serial, error.conflict("is already registered", code: "serial_taken"))
+}
+
+// ## Replacements that were recorded by mistake
+
+pub data Claimed is Row { claim_id: Int, serial: Text }
+
+// A claim for the lowest of these serial numbers that has one. Even a rejected claim keeps a
+// replacement from being corrected or removed.
+pub fn first_claimed(edit tx: Tx, serials: [Text]) -> Claimed? {
+  tx.one<Claimed>("""
+    select id as claim_id, serial from {access.claims()}
+    where serial = any({serials}) order by serial limit 1
+    """)
 }
 
 // Gives a meter another serial number or batch, or both. It keeps its purchase, and so its
 // warranty. The database carries the serial number over to the settlement that names it.
 pub fn correct(stores: Stores, edit tx: Tx, meter: Meter, serial: Code, batch: Batch) {
-  if serial != meter.serial { check_unknown(edit tx, [serial]) }
-  if batch.id.value != meter.batch_id { check_room(edit tx, batch, 1) }
+  if serial != meter.serial and known_among(edit tx, [serial]).has(serial) {
+    fail already_registered(serial)
+  }
+
+  if batch.id.value != meter.batch_id { batches.room_in(edit tx, batch).check_fits(1) }
 
   tx.must_change("""
     update {access.meters_to_replace(stores)} set serial = {serial}, batch_id = {batch.id}
@@ -91,66 +140,10 @@ pub fn correct(stores: Stores, edit tx: Tx, meter: Meter, serial: Code, batch: B
     """)
 }
 
-fn check_unknown(edit tx: Tx, serials: [Code]) {
-  taken = tx.one<Text>(
-    "select serial from {access.meters()} where serial = any({serials}) order by serial limit 1"
-  )
-  if taken is some(serial) {
-    fail fields.about(serial, error.conflict("is already registered", code: "serial_taken"))
-  }
-}
-
-fn check_room(edit tx: Tx, batch: Batch, wanted: Int) {
-  check_fits(batch.size, batches.count_meters(edit tx, batch), wanted)
-}
-
-fn check_fits(size: Int, registered: Int, wanted: Int) {
-  if wanted > size - registered {
-    fail error.conflict(
-      "The batch has {size} meters, and {registered} are already registered.",
-      code: "batch_full",
-    )
-  }
-}
-
-// Replacements that arrive together, from any batches. Each is checked as it's added, against what
-// was read at the start, and they're all saved by one statement.
-pub type Delivery {
-  taken: Set<Text>,
-  rooms: Map<Text, Room>,
-  wanted: Map<Text, Int> = Map(),  // how many have been added to each batch
-  added: List<NewMeter> = [],
-}
-
-// Takes the serial number and the batch of each meter that will be added. The serials have to be
-// distinct.
-pub fn start_delivery(edit tx: Tx, serials: [Code], codes: [Code]) -> Delivery {
-  Delivery { taken: known_among(edit tx, serials), rooms: batches.rooms(edit tx, codes) }
-}
-
-pub fn Delivery.add(edit self, serial: Code, batch: Code, purchase_id: Int, received_on: Date) {
-  room = @rooms.get(batch) else fail batches.unknown()
-  if @taken.has(serial) {
-    fail error.conflict("Its replacement is already registered.", code: "serial_taken")
-  }
-
-  edit wanted = @wanted.get_or_insert(batch, 0)
-  wanted += 1
-  check_fits(room.size, room.registered, wanted)
-  @added.push(NewMeter { serial, batch_id: room.id, purchase_id, received_on })
-}
-
-pub fn Delivery.save(self, stores: Stores, edit tx: Tx) {
-  _ = tx.insert_all(access.meters_to_replace(stores), @added)
-}
-
-// For replacements whose receipt is void. Fails if one of them has a claim, even a rejected one.
+// For replacements whose receipt is void.
 pub fn remove_replacements(stores: Stores, edit tx: Tx, serials: [Text]) {
-  claimed = tx.one<Text>(
-    "select serial from {access.claims()} where serial = any({serials}) order by serial limit 1"
-  )
-  if claimed is some(serial) {
-    fail fields.about(serial, error.conflict("has a claim", code: "in_use"))
+  if first_claimed(edit tx, serials) is some(claimed) {
+    fail fields.about(claimed.serial, error.conflict("has a claim", code: "in_use"))
   }
 
   tx.execute("delete from {access.meters_to_replace(stores)} where serial = any({serials})")

@@ -41,14 +41,9 @@ fn add_purchase(admin: Admin, edit tx: Tx, new: NewPurchase) -> Created<Purchase
     insert into {access.purchases_for(admin)} (batch_id, purchased_on, unit_price, covered_through)
     values ({batch.id}, {new.purchased_on}, {new.unit_price}, {covered_through}) returning *
     """))
-  meters.register(
-    edit tx,
-    access.meters_for(admin),
-    new.serials,
-    batch,
-    purchase.id,
-    new.purchased_on,
-  )
+  var delivery = meters.start_delivery(edit tx, new.serials, [batch])
+  delivery.add(new.serials, new.batch, purchase.id, new.purchased_on, meters.already_registered)
+  delivery.save(edit tx, access.meters_for(admin))
   Created(purchase)
 }
 

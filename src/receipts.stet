@@ -11,6 +11,7 @@ import server/row
 import server/row_ids { Id }
 import server/verbs { Verbs }
 import ./access { Receipts, Stores }
+import ./batches
 import ./claims { Standing }
 import ./fields { Code, Name, Paging, Remark }
 import ./meters
@@ -144,8 +145,8 @@ fn record_receipt(stores: Stores, edit tx: Tx, new: NewReceipt) -> Created<Recei
   failed = read_failed(edit tx, new.credits + new.labor + new.replaced())
   credits = failed.check_credits(new.credits, new.reference, day)
   paid = failed.check_labor(new.labor, day)
-  codes = new.replacements.map(line => copy line.batch)
-  var delivery = meters.start_delivery(edit tx, new.new_serials(), codes)
+  made_in = batches.all_named(edit tx, new.replacements.map(line => copy line.batch))
+  var delivery = meters.start_delivery(edit tx, new.new_serials(), made_in)
   replacements = failed.check_replacements(new.replacements, edit delivery, day)
   check_amount(new.amount, credits, paid)
 
@@ -153,7 +154,7 @@ fn record_receipt(stores: Stores, edit tx: Tx, new: NewReceipt) -> Created<Recei
     insert into {access.receipts_for(stores)} (reference, received_on, amount, line_count, recorded_by)
     values ({new.reference}, {day}, {new.amount}, {new.line_count()}, {stores.id}) returning id
     """))
-  delivery.save(stores, edit tx)
+  delivery.save(edit tx, access.meters_to_replace(stores))
   settlements.settle(stores, edit tx, credits, day, receipt_id: id)
   settlements.settle(stores, edit tx, replacements, day, receipt_id: id)
   settlements.pay_labor(stores, edit tx, paid, new.reference, day, receipt_id: id)
@@ -207,14 +208,19 @@ fn check_reference_free(edit tx: Tx, reference: Str) {
   }
 }
 
-// The meters that a receipt names as failed, and their confirmed claims. Each has one at most.
-data FailedMeters { known: Set<Text>, confirmed: List<Standing>, positions: Map<Text, Int> }
+// The meters that a receipt names as failed. Each has one confirmed claim at most.
+data FailedMeters {
+  confirmed: List<Standing>,
+  positions: Map<Text, Int>,  // in `confirmed`, by serial number
+  unconfirmed: List<Text>,    // those that are registered, and have no such claim
+}
 
 fn read_failed(edit tx: Tx, serials: [Code]) -> FailedMeters {
   confirmed = claims.standings(edit tx, "serial = any({serials}) and verdict = 'confirmed'")
   var positions = Map<Text, Int>()
   for at, found in confirmed { positions[found.serial] = at }
-  FailedMeters { known: meters.known_among(edit tx, serials), confirmed, positions }
+  unconfirmed = meters.known_among(edit tx, serials.filter(serial => not positions.has(serial)))
+  FailedMeters { confirmed, positions, unconfirmed }
 }
 
 // The claim that a line's serial number stands for. If there's none, or `check` refuses it, the
@@ -224,8 +230,11 @@ inline fn FailedMeters.claim_for(
   serial: Code,
   check: fn(Standing) fails error.Error,
 ) -> Standing {
-  if not @known.has(serial) { fail fields.about(serial, meters.unknown()) }
-  at = @positions.get(serial) else fail fields.about(serial, settlements.not_confirmed())
+  at = @positions.get(serial) else {
+    why = if @unconfirmed.has(serial) { settlements.not_confirmed() } else { meters.unknown() }
+    fail fields.about(serial, why)
+  }
+
   check(@confirmed[at]) catch error.Error(refusal) { fail fields.about(serial, refusal) }
   @confirmed[at]
 }
@@ -297,13 +306,18 @@ fn FailedMeters.check_replacements(
 
     found = @claim_for(line.failed, each => {
       settlements.check_remedy(each, day)
-      delivery.add(line.serial, line.batch, each.purchase_id, day)
+      delivery.add([line.serial], line.batch, each.purchase_id, day, _ => replacement_taken())
     })
 
     replacements.push(settlements.replacement_for(found, line.serial))
   }
 
   replacements
+}
+
+// A line's refusal names its failed meter, and not the new one.
+fn replacement_taken() -> error.Error {
+  error.conflict("Its replacement is already registered.", code: "serial_taken")
 }
 
 fn check_amount(amount: Money, credits: [Settlement], paid: [Standing]) {

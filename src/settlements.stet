@@ -33,9 +33,15 @@ fn record_replacement(
   found = claims.standing_of(edit tx, id)
   check_remedy(found, new.received_on)
 
-  batch = batches.named(edit tx, new.batch)
-  table_rows = access.meters_to_replace(stores)
-  meters.register(edit tx, table_rows, [new.serial], batch, found.purchase_id, new.received_on)
+  var delivery = meters.start_delivery(edit tx, [new.serial], [batches.named(edit tx, new.batch)])
+  delivery.add(
+    [new.serial],
+    new.batch,
+    found.purchase_id,
+    new.received_on,
+    meters.already_registered,
+  )
+  delivery.save(edit tx, access.meters_to_replace(stores))
   settle(stores, edit tx, [replacement_for(found, new.serial)], new.received_on)
   Created(claims.with_id(edit tx, id).view())
 }
@@ -50,9 +56,8 @@ fn correct_replacement(stores: Stores, edit tx: Tx, id: Int, right: RightValues)
   recorded = meters.with_serial(edit tx, serial)
   if right.serial == recorded.serial and right.batch == recorded.batch { return found.view() }
 
-  claimed = tx.one<Int>("select id from {access.claims()} where serial = {serial} limit 1")
-  if claimed is some(claim_id) {
-    fail error.conflict("Claim {claim_id} is for that replacement.", code: "in_use")
+  if meters.first_claimed(edit tx, [serial]) is some(claimed) {
+    fail error.conflict("Claim {claimed.claim_id} is for that replacement.", code: "in_use")
   }
 
   batch = batches.named(edit tx, right.batch)

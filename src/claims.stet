@@ -75,7 +75,7 @@ pub fn all() -> sql.Rows<Claim> {
         from {access.date_corrections()} where date_correction.claim_id = claim.id) as date_corrections,
       contract.labor_cost, labor_payment.reference as labor_reference,
       labor_payment.received_on as labor_paid_on,
-      labor_payment.claim_id is not null or contract.labor_cost = 0 as is_labor_paid
+      labor_payment.claim_id is not null as is_labor_paid, contract.labor_cost = 0 as is_labor_free
     from {access.claims()}
     join {access.meters()} on meter.serial = claim.serial
     join {access.batches()} on batch.id = claim.batch_id
@@ -99,7 +99,6 @@ pub data Standing is Row {
   unit_price: Price,
   labor_cost: Price,
   shipped_on: Date?,
-  labor_paid_on: Date?,
   facts: Facts,
 }
 
@@ -108,8 +107,8 @@ pub data Standing is Row {
 pub fn standings(edit tx: Tx, wanted: sql.Where<Claims>) -> List<Standing> {
   tx.all<Standing>("""
     select found.* from {access.claims().where(wanted)} as chosen cross join lateral (
-      select id, serial, purchase_id, unit_price, labor_cost, shipped_on, labor_paid_on,
-        is_shipped, verdict, is_in_warranty, is_batch_faulty, remedy, is_labor_paid
+      select id, serial, purchase_id, unit_price, labor_cost, shipped_on,
+        is_shipped, verdict, is_in_warranty, is_batch_faulty, remedy, is_labor_paid, is_labor_free
       from {all()} as each where id = chosen.id offset 0) as found
     """)
 }
@@ -185,7 +184,7 @@ fn is_outstanding(wanted: Bool) -> sql.Where<Claim> {
     {wanted} = case
       when verdict is null then is_shipped
       when verdict <> 'confirmed' then false
-      when is_batch_faulty then remedy is null or not is_labor_paid
+      when is_batch_faulty then remedy is null or not (is_labor_paid or is_labor_free)
       else is_in_warranty and remedy is null
     end
     """

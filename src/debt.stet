@@ -34,7 +34,8 @@ spec fn meters_in(lot: Lot) -> Int {
 }
 
 spec fn labor_cents_in(lot: Lot) -> Int {
-  if lot.facts.verdict == :confirmed and lot.facts.is_batch_faulty and not lot.facts.is_labor_paid {
+  is_payable = not lot.facts.is_labor_paid and not lot.facts.is_labor_free
+  if lot.facts.verdict == :confirmed and lot.facts.is_batch_faulty and is_payable {
     lot.claims * lot.labor_cost.units
   } else {
     0
@@ -124,7 +125,8 @@ pub proof fn a_labor_cost_only_changes_what_labor_is_worth(
   labor_cost: Price,
   after: Lot,
 ) {
-  require after == Lot { ..before, labor_cost }
+  require after
+    == Lot { ..before, labor_cost, facts: Facts { ..before.facts, is_labor_free: labor_cost == 0 } }
   claim add_up([after]).verdicts == add_up([before]).verdicts
   claim add_up([after]).meters == add_up([before]).meters
   claim add_up([after]).meters_value == add_up([before]).meters_value

@@ -18,10 +18,10 @@ data Statement is Json { debt: Flat<Debt>, batches: List<BatchDebt> }
 fn show_owed(_: SignedIn<Text>) -> Statement {
   counted = db.all<BatchLot>("""
     select batch, unit_price, labor_cost, count(*) as claims,
-      is_shipped, verdict, is_in_warranty, is_batch_faulty, remedy, is_labor_paid
+      is_shipped, verdict, is_in_warranty, is_batch_faulty, remedy, is_labor_paid, is_labor_free
     from {claims.all()} as found
     group by batch, unit_price, labor_cost,
-      is_shipped, verdict, is_in_warranty, is_batch_faulty, remedy, is_labor_paid
+      is_shipped, verdict, is_in_warranty, is_batch_faulty, remedy, is_labor_paid, is_labor_free
     order by batch
     """)
 

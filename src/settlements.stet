@@ -95,7 +95,7 @@ pub fn check_remedy(found: Standing, received_on: Date) {
 }
 
 pub fn check_labor(found: Standing, received_on: Date) {
-  if found.labor_paid_on is not none {
+  if found.facts.is_labor_paid {
     fail error.conflict("That claim's labor has been paid.", code: "already_paid")
   }
 
@@ -203,6 +203,7 @@ pub fn pay_labor(
     found.facts.verdict == :confirmed
       and found.facts.is_batch_faulty
       and not found.facts.is_labor_paid
+      and not found.facts.is_labor_free
   }
 
   rows = paid.map(found => LaborRow {

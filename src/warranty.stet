@@ -68,8 +68,9 @@ pub data Facts is Row {
   verdict: Verdict?,
   is_in_warranty: Bool,
   is_batch_faulty: Bool,
-  remedy: Remedy?,      // what has arrived from the factory
-  is_labor_paid: Bool,  // also true if the contract has no labor to pay
+  remedy: Remedy?,  // what has arrived from the factory
+  is_labor_paid: Bool,
+  is_labor_free: Bool,  // its contract's labor cost is 0
 }
 
 pub type Status = logged | at_factory | rejected | expired | superseded | owed | replaced | credited
@@ -120,12 +121,15 @@ pub fn Facts.is_revived(self) -> Bool {
 }
 
 pub fn Facts.is_labor_owed(self) -> Bool {
-  claim if not @is_batch_faulty or @verdict != :confirmed or @is_labor_paid { not result }
+  claim if not @is_batch_faulty or @verdict != :confirmed { not result }
+  claim if @is_labor_paid or @is_labor_free { not result }
 
   // A replacement or a credit doesn't settle the labor, and nor does a late failure lose it.
-  claim if @is_batch_faulty and @verdict == :confirmed { result or @is_labor_paid }
+  claim if @is_batch_faulty and @verdict == :confirmed {
+    result or @is_labor_paid or @is_labor_free
+  }
 
-  @verdict == :confirmed and @is_batch_faulty and not @is_labor_paid
+  @verdict == :confirmed and @is_batch_faulty and not @is_labor_paid and not @is_labor_free
 }
 
 // Whether a failure that was rejected can be confirmed in place of its meter's other claim.
@@ -143,12 +147,14 @@ pub fn can_supersede(is_in_warranty: Bool, other: Facts) -> Bool {
   is_in_warranty and other.status() == :expired
 }
 
-// A batch's proving faulty leaves every confirmed fault owed or settled, with its labor owed or
-// paid. It never earns a settled meter a second remedy.
+// A batch's proving faulty leaves every confirmed fault owed or settled, with its labor owed,
+// paid or free. It never earns a settled meter a second remedy.
 pub proof fn a_faulty_batch_revives_its_claims(before: Facts, after: Facts) {
   require after == Facts { ..before, is_batch_faulty: true }
   claim after.status() == if before.status() == :expired { :owed } else { before.status() }
-  claim if before.verdict == :confirmed { after.is_labor_owed() or after.is_labor_paid }
+  claim if before.verdict == :confirmed {
+    after.is_labor_owed() or after.is_labor_paid or after.is_labor_free
+  }
 }
 
 // When a batch stops being faulty, the factory is let off its revived claims and its labor. It's

@@ -20,6 +20,7 @@ test "a late failure expires, and is revived with labor when its batch proves fa
     is_batch_faulty: false,
     remedy: none,
     is_labor_paid: false,
+    is_labor_free: false,
   }
 
   expect facts.status() == :logged

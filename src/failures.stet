@@ -98,8 +98,7 @@ fn check_could_have_failed(edit tx: Tx, found: Claim, meter: Meter, day: Date) {
   }
 
   if day > (found.details.shipped_on else panic("only a shipped meter has a verdict")) {
-    refusal = error.bad_request("can't be after the meter was shipped", code: "bad_date")
-    fail error.with_field(refusal, "failed_on", logged_as: "failed_on")
+    fail fields.bad_date("failed_on", "can't be after the meter was shipped")
   }
 }
 

@@ -41,7 +41,7 @@ pub fn check_distinct(serials: [Code]) {
   }
 }
 
-// A date in a request says when something happened, so it's never after today. Ghana keeps UTC.
+// A date in a request says when something happened, so it's never after today.
 pub fn check_day(field: Literal, day: Date, earliest: Date, earliest_is: Literal) {
   claim if day < earliest {
     fails
@@ -49,8 +49,14 @@ pub fn check_day(field: Literal, day: Date, earliest: Date, earliest_is: Literal
     any Clock.now() returned now { succeeds == (day <= time.date(now)) }
   }
 
-  if day < earliest or day > time.date(Clock.now()) {
-    refusal = error.bad_request("can't be before {earliest_is}, or after today", code: "bad_date")
-    fail error.with_field(refusal, field, logged_as: "{field}")
+  if day < earliest or day > today() {
+    fail bad_date(field, "can't be before {earliest_is}, or after today")
   }
+}
+
+// Ghana keeps UTC.
+pub fn today() -> Date { time.date(Clock.now()) }
+
+pub fn bad_date(field: Literal, take why: error.Sentence) -> error.Error {
+  error.with_field(error.bad_request(why, code: "bad_date"), field, logged_as: "{field}")
 }

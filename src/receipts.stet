@@ -190,8 +190,10 @@ fn check_form(new: NewReceipt) {
     fail error.bad_request("A receipt needs a line.", code: "no_lines")
   }
 
-  // Each line has an earliest day of its own, so this only refuses a day after today.
-  fields.check_day("received_on", new.received_on, new.received_on, "its meters were shipped")
+  // Each line has an earliest day of its own, which is checked with that line.
+  if new.received_on > fields.today() {
+    fail fields.bad_date("received_on", "can't be before its meters were shipped, or after today")
+  }
 
   // No meter is named twice for a remedy, whether that's the same one or not.
   fields.check_distinct(new.credits + new.replaced())

@@ -222,8 +222,8 @@ LinePrices is tables.Shared { name = "line_price" }
 pub fn line_prices() -> Rows<LinePrices> { LinePrices.rows().read_only() }
 pub fn line_prices_for(_: Stores) -> Writable<LinePrices, Everyone> { LinePrices.rows() }
 
-pub type LineLabor {}
-LineLabor is tables.Shared { name = "line_labor" }
+pub type LineLabors {}
+LineLabors is tables.Shared { name = "line_labor" }
 
-pub fn line_labor() -> Rows<LineLabor> { LineLabor.rows().read_only() }
-pub fn line_labor_for(_: Stores) -> Writable<LineLabor, Everyone> { LineLabor.rows() }
+pub fn line_labors() -> Rows<LineLabors> { LineLabors.rows().read_only() }
+pub fn line_labors_for(_: Stores) -> Writable<LineLabors, Everyone> { LineLabors.rows() }

@@ -60,22 +60,34 @@ data Line is Json, Row {
   batch: Text?,
 }
 
-data Entry is Row { claim_id: Int, kind: Kind, serial: Text?, batch: Text? }
-
 // What a receipt has recorded, with each replacement as it was last corrected. Once it's void,
-// that's all gone, and these are the lines that it then had.
-fn entries(id: Int) -> sql.Rows<Entry> {
-  """
-    select claim_id, remedy as kind, replacement_serial as serial, (
-      select code from {access.batches()} where id = (
-        select batch_id from {access.meters()} where serial = settlement.replacement_serial)) as batch
-    from {access.settlements()}
-    where receipt_id = {id}
-    union all
-    select claim_id, 'labor', null, null from {access.labor_payments()} where receipt_id = {id}
-    union all
-    select claim_id, kind, serial, batch from {access.voided_lines()} where receipt_id = {id}
-    """
+// that's all gone, and these are the lines that it then had. Each row is found by its key and not
+// by a join, for which Postgres may read a whole table for each line.
+fn lines_of(edit tx: Tx, id: Int) -> List<Line> {
+  tx.all<Line>("""
+    select line.*, (select serial from {access.claims()} where id = line.claim_id) as failed,
+      case kind
+        when 'credit' then (
+          select price from {access.line_prices()}
+          where line_price.claim_id = line.claim_id and line_price.receipt_id = {id})
+        when 'labor' then (
+          select cost from {access.line_labors()}
+          where line_labor.claim_id = line.claim_id and line_labor.receipt_id = {id})
+        else 0
+      end as amount
+    from (
+      select claim_id, remedy as kind, replacement_serial as serial, (
+        select code from {access.batches()} where id = (
+          select batch_id from {access.meters()} where serial = settlement.replacement_serial)) as batch
+      from {access.settlements()}
+      where receipt_id = {id}
+      union all
+      select claim_id, 'labor', null, null from {access.labor_payments()} where receipt_id = {id}
+      union all
+      select claim_id, kind, serial, batch from {access.voided_lines()} where receipt_id = {id}
+    ) as line
+    order by claim_id, kind = 'labor'
+    """)
 }
 
 data ReceiptView is Json { receipt: Flat<Receipt>, lines: List<Line> }
@@ -83,25 +95,10 @@ data ReceiptView is Json { receipt: Flat<Receipt>, lines: List<Line> }
 // A receipt is never deleted, and nor are its lines' claims.
 ReceiptView is row_ids.Searchable { skip lines }
 
-// Fails with 404 if there's no such receipt. Each row is found by its key and not by a join, for
-// which Postgres may read a whole table for each line.
+// Fails with 404 if there's no such receipt.
 fn with_lines(edit tx: Tx, id: Int) -> ReceiptView {
   receipt = error.found(tx.find<Receipt>(access.receipts(), id))
-  lines = tx.all<Line>("""
-    select line.*, (select serial from {access.claims()} where id = line.claim_id) as failed,
-      case kind
-        when 'credit' then (
-          select price from {access.line_prices()}
-          where line_price.claim_id = line.claim_id and line_price.receipt_id = {id})
-        when 'labor' then (
-          select cost from {access.line_labor()}
-          where line_labor.claim_id = line.claim_id and line_labor.receipt_id = {id})
-        else 0
-      end as amount
-    from {entries(id)} as line
-    order by claim_id, kind = 'labor'
-    """)
-  ReceiptView { receipt: Flat(receipt), lines }
+  ReceiptView { receipt: Flat(receipt), lines: lines_of(edit tx, id) }
 }
 
 fn show_receipt(_: SignedIn<Text>, edit tx: Tx, id: Int) -> ReceiptView { with_lines(edit tx, id) }
@@ -163,7 +160,7 @@ fn record_receipt(stores: Stores, edit tx: Tx, new: NewReceipt) -> Created<Recei
 }
 
 data LinePrice is Row { receipt_id: Int, claim_id: Int, price: Price }
-data LineCost is Row { receipt_id: Int, claim_id: Int, cost: Price }
+data LineLabor is Row { receipt_id: Int, claim_id: Int, cost: Price }
 
 // Records what each line comes to, since a price or a labor cost may be corrected later.
 fn keep_amounts(
@@ -179,9 +176,9 @@ fn keep_amounts(
     price: each.found.unit_price,
   })
 
-  costs = paid.map(found => LineCost { receipt_id, claim_id: found.id, cost: found.labor_cost })
+  labors = paid.map(found => LineLabor { receipt_id, claim_id: found.id, cost: found.labor_cost })
   _ = tx.insert_all(access.line_prices_for(stores), prices)
-  _ = tx.insert_all(access.line_labor_for(stores), costs)
+  _ = tx.insert_all(access.line_labors_for(stores), labors)
 }
 
 // What can be refused without looking at any record.
@@ -339,7 +336,6 @@ fn check_amount(amount: Money, credits: [Settlement], paid: [Standing]) {
 // ## Voiding
 
 data Voiding is Json { reason: Remark }
-data VoidedLine is Row { receipt_id: Int, claim_id: Int, kind: Kind, serial: Text?, batch: Text? }
 
 // This leaves each batch's faulty mark alone. Only a size can judge it afresh.
 fn void_receipt(stores: Stores, edit tx: Tx, id: Int, voiding: Voiding) -> ReceiptView {
@@ -348,15 +344,7 @@ fn void_receipt(stores: Stores, edit tx: Tx, id: Int, voiding: Voiding) -> Recei
 
   settlements.reverse(stores, edit tx, id)
   meters.remove_replacements(stores, edit tx, before.lines.filter_map(line => copy line.serial))
-  kept = before.lines.map(line => VoidedLine {
-    receipt_id: id,
-    claim_id: line.claim_id,
-    kind: line.kind,
-    serial: line.serial,
-    batch: line.batch,
-  })
-
-  _ = tx.insert_all(access.voided_lines_for(stores), kept)
+  keep_void_lines(stores, edit tx, id, before.lines)
 
   voided = row.required(tx.execute_one<Receipt>("""
     update {access.receipts_for(stores)}
@@ -364,4 +352,16 @@ fn void_receipt(stores: Stores, edit tx: Tx, id: Int, voiding: Voiding) -> Recei
     where id = {id} returning *
     """))
   ReceiptView { receipt: Flat(voided), lines: before.lines }
+}
+
+fn keep_void_lines(stores: Stores, edit tx: Tx, receipt_id: Int, lines: [Line]) {
+  tx.execute("""
+    insert into {access.voided_lines_for(stores)} (receipt_id, claim_id, kind, serial, batch)
+    select {receipt_id}, claim_id, kind, serial, batch from unnest(
+      {lines.map(line => line.claim_id)}::bigint[],
+      {lines.map(line => line.kind)}::text[],
+      {lines.map(line => copy line.serial)}::text[],
+      {lines.map(line => copy line.batch)}::text[]
+    ) as line (claim_id, kind, serial, batch)
+    """)
 }

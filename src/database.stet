@@ -2,6 +2,7 @@
 import server/db
 import server/db_rules
 import server/idempotency_sql
+import ./schema/retired
 
 pub type Migrations {}
 
@@ -107,11 +108,7 @@ pub Migrations is db.Schema {
         create index claim_by_serial on claim (serial)
         """,
     ),
-    db_rules.on_update(
-      "confirmation_is_final",
-      "claim",
-      "old.verdict is distinct from 'confirmed' or new.verdict = 'confirmed'",
-    ),
+    retired.confirmation_is_final,
     db.step(
       "add_failure_rate",
       """
@@ -121,11 +118,7 @@ pub Migrations is db.Schema {
         create index claim_by_batch on claim (batch_id, verdict, serial)
         """,
     ),
-    db_rules.on_update(
-      "faulty_is_final",
-      "batch",
-      "old.faulty_since is null or new.faulty_since = old.faulty_since",
-    ),
+    retired.faulty_is_final,
     // A meter has one confirmed claim at most, and this gives a claim one remedy at most.
     db.step(
       "create_settlement",
@@ -142,29 +135,10 @@ pub Migrations is db.Schema {
             and (remedy = 'credit') = (credit_reference is not null)))
         """,
     ),
-    db_rules.on_insert(
-      "settled_only_if_covered",
-      "settlement",
-      """
-        exists (
-          select 1 from claim join batch on batch.id = claim.batch_id
-          where claim.id = new.claim_id and claim.verdict = 'confirmed'
-            and (claim.is_in_warranty or batch.faulty_since is not null))
-        """,
-    ),
-    db_rules.on_insert(
-      "replacement_inherits_warranty",
-      "settlement",
-      """
-        new.replacement_serial is null or exists (
-          select 1 from claim
-          join meter failed on failed.serial = claim.serial
-          join meter fresh on fresh.purchase_id = failed.purchase_id
-          where claim.id = new.claim_id and fresh.serial = new.replacement_serial)
-        """,
-    ),
-    db_rules.on_update("settlement_is_final", "settlement", "false"),
-    db_rules.on_delete("settlement_is_kept", "settlement", "false"),
+    retired.settled_only_if_covered,
+    retired.replacement_inherits_warranty,
+    retired.settlement_is_final,
+    retired.settlement_is_kept,
     db.step(
       "create_labor_payment",
       """
@@ -175,31 +149,16 @@ pub Migrations is db.Schema {
           recorded_by bigint not null references account)
         """,
     ),
-    db_rules.on_insert(
-      "labor_only_if_batch_faulty",
-      "labor_payment",
-      """
-        exists (
-          select 1 from claim join batch on batch.id = claim.batch_id
-          where claim.id = new.claim_id and claim.verdict = 'confirmed'
-            and batch.faulty_since is not null)
-        """,
-    ),
-    // The rules above are checked as a row is added, so what they read mustn't change afterward.
-    db_rules.on_update("meter_is_fixed", "meter", "false"),
-    db_rules.on_update("purchase_is_fixed", "purchase", "false"),
+    retired.labor_only_if_batch_faulty,
+    retired.meter_is_fixed,
+    retired.purchase_is_fixed,
     db_rules.on_delete("shipped_claim_is_kept", "claim", "old.box_id is null"),
-    db_rules.on_update(
-      "failure_is_fixed",
-      "claim",
-      "new.serial = old.serial and new.is_in_warranty = old.is_in_warranty",
-    ),
-    // Claims have been decided by a contract's terms, so those can't change or be swapped.
-    db_rules.on_update("contract_is_final", "contract", "false"),
+    retired.failure_is_fixed,
+    retired.contract_is_final,
     db_rules.on_delete("contract_is_kept", "contract", "false"),
     db_rules.on_update("batch_keeps_its_contract", "batch", "new.contract_id = old.contract_id"),
     db_rules.on_update("labor_payment_is_final", "labor_payment", "false"),
-    db_rules.on_delete("labor_payment_is_kept", "labor_payment", "false"),
+    retired.labor_payment_is_kept,
     // These two work out again what warranty.stet decided, from the dates that are stored.
     db_rules.on_insert(
       "warranty_follows_contract",
@@ -221,7 +180,7 @@ pub Migrations is db.Schema {
           where meter.serial = new.serial)
         """,
     ),
-    db_rules.on_update("failure_date_is_fixed", "claim", "new.failed_on = old.failed_on"),
+    retired.failure_date_is_fixed,
     // A transaction that changes a batch's rate can't commit without `batches.review`.
     db_rules.always(
       "faults_are_counted",
@@ -314,30 +273,8 @@ pub Migrations is db.Schema {
           or (old.verdict in ('confirmed', 'superseded') and not old.is_in_warranty)
         """,
     ),
-    // A meter can now have had two confirmed claims, so these go by its serial number. They aren't
-    // rules about a claim's update, where a subquery would slow down every full box.
-    db_rules.on_insert(
-      "one_remedy_per_meter",
-      "settlement",
-      """
-        not exists (
-          select 1 from claim
-          join claim other on other.serial = claim.serial and other.id <> claim.id
-          join settlement on settlement.claim_id = other.id
-          where claim.id = new.claim_id)
-        """,
-    ),
-    db_rules.on_insert(
-      "one_labor_payment_per_meter",
-      "labor_payment",
-      """
-        not exists (
-          select 1 from claim
-          join claim other on other.serial = claim.serial and other.id <> claim.id
-          join labor_payment on labor_payment.claim_id = other.id
-          where claim.id = new.claim_id)
-        """,
-    ),
+    retired.one_remedy_per_meter,
+    retired.one_labor_payment_per_meter,
     db_rules.drop("confirmation_is_final"),
     // It has the old batch's code and not its key, since that batch may be removed once it's empty.
     db.step(
@@ -424,25 +361,7 @@ pub Migrations is db.Schema {
         create index labor_payment_by_receipt on labor_payment (receipt_id)
         """,
     ),
-    // The sum is only checked once, since later rules fix the lines and their prices.
-    db_rules.on_insert(
-      "receipt_adds_up",
-      "receipt",
-      """
-        new.amount = (
-          select coalesce(sum(purchase.unit_price), 0) from settlement
-          join claim on claim.id = settlement.claim_id
-          join meter on meter.serial = claim.serial
-          join purchase on purchase.id = meter.purchase_id
-          where settlement.receipt_id = new.id and settlement.remedy = 'credit'
-        ) + (
-          select coalesce(sum(contract.labor_cost), 0) from labor_payment
-          join claim on claim.id = labor_payment.claim_id
-          join batch on batch.id = claim.batch_id
-          join contract on contract.id = batch.contract_id
-          where labor_payment.receipt_id = new.id)
-        """,
-    ),
+    retired.receipt_adds_up,
     db_rules.on_delete("receipt_is_kept", "receipt", "false"),
     // Voiding a receipt deletes what it recorded, so no other rule or query has to leave that out.
     // Its lines are kept here, with a replacement's serial number and batch as plain text.
@@ -560,22 +479,7 @@ pub Migrations is db.Schema {
         """,
     ),
     // This comes before the older receipts are priced, so that none can be added in between.
-    db_rules.on_insert(
-      "receipt_is_priced",
-      "receipt",
-      """
-        not exists (
-          select 1 from settlement
-          where settlement.receipt_id = new.id
-            and (select price from line_price
-              where claim_id = settlement.claim_id and receipt_id = new.id)
-            is distinct from coalesce(
-              (select price from held_price where claim_id = settlement.claim_id),
-              (select unit_price from purchase where id = (
-                select purchase_id from meter
-                where serial = (select serial from claim where id = settlement.claim_id)))))
-        """,
-    ),
+    retired.receipt_is_priced,
     // No price could be corrected until now, so each is still what its receipts took off.
     db.step(
       "price_older_receipts",
@@ -591,51 +495,11 @@ pub Migrations is db.Schema {
         join purchase on purchase.id = meter.purchase_id
         """,
     ),
-    // This says what receipt_adds_up did, of the prices that the receipt keeps.
-    db_rules.on_insert(
-      "amount_is_sum_of_lines",
-      "receipt",
-      """
-        new.amount = (
-          select coalesce(sum((
-            select price from line_price
-            where claim_id = settlement.claim_id and receipt_id = new.id)), 0)
-          from settlement
-          where settlement.receipt_id = new.id and settlement.remedy = 'credit'
-        ) + (
-          select coalesce(sum(contract.labor_cost), 0) from labor_payment
-          join claim on claim.id = labor_payment.claim_id
-          join batch on batch.id = claim.batch_id
-          join contract on contract.id = batch.contract_id
-          where labor_payment.receipt_id = new.id)
-        """,
-    ),
+    retired.amount_is_sum_of_lines,
     db_rules.drop("receipt_adds_up"),
-    // A receipt's only update is its void.
-    db_rules.on_update(
-      "void_puts_back_its_prices",
-      "receipt",
-      """
-        not exists (
-          select 1 from line_price
-          where line_price.receipt_id = new.id and line_price.price <> coalesce(
-            (select price from held_price where claim_id = line_price.claim_id),
-            (select unit_price from purchase where id = (
-              select purchase_id from meter
-              where serial = (select serial from claim where id = line_price.claim_id)))))
-        """,
-    ),
-    db_rules.on_insert(
-      "held_only_by_a_void",
-      "held_price",
-      """
-        exists (
-          select 1 from line_price
-          where claim_id = new.claim_id and price = new.price
-            and (select voided_at from receipt where id = line_price.receipt_id) is not null)
-        """,
-    ),
-    db_rules.on_update("held_price_is_final", "held_price", "false"),
+    retired.void_puts_back_its_prices,
+    retired.held_only_by_a_void,
+    retired.held_price_is_final,
     db_rules.on_update(
       "purchase_only_changes_price",
       "purchase",

@@ -640,3 +640,19 @@ test "each foreign key to a row that can be deleted has an index" {
     expect unindexed == []
   })
 }
+
+const rules_file: Str = embed "schema/rules.stet"
+
+// One that's left out of the steps would never run, and one that's dropped would still seem to
+// hold.
+test "rules.stet has just the rules that are in force" {
+  declared =
+    rules_file.lines().filter_map(line => "{(try line.strip_prefix("pub const ")).cut(' ').0}")
+  helpers.with_server(() => {
+    in_force = test_db.rows("""
+      select distinct substring(tgname from '^st_rule_(.*)_[0-9]+$') from pg_trigger
+      where not tgisinternal
+      """)
+    expect in_force.filter_map(row => copy row[0]).sorted() == declared.sorted()
+  })
+}

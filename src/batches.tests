@@ -1,7 +1,7 @@
 import keys
 import tasks
 import server/scenarios
-import ./helpers { admin, in_warranty, too_late, with_server, with_team }
+import ./helpers { admin, in_warranty, race_statuses, too_late, with_server, with_team }
 
 with scenarios, Keys, keys.KeyChecks = helpers.test_keys()
 
@@ -137,9 +137,7 @@ test "when a receipt and a larger size arrive at once, the batch is faulty just 
   receipt = each(Receipt.all)
   with_team(team => {
     for n in 0..3 { _ = team.send_back("A{n}", too_late) }
-    statuses = simulate(only: [], () => {
-      tasks.map_index(2, n => if n == 0 { receive(team, 1, receipt) } else { set_size(1000) })
-    }).map(reply => reply.status())
+    statuses = race_statuses(() => receive(team, 1, receipt), () => set_size(1000))
 
     expect statuses == [if helpers.is_faulty("A") { 201 } else { 409 }, 200]
     shown = admin().get("/claims/1")
@@ -172,11 +170,7 @@ test "a verdict and a smaller size that arrive at once pass the threshold togeth
     _ = team.ship("X", ["A3"])
 
     // Neither is enough alone.
-    statuses = simulate(only: [], () => {
-      tasks.map_index(2, n => {
-        if n == 0 { team.judge("X", ["A3"], :confirmed).status() } else { set_size(14).status() }
-      })
-    })
+    statuses = race_statuses(() => team.judge("X", ["A3"], :confirmed), () => set_size(14))
 
     expect statuses == [200, 200] and team.status("A1") == "owed"
   })

@@ -1,7 +1,7 @@
 import keys
 import tasks
 import server/scenarios
-import ./helpers { admin, with_team }
+import ./helpers { admin, race_statuses, with_team }
 
 with scenarios, Keys, keys.KeyChecks = helpers.test_keys()
 
@@ -58,11 +58,8 @@ test "when a box is unpacked as its verdict arrives, just one of those happens" 
   with_team(team => {
     _ = team.log("A1")
     _ = team.ship("X", ["A1"])
-    statuses = simulate(only: [], () => {
-      tasks.map_index(2, n => {
-        if n == 0 { team.judge("X", ["A1"], :confirmed) } else { team.stores.delete("/boxes/X") }
-      })
-    }).map(reply => reply.status())
+    statuses =
+      race_statuses(() => team.judge("X", ["A1"], :confirmed), () => team.stores.delete("/boxes/X"))
 
     expect statuses == if team.status("A1") == "owed" { [200, 409] } else { [404, 204] }
   })
@@ -71,11 +68,8 @@ test "when a box is unpacked as its verdict arrives, just one of those happens" 
 test "when a claim is withdrawn as it's packed, just one of those happens" {
   with_team(team => {
     _ = team.log("A1")
-    statuses = simulate(only: [], () => {
-      tasks.map_index(2, n => {
-        if n == 0 { team.ship("X", ["A1"]) } else { team.technician.delete("/claims/1") }
-      })
-    }).map(reply => reply.status())
+    statuses =
+      race_statuses(() => team.ship("X", ["A1"]), () => team.technician.delete("/claims/1"))
 
     is_shipped = admin().get("/owed").int_at("verdicts") == 1
     expect statuses == if is_shipped { [201, 409] } else { [409, 204] }

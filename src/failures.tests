@@ -1,7 +1,9 @@
 import keys
 import tasks
 import server/scenarios
-import ./helpers { ReceiptBody, admin, conflict, in_warranty, too_late, with_team }
+import ./helpers {
+  ReceiptBody, admin, conflict, in_warranty, race, race_statuses, too_late, winner_of, with_team,
+}
 import ./warranty { Status }
 
 with scenarios, Keys, keys.KeyChecks = helpers.test_keys()
@@ -165,14 +167,11 @@ test "when a date is corrected as the meter's earlier failure is confirmed, it's
   with_team(team => {
     _ = team.send_back("A1", verdict: :rejected)
     _ = team.send_back("A1", too_late)
-    statuses = simulate(only: [], () => {
-      tasks.map_index(2, n => if n == 0 {
-        team.judge("BOX1", ["A1"], :confirmed).status()
-      } else {
-        _ = tasks.sleep(delay)
-        team.redate(2, "2026-07-01").status()
-      })
-    })
+    statuses = race_statuses(
+      () => team.judge("BOX1", ["A1"], :confirmed),
+      () => team.redate(2, "2026-07-01"),
+      delay,
+    )
 
     expect statuses == if team.status("A1") == "owed" { [409, 200] } else { [200, 409] }
     expect admin().get("/owed").json_at("total") == "40.00"
@@ -184,10 +183,9 @@ test "when two dates in warranty arrive at once, one is saved, with its record" 
   with_team(team => {
     id = team.send_back("A1", too_late)
     days = ["2026-06-01", "2026-07-01"]
-    replies = simulate(only: [], () => tasks.map_index(2, n => team.redate(id, days[n])))
+    replies = race(() => team.redate(id, days[0]), () => team.redate(id, days[1]))
 
-    winner = replies.find_where(reply => reply.status() == 200) else panic("one is saved")
-    expect conflict(replies[1 - winner]) == "not_expired"
+    winner = winner_of(replies, 200, loser_code: "not_expired")
     shown = admin().get("/claims/{id}")
     expect shown.text_at("failed_on") == days[winner] and shown.int_at("date_corrections.size") == 1
   })

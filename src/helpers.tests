@@ -2,6 +2,7 @@
 // and a clock that starts on 2027-03-01.
 import json { Json }
 import keys { FakeKeys }
+import tasks
 import server/db { Schema }
 import server/scenarios { Reply, TestClient, as_user }
 import server/test_db
@@ -36,6 +37,44 @@ pub fn refusal(reply: Reply) -> Text {
   code = if reply.status() == 404 { "" } else { " {reply.text_at("code")}" }
   field = if reply.body.contains(`"field":`) { " {reply.text_at("field")}" } else { "" }
   "{reply.status()}{code}{field}"
+}
+
+// Sends both requests at the same time, or the second after a delay. Returns their replies in
+// order.
+pub fn at_once(
+  first: concurrent fn() -> Reply,
+  second: concurrent fn() -> Reply,
+  delay: Duration? = none,
+) -> List<Reply> {
+  tasks.map_index(2, n => {
+    if n == 0 { return first() }
+    if delay is some(time) { _ = tasks.sleep(time) }
+    second()
+  })
+}
+
+// Like `at_once`, but the test is run again for many orders of the two requests' steps.
+pub fn race(
+  first: concurrent fn() -> Reply,
+  second: concurrent fn() -> Reply,
+  delay: Duration? = none,
+) -> List<Reply> {
+  simulate(only: [], () => at_once(first, second, delay))
+}
+
+pub fn race_statuses(
+  first: concurrent fn() -> Reply,
+  second: concurrent fn() -> Reply,
+  delay: Duration? = none,
+) -> List<Int> {
+  race(first, second, delay).map(reply => reply.status())
+}
+
+// The position of the request that got `status`. The other has to have got a 409 with `loser_code`.
+pub fn winner_of(replies: [Reply], status: Int, loser_code: Str) -> Int {
+  winner = replies.find_where(reply => reply.status() == status) else panic("one is saved")
+  expect conflict(replies[1 - winner]) == loser_code
+  winner
 }
 
 pub fn add_account(role: Role) -> TestClient {

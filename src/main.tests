@@ -2,7 +2,7 @@
 import keys
 import tasks
 import server/scenarios
-import ./helpers { admin, too_late, with_team }
+import ./helpers { admin, at_once, too_late, with_team }
 import ./warranty
 
 with scenarios, Keys, keys.KeyChecks = helpers.test_keys()
@@ -27,9 +27,7 @@ test "whatever fails, a meter that two clerks settle at once gets one remedy" {
   set_time_limit(5m)
   with_team(team => {
     id = team.send_back("A1")
-    replies = simulate(() => {
-      tasks.map_index(2, n => if n == 0 { team.replace(id, "B1") } else { team.credit(id) })
-    })
+    replies = simulate(() => at_once(() => team.replace(id, "B1"), () => team.credit(id)))
 
     _ = team.credit(id)
     status = team.status("A1")

@@ -2,7 +2,8 @@ import keys
 import tasks
 import server/scenarios { Reply }
 import ./helpers {
-  ReceiptBody, Swap, Team, admin, conflict, refusal, swap_for, too_late, with_team,
+  ReceiptBody, Swap, Team, admin, conflict, race, race_statuses, refusal, swap_for, too_late,
+  winner_of, with_team,
 }
 
 with scenarios, Keys, keys.KeyChecks = helpers.test_keys()
@@ -183,10 +184,9 @@ test "of two receipts at once that share a line or a reference, one is saved, an
   with_team(team => {
     confirm_three(team)
     sent = [ReceiptBody { amount: 46.25, credits: ["A1"], labor: ["A1"] }, second]
-    replies = simulate(only: [], () => tasks.map_index(2, n => team.receive(sent[n])))
+    replies = race(() => team.receive(sent[0]), () => team.receive(sent[1]))
 
-    winner = replies.find_where(reply => reply.status() == 201) else panic("one is saved")
-    expect conflict(replies[1 - winner]) == code
+    winner = winner_of(replies, 201, loser_code: code)
     expect total() == "{138.75 - sent[winner].amount}"
   })
 }
@@ -282,16 +282,9 @@ test "when a receipt and a single route want one meter, serial number or place, 
     confirm_three(team)
     _ = helpers.add_batch("C", size: 1)
     sent = ReceiptBody { amount: 40, credits: ["A1"], replacements: [swap_for("A2", "C1", "C")] }
-    replies = simulate(only: [], () => {
-      tasks.map_index(2, n => if n == 0 {
-        team.receive(sent)
-      } else {
-        team.replace(id, serial, batch)
-      })
-    })
+    replies = race(() => team.receive(sent), () => team.replace(id, serial, batch))
 
-    winner = replies.find_where(reply => reply.status() == 201) else panic("one is saved")
-    expect conflict(replies[1 - winner]) == code
+    winner = winner_of(replies, 201, loser_code: code)
     expect total() == if winner == 0 { "58.75" } else { "98.75" }
   })
 }
@@ -452,19 +445,12 @@ test "voiding puts back the same meters and labor, at today's price" {
 
 // ## Races and faults
 
-// Sends the second request as receipt 1 is voided. Returns both statuses.
-fn void_beside(team: Team, other: concurrent fn() -> Reply) -> List<Int> {
-  simulate(only: [], () => {
-    tasks.map_index(2, n => if n == 0 { team.void(1).status() } else { other().status() })
-  })
-}
-
 test "when a receipt is voided twice at once, one reason is kept and both are told it" {
   set_time_limit(5m)
   with_team(team => {
     confirm_three(team)
     _ = team.receive(mixed())
-    replies = simulate(only: [], () => tasks.map_index(2, n => team.void(1, "Reason {n}")))
+    replies = race(() => team.void(1, "Reason 0"), () => team.void(1, "Reason 1"))
 
     for reply in replies { expect reply.body == admin().get("/receipts/1").body }
     expect replies[0].int_at("lines.size") == 3 and total() == "138.75"
@@ -476,7 +462,7 @@ test "when a receipt is voided as its replacement's failure is logged, one of th
   with_team(team => {
     confirm_three(team)
     _ = team.receive(mixed())
-    statuses = void_beside(team, () => team.log("B2", "2027-02-20"))
+    statuses = race_statuses(() => team.void(1), () => team.log("B2", "2027-02-20"))
 
     expect (statuses, total()) == ([200, 404], "138.75")
       or (statuses, total()) == ([409, 201], "52.50")
@@ -488,7 +474,7 @@ test "when a receipt is voided as its replacement is corrected, it shows the las
   with_team(team => {
     confirm_three(team)
     _ = team.receive(mixed())
-    statuses = void_beside(team, () => team.correct(2, "B3"))
+    statuses = race_statuses(() => team.void(1), () => team.correct(2, "B3"))
 
     kept = admin().get("/receipts/1").text_at("lines.1.serial")
     expect statuses == [200, if kept == "B3" { 200 } else { 409 }]
@@ -502,7 +488,7 @@ test "when a receipt is voided as its meter is settled again, the meter has one 
     confirm_three(team)
     _ = team.receive(mixed())
     again = ReceiptBody { reference: "CN-2", amount: 46.25, credits: ["A2"], labor: ["A2"] }
-    statuses = void_beside(team, () => team.receive(again))
+    statuses = race_statuses(() => team.void(1), () => team.receive(again))
 
     expect (statuses, total()) == ([200, 201], "92.50")
       or (statuses, total()) == ([200, 409], "138.75")
@@ -513,16 +499,9 @@ test "when a receipt and a larger size arrive at once, its batch is faulty just 
   set_time_limit(5m)
   with_team(team => {
     for n in 1..=3 { _ = team.send_back("A{n}", too_late) }
-    replies = simulate(only: [], () => {
-      tasks.map_index(2, n => if n == 0 {
-        team.receive(mixed())
-      } else {
-        helpers.set_size("A", 1000)
-      })
-    })
+    statuses = race_statuses(() => team.receive(mixed()), () => helpers.set_size("A", 1000))
 
-    expect replies.map(reply => reply.status())
-      == [if helpers.is_faulty("A") { 201 } else { 409 }, 200]
+    expect statuses == [if helpers.is_faulty("A") { 201 } else { 409 }, 200]
   })
 }
 
@@ -533,14 +512,7 @@ test "when a receipt and a new price arrive at once, it's saved at the old one o
   delay = each(0ms, 100ms, 200ms, 400ms)
   with_team(team => {
     confirm_three(team)
-    replies = simulate(only: [], () => {
-      tasks.map_index(2, n => if n == 0 {
-        team.receive(mixed())
-      } else {
-        _ = tasks.sleep(delay)
-        helpers.set_price(1, 4)
-      })
-    })
+    replies = race(() => team.receive(mixed()), () => helpers.set_price(1, 4), delay)
 
     expect replies[1].status() == 200
     if replies[0].status() == 201 {
@@ -557,14 +529,7 @@ test "when a receipt and a new labor cost arrive at once, it's saved at the old 
   delay = each(0ms, 200ms, 400ms)
   with_team(team => {
     confirm_three(team)
-    replies = simulate(only: [], () => {
-      tasks.map_index(2, n => if n == 0 {
-        team.receive(mixed())
-      } else {
-        _ = tasks.sleep(delay)
-        helpers.set_labor(1, 7)
-      })
-    })
+    replies = race(() => team.receive(mixed()), () => helpers.set_labor(1, 7), delay)
 
     expect replies[1].status() == 200
     if replies[0].status() == 201 {
@@ -582,7 +547,7 @@ test "when a receipt is voided as its price is corrected, its meters are owed at
     confirm_three(team)
     _ = team.receive(mixed())
     _ = helpers.set_price(1, 4)
-    expect void_beside(team, () => helpers.set_price(1, 5)) == [200, 200]
+    expect race_statuses(() => team.void(1), () => helpers.set_price(1, 5)) == [200, 200]
     expect total() == "33.75"
   })
 }

@@ -1,7 +1,7 @@
 import keys
 import tasks
 import server/scenarios
-import ./helpers { admin, conflict, too_late, with_team }
+import ./helpers { admin, conflict, race_statuses, too_late, with_team }
 
 with scenarios, Keys, keys.KeyChecks = helpers.test_keys()
 
@@ -151,11 +151,10 @@ test "when a batch's last place is asked for twice at once, one meter gets it" {
   with_team(team => {
     _ = helpers.add_batch("C", size: 1)
     id = team.send_back("A1")
-    statuses = simulate(only: [], () => {
-      tasks.map_index(2, n => {
-        if n == 0 { team.replace(id, "C1", batch: "C") } else { helpers.buy("C", too_late, ["C2"]) }
-      })
-    }).map(reply => reply.status())
+    statuses = race_statuses(
+      () => team.replace(id, "C1", batch: "C"),
+      () => helpers.buy("C", too_late, ["C2"]),
+    )
 
     expect statuses.sorted() == [201, 409]
     expect (team.status("A1") == "replaced") == (statuses[0] == 201)
@@ -235,13 +234,7 @@ test "when a replacement is corrected as its failure is logged, only one of them
   with_team(team => {
     id = team.send_back("A1")
     _ = team.replace(id, "B1")
-    statuses = simulate(only: [], () => {
-      tasks.map_index(2, n => if n == 0 {
-        team.correct(id, "B2")
-      } else {
-        team.log("B1", "2027-02-20")
-      })
-    }).map(reply => reply.status())
+    statuses = race_statuses(() => team.correct(id, "B2"), () => team.log("B1", "2027-02-20"))
 
     expect statuses
       == if admin().get("/meters/B2").status() == 200 { [200, 404] } else { [409, 201] }
@@ -252,7 +245,7 @@ test "when two replacements are corrected to one serial number at once, one gets
   set_time_limit(5m)
   with_team(team => {
     for n in 1..=2 { _ = team.replace(team.send_back("A{n}"), "B{n}") }
-    statuses = simulate(only: [], () => tasks.map_index(2, n => team.correct(n + 1, "B3").status()))
+    statuses = race_statuses(() => team.correct(1, "B3"), () => team.correct(2, "B3"))
 
     expect statuses.sorted() == [200, 409]
     expect admin().get("/meters/B3").text_at("replaces")

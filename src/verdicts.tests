@@ -1,7 +1,7 @@
 import keys
 import tasks
 import server/scenarios
-import ./helpers { admin, conflict, in_warranty, too_late, with_team }
+import ./helpers { admin, conflict, in_warranty, race_statuses, too_late, with_team }
 
 with scenarios, Keys, keys.KeyChecks = helpers.test_keys()
 
@@ -163,13 +163,13 @@ test "a meter earns once when a rejection is overturned as its later claim is re
     later = team.send_back("A1", too_late)
     for serial in ["A2", "A3"] { _ = team.send_back(serial) }
 
-    statuses = simulate(only: [], () => {
-      tasks.map_index(2, n => {
-        if n == 0 { return team.judge("BOX{first}", ["A1"], :confirmed).status() }
+    statuses = race_statuses(
+      () => team.judge("BOX{first}", ["A1"], :confirmed),
+      () => {
         expect helpers.set_size("A", 10).status() == 200
-        team.credit(later).status()
-      })
-    })
+        team.credit(later)
+      },
+    )
 
     is_superseded = team.status("A1") == "superseded"
     expect statuses == if is_superseded { [200, 409] } else { [409, 201] }

@@ -1,4 +1,3 @@
-import json
 import keys
 import server/access_test { Customer }
 import server/db
@@ -129,12 +128,7 @@ const stores_routes: List<Str> = [
 fn set_up_company(name: Str) -> Customer {
   team = helpers.add_team()
   prefix = name.upper_ascii()
-  terms = json.object()
-    .put("name", name)
-    .put("warranty_months", 24)
-    .put("threshold_percent", 20)
-    .put("labor_cost", 50)
-  contract_id = admin().post("/contracts", terms.finish()).int_at("id")
+  contract_id = helpers.add_contract(name, months: 24, threshold_percent: 20, labor: 50)
   _ = helpers.set_labor(contract_id, 5)
   (batch, box, mistake) = ("{prefix}-A", "{prefix}-X", "{prefix}-MISTAKE")
   _ = helpers.add_batch(batch, size: 12, contract_id)

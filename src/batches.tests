@@ -9,7 +9,7 @@ test "a batch has one code and its contract's terms, and can be removed" {
   with_server(() => {
     expect admin().post("/batches", `{"code":"A","contract_id":1,"size":10}`).status() == 404
 
-    helpers.add_contract()
+    helpers.add_main_contract()
     expect helpers.add_batch("A", size: 10).status() == 201
     expect helpers.add_batch("A", size: 20).text_at("code") == "code_taken"
     expect helpers.add_batch("a", size: 20).status() == 400
@@ -121,8 +121,8 @@ test "a batch stays faulty just when something was received because it was" {
 test "a batch isn't kept faulty by another's receipts, or by having no labor to pay" {
   with_team(team => {
     for n in 0..3 { _ = team.send_back("A{n}", too_late) }
-    terms = `{"name":"Bare","warranty_months":24,"threshold_percent":10,"labor_cost":0}`
-    _ = helpers.add_batch("C", size: 5, admin().post("/contracts", terms).int_at("id"))
+    contract_id = helpers.add_contract("Bare", months: 24, threshold_percent: 10, labor: 0)
+    _ = helpers.add_batch("C", size: 5, contract_id)
     expect team.replace(1, "C1", batch: "C").status() == 201 and team.pay_labor(1).status() == 201
     _ = team.send_back("C1", "2027-02-20")
     expect helpers.is_faulty("C")

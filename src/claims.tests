@@ -1,6 +1,6 @@
 import keys
 import server/scenarios
-import ./helpers { Team, admin, in_warranty, too_late, with_team }
+import ./helpers { Team, admin, in_warranty, too_late, total, with_team }
 
 with scenarios, Keys, keys.KeyChecks = helpers.test_keys()
 
@@ -70,8 +70,7 @@ test "each filter lists just the claims that are shown that way" {
 
     expect listed("outstanding=true") == everything.filter(item => item.owed != Debt {})
     expect listed("outstanding=false") == everything.filter(item => item.owed == Debt {})
-    total = everything.sum(item => item.owed.total)
-    expect admin().get("/owed").json_at("total") == total.text()
+    expect total() == everything.sum(item => item.owed.total).text()
     expect admin().get("/claims?status=lost").status() == 400
   })
 }

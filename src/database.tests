@@ -4,7 +4,7 @@ import keys
 import sql
 import server/scenarios
 import server/test_db
-import ./helpers { ReceiptBody, admin, swap_for, too_late, with_team }
+import ./helpers { ReceiptBody, admin, swap_for, too_late, total, with_team }
 import ./main as server
 
 with scenarios, Keys, keys.KeyChecks = helpers.test_keys()
@@ -476,12 +476,12 @@ test "the later rules accept the first release's rows, even a faulty batch that 
     insert into claim values (1, 'A1', 1, '2027-02-01', 'Blank', false, 1, now(), 1, 'confirmed')
     """
   upgrade_from(first_release, rows, () => {
-    expect admin().get("/owed").json_at("total") == "46.25"
+    expect total() == "46.25"
     expect_refused("faults_are_counted", "update batch set confirmed_faults = 0")
 
     // Sending the size that it already has puts it right.
     expect helpers.set_size("A", 1000).status() == 200
-    expect admin().get("/owed").json_at("total") == "0.00"
+    expect total() == "0.00"
 
     // Its claim has now expired, so its date can be corrected.
     expect admin().get("/claims/1").json_at("date_corrections") == "[]"
@@ -507,11 +507,11 @@ test "a rejection and a replacement that the first release saved can be put righ
     team = helpers.add_team()
     expect team.judge("X", ["A1"], :confirmed).status() == 200 and team.status("A1") == "superseded"
     expect team.correct(3, "R10", "A").text_at("replacement_serial") == "R10"
-    expect admin().get("/owed").json_at("total") == "40.00"
+    expect total() == "40.00"
 
     // Its claims can go on a receipt, and its replacement belongs to none.
     expect team.receive(ReceiptBody { amount: 40, credits: ["A1"] }).status() == 201
-    expect team.void(1).status() == 200 and admin().get("/owed").json_at("total") == "40.00"
+    expect team.void(1).status() == 200 and total() == "40.00"
     expect team.status("A2") == "replaced" and not admin().get("/claims").contains("_receipt")
   })
 }
@@ -549,7 +549,7 @@ test "receipts from before prices were kept are given theirs, even if they're vo
 
     voided = team.void(2)
     expect List.filled_by(3, n => voided.json_at("lines.{n}.amount")) == ["400.00", "0.00", "55.50"]
-    expect admin().get("/owed").json_at("total") == "135.50"
+    expect total() == "135.50"
   })
 }
 
@@ -578,7 +578,7 @@ test "a price that a void brought back ends at the upgrade" {
     update receipt set voided_by = 1, voided_at = now(), void_reason = 'Wrong meters'
     """
   upgrade_from(prices_release, rows, () => {
-    expect admin().get("/owed").json_at("total") == "120.00"
+    expect total() == "120.00"
     expect not admin().get("/claims").contains("held_price")
     expect admin().get("/receipts/1").int_at("lines.size") == 2
 

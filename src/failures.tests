@@ -2,7 +2,8 @@ import keys
 import tasks
 import server/scenarios
 import ./helpers {
-  ReceiptBody, admin, conflict, in_warranty, race, race_statuses, too_late, winner_of, with_team,
+  ReceiptBody, admin, conflict, in_warranty, race, race_statuses, too_late, total, winner_of,
+  with_team,
 }
 import ./warranty { Status }
 
@@ -174,7 +175,7 @@ test "when a date is corrected as the meter's earlier failure is confirmed, it's
     )
 
     expect statuses == if team.status("A1") == "owed" { [409, 200] } else { [200, 409] }
-    expect admin().get("/owed").json_at("total") == "40.00"
+    expect total() == "40.00"
   })
 }
 

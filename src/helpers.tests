@@ -82,17 +82,26 @@ pub fn add_account(role: Role) -> TestClient {
   with_token(role.name, admin().post("/accounts", body).text_at("token"))
 }
 
-// Its id is 1. A batch of 10 is past its threshold at the third fault.
-pub fn add_contract() {
-  terms = `{"name":"Main","warranty_months":24,"threshold_percent":20,"labor_cost":6.25}`
-  expect admin().post("/contracts", terms).status() == 201
+// Returns its id.
+pub fn add_contract(name: Str, months: Int, threshold_percent: Int, labor: warranty.Money) -> Int {
+  terms = json.object()
+    .put("name", name)
+    .put("warranty_months", months)
+    .put("threshold_percent", threshold_percent)
+    .put("labor_cost", labor)
+  added = admin().post("/contracts", terms.finish())
+  expect added.status() == 201
+  added.int_at("id")
 }
 
-// Its id is 2, and each of its terms differs. A batch of 10 is past its threshold at the second
-// fault.
+// A batch of 10 is past its threshold at the third fault.
+pub fn add_main_contract() {
+  expect add_contract("Main", months: 24, threshold_percent: 20, labor: 6.25) == 1
+}
+
+// Each of its terms differs. A batch of 10 is past its threshold at the second fault.
 pub fn add_second_contract() {
-  terms = `{"name":"Second","warranty_months":36,"threshold_percent":10,"labor_cost":9.10}`
-  expect admin().post("/contracts", terms).status() == 201
+  expect add_contract("Second", months: 36, threshold_percent: 10, labor: 9.10) == 2
 }
 
 pub fn add_batch(code: Str, size: Int, contract_id: Int = 1) -> Reply {
@@ -134,7 +143,7 @@ pub const too_late: Str = "2027-02-01"
 // Starts with batch A, whose meters A0 to A9 cost 40 each, and batch B, whose 10 are all unused.
 pub fn with_team(scene: fn(Team)) {
   with_server(() => {
-    add_contract()
+    add_main_contract()
     for code in ["A", "B"] { expect add_batch(code, size: 10).status() == 201 }
     serials = List.filled_by(10, n => "A{n}")
     expect buy("A", "2025-01-15", serials.map(serial => serial[..])).status() == 201
@@ -183,6 +192,9 @@ pub fn Team.send_back(
   expect @judge("BOX{id}", [serial], verdict).status() == 200
   id
 }
+
+// All that the factory owes.
+pub fn total() -> Text { admin().get("/owed").json_at("total") }
 
 pub fn is_faulty(batch: Str) -> Bool { admin().get("/batches/{batch}").contains("faulty_since") }
 

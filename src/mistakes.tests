@@ -5,7 +5,7 @@ import keys
 import time { Date }
 import server/scenarios
 import ./helpers {
-  ReceiptBody, Team, admin, conflict, is_faulty, refusal, set_price, set_size, swap_for,
+  ReceiptBody, Team, admin, conflict, is_faulty, refusal, set_price, set_size, swap_for, total,
 }
 import ./warranty { Verdict }
 
@@ -24,8 +24,6 @@ fn send_in(team: Team, box: Str, serial: Str, failed_on: Str, verdict: Verdict) 
   expect team.judge(box, [serial], verdict).status() == 200
   id
 }
-
-fn total() -> Text { admin().get("/owed").json_at("total") }
 
 fn correct_a_size(team: Team) {
   add_meters("A", size: 10, ["A1"])
@@ -406,8 +404,7 @@ fn correct_a_failure_date(team: Team) {
 }
 
 fn correct_a_labor_cost(team: Team) {
-  terms = `{"name":"Second","warranty_months":24,"threshold_percent":5,"labor_cost":625.00}`
-  id = admin().post("/contracts", terms).int_at("id")
+  id = helpers.add_contract("Second", months: 24, threshold_percent: 5, labor: 625.00)
   expect helpers.add_batch("M", size: 10, contract_id: id).status() == 201
   expect helpers.buy("M", "2023-01-15", ["M1", "M2", "M3"]).status() == 201
   confirm_all(team, "XM", ["M1", "M2", "M3"])
@@ -437,8 +434,7 @@ fn correct_a_labor_cost(team: Team) {
 
 // Fills batch P, and returns the id of its contract.
 fn refuse_more_meters() -> Int {
-  terms = `{"name":"Third","warranty_months":24,"threshold_percent":5,"labor_cost":6.25}`
-  id = admin().post("/contracts", terms).int_at("id")
+  id = helpers.add_contract("Third", months: 24, threshold_percent: 5, labor: 6.25)
   for (code, size) in [("P", 3), ("Q", 1)] {
     expect helpers.add_batch(code, size, contract_id: id).status() == 201
   }
@@ -518,8 +514,7 @@ fn raise_it_again(team: Team, contract_id: Int) {
 
 test "mistakes are put right, and the factory is asked for just what it owes" {
   helpers.with_server(() => {
-    terms = `{"name":"Main","warranty_months":24,"threshold_percent":5,"labor_cost":6.25}`
-    expect admin().post("/contracts", terms).status() == 201
+    _ = helpers.add_contract("Main", months: 24, threshold_percent: 5, labor: 6.25)
     team = helpers.add_team()
 
     correct_a_size(team)

@@ -896,12 +896,8 @@ fn Model.expect_server_agrees(self) {
 
 fn add_batches() {
   for batch in Batch.all {
-    terms = json.object()
-      .put("name", batch.name)
-      .put("warranty_months", batch.years * 12)
-      .put("threshold_percent", batch.threshold_percent)
-      .put("labor_cost", batch.first_labor)
-    contract_id = admin().post("/contracts", terms.finish()).int_at("id")
+    contract_id =
+      helpers.add_contract(batch.name, batch.years * 12, batch.threshold_percent, batch.first_labor)
     expect helpers.add_batch(batch.code(), first_size, contract_id).status() == 201
   }
 }

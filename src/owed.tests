@@ -1,6 +1,6 @@
 import keys
 import server/scenarios
-import ./helpers { admin, too_late, with_team }
+import ./helpers { admin, too_late, total, with_team }
 
 with scenarios, Keys, keys.KeyChecks = helpers.test_keys()
 
@@ -18,16 +18,16 @@ test "the debt grows when a batch proves faulty, and falls as things arrive" {
     _ = team.credit(early)
     last = team.log("A3").int_at("id")
     _ = team.ship("X", ["A3"])
-    expect owed("verdicts") == "1" and owed("meters") == "1" and owed("total") == "55.50"
+    expect owed("verdicts") == "1" and owed("meters") == "1" and total() == "55.50"
 
     _ = team.judge("X", ["A3"], :confirmed)
     expect owed("batches.0")
       == `{"batch":"A","is_faulty":true,"verdicts":0,"meters":2,"meters_value":80.00,"labor":18.75,"total":98.75}`
-    expect owed("batches.1.total") == "55.50" and owed("total") == "154.25"
+    expect owed("batches.1.total") == "55.50" and total() == "154.25"
 
     _ = team.replace(late, "B1")
     for id in [other, last] { _ = team.credit(id) }
-    expect owed("meters") == "0" and owed("total") == "18.75" and owed("batches.size") == "1"
+    expect owed("meters") == "0" and total() == "18.75" and owed("batches.size") == "1"
 
     for id in [early, late, last] { _ = team.pay_labor(id) }
     expect admin().get("/owed").body == nothing
@@ -36,9 +36,8 @@ test "the debt grows when a batch proves faulty, and falls as things arrive" {
 
 test "a contract with no labor cost leaves no labor to record" {
   with_team(team => {
-    terms = `{"name":"Bare","warranty_months":24,"threshold_percent":0,"labor_cost":0}`
-    _ = admin().post("/contracts", terms)
-    _ = admin().post("/batches", `{"code":"C","contract_id":2,"size":5}`)
+    contract_id = helpers.add_contract("Bare", months: 24, threshold_percent: 0, labor: 0)
+    _ = helpers.add_batch("C", size: 5, contract_id)
     _ = helpers.buy("C", "2025-01-15", ["C1"])
     id = team.send_back("C1", too_late)
     expect team.credit(id).status() == 201 and team.pay_labor(id).text_at("code") == "no_labor"

@@ -7,7 +7,7 @@ with scenarios, Keys, keys.KeyChecks = helpers.test_keys()
 
 fn with_small_batch(scene: fn()) {
   with_server(() => {
-    helpers.add_contract()
+    helpers.add_main_contract()
     _ = helpers.add_batch("A", size: 3)
     scene()
   })
@@ -108,8 +108,7 @@ test "a corrected price changes nothing but prices, on a claim of any status" {
 // The database works out each last day too, and would refuse one that it disagreed with.
 test "a warranty that would end on a day that its month lacks ends on that month's last" {
   with_server(() => {
-    terms = `{"name":"Short","warranty_months":1,"threshold_percent":20,"labor_cost":0}`
-    _ = admin().post("/contracts", terms)
+    _ = helpers.add_contract("Short", months: 1, threshold_percent: 20, labor: 0)
     _ = helpers.add_batch("A", size: 10)
 
     for n, (purchased_on, last_day) in [

@@ -2,7 +2,7 @@ import keys
 import tasks
 import server/scenarios { Reply }
 import ./helpers {
-  ReceiptBody, Swap, Team, admin, conflict, race, race_statuses, refusal, swap_for, too_late,
+  ReceiptBody, Swap, Team, admin, conflict, race, race_statuses, refusal, swap_for, too_late, total,
   winner_of, with_team,
 }
 
@@ -12,8 +12,6 @@ with scenarios, Keys, keys.KeyChecks = helpers.test_keys()
 fn confirm_three(team: Team) {
   for n in 1..=3 { expect team.send_back("A{n}") == n }
 }
-
-fn total() -> Text { admin().get("/owed").json_at("total") }
 
 test "a receipt mixes contracts, and shows its lines by claim with the remedy first" {
   with_team(team => {

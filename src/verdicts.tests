@@ -1,7 +1,7 @@
 import keys
 import tasks
 import server/scenarios
-import ./helpers { admin, conflict, in_warranty, race_statuses, too_late, with_team }
+import ./helpers { admin, conflict, in_warranty, race_statuses, too_late, total, with_team }
 
 with scenarios, Keys, keys.KeyChecks = helpers.test_keys()
 
@@ -115,7 +115,7 @@ test "a rejection is overturned just when the meter has no other claim, or gains
     if later == :rejected or (later == :expired and not is_late) {
       expect reply.status() == 200
       expect team.status("A1") == if later == :expired { "superseded" } else { "rejected" }
-      expect admin().get("/owed").json_at("total") == if is_late { "0.00" } else { "40.00" }
+      expect total() == if is_late { "0.00" } else { "40.00" }
       expect admin().get("/batches/A").int_at("confirmed_faults") == 1
     } else {
       expect conflict(reply) == "already_claimed" and admin().get("/claims").body == before
@@ -151,7 +151,7 @@ test "a list that supersedes a claim may also make its batch faulty, in either o
 
     expect team.judge("X", serials, :confirmed).status() == 200
     expect helpers.is_faulty("A") and team.status("A1") == "superseded"
-    expect admin().get("/owed").json_at("total") == "138.75"
+    expect total() == "138.75"
   })
 }
 
@@ -174,6 +174,6 @@ test "a meter earns once when a rejection is overturned as its later claim is re
     is_superseded = team.status("A1") == "superseded"
     expect statuses == if is_superseded { [200, 409] } else { [409, 201] }
     expect team.credit(first).status() == if is_superseded { 201 } else { 409 }
-    expect admin().get("/owed").json_at("total") == "98.75"
+    expect total() == "98.75"
   })
 }

@@ -94,10 +94,11 @@ test "a corrected size can make a batch faulty, or sound, and a verdict can make
   })
 }
 
-type Receipt = replacement | credit | labor
+// What stores record for one claim, by its single route.
+type Arrival = replacement | credit | labor
 
-fn receive(team: helpers.Team, id: Int, receipt: Receipt) -> scenarios.Reply {
-  match receipt {
+fn record(team: helpers.Team, id: Int, arrival: Arrival) -> scenarios.Reply {
+  match arrival {
     :replacement => team.replace(id, "NEW", batch: "B")
     :credit => team.credit(id)
     :labor => team.pay_labor(id)
@@ -105,20 +106,20 @@ fn receive(team: helpers.Team, id: Int, receipt: Receipt) -> scenarios.Reply {
 }
 
 test "a batch stays faulty just when something was received because it was" {
-  (receipt, is_late) = (each(Receipt.all), each(false, true))
+  (arrival, is_late) = (each(Arrival.all), each(false, true))
   with_team(team => {
     ids = List.filled_by(
       3,
       n => team.send_back("A{n}", if is_late { too_late } else { in_warranty }),
     )
-    expect receive(team, ids[0], receipt).status() == 201
+    expect record(team, ids[0], arrival).status() == 201
 
     expect set_size(1000).int_at("size") == 1000
-    expect helpers.is_faulty("A") == (receipt == :labor or is_late)
+    expect helpers.is_faulty("A") == (arrival == :labor or is_late)
   })
 }
 
-test "a batch isn't kept faulty by another's receipts, or by having no labor to pay" {
+test "a batch isn't kept faulty by what arrived for another, or by having no labor to pay" {
   with_team(team => {
     for n in 0..3 { _ = team.send_back("A{n}", too_late) }
     contract_id = helpers.add_contract("Bare", months: 24, threshold_percent: 10, labor: 0)
@@ -132,12 +133,12 @@ test "a batch isn't kept faulty by another's receipts, or by having no labor to 
   })
 }
 
-test "when a receipt and a larger size arrive at once, the batch is faulty just if it's saved" {
+test "when a remedy or labor races a larger size, the batch is faulty just if that's saved" {
   set_time_limit(5m)
-  receipt = each(Receipt.all)
+  arrival = each(Arrival.all)
   with_team(team => {
     for n in 0..3 { _ = team.send_back("A{n}", too_late) }
-    statuses = race_statuses(() => receive(team, 1, receipt), () => set_size(1000))
+    statuses = race_statuses(() => record(team, 1, arrival), () => set_size(1000))
 
     expect statuses == [if helpers.is_faulty("A") { 201 } else { 409 }, 200]
     shown = admin().get("/claims/1")

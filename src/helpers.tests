@@ -180,17 +180,33 @@ pub fn Team.judge(self, label: Str, serials: [Str], verdict: warranty.Verdict) -
   @factory.post("/boxes/{label}/verdicts", `{"verdicts":[` + answers.join(",") + "]}")
 }
 
-// Takes a failure all the way to a verdict, in a box of its own. Returns the claim's id.
+// Takes failures all the way to a verdict, and returns their claims' ids. They share a box that's
+// named for the first claim, such as BOX7, and is shipped on the day that they failed by default.
+pub fn Team.send_all_back(
+  self,
+  serials: [Str],
+  failed_on: Str = in_warranty,
+  verdict: warranty.Verdict = :confirmed,
+  shipped_on: Str? = none,
+) -> List<Int> {
+  logged = serials.map(serial => @log(serial, failed_on))
+  for reply in logged { expect reply.status() == 201 }
+  ids = logged.map(reply => reply.int_at("id"))
+
+  box = "BOX{ids[0]}"
+  expect @ship(box, serials, on_day: shipped_on else failed_on).status() == 201
+  expect @judge(box, serials, verdict).status() == 200
+  ids
+}
+
 pub fn Team.send_back(
   self,
   serial: Str,
   failed_on: Str = in_warranty,
   verdict: warranty.Verdict = :confirmed,
+  shipped_on: Str? = none,
 ) -> Int {
-  id = @log(serial, failed_on).int_at("id")
-  expect @ship("BOX{id}", [serial], on_day: failed_on).status() == 201
-  expect @judge("BOX{id}", [serial], verdict).status() == 200
-  id
+  @send_all_back([serial], failed_on, verdict, shipped_on)[0]
 }
 
 // All that the factory owes.

@@ -2,12 +2,10 @@
 // server. Those with 10,000 meters are in test/, and those with an upgrade in database.tests.
 import json
 import keys
-import time { Date }
 import server/scenarios
 import ./helpers {
   ReceiptBody, Team, admin, conflict, is_faulty, refusal, set_price, set_size, swap_for, total,
 }
-import ./warranty { Verdict }
 
 with scenarios, Keys, keys.KeyChecks = helpers.test_keys()
 
@@ -16,18 +14,9 @@ fn add_meters(batch: Str, size: Int, serials: [Str]) {
   expect helpers.buy(batch, "2023-01-15", serials).status() == 201
 }
 
-// Ships a failure a month after it happens, and gives its verdict. Returns the claim's id.
-fn send_in(team: Team, box: Str, serial: Str, failed_on: Str, verdict: Verdict) -> Int {
-  id = team.log(serial, failed_on).int_at("id")
-  shipped_on = Date.parse(failed_on)?.plus_months(1) else panic("that's a date")
-  expect team.ship(box, [serial], "{shipped_on}").status() == 201
-  expect team.judge(box, [serial], verdict).status() == 200
-  id
-}
-
 fn correct_a_size(team: Team) {
   add_meters("A", size: 10, ["A1"])
-  id = send_in(team, "XA", "A1", "2025-03-01", :confirmed)
+  id = team.send_back("A1", "2025-03-01", shipped_on: "2025-04-01")
   expect total() == "46.25"
 
   expect set_size("A", 10_000).status() == 200
@@ -46,7 +35,7 @@ fn correct_a_size(team: Team) {
 
 fn correct_a_size_after_a_credit(team: Team) {
   add_meters("C", size: 10, ["C1"])
-  expect team.credit(send_in(team, "XC", "C1", "2024-06-01", :confirmed)).status() == 201
+  expect team.credit(team.send_back("C1", "2024-06-01", shipped_on: "2024-07-01")).status() == 201
   expect admin().get("/owed").text_at("batches.1.batch") == "C"
   expect admin().get("/owed").json_at("batches.1.total") == "6.25"
 
@@ -60,11 +49,11 @@ fn claim_with(id: Int) -> scenarios.Reply { admin().get("/claims/{id}") }
 
 fn overturn_a_rejection(team: Team) {
   add_meters("B", size: 20, ["B1", "B2"])
-  first = send_in(team, "X1", "B1", "2024-06-01", :rejected)
-  second = send_in(team, "X2", "B1", "2025-03-01", :confirmed)
+  first = team.send_back("B1", "2024-06-01", :rejected, shipped_on: "2024-07-01")
+  second = team.send_back("B1", "2025-03-01", shipped_on: "2025-04-01")
   expect claim_with(second).text_at("status") == "expired"
 
-  expect team.judge("X1", ["B1"], :confirmed).status() == 200
+  expect team.judge("BOX{first}", ["B1"], :confirmed).status() == 200
   expect claim_with(first).text_at("status") == "owed"
   expect claim_with(second).text_at("status") == "superseded"
   expect faults("B") == 1 and not is_faulty("B")
@@ -72,25 +61,25 @@ fn overturn_a_rejection(team: Team) {
   expect admin().get("/owed").json_at("batches.1.total") == "40.00"
 
   before = admin().get("/claims").body
-  expect team.judge("X2", ["B1"], :confirmed).status() == 200
+  expect team.judge("BOX{second}", ["B1"], :confirmed).status() == 200
   expect admin().get("/claims").body == before and faults("B") == 1
 
-  _ = send_in(team, "X3", "B2", "2024-08-01", :confirmed)
+  _ = team.send_back("B2", "2024-08-01", shipped_on: "2024-09-01")
   expect is_faulty("B") and faults("B") == 2
   expect admin().get("/owed").json_at("batches.1")
     == `{"batch":"B","is_faulty":true,"verdicts":0,"meters":2,"meters_value":80.00,"labor":12.50,"total":92.50}`
   expect claim_with(second).text_at("status") == "superseded"
   expect claim_with(second).json_at("is_revived") == "false"
-  expect admin().get("/claims?box=X2&outstanding=true").int_at("items.size") == 0
+  expect admin().get("/claims?box=BOX{second}&outstanding=true").int_at("items.size") == 0
   expect conflict(team.credit(second)) == "superseded"
 }
 
 fn keep_a_rejection(team: Team) {
   add_meters("D", size: 100, ["D1"])
-  _ = send_in(team, "X4", "D1", "2024-03-01", :rejected)
-  _ = send_in(team, "X5", "D1", "2024-06-01", :confirmed)
+  first = team.send_back("D1", "2024-03-01", :rejected, shipped_on: "2024-04-01")
+  _ = team.send_back("D1", "2024-06-01", shipped_on: "2024-07-01")
   expect team.status("D1") == "owed"
-  expect conflict(team.judge("X4", ["D1"], :confirmed)) == "already_claimed"
+  expect conflict(team.judge("BOX{first}", ["D1"], :confirmed)) == "already_claimed"
 }
 
 fn id_of(team: Team, serial: Str) -> Int { team.latest(serial, "id").to_int() else panic("an id") }
@@ -273,7 +262,7 @@ fn mistype_a_price(team: Team) -> Int {
   _ = team.judge("X7", serials, :confirmed)
   expect team.credit(id_of(team, "H2"), arrived).status() == 201
   expect team.replace(id_of(team, "H3"), "K1", "K", arrived).status() == 201
-  _ = send_in(team, "X8", "K1", "2025-10-01", :confirmed)
+  _ = team.send_back("K1", "2025-10-01", shipped_on: "2025-11-01")
   expect not is_faulty("H") and is_faulty("K")
   expect owed_by("H") == "455.50" and owed_by("K") == "406.25"
   id
@@ -336,17 +325,10 @@ fn claim_at_the_new_price(team: Team) {
   expect team.receive(note).status() == 201 and owed_by("H") == "177.00"
 }
 
-// Logs each meter's failure on that day, and has the factory confirm them all.
-fn confirm_all(team: Team, box: Str, serials: [Str], failed_on: Str = "2024-06-01") {
-  for serial in serials { expect team.log(serial, failed_on).status() == 201 }
-  expect team.ship(box, serials, "2025-04-01").status() == 201
-  expect team.judge(box, serials, :confirmed).status() == 200
-}
-
 fn void_after_a_new_price(team: Team) {
   expect helpers.add_batch("L", size: 100).status() == 201
   id = helpers.buy("L", "2023-01-15", ["L1", "L2", "L3"], price: 400).int_at("id")
-  confirm_all(team, "XL", ["L1", "L2", "L3"])
+  _ = team.send_all_back(["L1", "L2", "L3"], "2024-06-01", shipped_on: "2025-04-01")
 
   replacements = [swap_for("L1", "L8", "L"), swap_for("L2", "L9", "L")]
   delivery =
@@ -369,8 +351,8 @@ fn void_after_a_new_price(team: Team) {
 
 fn refuse_other_dates(team: Team) {
   add_meters("R", size: 100, ["R1", "R2"])
-  rejected = send_in(team, "XR1", "R2", "2024-06-01", :rejected)
-  confirm_all(team, "XR2", ["R1", "R2"], failed_on: "2025-03-01")
+  rejected = team.send_back("R2", "2024-06-01", :rejected, shipped_on: "2024-07-01")
+  _ = team.send_all_back(["R1", "R2"], "2025-03-01", shipped_on: "2025-04-01")
   for serial in ["R1", "R2"] { expect team.status(serial) == "expired" }
 
   id = id_of(team, "R1")
@@ -407,7 +389,7 @@ fn correct_a_labor_cost(team: Team) {
   id = helpers.add_contract("Second", months: 24, threshold_percent: 5, labor: 625.00)
   expect helpers.add_batch("M", size: 10, contract_id: id).status() == 201
   expect helpers.buy("M", "2023-01-15", ["M1", "M2", "M3"]).status() == 201
-  confirm_all(team, "XM", ["M1", "M2", "M3"])
+  _ = team.send_all_back(["M1", "M2", "M3"], "2024-06-01", shipped_on: "2025-04-01")
   expect owed_by("M") == "1995.00"
 
   note = ReceiptBody { reference: "CN-21", received_on: arrived, amount: 625, labor: ["M1"] }
@@ -448,7 +430,7 @@ fn refuse_more_meters() -> Int {
 }
 
 fn refuse_single_replacements(team: Team) {
-  confirm_all(team, "XP", ["P1", "P2", "P3"])
+  _ = team.send_all_back(["P1", "P2", "P3"], "2024-06-01", shipped_on: "2025-04-01")
   expect owed_by("P") == "138.75"
 
   id = id_of(team, "P1")

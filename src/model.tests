@@ -46,7 +46,7 @@ data Claim {
   is_confirmed: Bool = false,
   is_revived: Bool = false,
   is_labor_owed: Bool = false,
-  labor_cost: Money = 0,
+  labor_cost: Money,
   has_labor: Bool = false,
   replacement: Text? = none,
   corrections: List<Correction> = [],
@@ -107,13 +107,20 @@ fn Model.is_past_threshold(self, batch: Batch) -> Bool {
   @faults(batch) * 100 > @sizes[Int(batch)] * batch.threshold_percent
 }
 
-fn Model.apply_thresholds(edit self) {
+fn Model.add_claim(edit self, id: Int, serial: Str, failed_on: Date) {
+  meter = copy @meters.get(serial) else panic("a known meter")
+  @claims.push(Claim { id, serial, meter, failed_on, labor_cost: @labor_costs[Int(meter.batch)] })
+}
+
+fn Model.mark_faulty_batches(edit self) {
   for batch in Batch.all {
     if @is_past_threshold(batch) { _ = @faulty.push_unique(batch) }
   }
+}
 
+// Each confirmed fault in a faulty batch earns labor, and none stays expired.
+fn Model.reopen_claims(edit self) {
   for edit entry in @claims {
-    entry.labor_cost = @labor_costs[Int(entry.meter.batch)]
     if not entry.is_confirmed or not @faulty.has(entry.meter.batch) { continue }
     if entry.status == "superseded" {
       @reached.add("superseded in a faulty batch")
@@ -228,7 +235,8 @@ fn Model.act(edit self, action: Action) {
     :redate => @redate()
   }
 
-  @apply_thresholds()
+  @mark_faulty_batches()
+  @reopen_claims()
 }
 
 fn Model.buy(edit self) {
@@ -280,6 +288,10 @@ fn Model.set_labor(edit self) {
   _ = @was_done(:set_labor, helpers.set_labor(Int(batch) + 1, cost), [])
 
   before = replace(edit @labor_costs[Int(batch)], cost)
+  for edit entry in @claims {
+    if entry.meter.batch == batch { entry.labor_cost = cost }
+  }
+
   its_claims = @claims.filter(each => each.meter.batch == batch)
   if cost != before and its_claims.any(each => each.has_labor) {
     @reached.add("changed labor that was paid")
@@ -340,9 +352,7 @@ fn Model.log(edit self) {
     (@has_live_claim(serial), "already_claimed"),
     (is_bad_date(failed_on, earliest), "bad_date"),
   ]
-  if @was_done(:log, reply, reasons) {
-    @claims.push(Claim { id: reply.int_at("id"), serial, meter, failed_on })
-  }
+  if @was_done(:log, reply, reasons) { @add_claim(reply.int_at("id"), serial, failed_on) }
 }
 
 // Sends a day at one of the limits, at the end of the warranty, or the one that it has. Or it sends
@@ -723,23 +733,9 @@ fn Model.void(edit self) {
   at = @rng.below(@receipts.size)
   (receipt, reason) = (copy @receipts[at], @pick_name([]))
   stands = receipt.void_reason is none
-  replacements = receipt.lines.filter_map(line => copy line.serial)
+  if stands and @rng.below(3) == 0 { @log_a_replacement_of(receipt) }
 
-  // Sometimes one of its replacements has just failed.
-  if stands
-      and @rng.below(3) == 0
-      and @rng.choice(replacements) is some(serial)
-      and not @has_live_claim(serial) {
-    meter = copy @meters.get(serial) else panic("a replacement is a known meter")
-    @claims.push(Claim {
-      id: @team.log(serial, "{today}").int_at("id"),
-      serial,
-      meter,
-      failed_on: today,
-    })
-  }
-
-  claimed = replacements.filter(serial => @claims.any(each => each.serial == serial))
+  claimed = receipt.replacements().filter(serial => @claims.any(each => each.serial == serial))
   before = shown_as_owed()
   reply = @team.void(receipt.id, reason)
   if not @was_done(:void, reply, [(stands and not claimed.is_empty(), "in_use")]) {
@@ -747,27 +743,49 @@ fn Model.void(edit self) {
     return
   }
 
-  // This compares the server with itself, so it doesn't share a mistake in the model's prices.
   if stands {
-    put_back = shown_as_owed().minus(before)
-    taken_off = @taken_off.get(receipt.id) else panic("each receipt was measured")
-    expect put_back.meters == taken_off.meters
-    settled = @claims.filter(each => each.remedy_receipt == receipt.id)
-    if settled.all(each => each.worth_on_receipt == each.meter.price) {
-      expect put_back.meters_value == taken_off.meters_value
-    }
-
-    paid = @claims.filter(each => each.labor_receipt == receipt.id)
-    if paid.all(each => each.labor_on_receipt == each.labor_cost) {
-      expect put_back.labor == taken_off.labor
-    } else {
-      @reached.add("put labor back at another cost")
-    }
+    @expect_put_back(receipt, shown_as_owed().minus(before))
+    @undo_lines(receipt)
+    @receipts[at].void_reason = reason
+  } else {
+    @reached.add("voided again")
   }
 
-  if stands { @receipts[at].void_reason = reason } else { @reached.add("voided again") }
   expect json.decode<Receipt>(reply.body) == @receipts[at]
-  if stands { @meters.retain((serial, _) => not replacements.has(serial)) }
+  for serial in receipt.replacements() { @expect_meter_agrees(serial) }
+}
+
+fn Receipt.replacements(self) -> List<Text> { @lines.filter_map(line => copy line.serial) }
+
+// Has one of its new meters fail today, if one can, so that its void is refused.
+fn Model.log_a_replacement_of(edit self, receipt: Receipt) {
+  serial = @rng.choice(receipt.replacements()) else return
+  if not @has_live_claim(serial) {
+    @add_claim(@team.log(serial, "{today}").int_at("id"), serial, today)
+  }
+}
+
+// A void puts back what its receipt took off. This compares the server with itself, so it doesn't
+// share a mistake in the model's prices.
+fn Model.expect_put_back(edit self, receipt: Receipt, put_back: Owed) {
+  taken_off = @taken_off.get(receipt.id) else panic("each receipt was measured")
+  expect put_back.meters == taken_off.meters
+  settled = @claims.filter(each => each.remedy_receipt == receipt.id)
+  if settled.all(each => each.worth_on_receipt == each.meter.price) {
+    expect put_back.meters_value == taken_off.meters_value
+  }
+
+  paid = @claims.filter(each => each.labor_receipt == receipt.id)
+  if paid.all(each => each.labor_on_receipt == each.labor_cost) {
+    expect put_back.labor == taken_off.labor
+  } else {
+    @reached.add("put labor back at another cost")
+  }
+}
+
+fn Model.undo_lines(edit self, receipt: Receipt) {
+  replacements = receipt.replacements()
+  @meters.retain((serial, _) => not replacements.has(serial))
   for edit entry in @claims {
     if entry.labor_receipt == receipt.id {
       entry.has_labor = false
@@ -785,8 +803,6 @@ fn Model.void(edit self) {
       entry.remedy_receipt = none
     }
   }
-
-  for serial in replacements { @expect_meter_agrees(serial) }
 }
 
 // ## What the server should show

@@ -20,7 +20,6 @@ table Batch | years: Int | threshold_percent: Int | first_labor: Money {
 
 fn Batch.code(self) -> Text { @name.upper_ascii() }
 
-const first_size = 10
 const prices: List<Money> = [40, 55.5, 0.99]
 const today = Date { year: 2027, month: 3, day: 1 }
 
@@ -76,7 +75,7 @@ data Receipt is Json {
 data Model {
   team: Team,
   rng: random.Rng,
-  sizes: List<Int> = List.filled(Batch.all.size, first_size),
+  sizes: List<Int>,
   labor_costs: List<Money> = Batch.all.map(batch => batch.first_labor),
   faulty: List<Batch> = [],
   meters: Map<Text, Meter> = Map(),
@@ -910,11 +909,25 @@ fn Model.expect_server_agrees(self) {
 
 // ## The test
 
-fn add_batches() {
+// With every action in every run, some cases would be too rare to meet. So each kind of run leaves
+// out those that would get in the way of what it's for.
+table Run       | seeds: List<Int>     | batch_size: Int | leaves_out: List<Action> {
+  // Without receipts, claims stay open long enough to meet the single routes' rarer refusals.
+  single_routes | [0, 1, 2, 3, 4, 5]   | 10              | [:receive, :void, :reprice, :set_labor, :redate]
+  // No amount is corrected, so each void has to put back just what its receipt took off.
+  receipts      | [6, 7, 8, 9, 10, 11] | 10              | [:reprice, :set_labor, :redate]
+  new_prices    | [12, 13, 14, 15]     | 10              | [:set_labor, :redate]
+  new_labor     | [16, 17, 18]         | 10              | [:redate]
+  // These batches are too large to prove faulty, so that expired claims are left to correct.
+  new_dates     | [21, 22, 23]         | 200             | [:resize, :receive, :void, :reprice, :set_labor]
+  everything    | [19, 20]             | 10              | []
+}
+
+fn add_batches(size: Int) {
   for batch in Batch.all {
     contract_id =
       helpers.add_contract(batch.name, batch.years * 12, batch.threshold_percent, batch.first_labor)
-    expect helpers.add_batch(batch.code(), first_size, contract_id).status() == 201
+    expect helpers.add_batch(batch.code(), size, contract_id).status() == 201
   }
 }
 
@@ -996,42 +1009,30 @@ const to_reach: List<Str> = [
   "owed at a new date",
 ]
 
+// Takes 400 random actions on an empty server, and returns the outcomes that they reached.
+fn Run.play(self, seed: Int) -> Set<Text> {
+  add_batches(@batch_size)
+  sizes = List.filled(Batch.all.size, @batch_size)
+  var model = Model { team: helpers.add_team(), rng: random.new(seed), sizes }
+
+  weights = Action.all.map(action => if @leaves_out.has(action) { 0.0 } else { action.weight })
+  for n in 1..=400 {
+    model.act(Action.all[model.rng.weighted(weights) else panic("each has a weight")])
+    if n % 5 == 0 { model.expect_server_agrees() }
+  }
+
+  for receipt in model.receipts {
+    expect json.decode<Receipt>(admin().get("/receipts/{receipt.id}").body) == receipt
+  }
+
+  model.reached
+}
+
 test "the server agrees with a plain model" {
   set_time_limit(5m)
   var reached = Set<Text>()
-  for seed in 0..24 {
-    helpers.with_server(() => {
-      add_batches()
-      var model = Model { team: helpers.add_team(), rng: random.new(seed) }
-
-      // Claims are seldom left expired, unless their batches are too large to prove faulty.
-      if seed >= 21 {
-        for batch in Batch.all { expect helpers.set_size(batch.code(), 200).status() == 200 }
-        model.sizes.fill(200)
-      }
-
-      // Receipts settle claims quickly, which would keep the first six runs from the rarer cases.
-      // Each kind of correction begins at a later run, for the same reason.
-      weights = Action.all.map(action => match action {
-        :receive | :void if seed < 6 => 0.0
-        :reprice if seed < 12 => 0.0
-        :set_labor if seed < 16 => 0.0
-        :redate if seed < 19 => 0.0
-        :resize | :receive | :void | :reprice | :set_labor if seed >= 21 => 0.0
-        else => action.weight
-      })
-
-      for n in 1..=400 {
-        model.act(Action.all[model.rng.weighted(weights) else panic("each has a weight")])
-        if n % 5 == 0 { model.expect_server_agrees() }
-      }
-
-      for receipt in model.receipts {
-        expect json.decode<Receipt>(admin().get("/receipts/{receipt.id}").body) == receipt
-      }
-
-      reached.add_all(model.reached)
-    })
+  for run in Run.all {
+    for seed in run.seeds { helpers.with_server(() => reached.add_all(run.play(seed))) }
   }
 
   expect Action.all.filter(action => not reached.has("{action}")) == []

@@ -38,11 +38,21 @@ def timed(token, method, path, body=None):
     return reply
 
 
+def within(most_seconds, what, write):
+    start = time.monotonic()
+    reply = write()
+    seconds = time.monotonic() - start
+    print(f"{seconds:6.2f} s  {what}", flush=True)
+    assert seconds < most_seconds, (what, seconds, most_seconds)
+    return reply
+
+
 def at_once(job, items):
     start = time.monotonic()
     with ThreadPoolExecutor(8) as pool:
         results = list(pool.map(job, items))
     print(f"{time.monotonic() - start:6.2f} s  {job.__name__} x {len(results)}", flush=True)
+    local.connections = {}  # This thread's have been idle meanwhile.
     return results
 
 

@@ -5,8 +5,10 @@ import os
 import shutil
 import time
 from concurrent.futures import ThreadPoolExecutor
+from functools import partial
 
-from harness import ADMIN, add_team, at_once, insert_failures, meanwhile, must, send, serving, timed
+from company import Company
+from harness import ADMIN, at_once, meanwhile, must, send, serving, timed, within
 
 METERS = 10_000
 PRICE = 1_000_000
@@ -15,246 +17,250 @@ SUPERSEDED = int(os.environ.get("SUPERSEDED", 200))  # slow/superseded.sh makes 
 IS_SLOW = "SLOW" in os.environ  # slow/receipts.sh sets this.
 
 
-def scene():
-    technician, stores, factory = add_team()
-    terms = {"name": "Main", "warranty_months": 12, "threshold_percent": 50, "labor_cost": PRICE}
-    contract = must(ADMIN, "POST", "/contracts", terms)["id"]
-    for code in "ABC":
-        must(ADMIN, "POST", "/batches", {"code": code, "contract_id": contract, "size": METERS})
+class BusyCompany(Company):
+    """Also has a contract with the highest labor cost, and batch C for its people's daily work."""
 
-    names = (f"C{n}" for n in itertools.count())
+    def __init__(self):
+        super().__init__()
+        self.costly_contract = self.add_contract("Costly", 12, threshold_percent=50, labor=PRICE)
+        self.add_batch("C", METERS, self.costly_contract)
+        self.buy_costly("C", ["SPARE"])
+        self.names = (f"C{n}" for n in itertools.count())
 
-    def log_a_failure_each_second():
-        failure = {"serial": "SPARE", "failed_on": "2022-01-01", "symptom": "Relay stuck"}
-        claim = must(technician, "POST", "/claims", failure)["id"]
-        must(technician, "DELETE", f"/claims/{claim}")
-        time.sleep(1)
+    def buy_costly(self, batch, serials, via=must):
+        return self.buy(batch, serials, "2020-01-01", PRICE, via)
 
-    # Each role writes, through the second copy. It leaves nothing owed.
-    def see_a_meter_through():
-        name, day = next(names), "2020-06-01"
+    def add_claims(self, serials, day, is_in_warranty):
+        if IS_SLOW or not shutil.which("psql"):
+            return self.log_all(serials, day)
+        return super().add_claims(serials, day, is_in_warranty)
 
-        def post(token, path, body):
-            return must(token, "POST", path, body, copy=1)
-
-        post(ADMIN, "/purchases", {**purchase, "batch": "C", "serials": [name]})
-        failure = {"serial": name, "failed_on": day, "symptom": "Blank display"}
-        claim = post(technician, "/claims", failure)["id"]
-        post(stores, "/boxes", {"label": name, "shipped_on": day, "serials": [name]})
-        verdict = {"serial": name, "verdict": "confirmed"}
-        post(factory, f"/boxes/{name}/verdicts", {"verdicts": [verdict]})
-        post(stores, f"/claims/{claim}/credit", {"reference": name, "received_on": day})
+    def see_a_meter_through(self):
+        """Each role writes, through the second copy. It leaves nothing owed."""
+        name, day, via = next(self.names), "2020-06-01", partial(must, copy=1)
+        self.buy_costly("C", [name], via)
+        claim = self.log(name, day, copy=1)
+        self.ship(name, [name], day, via)
+        self.judge(name, [name], "confirmed", via)
+        via(self.stores, "POST", f"/claims/{claim}/credit", {"reference": name, "received_on": day})
         time.sleep(0.2)
 
-    # A long write has to be saved at the first try while others work, and mustn't cost them theirs.
-    def while_busy(token, method, path, body=None):
-        with meanwhile(log_a_failure_each_second, see_a_meter_through):
+    def while_busy(self, token, method, path, body=None):
+        """A long write has to be saved at the first try while others work, and not cost them theirs."""
+        with meanwhile(lambda: self.log_and_withdraw("SPARE"), self.see_a_meter_through):
             return timed(token, method, path, body)
 
+
+def buy_a_full_batch(company, batch):
     serials = [f"{n:064}" for n in range(METERS)]
-    purchase = {"batch": "A", "purchased_on": "2020-01-01", "unit_price": PRICE, "serials": serials}
-    must(ADMIN, "POST", "/purchases", {**purchase, "batch": "C", "serials": ["SPARE"]})
-    assert send(ADMIN, "POST", "/purchases", {**purchase, "serials": serials + ["X"]})[0] == 400
-    mistake = while_busy(ADMIN, "POST", "/purchases", purchase)["id"]
-    while_busy(ADMIN, "DELETE", f"/purchases/{mistake}")
-    timed(ADMIN, "POST", "/purchases", purchase)
+    company.add_batch(batch, METERS, company.costly_contract)
+    assert company.buy_costly(batch, serials + ["X"], send)[0] == 400
+    mistake = company.buy_costly(batch, serials, company.while_busy)["id"]
+    company.while_busy(ADMIN, "DELETE", f"/purchases/{mistake}")
+    company.buy_costly(batch, serials, timed)
+    return serials
 
-    # The quicker of two tries, in case the machine stalls.
-    def seconds_to_remove_a_purchase():
-        must(ADMIN, "PUT", "/batches/A/size", {"size": 2 * METERS})
-        spares = {**purchase, "serials": [f"S{n}" for n in range(METERS)]}
-        tries = []
-        for _ in range(2):
-            path = f"/purchases/{must(ADMIN, 'POST', '/purchases', spares)['id']}"
-            start = time.monotonic()
-            timed(ADMIN, "DELETE", path)
-            tries.append(time.monotonic() - start)
-        must(ADMIN, "PUT", "/batches/A/size", {"size": METERS})
-        return min(tries)
 
-    with_no_claims = seconds_to_remove_a_purchase()
+def seconds_to_remove_a_purchase(company, batch):
+    """The quicker of two tries, in case the machine stalls."""
+    company.set_size(batch, 2 * METERS)
+    tries = []
+    for _ in range(2):
+        spares = company.buy_costly(batch, [f"S{n}" for n in range(METERS)])
+        start = time.monotonic()
+        timed(ADMIN, "DELETE", f"/purchases/{spares['id']}")
+        tries.append(time.monotonic() - start)
+    company.set_size(batch, METERS)
+    return min(tries)
 
-    def log_late_failures(failed, day):
-        if not IS_SLOW and shutil.which("psql"):
-            return insert_failures(failed, day, is_in_warranty=False)
 
-        def log_late_failure(n):
-            failure = {"serial": failed[n], "failed_on": day, "symptom": "Relay stuck"}
-            return must(technician, "POST", "/claims", failure, copy=n % 2)["id"]
+def fail_a_full_batch(company, batch, serials):
+    with_no_claims = seconds_to_remove_a_purchase(company, batch)
+    claims = company.add_claims(serials, "2022-01-01", is_in_warranty=False)
+    with_claims = seconds_to_remove_a_purchase(company, batch)
+    assert with_claims < 8 * with_no_claims, "other meters' claims slow it down"
+    return claims
 
-        return at_once(log_late_failure, range(len(failed)))
 
-    ids = log_late_failures(serials, "2022-01-01")
-    assert seconds_to_remove_a_purchase() < 8 * with_no_claims, "other meters' claims slow it down"
+def confirm_a_full_box(company, batch, serials):
+    company.ship("X", serials, "2022-02-01", company.while_busy)
+    company.while_busy(company.stores, "DELETE", "/boxes/X")
+    company.ship("X", serials, "2022-02-01", timed)
+    assert company.owed("verdicts", timed) == METERS
 
-    box = {"label": "X", "shipped_on": "2022-02-01", "serials": serials}
-    while_busy(stores, "POST", "/boxes", box)
-    while_busy(stores, "DELETE", "/boxes/X")
-    timed(stores, "POST", "/boxes", box)
-    assert timed(stores, "GET", "/owed")["verdicts"] == METERS
-
-    verdicts = [{"serial": each, "verdict": "confirmed", "note": "n" * 60} for each in serials]
-    answered = while_busy(factory, "POST", "/boxes/X/verdicts", {"verdicts": verdicts})
+    answered = company.judge("X", serials, "confirmed", company.while_busy, note="n" * 60)
     assert answered["unanswered"] == 0
-    assert timed(stores, "GET", "/owed")["total"] == METERS * 2 * PRICE
-    assert len(timed(stores, "GET", "/claims?outstanding=true&batch=A")["items"]) == 200
+    assert company.owed("total", timed) == METERS * 2 * PRICE
+    outstanding = timed(company.stores, "GET", f"/claims?outstanding=true&batch={batch}")
+    assert len(outstanding["items"]) == 200
 
-    # One copy is asked for a replacement, while the other is asked for a credit.
+
+def race_replacements_and_credits(company, claims):
+    """One copy is asked for a replacement, while the other is asked for a credit."""
+    company.add_batch("B", METERS, company.costly_contract)
+
     def settle(n):
-        claim, copy = ids[n // 2], n % 2
+        claim, copy = claims[n // 2], n % 2
         remedy, body = [
             ("replacement", {"serial": f"R{claim}", "batch": "B"}),
             ("credit", {"reference": "CN-1"}),
         ][copy]
         body["received_on"] = "2022-06-01"
-        return send(stores, "POST", f"/claims/{claim}/{remedy}", body, copy)[0]
+        return send(company.stores, "POST", f"/claims/{claim}/{remedy}", body, copy)[0]
 
     statuses = at_once(settle, range(2 * RACES))
     for n in range(RACES):
         assert sorted(statuses[2 * n : 2 * n + 2]) == [201, 409], statuses[2 * n : 2 * n + 2]
-    assert timed(stores, "GET", "/owed")["meters"] == METERS - RACES
+    assert company.owed("meters", timed) == METERS - RACES
 
-    # Every meter of a batch is rejected in warranty, fails again too late, and is then accepted.
-    def supersede_a_box():
-        many = [f"D{n:063}" for n in range(SUPERSEDED)]
-        batch = {"code": "D", "contract_id": contract, "size": 2 * SUPERSEDED}
-        must(ADMIN, "POST", "/batches", batch)
-        must(ADMIN, "POST", "/purchases", {**purchase, "batch": "D", "serials": many})
 
-        def answers(verdict):
-            return {"verdicts": [{"serial": each, "verdict": verdict} for each in many]}
+def supersede_a_box(company):
+    """Every meter of a batch is rejected in warranty, fails again too late, and is then accepted."""
+    serials = [f"D{n:063}" for n in range(SUPERSEDED)]
+    company.add_batch("D", 2 * SUPERSEDED, company.costly_contract)
+    company.buy_costly("D", serials)
+    for label, day, verdict in [("Y", "2020-06-01", "rejected"), ("Z", "2022-01-01", "confirmed")]:
+        company.log_all(serials, day)
+        company.ship(label, serials, day, timed)
+        company.judge(label, serials, verdict, timed)
 
-        trips = [("Y", "2020-06-01", "rejected"), ("Z", "2022-01-01", "confirmed")]
-        for label, day, verdict in trips:
+    before = company.owed("total", timed)
+    company.judge("Y", serials, "confirmed", company.while_busy)
+    assert company.owed("total", timed) == before + SUPERSEDED * PRICE
+    assert len(timed(company.stores, "GET", "/claims?status=superseded")["items"]) == 200
 
-            def log_failure(n):
-                failure = {"serial": many[n], "failed_on": day, "symptom": "Relay stuck"}
-                must(technician, "POST", "/claims", failure, copy=n % 2)
+    # It's exactly at its threshold, so one less makes it faulty.
+    for size, owed in [(2 * SUPERSEDED - 1, 2), (100_000_000, 1)]:
+        company.set_size("D", size, company.while_busy)
+        assert company.owed("total", timed) == before + owed * SUPERSEDED * PRICE
 
-            at_once(log_failure, range(SUPERSEDED))
-            timed(stores, "POST", "/boxes", {"label": label, "shipped_on": day, "serials": many})
-            timed(factory, "POST", f"/boxes/{label}/verdicts", answers(verdict))
 
-        before = timed(stores, "GET", "/owed")["total"]
-        while_busy(factory, "POST", "/boxes/Y/verdicts", answers("confirmed"))
-        assert timed(stores, "GET", "/owed")["total"] == before + SUPERSEDED * PRICE
-        assert len(timed(stores, "GET", "/claims?status=superseded")["items"]) == 200
+def race_a_payment_and_a_size(company, name, route):
+    """One copy records a credit or labor, while the other is given a size that would end the claim.
 
-        # It's exactly at its threshold, so one less makes it faulty.
-        for size, owed in [(2 * SUPERSEDED - 1, 2), (100_000_000, 1)]:
-            while_busy(ADMIN, "PUT", "/batches/D/size", {"size": size})
-            assert timed(stores, "GET", "/owed")["total"] == before + owed * SUPERSEDED * PRICE
+    Returns whether the payment came first.
+    """
+    day = "2022-01-01"
+    company.add_batch(name, 1, company.costly_contract)
+    company.buy_costly(name, [name])
+    claim = company.log(name, day)
+    company.ship(name, [name], day)
+    company.judge(name, [name], "confirmed")
 
-    supersede_a_box()
+    note = {"reference": name, "received_on": day}
+    with ThreadPoolExecutor(2) as pool:
+        payment = pool.submit(send, company.stores, "POST", f"/claims/{claim}/{route}", note, 1)
+        pool.submit(company.set_size, name, 100).result()
+    is_faulty = "faulty_since" in must(ADMIN, "GET", f"/batches/{name}")
+    assert payment.result()[0] == (201 if is_faulty else 409), (payment.result(), is_faulty)
+    return is_faulty
 
-    # One copy records a credit or labor, while the other is given a size that would end the claim.
-    def race_a_receipt_and_a_size(n):
-        name, day = f"E{n}", "2022-01-01"
-        must(ADMIN, "POST", "/batches", {"code": name, "contract_id": contract, "size": 1})
-        must(ADMIN, "POST", "/purchases", {**purchase, "batch": name, "serials": [name]})
-        failure = {"serial": name, "failed_on": day, "symptom": "Relay stuck"}
-        claim = must(technician, "POST", "/claims", failure)["id"]
-        must(stores, "POST", "/boxes", {"label": name, "shipped_on": day, "serials": [name]})
-        verdict = {"serial": name, "verdict": "confirmed"}
-        must(factory, "POST", f"/boxes/{name}/verdicts", {"verdicts": [verdict]})
 
-        path = f"/claims/{claim}/{['credit', 'labor'][n % 2]}"
-        note = {"reference": name, "received_on": day}
-        with ThreadPoolExecutor(2) as pool:
-            receipt = pool.submit(send, stores, "POST", path, note, 1)
-            pool.submit(must, ADMIN, "PUT", f"/batches/{name}/size", {"size": 100}).result()
-        is_faulty = "faulty_since" in must(ADMIN, "GET", f"/batches/{name}")
-        assert receipt.result()[0] == (201 if is_faulty else 409), (receipt.result(), is_faulty)
-        return is_faulty
+def race_payments_and_sizes(company):
+    routes = ["credit", "labor"]
+    kept = [race_a_payment_and_a_size(company, f"E{n}", routes[n % 2]) for n in range(RACES // 4)]
+    print(f"{sum(kept)} of {len(kept)} payments came before the size", flush=True)
 
-    kept = [race_a_receipt_and_a_size(n) for n in range(RACES // 4)]
-    print(f"{sum(kept)} of {len(kept)} receipts came before the size", flush=True)
 
-    # Batch A is the largest that a replacement can move to.
-    must(ADMIN, "PUT", "/batches/A/size", {"size": METERS + 1})
-    claim = must(stores, "GET", "/claims?status=replaced&limit=1")["items"][0]["id"]
-    right = {"serial": "R" * 64, "batch": "A"}
-    assert len(while_busy(stores, "PUT", f"/claims/{claim}/replacement", right)["corrections"]) == 1
+def move_a_replacement_to_a_large_batch(company, batch):
+    company.set_size(batch, METERS + 1)
+    claim = must(company.stores, "GET", "/claims?status=replaced&limit=1")["items"][0]["id"]
+    right = {"serial": "R" * 64, "batch": batch}
+    corrected = company.while_busy(company.stores, "PUT", f"/claims/{claim}/replacement", right)
+    assert len(corrected["corrections"]) == 1
 
-    terms = {"name": "Receipts", "warranty_months": 24, "threshold_percent": 5, "labor_cost": 6.25}
-    receipt_terms = must(ADMIN, "POST", "/contracts", terms)["id"]
 
-    def add_faulty_batch(code):
-        failed = [f"{code}{n:063}" for n in range(METERS)]
-        bought = {"batch": code, "purchased_on": "2023-01-15", "unit_price": 400, "serials": failed}
-        must(ADMIN, "POST", "/batches", {"code": code, "contract_id": receipt_terms, "size": METERS})
-        must(ADMIN, "POST", "/purchases", bought)
-        log_late_failures(failed, "2025-03-01")
-        timed(stores, "POST", "/boxes", {"label": code, "shipped_on": "2025-04-01", "serials": failed})
-        verdicts = [{"serial": each, "verdict": "confirmed"} for each in failed]
-        timed(factory, "POST", f"/boxes/{code}/verdicts", {"verdicts": verdicts})
-        return failed
+def add_revived_claims(company, batch):
+    """Fills a batch with the longest serial numbers. With their labor, they're worth 4,062,500."""
+    return company.add_faults(batch, METERS, METERS, price=400, digits=62, is_in_warranty=False)
 
-    def owed_by_batch():
-        return {each["batch"]: each["total"] for each in must(ADMIN, "GET", "/owed")["batches"]}
 
-    def within_ten_seconds(path, body):
-        start = time.monotonic()
-        reply = timed(stores, "POST", path, body)
-        assert time.monotonic() - start < 10, path
-        return reply
-
-    # One receipt credits a whole batch and pays its labor, and is then voided.
-    credited = add_faulty_batch("G")
+def credit_note(credits, labor, **lists):
     note = {"reference": "CN-G", "received_on": "2025-09-01", "amount": 4_062_500}
-    note.update(credits=credited, labor=credited)
-    assert send(stores, "POST", "/receipts", {**note, "labor": credited + ["X"]})[0] == 400
-    saved = within_ten_seconds("/receipts", note)
-    assert len(saved["lines"]) == 2 * METERS and "G" not in owed_by_batch()
-    voided = within_ten_seconds(f"/receipts/{saved['id']}/void", {"reason": "Wrong batch"})
-    assert voided["lines"] == saved["lines"] and owed_by_batch()["G"] == 4_062_500
+    return {**note, "credits": credits, "labor": labor, **lists}
 
-    def correct_price(serial, price):
-        bought = must(ADMIN, "GET", f"/meters/{serial}")["purchase_id"]
-        while_busy(ADMIN, "PUT", f"/purchases/{bought}/price", {"unit_price": price})
 
+def record_and_void_a_whole_batch(company, batch, serials):
+    """One receipt credits the batch and pays its labor. Returns that receipt, once it's void."""
+    record = (company.stores, "POST", "/receipts")
+    assert send(*record, credit_note(serials, serials + ["X"]))[0] == 400
+    saved = within(10, "a batch's receipt", lambda: must(*record, credit_note(serials, serials)))
+    assert len(saved["lines"]) == 2 * METERS and batch not in company.owed_by_batch()
+    voided = within(10, "its void", lambda: company.void(saved))
+    assert voided["lines"] == saved["lines"] and company.owed_by_batch()[batch] == 4_062_500
+    return voided
+
+
+def correct_price(company, serial, price):
+    bought = must(ADMIN, "GET", f"/meters/{serial}")["purchase_id"]
+    company.while_busy(ADMIN, "PUT", f"/purchases/{bought}/price", {"unit_price": price})
+
+
+def correct_a_price_and_a_labor_cost(company, batch, voided):
     for price in (40, 400):
-        correct_price(credited[0], price)
-        assert owed_by_batch()["G"] == METERS * price + 62_500
+        correct_price(company, voided["lines"][0]["failed"], price)
+        assert company.owed_by_batch()[batch] == METERS * price + 62_500
 
+    labor = f"/contracts/{company.main_contract}/labor"
     for cost in (625, 6.25):
-        while_busy(ADMIN, "PUT", f"/contracts/{receipt_terms}/labor", {"labor_cost": cost})
-        assert owed_by_batch()["G"] == METERS * (400 + cost)
-        assert timed(stores, "GET", f"/receipts/{saved['id']}") == voided
+        company.while_busy(ADMIN, "PUT", labor, {"labor_cost": cost})
+        assert company.owed_by_batch()[batch] == METERS * (400 + cost)
+        assert timed(company.stores, "GET", f"/receipts/{voided['id']}") == voided
 
-    # Its claims expire at this size, until one's date is corrected.
-    must(ADMIN, "PUT", "/batches/G/size", {"size": 100 * METERS})
-    late = f"/claims/{saved['lines'][0]['claim_id']}/failure"
-    while_busy(technician, "PUT", late, {"failed_on": "2024-03-01"})
-    assert owed_by_batch()["G"] == 400
-    must(ADMIN, "PUT", "/batches/G/size", {"size": METERS})
 
-    # The longest there can be has 30,000 failed meters, and each new one is in a batch of its own.
-    def record_and_void_the_longest_receipt():
-        paid, replaced = add_faulty_batch("H"), add_faulty_batch("J")
-        swaps = [{"failed": each, "serial": f"K{each[1:]}", "batch": f"L{each[1:]}"} for each in replaced]
+def correct_a_failure_date(company, batch, claim):
+    company.set_size(batch, 100 * METERS)  # Its claims all expire at this size.
+    right = {"failed_on": "2024-03-01"}
+    company.while_busy(company.technician, "PUT", f"/claims/{claim}/failure", right)
+    assert company.owed_by_batch()[batch] == 400
+    company.set_size(batch, METERS)
 
-        def add_batch(swap):
-            must(ADMIN, "POST", "/batches", {"code": swap["batch"], "contract_id": contract, "size": 1})
 
-        at_once(add_batch, swaps)
-        before = owed_by_batch()
-        saved = while_busy(stores, "POST", "/receipts", {**note, "labor": paid, "replacements": swaps})
-        assert len(saved["lines"]) == 3 * METERS
-        for failed in (credited, replaced):
-            correct_price(failed[0], 40)
-        assert timed(factory, "GET", f"/receipts/{saved['id']}") == saved
-        assert owed_by_batch() == {**before, "G": 62_500, "H": 4_000_000, "J": 62_500}
-        while_busy(stores, "POST", f"/receipts/{saved['id']}/void", {"reason": "é" * 2000})
-        assert owed_by_batch() == {**before, "G": 462_500, "J": 462_500}
+def record_and_void_the_longest_receipt(company, batch, credited):
+    """It has 30,000 failed meters, and each new one is in a batch of its own."""
+    paid, replaced = add_revived_claims(company, "H"), add_revived_claims(company, "J")
+    swaps = [{"failed": each, "serial": f"K{each[1:]}", "batch": f"L{each[1:]}"} for each in replaced]
 
-        for failed in (credited, replaced):
-            correct_price(failed[0], 42)
-        assert owed_by_batch() == {**before, "G": 482_500, "J": 482_500}
+    def add_batch(swap):
+        company.add_batch(swap["batch"], 1, company.costly_contract)
 
+    at_once(add_batch, swaps)
+    before = company.owed_by_batch()
+    note = credit_note(credited, paid, replacements=swaps)
+    saved = company.while_busy(company.stores, "POST", "/receipts", note)
+    assert len(saved["lines"]) == 3 * METERS
+    for failed in (credited, replaced):
+        correct_price(company, failed[0], 40)
+    assert timed(company.factory, "GET", f"/receipts/{saved['id']}") == saved
+    assert company.owed_by_batch() == {**before, batch: 62_500, "H": 4_000_000, "J": 62_500}
+    company.void(saved, "é" * 2000, company.while_busy)
+    assert company.owed_by_batch() == {**before, batch: 462_500, "J": 462_500}
+
+    for failed in (credited, replaced):
+        correct_price(company, failed[0], 42)
+    assert company.owed_by_batch() == {**before, batch: 482_500, "J": 482_500}
+
+
+def try_the_largest_lists(company):
+    serials = buy_a_full_batch(company, "A")
+    claims = fail_a_full_batch(company, "A", serials)
+    confirm_a_full_box(company, "A", serials)
+    race_replacements_and_credits(company, claims)
+    supersede_a_box(company)
+    race_payments_and_sizes(company)
+    move_a_replacement_to_a_large_batch(company, "A")
+
+
+def try_the_largest_receipts(company):
+    serials = add_revived_claims(company, "G")
+    voided = record_and_void_a_whole_batch(company, "G", serials)
+    correct_a_price_and_a_labor_cost(company, "G", voided)
+    correct_a_failure_date(company, "G", voided["lines"][0]["claim_id"])
     if IS_SLOW:
-        record_and_void_the_longest_receipt()
+        record_and_void_the_longest_receipt(company, "G", serials)
 
 
 with serving(copies=2):
-    scene()
+    busy_company = BusyCompany()
+    try_the_largest_lists(busy_company)
+    try_the_largest_receipts(busy_company)

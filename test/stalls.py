@@ -4,19 +4,10 @@ import os
 import time
 
 from company import company_on, empty_database
-from harness import meanwhile, must, sql
+from harness import meanwhile, sql, within
 
 METERS = 10_000
 IS_SLOW = "SLOW" in os.environ  # slow/histories.sh sets this.
-
-
-def within(most_seconds, what, write):
-    start = time.monotonic()
-    reply = write()
-    seconds = time.monotonic() - start
-    print(f"{seconds:6.2f} s  {what}", flush=True)
-    assert seconds < most_seconds, (what, seconds, most_seconds)
-    return reply
 
 
 def enter_a_receipt_again(remedy, amount):
@@ -43,7 +34,7 @@ def void_after_small_voids(is_busy):
 
         many = company.add_faults("U", METERS, METERS, price=400)
         replaced = company.add_faults("W", 20 * METERS, METERS) if is_busy else []
-        spares = company.buy("X", 1_000, 1_000)
+        spare = company.add_meters("X", 1_000, 1_000)[0]
         before = company.owed()
         start = time.monotonic()
         receipt = company.receive("CN-U", credits=many, labor=many, replaced=replaced)
@@ -51,13 +42,8 @@ def void_after_small_voids(is_busy):
         assert receipt["amount"] == 4_062_500
         sql("vacuum analyze")
 
-        def log_a_failure_each_second():
-            failure = {"serial": spares.pop(), "failed_on": "2024-06-01", "symptom": "Relay stuck"}
-            must(company.technician, "POST", "/claims", failure)
-            time.sleep(1)
-
         if is_busy:
-            with meanwhile(log_a_failure_each_second):
+            with meanwhile(lambda: company.log_and_withdraw(spare)):
                 company.void(receipt)
         else:
             # A void is normally the quicker of the two, and a fast machine can stall in under 10 s.

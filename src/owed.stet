@@ -17,11 +17,11 @@ data Statement is Json { debt: Flat<Debt>, batches: List<BatchDebt> }
 // The database only counts the claims that are alike. debt.stet decides what each lot is worth.
 fn show_owed(_: SignedIn<Text>) -> Statement {
   counted = db.all<BatchLot>("""
-    select batch, unit_price, labor_cost, count(*) as claims,
-      is_shipped, verdict, is_in_warranty, is_batch_faulty, remedy, is_labor_paid, is_labor_free
+    select batch, unit_price, labor_cost, count(*) as claims, labor_cost = 0 as is_labor_free,
+      is_shipped, verdict, is_in_warranty, is_batch_faulty, remedy, is_labor_paid
     from {claims.all()} as found
     group by batch, unit_price, labor_cost,
-      is_shipped, verdict, is_in_warranty, is_batch_faulty, remedy, is_labor_paid, is_labor_free
+      is_shipped, verdict, is_in_warranty, is_batch_faulty, remedy, is_labor_paid
     order by batch
     """)
 

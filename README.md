@@ -1,22 +1,26 @@
 # Meter warranty claims
 
-An HTTP service on Postgres that follows failed meters through the factory's verdicts to a replacement or a credit. It checks coverage from the original purchase, and watches each production batch's failure rate. Once a batch is past its contract's threshold, its expired claims are revived and each confirmed fault earns labor. `GET /owed` shows what the factory still owes.
+A solar company sends its failed meters back to the factory in boxes, and gets the answers months later. This service follows each meter from its failure to a replacement or a credit, and shows what the factory still owes. It's an HTTP API that keeps its data in Postgres.
 
-NOTES.md has the rules that must always hold, and those that SPEC.md doesn't give.
+Technicians log failures, and each failure opens a claim. Stores staff ship the meters and record what comes back, the factory confirms or rejects each fault, and an admin enters the contracts, batches and purchases.
+
+A claim expires if its meter failed after the warranty of the original purchase. But once a production batch's confirmed faults pass its contract's threshold, that batch is faulty. Its expired claims are then revived, and each of its confirmed faults also earns a payment for labor.
+
+NOTES.md has the rules in detail, and AGENTS.md says how to work on the code.
 
 ## Running it
 
-It needs Postgres 14 or later. This builds it, and serves http://127.0.0.1:8080 on a development database:
+You need Stet and Postgres 14 or later. These commands build the service, and run it at http://127.0.0.1:8080 on a development database:
 
     export ADMIN_TOKEN=$(openssl rand -hex 16)
     stet build
     kit/bin/with-database tmp/main
 
-In production, build it with `stet release`, and set `DATABASE_URL` and `ADMIN_TOKEN` (16 bytes or more). `HOST` and `PORT` say where it listens, and `HOSTS` lists the names that it answers to. It creates its own tables, and several copies may share them. As you upgrade, stop any copy that's from before a labor cost could be corrected. It can't record a receipt's labor any more, would show that at today's cost, can't void a receipt whose price has been corrected, and won't start again.
+In production, build it with `stet release`, and set `DATABASE_URL` and `ADMIN_TOKEN` (16 bytes or more). `HOST` and `PORT` say where it listens, and `HOSTS` lists the names that it answers to. It creates its own tables, and several copies may share them.
 
-## A walk through
+## An example
 
-In a second shell, with the same `ADMIN_TOKEN`:
+This takes two failed meters through the factory's verdicts, on an empty database. Run it in a second shell that has the same `ADMIN_TOKEN`. It needs curl 7.82 or later.
 
     post() { curl -s "127.0.0.1:8080$2" -H "Authorization: Bearer $1" --json "$3"; echo; }
     token() { post $ADMIN_TOKEN /accounts "{\"name\":\"$1\",\"role\":\"$2\"}" | sed 's/.*"token":"\([^"]*\)".*/\1/'; }
@@ -37,11 +41,11 @@ In a second shell, with the same `ADMIN_TOKEN`:
     post $STORES /claims/2/replacement '{"serial":"M9","batch":"B23","received_on":"2025-09-01"}'
     curl -s 127.0.0.1:8080/owed -H "Authorization: Bearer $STORES"
 
-The factory still owes M1's replacement or credit, and labor for both:
+The last reply shows that the factory still owes M1's replacement or credit, and labor for both:
 
-    {"verdicts":0,"meters":1,"meters_value":40.00,"labor":12.50,"total":52.50,"batches":[…]}
+    {"verdicts":0,"meters":1,"meters_value":40.00,"labor":12.50,"total":52.50,"batches":[{"batch":"B23","is_faulty":true,"verdicts":0,"meters":1,"meters_value":40.00,"labor":12.50,"total":52.50}]}
 
-One receipt records its credit note for all of that, and is refused unless the amount is right. Voiding the receipt makes it all owed again:
+One receipt records the factory's credit note for all of that, and is refused unless the amount is right. Voiding the receipt makes it all owed again:
 
     post $STORES /receipts '{"reference":"CN-1","received_on":"2025-09-01","amount":52.50,"credits":["M1"],"labor":["M1","M2"]}'
     post $STORES /receipts/1/void '{"reason":"That note was for another box"}'
@@ -84,29 +88,50 @@ One receipt records its credit note for all of that, and is refused unless the a
 - A write is saved whole or not at all. Send an `Idempotency-Key` header, and a retry within a day gets the first reply. If that held a token, was over 1 MiB, as a receipt with thousands of lines is, or showed a claim, box or batch that has since been deleted, the retry gets a 409 with the code `already_done`.
 - A refusal has an `error`, and a 409 has a `code` too. Its `field` names the input or the serial number at fault, if there's one.
 
-## What's proved, and what's tested
+## Upgrading
 
-**Proved, for every input** (`stet prove --list-claims` lists the claims):
+Stop the running copies, and then start the new build, which brings the tables up to date by itself.
+
+Stopping them first is essential if the database's `st_step` table doesn't list the step `create_line_labor` yet. Once that step has run, the older copies would refuse some receipts and voids and show some wrong amounts, and they won't start again.
+
+## Known limits
+
+`GET /claims?outstanding=true` can take several seconds just after a large voided receipt is entered again, until Postgres has gathered new statistics.
+
+These follow from the rules in NOTES.md, and each can cost money:
+- A receipt can never be voided once the factory has answered for one of its replacements, even with a rejection. A wrong credit on the same receipt then stays.
+- A credit that's recorded by its single route can't be undone. If it's for a revived claim, it keeps the batch faulty even after a mistyped size is corrected. One on a receipt can be voided.
+- While a mistyped size makes a batch faulty, a revived claim keeps the factory from confirming the same meter's earlier failure in warranty. After the size is corrected, nothing is owed for that meter until the factory sends the confirmation again, and nothing reminds it to.
+- A mistyped serial number stays in its purchase once the factory has answered for any of that purchase's meters. Another purchase can add the real meter. If the batch is full, that takes a larger size, which moves its threshold.
+- Nothing tells the factory's own verdicts from those that an admin sends with a new token for its account.
+
+## What's proved
+
+These hold for every input, and `stet prove --list-claims` lists the claims behind them. The proofs stop at SQL. They take as given what's read about a claim: its verdict, dates and prices, what has arrived for it, whether its labor is free, and its batch's count and faulty mark.
+
+**Coverage and status**
 - A warranty's last day is the contract's number of months after the purchase. A failure is in warranty just when it's on or before that day.
 - A count of faults is past the threshold just when it's more than the contract's share of the batch.
-- A replacement or credit is owed just when the fault is confirmed, the meter failed in warranty or its batch is faulty, and it has had neither. Labor is owed just when the fault is confirmed, its batch is faulty and the labor is unpaid. A superseded claim is owed nothing, and is never revived.
-- When its batch proves faulty, an expired claim becomes owed, no other claim's status changes, and no claim is owed less.
-- When its batch stops being faulty, a revived claim that hasn't been replaced or credited expires again. No other claim's status changes, and no labor is owed.
-- A verdict never lowers the money that's owed for a claim. The proof assumes that a confirmation is never taken back, which the database checks, and that only an expired claim is superseded.
-- A rejected failure may supersede another claim just when it was in warranty and the other has expired. That the route for verdicts keeps to this is only tested.
-- A claim shows its meter and its labor as owed in full or not at all, and their sum as its total. The meter is owed at its `unit_price`. The claim is marked as revived just when it would have expired but for its faulty batch.
-- A total is the exact sum of what's owed for the claims in it. That `/owed` counts each claim once, and under the right batch, is only tested.
-- No route records a replacement, a credit or labor unless it has just read that the claim is owed it, in the same transaction. Its date is from the day that the meter was shipped through today. It's the database that makes sure that one receipt can't settle a meter twice.
-- The check of a receipt's amount passes just when that's the sum of its credits and labor. It's the database that makes sure that every saved receipt adds up.
-- A replacement or credit takes just its meter's price off the debt, and a labor payment just its labor. That each line of a receipt is matched to the right claim, and that a void puts back the same meters and labor, is only tested.
-- At another price, the same verdicts, meters and labor are owed. The total moves by just the difference on each meter that's owed, and not at all for one that has been replaced or credited. That a corrected price reaches the right claims, and changes nothing else about them, is only tested.
-- At another labor cost, the same verdicts and meters are owed, at the same value. Labor that's owed is worth the new cost, and labor that's paid owes no difference. That a corrected cost reaches the right claims, that none is owed at a cost of 0, and that a receipt's lines keep their amounts, is only tested.
-- The route that corrects a failure's date only changes it after reading that the claim is expired. An expired claim that comes into warranty is owed its meter's price and nothing more, and isn't marked as revived. One that doesn't stays expired. The limits on the new date are only tested.
-- The checks for a technician, stores and the factory each let in just that role. The check for an admin is only tested, and so is the rule that only an admin can correct a price or a labor cost.
+- A replacement or credit is owed just when the fault is confirmed, the meter failed in warranty or its batch is faulty, and it has had neither. Labor is owed just when the fault is confirmed, its batch is faulty, and the labor is neither paid nor free.
+- When its batch proves faulty, an expired claim becomes owed and is marked as revived. When the batch stops being faulty, no labor is owed, and a revived claim that hasn't been replaced or credited expires again. Neither changes any other claim's status.
+- The rule for superseding allows it just when the rejected failure was in warranty and the other claim has expired. A superseded claim is owed nothing, and is never revived.
 
-The proofs stop at SQL, so they don't cover what's read or saved. They take as given a claim's verdict, dates and prices, what has arrived for it, and its batch's count and faulty mark. The database checks that the first two rules are given the right dates and terms. Which role a route asks for, and whose a token is, are only tested.
+**Amounts**
+- A claim shows its meter and its labor as owed in full or not at all, and the meter at its `unit_price`. A total is the exact sum of what's owed for the claims in it.
+- A replacement or credit takes just its meter's price off the debt, and a labor payment just its labor.
+- Neither a verdict nor a batch's proving faulty lowers the money that's owed for a claim. This assumes that a confirmation is never taken back, and that only an expired claim is superseded.
+- Another price only moves the total by the difference on each meter that's owed. Another labor cost only changes what unpaid labor is worth.
+- An expired claim whose new date is in warranty is owed its meter's price and nothing more, and isn't marked as revived. With any other date, it stays expired.
 
-**Checked by the database at each commit,** whichever route or program writes (src/database.stet):
+**Checks before a write**
+- No route records a replacement, a credit or labor unless it has read, in the same transaction, that the claim is owed it. Its date is from the day that the meter was shipped through today.
+- The check of a receipt's amount passes just when that's the sum of its credits and labor.
+- The route that corrects a failure's date only changes it after reading that the claim is expired.
+- The checks for a technician, stores and the factory each let in just that role.
+
+## What the database checks
+
+These aren't proved, but the database checks them at each commit, whichever route or program writes (src/schema/).
 - A meter has one open or confirmed claim at most, apart from one that's superseded. It has one remedy and one labor payment at most, and only for a claim that has earned them.
 - A receipt's amount is the sum of its credits and labor, and it never gains a line. No two that aren't void share a reference. It's voided whole and once, with a reason, its lines are kept, and its replacements' meters are removed.
 - A receipt keeps what each of its credits and labor lines came to, which was its purchase's price or its contract's cost then, and those amounts never change.
@@ -120,10 +145,20 @@ The proofs stop at SQL, so they don't cover what's read or saved. They take as g
 
 Each write to a claim is also checked as it runs, so that a technician can't pack or judge one and stores can't judge one (src/access.stet).
 
-**Only tested:**
-- The SQL that gathers a claim's facts and prices, the filters, a batch's limit on its meters, that a corrected size removes its faulty mark, finding the claim that a confirmation supersedes, and the dates that a purchase, a failure and a box may have. The server is compared with a plain model that has three contracts, mixed boxes, corrected sizes, prices, labor costs, failure dates and replacements, superseded claims, receipts that are refused, saved and voided, and undone mistakes.
-- Which role may use each route, with none left out. A generated test also checks what each role can change, on the routes that it can find a working request for.
-- That only an admin can learn a new account's name or role. Records show the number of the account that made them, which gives away that one's role.
-- Callers who race, crashes in the middle of a request, generated requests, and 10,000 meters through two copies of the built program while every role is writing. A receipt for 10,000 credits and their labor is recorded and voided, in under 10 seconds each if nobody else is writing.
-- That earlier receipts and voids don't slow a large one. The 10 seconds hold when it's entered again after its void, and when it's voided after 60 small ones. On drawn histories of receipts, voids and vacuums, the database reads at most 60 rows for each line.
-- The gate doesn't run slow/. There, superseded.sh supersedes 10,000 claims at once, and receipts.sh records and voids a receipt of 30,000 lines while others write, with its prices corrected in between. histories.sh draws more histories, with full lists, and has a technician write during the longest void after many small ones.
+## What's only tested
+
+**Reading and saving.** The server is compared with a plain model over thousands of random requests, which mix contracts, boxes, receipts, voids and every kind of correction. That and the written cases test:
+- that a claim's facts and prices are read correctly, that the filters agree with them, and that `/owed` counts each claim once, under the right batch
+- that each line of a receipt is matched to the right claim, and that a void puts back the same meters and labor
+- that a corrected price or labor cost reaches the right claims and changes nothing else, and that labor is free just when it costs 0
+- that a confirmation supersedes the right claim, and only when the rule allows it
+- that a batch has no more meters than its size, and that a corrected size removes its faulty mark
+- the dates that a purchase, a box and a failure may have, even a corrected one
+
+**Access.** Tests check whose a token is, the check for an admin, and which role may use each route, with none left out. A generated test also checks what each role can change, on the routes that it can find a working request for. Another checks that only an admin can learn a new account's name or role. Records do show the number of the account that made them, which gives away that one's role.
+
+**Races and failures.** Tests try callers who race, crashes in the middle of a request, generated requests, and upgrades of older databases.
+
+**Size and speed.** The scripts in test/ take 10,000 meters through two copies of the built program while every role is writing. With nobody else writing, a receipt for 10,000 credits and their labor is recorded and voided in under 10 seconds each, even when it's entered again after its void, or voided after 60 small ones. On random histories of receipts, voids and vacuums, the database reads at most 60 rows for each line.
+
+`stet test --scripts` runs all of those. The scripts in slow/ take minutes, so they're run by hand. They supersede 10,000 claims at once, record and void a receipt of 30,000 lines while others write, and try more histories with full lists.

@@ -39,7 +39,7 @@ This takes two failed meters through the factory's verdicts, on an empty databas
     post $FACTORY /boxes/BOX-1/verdicts '{"verdicts":[{"serial":"M2","verdict":"confirmed"}]}'
 
     post $STORES /claims/2/replacement '{"serial":"M9","batch":"B23","received_on":"2025-09-01"}'
-    curl -s 127.0.0.1:8080/owed -H "Authorization: Bearer $STORES"
+    curl -s 127.0.0.1:8080/owed -H "Authorization: Bearer $STORES"; echo
 
 The last reply shows that the factory still owes M1's replacement or credit, and labor for both:
 

@@ -1,5 +1,5 @@
 // Follows failed meters through the factory's verdicts to a replacement or a credit. Any number of
-// copies can share the database. database.stet has the tables, and access.stet says who may do
+// copies can share the database. schema/ has the tables, and access.stet says who may do
 // what. NOTES.md lists the rules that must always hold.
 
 import cores

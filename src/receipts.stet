@@ -342,6 +342,8 @@ fn void_receipt(stores: Stores, edit tx: Tx, id: Int, voiding: Voiding) -> Recei
   before = with_lines(edit tx, id)
   if before.receipt.value.voided_at is not none { return before }
 
+  // This comes first, so that a second void at the same moment is run again. It would otherwise be
+  // refused for keeping the same lines.
   settlements.reverse(stores, edit tx, id)
   meters.remove_replacements(stores, edit tx, before.lines.filter_map(line => copy line.serial))
   keep_void_lines(stores, edit tx, id, before.lines)
